@@ -1,0 +1,26 @@
+# Notes
+
+## Open questions
+SPEC.md is a brief, so these were decided without the owner.
+
+- **Where do the quarters divide?** The usual lines of menu engineering are used: 70% of the average
+  dish's sales per day, and the profit of the average plate.
+- **Do the lines move with new prices?** No. They stay where today's prices put them, so a dish whose
+  cost doesn't change never gets an arrow.
+- **What is "a boundary"?** A line between quarters. Crossing a curve, or falling from a small profit
+  into a loss within one quarter, gets no arrow.
+- **Is "grill time used" per plate, per day or in all?** Per day on the menu, like sales, so that a
+  seasonal dish compares fairly.
+- **Does a day count if the sales don't mention it at all?** No. The shop is taken to have been shut,
+  or the day to be outside the period. So sales have to be given by the day, not as weekly totals.
+
+## Rules that must always hold
+1. A plate's cost is the exact cost of all that's in it, through every sauce within a sauce, rounded
+   to the smallest coin once.
+2. A dish is never made to look unpopular by days when it was off the menu.
+3. Each dish is in the quarter that its figures put it in, and one that makes no money is never
+   called profitable.
+4. A dish has an arrow exactly when the new prices would put it in another quarter.
+5. A bubble's area is proportional to its grill time.
+6. No small bubble is hidden: every dish that was on the menu can be seen, however little grill it uses.
+7. A mistake in my files is pointed out, and never turns into a chart that looks right.
