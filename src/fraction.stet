@@ -15,16 +15,47 @@ pub spec fn product_of(a: Ratio, b: Ratio) -> Ratio {
   Ratio { top: a.top * b.top, bottom: a.bottom * b.bottom }
 }
 
+pub spec fn quotient_of(a: Ratio, b: Ratio) -> Ratio {
+  Ratio { top: a.top * b.bottom, bottom: a.bottom * b.top }
+}
+
 pub spec fn is_same(a: Ratio, b: Ratio) -> Bool {
   a.bottom > 0 and b.bottom > 0 and a.top * b.bottom == b.top * a.bottom
 }
 
-// Whether `whole` is the whole number nearest to `exact`, with a half going up.
-pub spec fn is_nearest(whole: Int, exact: Ratio) -> Bool {
-  (2 * whole - 1) * exact.bottom <= 2 * exact.top < (2 * whole + 1) * exact.bottom
+// Whether `number` is the whole number nearest to `exact`, with a half going up.
+pub spec fn is_nearest(number: Int, exact: Ratio) -> Bool {
+  (2 * number - 1) * exact.bottom <= 2 * exact.top < (2 * number + 1) * exact.bottom
+}
+
+// The steps of a calculation can work on reduced fractions, and still give the same answer.
+pub proof fn same_is_transitive(a: Ratio, b: Ratio, c: Ratio) {
+  claim if is_same(a, b) and is_same(b, c) { is_same(a, c) }
+}
+
+pub proof fn sums_are_same(a: Ratio, b: Ratio, c: Ratio, d: Ratio) {
+  claim if is_same(a, c) and is_same(b, d) { is_same(sum_of(a, b), sum_of(c, d)) }
+}
+
+pub proof fn products_are_same(a: Ratio, b: Ratio, factor: Ratio) {
+  claim if is_same(a, b) and factor.bottom > 0 {
+    is_same(product_of(a, factor), product_of(b, factor))
+  }
+}
+
+pub proof fn quotients_are_same(a: Ratio, b: Ratio, divisor: Ratio) {
+  claim if is_same(a, b) and divisor.top > 0 {
+    is_same(quotient_of(a, divisor), quotient_of(b, divisor))
+  }
+}
+
+pub proof fn nearest_is_same(number: Int, a: Ratio, b: Ratio) {
+  claim if is_same(a, b) and is_nearest(number, a) { is_nearest(number, b) }
 }
 
 pub spec fn Fraction.ratio(self) -> Ratio {
+  claim result.bottom > 0
+
   Ratio { top: @numerator.value(), bottom: @denominator.value() }
 }
 
@@ -99,7 +130,7 @@ pub fn Fraction.times(self, other: Fraction) -> Fraction {
 pub fn Fraction.divided_by(self, divisor: Fraction) -> Fraction? {
   claim (result is not none) == (divisor.ratio().top > 0)
   claim if result is some(quotient) {
-    is_same(product_of(quotient.ratio(), divisor.ratio()), @ratio())
+    is_same(quotient.ratio(), quotient_of(@ratio(), divisor.ratio()))
   }
 
   if divisor.numerator.sign() <= 0 { return none }
