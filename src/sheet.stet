@@ -1,0 +1,72 @@
+// Reads the owner's CSV files, and says where a mistake is.
+import csv
+import time
+import unicode
+import ./fraction { Fraction }
+
+pub data Sheet { file: Text, text: Text }
+
+pub data Place { file: Text, line: Int }
+
+// The message begins with the file and the line, if there are any.
+pub data Mistake { message: Text }
+
+pub fn Place.mistake(self, message: Str) -> Mistake {
+  Mistake { message: "{@file}, line {@line}: {message}" }
+}
+
+// A name as it was typed, and the key by which it's compared.
+pub data Name { text: Text, key: Text }
+
+pub type Row { file: Str, reader: read csv.Reader }
+
+// Every one of `columns` has to be there, so that a misspelled heading isn't read as empty cells.
+pub fn Sheet.each_row(self, columns: [Str], handle: fn(Row) fails Mistake) fails Mistake {
+  {
+    var reader = csv.named_reader(@text, ',')
+    reader.rename_columns(name => name.trim().lower_ascii())
+    for column in columns {
+      if not reader.names.any(name => name == column) {
+        fail Mistake { message: "{@file}: there's no column called {column}" }
+      }
+    }
+
+    while reader.next() {
+      if reader.row.all(cell => cell.is_blank()) { continue }
+      handle(Row { file: @file, reader })
+    }
+  } catch csv.ParseError(e) {
+    fail Place { file: @file, line: e.line }.mistake("{e.kind.message()}")
+  }
+}
+
+pub fn Row.place(self) -> Place { Place { file: @file, line: @reader.line } }
+
+pub fn Row.mistake(self, message: Str) -> Mistake { @place().mistake(message) }
+
+pub fn Row.cell(self, column: Str) -> Str {
+  unicode.trim(@reader.get(column) else panic("the column was passed to each_row"))
+}
+
+pub fn Row.bad_cell(self, column: Str, expected: Str) -> Mistake {
+  @mistake("{column} should be {expected}, but it's \"{@cell(column)}\"")
+}
+
+pub fn Row.name(self, column: Str) -> Name {
+  text = @cell(column)
+  if text.is_empty() { fail @mistake("{column} is blank") }
+  Name { text, key: unicode.name_key(text) }
+}
+
+pub fn Row.number(self, column: Str) -> Fraction {
+  fraction.parse(@cell(column)) else fail @bad_cell(column, "a number such as 4.50")
+}
+
+pub fn Row.count(self, column: Str) -> Size {
+  number = @cell(column).to_int() else fail @bad_cell(column, "a whole number")
+  Size.of(number) else fail @bad_cell(column, if number < 0 { "0 or more" } else { "smaller" })
+}
+
+pub fn Row.date(self, column: Str) -> time.Date {
+  time.Date.parse(@cell(column)) else fail @bad_cell(column, "a date such as 2026-11-30")
+}
