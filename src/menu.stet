@@ -1,0 +1,71 @@
+// The dishes on the menu, with what each sells for and costs.
+import big
+import ./costing
+import ./fraction
+import ./kitchen { Kitchen }
+import ./money { Currency }
+import ./sheet { Place, Row, Sheet }
+
+pub data Dish {
+  name: Text,
+  place: Place,
+  item: Size,   // Its position in the kitchen.
+  price: Size,  // In coins.
+  grill_seconds: Size,
+}
+
+// `positions` finds a dish by the key of its name.
+pub type Menu { pub readonly dishes: List<Dish>, positions: Map<Text, Size> }
+
+pub fn load(menu: Sheet, stock: Kitchen, currency: Currency) -> Menu {
+  var dishes = List<Dish>(), positions = Map<Text, Size>()
+  menu.each_row(["dish", "price", "grill_seconds"], row => {
+    name = row.name("dish")
+    if positions.has(name.key) { fail row.mistake("{name.text} is already on the menu") }
+    positions[name.key] = dishes.size
+    dishes.push(Dish {
+      name: name.text,
+      place: row.place(),
+      item: stock.find(name, :count, row.place()),
+      price: read_price(row, currency),
+      grill_seconds: row.count("grill_seconds"),
+    })
+  })
+
+  Menu { dishes, positions }
+}
+
+fn read_price(row: Row, currency: Currency) -> Size {
+  exact =
+    row.number("price").divided_by(currency.coin_value()) else panic("a coin is worth something")
+  coins = to_size(exact.nearest()) else fail row.bad_cell("price", "smaller")
+  if fraction.whole(coins) != exact {
+    fail row.bad_cell("price", "a multiple of the smallest coin, {currency.show(1)}")
+  }
+
+  coins
+}
+
+fn to_size(number: big.Integer) -> Size? { Size.of(try number.to_int()) }
+
+// Returns what a plate of each dish costs, in coins.
+pub fn Menu.plate_costs(self, stock: Kitchen, currency: Currency) -> List<Size> {
+  claim if succeeds { result.size == @dishes.size }
+  claim if succeeds {
+    every at, dish in @dishes {
+      fraction.is_nearest(
+        result[at],
+        fraction.quotient_of(
+          costing.exact_cost(stock.items, dish.item),
+          currency.coin_value().ratio(),
+        ),
+      )
+    }
+  }
+
+  costs = costing.costs_in_coins(stock.items, currency.coin_value())
+  @dishes.map(
+    dish => to_size(costs[dish.item])
+      else fail dish.place.mistake("{dish.name} costs too much to count")
+  )
+}

@@ -1,0 +1,39 @@
+fn costs_of(dishes: Str, currency: Currency = Currency {}) -> Text {
+  {
+    stock = kitchen.load(
+      Sheet {
+        file: "prices.csv",
+        text: "ingredient,pack,price\nLamb,1 kg,8.45\nCola,24,9\nGold,1,{"9".repeat(30)}",
+      },
+      Sheet {
+        file: "recipes.csv",
+        text: "recipe,makes,ingredient,amount\nShish,,lamb,100 g\nDouble,,shish,2",
+      },
+    )
+    menu =
+      load(Sheet { file: "menu.csv", text: "dish,price,grill_seconds\n{dishes}" }, stock, currency)
+    "{menu.plate_costs(stock, currency)}"
+  } catch e {
+    e.message
+  }
+}
+
+test "a dish within a dish goes in at its exact cost" {
+  expect costs_of("Shish,5,60\nDouble,9,120") == "[85, 169]"
+}
+
+test "something that's bought ready to sell needs no recipe" {
+  expect costs_of("Cola,1.50,0") == "[38]"
+}
+
+test "mistakes in the menu are pointed out" {
+  expect costs_of("Adana,5,60") == "menu.csv, line 2: Adana has no price and no recipe"
+  expect costs_of("Lamb,5,60")
+    == "menu.csv, line 2: Lamb is bought by weight, but used here by the piece"
+  expect costs_of("Cola,1,0\ncola,2,0") == "menu.csv, line 3: cola is already on the menu"
+  expect costs_of("Cola,1.99,0", Currency { coin: 0.05 })
+    == `menu.csv, line 2: price should be a multiple of the smallest coin, 0.05, but it's "1.99"`
+  expect costs_of("Cola,{"9".repeat(20)},0")
+    .starts_with("menu.csv, line 2: price should be smaller")
+  expect costs_of("Gold,1,0") == "menu.csv, line 2: Gold costs too much to count"
+}
