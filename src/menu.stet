@@ -69,3 +69,9 @@ pub fn Menu.plate_costs(self, stock: Kitchen, currency: Currency) -> List<Size> 
       else fail dish.place.mistake("{dish.name} costs too much to count")
   )
 }
+
+// Returns the position of the dish that a row of another sheet names.
+pub fn Menu.position_of(self, row: Row) -> Size {
+  name = row.name("dish")
+  @positions.get(name.key) else fail row.mistake("{name.text} isn't on the menu")
+}
