@@ -154,6 +154,10 @@ pub fn Fraction.nearest(self) -> Integer {
   division.quotient
 }
 
+pub fn Fraction.ceiling(self) -> Integer {
+  @numerator.div_rounded(@denominator, :ceiling) else panic("a denominator isn't zero")
+}
+
 // Writes the fraction as a decimal, rounded to this many places.
 pub fn Fraction.to_fixed(self, places: Size) -> Text {
   scaled = @times(power_of_ten(places)).nearest()
