@@ -2,7 +2,9 @@ fn read_counts(text: Str) -> Text {
   var found = List<Text>()
   Sheet { file: "a.csv", text }.each_row(["dish", "plates"], row => {
     found.push("{row.name("dish").key}={row.count("plates")}")
-  }) catch e { return e.message }
+  }) catch e {
+    return e.message
+  }
 
   found.join(" ")
 }
@@ -15,6 +17,11 @@ test "a spreadsheet's export is read, whatever its case, spaces and extra column
 expect read_counts("") == "a.csv: there's no column called dish"
 expect read_counts("dish,plate\n") == "a.csv: there's no column called plates"
 expect read_counts("dish,plates\n,1\n") == "a.csv, line 2: dish is blank"
-expect read_counts("dish,plates\n\na,-1\n") == `a.csv, line 3: plates should be 0 or more, but it's "-1"`
-expect read_counts("dish,plates\na,1.5\n") == `a.csv, line 2: plates should be a whole number, but it's "1.5"`
+
+expect read_counts("dish,plates\n\na,-1\n")
+  == `a.csv, line 3: plates should be 0 or more, but it's "-1"`
+
+expect read_counts("dish,plates\na,1.5\n")
+  == `a.csv, line 2: plates should be a whole number, but it's "1.5"`
+
 expect read_counts("dish,plates\n\"a,1\n") == "a.csv, line 2: a quote isn't closed"

@@ -1,0 +1,47 @@
+// The review as a table of text.
+import printf
+import unicode
+import ./review { Plate, Review }
+
+pub fn as_text(found: Review) -> Text {
+  currency = found.currency
+  var rows: List<List<Text>> = [
+    [
+      "Dish", "Quarter", "Price", "Cost", "Profit", "Days", "Sales", "Profit", "Grill min",
+      "Profit a",
+    ],
+    ["", "", "", "", "a plate", "", "a day", "a day", "a day", "grill min"],
+  ]
+
+  var best_first = found.plates
+  best_first.sort_with((a, b) => not b.point().daily_profit().is_at_least(a.point().daily_profit()))
+  for plate in best_first { rows.push(row_for(found, plate)) }
+
+  var text =
+    unicode.format_table(rows, [unicode.Align.left, :left] + List.filled(8, unicode.Align.right))
+  text.add("\n{found.period()}. ")
+  text.add("Popular from {found.lines.popular_from.to_fixed(2)} a day, ")
+  text.add("and profitable from {currency.show(found.lines.profitable_from)} a plate.\n")
+  if not found.unjudged.is_empty() {
+    names = printf.replace_control_chars(found.unjudged.join(", "))
+    text.add("Not on the menu on any of those days: {names}.\n")
+  }
+
+  text
+}
+
+fn row_for(found: Review, plate: Plate) -> List<Text> {
+  currency = found.currency
+  [
+    plate.name,
+    found.quarter_of(plate).title,
+    currency.show(plate.price),
+    currency.show(plate.cost),
+    currency.show(plate.profit()),
+    "{plate.tally.days}",
+    plate.sales_per_day().to_fixed(2),
+    currency.show_fraction(plate.point().daily_profit()),
+    plate.grill_minutes_per_day().to_fixed(1),
+    plate.profit_per_grill_minute().map(profit => currency.show_fraction(profit)) else "-",
+  ]
+}

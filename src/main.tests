@@ -1,0 +1,64 @@
+// These tests run the real main on a simulated machine.
+import server/scenarios { CommandResult, read_file, run_command, write_file }
+
+const small_shop: [(Str, [u8])] = [
+  ("shop/menu.csv", "dish,price,grill_seconds\nShish,9,300\nWrap,6,90\nSalad,4,0\nQuail,12,600"),
+  ("shop/prices.csv", "ingredient,pack,price\nLamb,1 kg,10\nPita,10,2\nSalad,1,1\nQuail,1,3"),
+  (
+    "shop/recipes.csv",
+    "recipe,makes,ingredient,amount\nShish,,lamb,250 g\nWrap,,shish,1/2\nWrap,,pita,1",
+  ),
+  ("shop/available.csv", "dish,from,to,weekdays\nShish,,,Sat\nWrap,,,\nSalad,,,"),
+  (
+    "shop/sales.csv",
+    "date,dish,plates\n2026-11-06,Wrap,25\n2026-11-07,Wrap,35\n2026-11-07,Shish,20\n2026-11-07,Salad,3",
+  ),
+]
+
+fn in_shop(scene: fn()) {
+  scenarios.run(main, autostart: false, files: small_shop, scene)
+}
+
+fn stopped(exit_code: u8, message: Str) -> CommandResult {
+  CommandResult { exit_code, stderr: "menu-bubbles: {message}\n" }
+}
+
+test "the table has each dish's figures, with the best earner first" with scenarios {
+  expected = """
+    Dish   Quarter    Price   Cost   Profit  Days  Sales   Profit  Grill min   Profit a
+                                    a plate        a day    a day      a day  grill min
+    Wrap   Workhorse  £6.00  £1.45    £4.55     2  30.00  £136.50       45.0      £3.03
+    Shish  Star       £9.00  £2.50    £6.50     1  20.00  £130.00      100.0      £1.30
+    Salad  Dog        £4.00  £1.00    £3.00     2   1.50    £4.50        0.0          -
+
+    2 open days, 2026-11-06 to 2026-11-07. Popular from 12.02 a day, and profitable from £5.27 a plate.
+    Not on the menu on any of those days: Quail.
+    """
+  in_shop(() => {
+    expect run_command("shop --currency £") == CommandResult { stdout: "{expected}\n" }
+  })
+}
+
+test "--out saves what would have been printed, but never over an input" with scenarios {
+  in_shop(() => {
+    expect run_command("shop -o shop/saved") == CommandResult {}
+    expect read_file("shop/saved") == run_command("shop").stdout
+    expect run_command("shop -o shop/sales.csv") == stopped(2, "--out would overwrite sales.csv")
+    expect run_command("shop -o nowhere/saved").exit_code == 3
+  })
+}
+
+test "a mistake in a file stops the command before it writes anything" with scenarios {
+  in_shop(() => {
+    write_file("shop/sales.csv", "date,dish,plates\n2026-11-06,Warp,25")
+    expect run_command("shop -o saved") == stopped(1, "sales.csv, line 2: Warp isn't on the menu")
+    expect read_file("saved") is none
+  })
+}
+
+test "a missing file or a wrong option exits with 2" with scenarios {
+  in_shop(() => {
+    expect run_command("cafe") == stopped(2, `"cafe/menu.csv": no such file or folder`)
+    expect run_command("shop --coin 0").exit_code == 2
+  })
+}
