@@ -13,12 +13,17 @@ pub fn as_text(found: Review) -> Text {
     ["", "", "", "", "a plate", "", "a day", "a day", "a day", "grill min"],
   ]
 
+  if found.has_new_prices {
+    rows[0] += ["New profit", "Moves to"]
+    rows[1] += ["a plate"]
+  }
+
   var best_first = found.plates
   best_first.sort_with((a, b) => not b.point().daily_profit().is_at_least(a.point().daily_profit()))
   for plate in best_first { rows.push(row_for(found, plate)) }
 
   var text =
-    unicode.format_table(rows, [unicode.Align.left, :left] + List.filled(8, unicode.Align.right))
+    unicode.format_table(rows, [unicode.Align.left, :left] + List.filled(9, unicode.Align.right))
   text.add("\n{found.period()}. ")
   text.add("Popular from {found.lines.popular_from.to_fixed(2)} a day, ")
   text.add("and profitable from {currency.show(found.lines.profitable_from)} a plate.\n")
@@ -32,7 +37,7 @@ pub fn as_text(found: Review) -> Text {
 
 fn row_for(found: Review, plate: Plate) -> List<Text> {
   currency = found.currency
-  [
+  var row: List<Text> = [
     plate.name,
     found.quarter_of(plate).title,
     currency.show(plate.price),
@@ -44,4 +49,8 @@ fn row_for(found: Review, plate: Plate) -> List<Text> {
     plate.grill_minutes_per_day().to_fixed(1),
     plate.profit_per_grill_minute().map(profit => currency.show_fraction(profit)) else "-",
   ]
+
+  if found.has_new_prices { row.push(currency.show(plate.new_profit())) }
+  if found.move_of(plate) is some(to) { row.push(to.title) }
+  row
 }

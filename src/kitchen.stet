@@ -10,7 +10,7 @@ pub type Kitchen { pub readonly items: List<Item>, entries: Map<Text, Entry> }
 
 pub data Entry { at: Size, measure: Measure }
 
-data Price { price: Fraction, pack: Quantity }
+data Price { name: Name, place: Place, price: Fraction, pack: Quantity }
 data Recipe { name: Name, place: Place, makes: Quantity? = none, lines: List<Line> = [] }
 data Line { ingredient: Name, place: Place, quantity: Quantity }
 
@@ -19,7 +19,12 @@ fn read_prices(prices: Sheet) -> Map<Text, Price> {
   prices.each_row(["ingredient", "pack", "price"], row => {
     name = row.name("ingredient")
     if found.has(name.key) { fail row.mistake("{name.text} already has a price") }
-    found[name.key] = Price { price: row.number("price"), pack: quantity.read_size(row, "pack") }
+    found[name.key] = Price {
+      name,
+      place: row.place(),
+      price: row.number("price"),
+      pack: quantity.read_size(row, "pack"),
+    }
   })
 
   found
@@ -87,6 +92,20 @@ pub fn load(prices: Sheet, recipes: Sheet) -> Kitchen {
   }
 
   kitchen
+}
+
+// Returns the same kitchen at new prices. An ingredient that they leave out keeps its price.
+pub fn Kitchen.repriced(self, new_prices: Sheet) -> Kitchen {
+  var items = @items
+  for key, new in read_prices(new_prices) {
+    if not (@entries.get(key) is some(entry) and items[entry.at] is :bought(_, _)) {
+      fail new.place.mistake("{new.name.text} has no old price to replace")
+    }
+
+    items[@find(new.name, new.pack.measure, new.place)] = :bought(new.price, new.pack.amount)
+  }
+
+  Kitchen { items, entries: @entries }
 }
 
 fn Kitchen.add(edit self, key: Str, take item: Item, measure: Measure) {

@@ -71,3 +71,22 @@ test "mistakes in the prices are pointed out" {
   expect outcome("", "{price_list}\nSalt,1 g,")
     == `prices.csv, line 7: price should be a number such as 4.50, but it's ""`
 }
+
+fn repriced_outcome(new_prices: Str) -> Text {
+  stock = kitchen_of("Wrap,,pita,1\nWrap,,dip,100 g\nDip,1 kg,yogurt,1 kg")
+  changes = Sheet { file: "new.csv", text: "ingredient,pack,price\n{new_prices}" }
+  stock.repriced(changes).wrap_cost() catch e { e.message }
+}
+
+test "a new price reaches a dish through its sauce, and other prices stay" {
+  expect repriced_outcome("") == "36"
+  expect repriced_outcome("yogurt,500 g,2.00") == "55"
+}
+
+test "a new price has to replace an old one of the same kind" {
+  expect repriced_outcome("Yoghurt,1 kg,3")
+    == "new.csv, line 2: Yoghurt has no old price to replace"
+  expect repriced_outcome("Dip,1 kg,3") == "new.csv, line 2: Dip has no old price to replace"
+  expect repriced_outcome("Yogurt,1 l,3")
+    == "new.csv, line 2: Yogurt is bought by weight, but used here by volume"
+}

@@ -11,13 +11,15 @@ import ./sheet { Sheet }
 // sales.csv and available.csv.
 data Options {
   folder: cli.File,
-  out: cli.File?,       // save to this file instead of printing
-  currency: Text = "",  // the symbol to put before amounts
-  coin: Coin = 0.01,    // the smallest coin
+  new_prices: cli.File?,  // show what these ingredient prices would do
+  out: cli.File?,         // save to this file instead of printing
+  currency: Text = "",    // the symbol to put before amounts
+  coin: Coin = 0.01,      // the smallest coin
 }
 
 Options is cli.Cli {
   folder as "FOLDER",
+  new_prices as "--new-prices FILE",
   out as "-o --out FILE",
   currency as "--currency SYMBOL",
   coin as "--coin AMOUNT"
@@ -40,6 +42,7 @@ fn read_sheets(options: Options) -> Sheets {
     prices: read_sheet("{folder}/prices.csv", "prices.csv", out),
     sales: read_sheet("{folder}/sales.csv", "sales.csv", out),
     available: read_sheet("{folder}/available.csv", "available.csv", out),
+    new_prices: options.new_prices.map(file => read_sheet(file.path(), file.text(), out)),
   }
 }
 

@@ -2,6 +2,7 @@
 import server/scenarios { CommandResult, read_file, run_command, write_file }
 
 const small_shop: [(Str, [u8])] = [
+  ("dear.csv", "ingredient,pack,price\nLamb,1 kg,15"),
   ("shop/menu.csv", "dish,price,grill_seconds\nShish,9,300\nWrap,6,90\nSalad,4,0\nQuail,12,600"),
   ("shop/prices.csv", "ingredient,pack,price\nLamb,1 kg,10\nPita,10,2\nSalad,1,1\nQuail,1,3"),
   (
@@ -39,11 +40,30 @@ test "the table has each dish's figures, with the best earner first" with scenar
   })
 }
 
+// Returns the last two words of the rows for the wrap and the shish.
+fn moves_with_lamb_at(price: Str) -> List<Text> {
+  write_file("new.csv", "ingredient,pack,price\nLamb,1 kg,{price}")
+  rows = run_command("shop --new-prices new.csv").stdout.lines()[2..4].map(row => Text(row))
+  rows.map(row => row.words().list().last_items(2).join(" "))
+}
+
+test "new prices move a dish only if they take it across the line" with scenarios {
+  // The line is at 5.27.
+  in_shop(() => {
+    expect moves_with_lamb_at("14.92") == ["3.03 3.93", "1.30 5.27"]
+    expect moves_with_lamb_at("14.96") == ["3.03 3.93", "5.26 Workhorse"]
+    expect moves_with_lamb_at("4.32") == ["3.03 5.26", "1.30 7.92"]
+    expect moves_with_lamb_at("4.24") == ["5.27 Star", "1.30 7.94"]
+  })
+}
+
 test "--out saves what would have been printed, but never over an input" with scenarios {
   in_shop(() => {
     expect run_command("shop -o shop/saved") == CommandResult {}
     expect read_file("shop/saved") == run_command("shop").stdout
     expect run_command("shop -o shop/sales.csv") == stopped(2, "--out would overwrite sales.csv")
+    expect run_command("shop --new-prices dear.csv -o dear.csv")
+      == stopped(2, "--out would overwrite dear.csv")
     expect run_command("shop -o nowhere/saved").exit_code == 3
   })
 }
