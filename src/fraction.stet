@@ -158,6 +158,11 @@ pub fn Fraction.ceiling(self) -> Integer {
   @numerator.div_rounded(@denominator, :ceiling) else panic("a denominator isn't zero")
 }
 
+// This is for drawing, and nothing is decided by it.
+pub fn Fraction.to_float(self) -> F64 {
+  @numerator.divide_to_float(@denominator) else panic("what's drawn is a product of a few Ints")
+}
+
 // Writes the fraction as a decimal, rounded to this many places.
 pub fn Fraction.to_fixed(self, places: Size) -> Text {
   scaled = @times(power_of_ten(places)).nearest()

@@ -2,6 +2,7 @@
 import cli
 import io
 import system
+import ./chart
 import ./figures
 import ./money { Coin, Currency }
 import ./review { Sheets }
@@ -12,6 +13,7 @@ import ./sheet { Sheet }
 data Options {
   folder: cli.File,
   new_prices: cli.File?,  // show what these ingredient prices would do
+  table: Bool,            // give the figures as text instead of the SVG chart
   out: cli.File?,         // save to this file instead of printing
   currency: Text = "",    // the symbol to put before amounts
   coin: Coin = 0.01,      // the smallest coin
@@ -61,7 +63,7 @@ fn main() -> u8 {
 
   currency = Currency { symbol: options.currency, coin: options.coin }
   found = review.of(sheets, currency) catch mistake { return stop(1, mistake.message) }
-  output = figures.as_text(found)
+  output = if options.table { figures.as_text(found) } else { chart.as_svg(found) }
   io.save_or_print(options.out?.path(), add => add(output)) catch e { return stop(3, "{e}") }
 
   0

@@ -36,14 +36,31 @@ test "the table has each dish's figures, with the best earner first" with scenar
     Not on the menu on any of those days: Quail.
     """
   in_shop(() => {
-    expect run_command("shop --currency £") == CommandResult { stdout: "{expected}\n" }
+    expect run_command("shop --table --currency £") == CommandResult { stdout: "{expected}\n" }
+  })
+}
+
+test "the chart names its quarters, and says where they divide" with scenarios {
+  in_shop(() => {
+    picture = run_command("shop --currency £").stdout
+    expect picture.starts_with("<svg ") and picture.ends_with("</svg>\n")
+    for words in [
+      "Stars",
+      "Workhorses",
+      "Puzzles",
+      "Dogs",
+      "profitable from £5.27",
+      "popular from 12.02 a day",
+    ] {
+      expect picture.contains(">{words}</text>")
+    }
   })
 }
 
 // Returns the last two words of the rows for the wrap and the shish.
 fn moves_with_lamb_at(price: Str) -> List<Text> {
   write_file("new.csv", "ingredient,pack,price\nLamb,1 kg,{price}")
-  rows = run_command("shop --new-prices new.csv").stdout.lines()[2..4].map(row => Text(row))
+  rows = run_command("shop --table --new-prices new.csv").stdout.lines()[2..4].map(row => Text(row))
   rows.map(row => row.words().list().last_items(2).join(" "))
 }
 

@@ -21,7 +21,17 @@ fn Currency.places(self) -> Size {
 
 pub fn Currency.show(self, coins: Int) -> Text { @show_fraction(fraction.whole(coins)) }
 
+pub fn Currency.amount(self, coins: Int) -> F64 { F64(coins) * F64(@coin) }
+
 pub fn Currency.show_fraction(self, coins: Fraction) -> Text {
-  number = coins.times(@coin_value()).to_fixed(@places())
+  @with_symbol(coins.times(@coin_value()).to_fixed(@places()))
+}
+
+// Writes a round amount that has this many decimal places, as £5 or £0.50.
+pub fn Currency.show_round(self, amount: F64, places: Size) -> Text {
+  @with_symbol(amount.to_fixed(if places == 0 { 0 } else { max(places, @places()) }))
+}
+
+fn Currency.with_symbol(self, number: Str) -> Text {
   if number.strip_prefix("-") is some(loss) { "-{@symbol}{loss}" } else { "{@symbol}{number}" }
 }

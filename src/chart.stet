@@ -1,0 +1,28 @@
+// Puts the parts of the picture together, from back to front.
+import markup
+import ./plot { frame }
+import ./review { Review }
+import ./svg { Area, Spot }
+
+const style: Html = embed "style.html"
+const heading = "Which dishes earn their place on the grill?"
+const width = 1200.0
+
+pub fn as_svg(found: Review) -> Text {
+  scales = plot.of(found)
+  height = frame.bottom + 70.0
+  parts = [
+    svg.rectangle("page", Area { left: 0.0, top: 0.0, right: width, bottom: height }),
+    svg.text("heading", Spot { x: frame.left, y: 42.0 }, heading),
+    svg.text("note", Spot { x: frame.left, y: 64.0 }, found.period()),
+    scales.draw(found),
+  ]
+
+  picture: Html = """
+    <svg xmlns='http://www.w3.org/2000/svg' width='{svg.px(width)}' height='{svg.px(height)}' viewBox='0 0 {svg.px(width)} {svg.px(height)}'>
+    <title>{heading}</title>
+    {style}{Html.join(parts)}</svg>
+
+    """
+  picture.xml()
+}

@@ -1,0 +1,146 @@
+// The chart's scales and its background: profit per plate runs across, and sales per day up.
+import markup
+import ./axis { Axis }
+import ./quarters { Quarter }
+import ./review { Review }
+import ./svg { Area, Spot }
+
+pub const frame = Area { left: 84.0, top: 96.0, right: 1104.0, bottom: 796.0 }
+
+// The scales stop this far inside the frame, which leaves room for a whole bubble, and above and
+// below for the quarters' names.
+const side_margin = 64.0
+const top_margin = 100.0
+const bottom_margin = 54.0
+
+// `crossing` is where the lines between the quarters meet.
+pub data Plot { across: Axis, up: Axis, crossing: Spot }
+
+pub fn of(found: Review) -> Plot {
+  line = found.currency.amount(found.lines.profitable_from)
+  var least = 0.0, most = line, best_sales = 0.0
+  for plate in found.plates {
+    for profit in [
+      plate.profit(),
+      if found.move_of(plate) is none { 0 } else { plate.new_profit() },
+    ] {
+      least = min(least, found.currency.amount(profit))
+      most = max(most, found.currency.amount(profit))
+    }
+
+    best_sales = max(best_sales, plate.sales_per_day().to_float())
+  }
+
+  // Each side of the line gets at least a sixth of the scale, so that its name fits.
+  across = Axis {
+    low: min(least, line - (most - line) / 5.0),
+    high: max(most, line + (line - least) / 5.0),
+    start: frame.left + side_margin,
+    end: frame.right - side_margin,
+  }
+
+  up = Axis {
+    low: 0.0,
+    high: best_sales,
+    start: frame.bottom - bottom_margin,
+    end: frame.top + top_margin,
+  }
+
+  crossing = Spot { x: across.pixel(line), y: up.pixel(found.lines.popular_from.to_float()) }
+  Plot { across, up, crossing }
+}
+
+pub fn Plot.spot(self, profit: F64, sales_per_day: F64) -> Spot {
+  Spot { x: @across.pixel(profit), y: @up.pixel(sales_per_day) }
+}
+
+fn Plot.area_of(self, quarter: Quarter) -> Area {
+  (left, right) = if quarter.is_profitable {
+    (@crossing.x, frame.right)
+  } else {
+    (frame.left, @crossing.x)
+  }
+
+  (top, bottom) = if quarter.is_popular {
+    (frame.top, @crossing.y)
+  } else {
+    (@crossing.y, frame.bottom)
+  }
+
+  Area { left, top, right, bottom }
+}
+
+table advice(quarter: Quarter) -> Str {
+  :star      => "Sell well and earn well: keep them"
+  :workhorse => "Sell well, earn little: cut costs"
+  :puzzle    => "Earn well, sell little: promote them"
+  :dog       => "Sell little, earn little: rethink them"
+}
+
+// The outer corner of a quarter, where its name goes.
+pub fn name_area(quarter: Quarter) -> Area {
+  left = if quarter.is_profitable { frame.right - 204.0 } else { frame.left + 12.0 }
+  top = if quarter.is_popular { frame.top + 8.0 } else { frame.bottom - 46.0 }
+  Area { left, top, right: left + 192.0, bottom: top + 38.0 }
+}
+
+fn draw_name(quarter: Quarter) -> Html {
+  area = name_area(quarter)
+  (x, side) = if quarter.is_profitable { (area.right, "end") } else { (area.left, "start") }
+  Html.join([
+    svg.text("name {quarter.name} {side}", Spot { x, y: area.top + 17.0 }, "{quarter.title}s"),
+    svg.text("advice {quarter.name} {side}", Spot { x, y: area.top + 34.0 }, advice(quarter)),
+  ])
+}
+
+fn upright(class: Str, x: F64) -> Html {
+  svg.line(class, Spot { x, y: frame.top }, Spot { x, y: frame.bottom })
+}
+
+fn level(class: Str, y: F64) -> Html {
+  svg.line(class, Spot { x: frame.left, y }, Spot { x: frame.right, y })
+}
+
+fn Plot.draw_scales(self, found: Review) -> Html {
+  var parts = List<Html>()
+  profits = @across.ticks()
+  for profit in profits.values {
+    x = @across.pixel(profit)
+    parts.push(upright(if profit == 0.0 { "zero" } else { "grid" }, x))
+    words = found.currency.show_round(profit, profits.places)
+    parts.push(svg.text("tick middle", Spot { x, y: frame.bottom + 20.0 }, words))
+  }
+
+  rates = @up.ticks()
+  for rate in rates.values {
+    y = @up.pixel(rate)
+    parts.push(level(if rate == 0.0 { "zero" } else { "grid" }, y))
+    parts.push(
+      svg.text("tick end", Spot { x: frame.left - 8.0, y: y + 4.0 }, rate.to_fixed(rates.places))
+    )
+  }
+
+  below = Spot { x: (frame.left + frame.right) / 2.0, y: frame.bottom + 44.0 }
+  parts.push(svg.text("axis middle", below, "Profit per plate"))
+  beside = Spot { x: -(frame.top + frame.bottom) / 2.0, y: 32.0 }
+  parts.push(
+    "<g transform='rotate(-90)'>{svg.text("axis middle", beside, "Sales per day on the menu")}</g>\n"
+  )
+  Html.join(parts)
+}
+
+pub fn Plot.draw(self, found: Review) -> Html {
+  popular = "popular from {found.lines.popular_from.to_fixed(2)} a day"
+  profitable = "profitable from {found.currency.show(found.lines.profitable_from)}"
+  Html.join([
+    Html.join(
+      Quarter.all.map(quarter => svg.rectangle("quarter {quarter.name}", @area_of(quarter)))
+    ),
+    @draw_scales(found),
+    upright("divide", @crossing.x),
+    level("divide", @crossing.y),
+    svg.text("caption middle", Spot { x: @crossing.x, y: frame.top - 7.0 }, profitable),
+    svg.text("caption", Spot { x: frame.left + 8.0, y: @crossing.y - 7.0 }, popular),
+    Html.join(Quarter.all.map(quarter => draw_name(quarter))),
+  ])
+}

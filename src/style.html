@@ -1,0 +1,19 @@
+<style>
+svg { font-family: Helvetica, Arial, sans-serif; font-size: 13px; fill: #2b2622 }
+.page { fill: #fff }
+.middle { text-anchor: middle }
+.end { text-anchor: end }
+.heading { font-size: 26px; font-weight: bold }
+.axis { font-size: 14px; font-weight: bold }
+.tick, .caption, .note { fill: #5f5852 }
+.caption, .advice { font-size: 12px }
+.name { font-size: 19px; font-weight: bold }
+.star { fill: #12805c }
+.workhorse { fill: #b86e00 }
+.puzzle { fill: #2f6bbf }
+.dog { fill: #b5384d }
+.quarter { fill-opacity: 0.07 }
+.grid { stroke: #fff }
+.zero { stroke: #b9b2ab }
+.divide { stroke: #5f5852; stroke-width: 1.5 }
+</style>
