@@ -1,5 +1,6 @@
 // Puts the parts of the picture together, from back to front.
 import markup
+import ./bubbles
 import ./plot { frame }
 import ./review { Review }
 import ./svg { Area, Spot }
@@ -10,12 +11,14 @@ const width = 1200.0
 
 pub fn as_svg(found: Review) -> Text {
   scales = plot.of(found)
+  dishes = bubbles.of(found, scales)
   height = frame.bottom + 70.0
   parts = [
     svg.rectangle("page", Area { left: 0.0, top: 0.0, right: width, bottom: height }),
     svg.text("heading", Spot { x: frame.left, y: 42.0 }, heading),
     svg.text("note", Spot { x: frame.left, y: 64.0 }, found.period()),
     scales.draw(found),
+    Html.join(dishes.map(bubble => bubble.draw(found))),
   ]
 
   picture: Html = """

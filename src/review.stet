@@ -75,6 +75,14 @@ pub fn Review.move_of(self, plate: Plate) -> Quarter? {
   if to == @quarter_of(plate) { none } else { to }
 }
 
+pub fn Review.describe(self, plate: Plate) -> Text {
+  [
+    "{@currency.show(plate.profit())} a plate",
+    "{plate.sales_per_day().to_fixed(2)} sold a day",
+    "{plate.grill_minutes_per_day().to_fixed(1)} grill minutes a day",
+  ].join(", ")
+}
+
 pub fn Review.period(self) -> Text {
   "{@open_days.size.with_noun("open day", "open days")}, {@open_days[0]} to {@open_days[@open_days.size - 1]}"
 }

@@ -8,12 +8,14 @@ svg { font-family: Helvetica, Arial, sans-serif; font-size: 13px; fill: #2b2622 
 .tick, .caption, .note { fill: #5f5852 }
 .caption, .advice { font-size: 12px }
 .name { font-size: 19px; font-weight: bold }
-.star { fill: #12805c }
-.workhorse { fill: #b86e00 }
-.puzzle { fill: #2f6bbf }
-.dog { fill: #b5384d }
+.star { fill: #12805c; color: #12805c }
+.workhorse { fill: #b86e00; color: #b86e00 }
+.puzzle { fill: #2f6bbf; color: #2f6bbf }
+.dog { fill: #b5384d; color: #b5384d }
 .quarter { fill-opacity: 0.07 }
 .grid { stroke: #fff }
 .zero { stroke: #b9b2ab }
 .divide { stroke: #5f5852; stroke-width: 1.5 }
+.bubble { fill-opacity: 0.45; stroke: currentColor }
+.mark { stroke: #2b2622; stroke-width: 1.5 }
 </style>

@@ -1,0 +1,77 @@
+// These tests read the finished SVG, since that's what the owner sees.
+import ./review { Plate }
+import ./samples { Sample, between, groups, number, plain, review_of }
+
+fn plate_in(group: Str, found: Review) -> Plate {
+  name = between(group, "<title>", ":")
+  found.plates.first_where(plate => plate.name == name) else panic("there's no such dish")
+}
+
+fn grill_time(plate: Plate) -> F64 {
+  F64(plate.grill_seconds * plate.tally.plates) / F64(plate.tally.days)
+}
+
+// Returns where the lines between the quarters meet.
+fn crossing_in(picture: Str) -> Spot {
+  lines = picture.split_text("<line class='divide'").list()
+  Spot { x: number(lines[1], "x1"), y: number(lines[2], "y1") }
+}
+
+test "a bubble's area is proportional to its grill time" (first: Sample, others: List<Sample>) {
+  found = review_of(first, others)
+  drawn = groups(as_svg(found), "dish")
+  (most_time, most_area) = (grill_time(plate_in(drawn[0], found)), number(drawn[0], "r").powi(2))
+  expect (most_area > 0.0) == found.plates.any(plate => grill_time(plate) > 0.0)
+  for group in drawn {
+    expected = grill_time(plate_in(group, found)) * most_area
+    expect (number(group, "r").powi(2) * most_time - expected).abs() <= expected * 1e-12
+  }
+}
+
+test "every dish is drawn whole, over any larger one, and marked if it's tiny" (
+  first: Sample,
+  others: List<Sample>,
+) {
+  found = review_of(first, others)
+  drawn = groups(as_svg(found), "dish")
+  expect drawn.map(group => plate_in(group, found).name).sorted()
+    == found.plates.map(plate => plate.name).sorted()
+  expect drawn.map(group => -number(group, "r")).is_sorted()
+  for group in drawn {
+    (x, y, radius) = (number(group, "cx"), number(group, "cy"), number(group, "r"))
+    expect frame.left < x - radius and x + radius < frame.right
+    expect frame.top < y - radius and y + radius < frame.bottom
+    expect group.count("class='mark'") == if radius < 4.0 { 4 } else { 0 }
+  }
+}
+
+test "a bubble is on its quarter's side of both lines" (first: Sample, others: List<Sample>) {
+  found = review_of(first, others)
+  picture = as_svg(found)
+  crossing = crossing_in(picture)
+  for group in groups(picture, "dish") {
+    quarter = found.quarter_of(plate_in(group, found))
+    (x, y) = (number(group, "cx"), number(group, "cy"))
+    expect group.starts_with(" {quarter.name}'")
+    expect if quarter.is_profitable { x >= crossing.x } else { x <= crossing.x }
+    expect if quarter.is_popular { y <= crossing.y } else { y >= crossing.y }
+  }
+}
+
+test "a bubble lines up with the scales" {
+  picture = as_svg(review_of(Sample { ..plain, plates: 39 }, [
+    Sample { ..plain, price: 700, plates: 60, days: 3 },
+  ]))
+  second = groups(picture, "dish")[1]
+  expect picture.contains(
+    "<text class='tick middle' x='{between(second, "cx='", "'")}' y='816.00'>4<"
+  )
+  expect picture.contains("y='{svg.px(number(second, "cy") + 4.0)}'>20<")
+}
+
+test "a dish's name can't break the picture" {
+  var found = review_of(plain, [])
+  found.plates[0].name = "</title><b> & \u{1}"
+  picture = as_svg(found)
+  expect picture.contains("&lt;b&gt; &amp; \u{fffd}") and not picture.contains("<b>")
+}
