@@ -33,10 +33,11 @@ pub fn round_number_at_most(limit: F64) -> RoundNumber {
 
 pub data Ticks { values: List<F64>, places: Size }
 
-pub fn Axis.ticks(self) -> Ticks {
+// The ticks run from the low end as far as `last_pixel`.
+pub fn Axis.ticks(self, last_pixel: F64) -> Ticks {
   step = round_number_at_most((@high - @low) / 4.0)
   first = (@low / step.value()).ceil().to_int() else panic("0 is on the axis")
-  last = (@high / step.value()).floor().to_int() else panic("0 is on the axis")
+  last = (@value(last_pixel) / step.value()).floor().to_int() else panic("0 is on the axis")
   Ticks {
     values: List.filled_by(last - first + 1, at => F64(first + at) * step.value()),
     places: step.places(),

@@ -13,6 +13,8 @@ const side_margin = 64.0
 const top_margin = 100.0
 const bottom_margin = 54.0
 
+const below_names = frame.top + 52.0
+
 // `crossing` is where the lines between the quarters meet.
 pub data Plot { across: Axis, up: Axis, crossing: Spot }
 
@@ -103,15 +105,21 @@ fn level(class: Str, y: F64) -> Html {
 
 fn Plot.draw_scales(self, found: Review) -> Html {
   var parts = List<Html>()
-  profits = @across.ticks()
+  profits = @across.ticks(frame.right)
   for profit in profits.values {
     x = @across.pixel(profit)
-    parts.push(upright(if profit == 0.0 { "zero" } else { "grid" }, x))
+    parts.push(
+      if profit == 0.0 {
+        svg.line("zero", Spot { x, y: below_names }, @spot(0.0, 0.0))
+      } else {
+        upright("grid", x)
+      }
+    )
     words = found.currency.show_round(profit, profits.places)
     parts.push(svg.text("tick middle", Spot { x, y: frame.bottom + 20.0 }, words))
   }
 
-  rates = @up.ticks()
+  rates = @up.ticks(below_names)
   for rate in rates.values {
     y = @up.pixel(rate)
     parts.push(level(if rate == 0.0 { "zero" } else { "grid" }, y))
