@@ -1,6 +1,7 @@
 // Puts the parts of the picture together, from back to front.
 import markup
 import ./bubbles
+import ./curves
 import ./plot { frame }
 import ./review { Review }
 import ./svg { Area, Spot }
@@ -18,6 +19,7 @@ pub fn as_svg(found: Review) -> Text {
     svg.text("heading", Spot { x: frame.left, y: 42.0 }, heading),
     svg.text("note", Spot { x: frame.left, y: 64.0 }, found.period()),
     scales.draw(found),
+    curves.draw(scales, found.currency),
     Html.join(dishes.map(bubble => bubble.draw(found))),
   ]
 

@@ -75,3 +75,26 @@ test "a dish's name can't break the picture" {
   picture = as_svg(found)
   expect picture.contains("&lt;b&gt; &amp; \u{fffd}") and not picture.contains("<b>")
 }
+
+test "every point of a curve earns the daily profit on its label" (
+  first: Sample,
+  others: List<Sample>,
+) {
+  found = review_of(first, others)
+  scales = plot.of(found)
+  drawn = groups(as_svg(found), "curve")
+  expect drawn.size >= 2
+  for curve in drawn {
+    level =
+      between(curve.cut_text("<text").1 else "", ">", "<").to_float() else panic("it has a label")
+    for point in between(curve, "points='", "'").words() {
+      [some(x), some(y)] =
+        point.split(',').map(part => part.to_float()) else panic("that's not a point")
+      expect frame.left <= x <= frame.right and frame.top <= y <= frame.bottom
+
+      // A position is written to a hundredth of a pixel.
+      expect scales.across.value(x - 0.01) * scales.up.value(y + 0.01) <= level
+      expect scales.across.value(x + 0.01) * scales.up.value(y - 0.01) >= level
+    }
+  }
+}

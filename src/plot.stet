@@ -13,7 +13,7 @@ const side_margin = 64.0
 const top_margin = 100.0
 const bottom_margin = 54.0
 
-const below_names = frame.top + 52.0
+pub const below_names = frame.top + 52.0
 
 // `crossing` is where the lines between the quarters meet.
 pub data Plot { across: Axis, up: Axis, crossing: Spot }
