@@ -1,5 +1,6 @@
 // Puts the parts of the picture together, from back to front.
 import markup
+import ./arrows
 import ./bubbles
 import ./curves
 import ./plot { frame }
@@ -10,9 +11,14 @@ const style: Html = embed "style.html"
 const heading = "Which dishes earn their place on the grill?"
 const width = 1200.0
 
+// An arrow could hide a bubble below this radius, so those are drawn last of all.
+const small_radius = 14.0
+
 pub fn as_svg(found: Review) -> Text {
   scales = plot.of(found)
   dishes = bubbles.of(found, scales)
+  moves = arrows.of(found, scales, dishes)
+  first_small = dishes.partition_point(bubble => bubble.radius >= small_radius)
   height = frame.bottom + 70.0
   parts = [
     svg.rectangle("page", Area { left: 0.0, top: 0.0, right: width, bottom: height }),
@@ -20,7 +26,9 @@ pub fn as_svg(found: Review) -> Text {
     svg.text("note", Spot { x: frame.left, y: 64.0 }, found.period()),
     scales.draw(found),
     curves.draw(scales, found.currency),
-    Html.join(dishes.map(bubble => bubble.draw(found))),
+    Html.join(dishes[..first_small].map(bubble => bubble.draw(found))),
+    Html.join(moves.map(arrow => arrow.draw())),
+    Html.join(dishes[first_small..].map(bubble => bubble.draw(found))),
   ]
 
   picture: Html = """

@@ -98,3 +98,35 @@ test "every point of a curve earns the daily profit on its label" (
     }
   }
 }
+
+test "a dish has an arrow exactly when it would cross the line" (
+  first: Sample,
+  others: List<Sample>,
+) {
+  found = review_of(first, others)
+  picture = as_svg(found)
+  (drawn, scales, line) = (groups(picture, "arrow"), plot.of(found), found.lines.profitable_from)
+  for bubble in groups(picture, "dish") {
+    plate = plate_in(bubble, found)
+    (before, after) = (plate.price - plate.cost, plate.price - plate.new_cost)
+    own = drawn.filter(arrow => arrow.contains("<title>{plate.name}<"))
+    expect own.size == if min(before, after) < line <= max(before, after) { 1 } else { 0 }
+    for arrow in own {
+      expect (number(arrow, "x1"), number(arrow, "y1"))
+        == (number(bubble, "cx"), number(bubble, "cy"))
+      xs = between(arrow, "points='", "'")
+        .words()
+        .map(point => point.cut(',').0.to_float() else panic("that's not a point"))
+      expect (xs[0] - scales.across.pixel(F64(after) / 100.0)).abs() <= 0.01
+      expect frame.left < xs[0] < frame.right
+      expect (xs[0] > xs[1]) == (after > before)
+    }
+  }
+}
+
+test "an arrow goes over a large bubble, and under a small one" {
+  small = Sample { ..plain, grill_seconds: 1 }
+  picture = as_svg(review_of(Sample { ..plain, new_cost: 301 }, [small]))
+  order = picture.split_text("<g class='").list()[1..].map(group => Text(group.first_bytes(5)))
+  expect order.last_items(3) == ["dish ", "arrow", "dish "]
+}

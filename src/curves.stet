@@ -3,7 +3,7 @@ import markup
 import ./axis { RoundNumber }
 import ./money { Currency }
 import ./plot { Plot, frame }
-import ./svg { Spot, px }
+import ./svg { Spot }
 
 // The curves are labeled where they leave the frame on the right, and crowd together toward the
 // bottom. This is the least room between two labels.
@@ -39,7 +39,7 @@ fn spots_along(level: RoundNumber, scales: Plot) -> List<Spot> {
 pub fn draw(scales: Plot, currency: Currency) -> Html {
   var parts = List<Html>()
   for at, level in levels(scales) {
-    points = spots_along(level, scales).map(spot => "{px(spot.x)},{px(spot.y)}").join(" ")
+    points = svg.points(spots_along(level, scales))
     beside = right_end(level, scales).moved(6.0, 4.0)
     label = svg.text("level", beside, currency.show_round(level.value(), level.places()))
     parts.push("<g class='curve'><polyline points='{points}'/>{label}</g>\n")

@@ -19,6 +19,7 @@ svg { font-family: Helvetica, Arial, sans-serif; font-size: 13px; fill: #2b2622 
 .curve polyline { fill: none; stroke: #8a7fa8; stroke-dasharray: 5 4 }
 .level { fill: #665a8a; font-size: 12px }
 .lead { font-weight: bold }
+.shaft { stroke: #2b2622; stroke-width: 2 }
 .bubble { fill-opacity: 0.45; stroke: currentColor }
 .mark { stroke: #2b2622; stroke-width: 1.5 }
 </style>

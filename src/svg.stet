@@ -11,7 +11,9 @@ pub data Area { left: F64, top: F64, right: F64, bottom: F64 }
 
 pub fn px(length: F64) -> Text { length.to_fixed(2) }
 
-// `class` names a rule in chart.css.
+pub fn points(spots: [Spot]) -> Text { spots.map(spot => "{px(spot.x)},{px(spot.y)}").join(" ") }
+
+// `class` names a rule in style.html.
 pub fn line(class: Str, from: Spot, to: Spot) -> Html {
   "<line class='{class}' x1='{px(from.x)}' y1='{px(from.y)}' x2='{px(to.x)}' y2='{px(to.y)}'/>\n"
 }

@@ -1,0 +1,35 @@
+// Arrows for the dishes that new prices would move to another quarter. Sales are taken to stay the
+// same, so an arrow is always level.
+import markup
+import ./bubbles { Bubble }
+import ./plot { Plot }
+import ./review { Review }
+import ./svg { Spot }
+
+const head_length = 10.0
+const head_half_width = 5.0
+
+// It runs from the middle of the dish's bubble to where that would be.
+pub data Arrow { dish: Text, tail: Spot, tip: Spot, is_gain: Bool }
+
+pub fn of(found: Review, scales: Plot, dishes: [Bubble]) -> List<Arrow> {
+  dishes.filter(bubble => found.move_of(bubble.plate) is not none).map(bubble => Arrow {
+    dish: bubble.plate.name,
+    tail: bubble.center,
+    tip: Spot {
+      ..bubble.center,
+      x: scales.across.pixel(found.currency.amount(bubble.plate.new_profit())),
+    },
+    is_gain: bubble.plate.new_profit() > bubble.plate.profit(),
+  })
+}
+
+// The head is always full size, so that a move of one coin can still be seen.
+pub fn Arrow.draw(self) -> Html {
+  back = if @is_gain { -1.0 } else { 1.0 }
+  neck = @tip.moved(back * head_length, 0.0)
+  shaft_end = @tip.moved(back * min(head_length, (@tip.x - @tail.x).abs()), 0.0)
+  corners = [@tip, neck.moved(0.0, head_half_width), neck.moved(0.0, -head_half_width)]
+  points = svg.points(corners)
+  "<g class='arrow'><title>{@dish}</title>{svg.line("shaft", @tail, shaft_end)}<polygon points='{points}'/></g>\n"
+}
