@@ -2,9 +2,10 @@
 // same, so an arrow is always level.
 import markup
 import ./bubbles { Bubble }
+import ./geometry { Spot }
 import ./plot { Plot }
 import ./review { Review }
-import ./svg { Spot }
+import ./svg
 
 const head_length = 10.0
 const head_half_width = 5.0

@@ -1,8 +1,9 @@
 // A bubble for each dish, whose area is its grill time.
 import markup
+import ./geometry { Spot }
 import ./plot { Plot }
 import ./review { Plate, Review }
-import ./svg { Spot, px }
+import ./svg { px }
 
 pub const largest_radius = 52.0
 

@@ -3,9 +3,10 @@ import markup
 import ./arrows
 import ./bubbles
 import ./curves
+import ./geometry { Area, Spot }
 import ./plot { frame }
 import ./review { Review }
-import ./svg { Area, Spot }
+import ./svg
 
 const style: Html = embed "style.html"
 const heading = "Which dishes earn their place on the grill?"

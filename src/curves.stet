@@ -1,9 +1,10 @@
 // Curves of equal daily profit, along which profit per plate times sales per day is constant.
 import markup
 import ./axis { RoundNumber }
+import ./geometry { Spot }
 import ./money { Currency }
 import ./plot { Plot, frame }
-import ./svg { Spot }
+import ./svg
 
 // The curves are labeled where they leave the frame on the right, and crowd together toward the
 // bottom. This is the least room between two labels.

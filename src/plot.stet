@@ -1,9 +1,10 @@
 // The chart's scales and its background: profit per plate runs across, and sales per day up.
 import markup
 import ./axis { Axis }
+import ./geometry { Area, Spot }
 import ./quarters { Quarter }
 import ./review { Review }
-import ./svg { Area, Spot }
+import ./svg
 
 pub const frame = Area { left: 84.0, top: 96.0, right: 1104.0, bottom: 796.0 }
 

@@ -1,13 +1,6 @@
-// Positions in the picture, and the shapes that all its parts are drawn with.
+// The shapes that all the parts of the picture are drawn with.
 import markup
-
-pub data Spot { x: F64, y: F64 }
-
-pub fn Spot.moved(self, across: F64, down: F64, times: F64 = 1.0) -> Spot {
-  Spot { x: @x + across * times, y: @y + down * times }
-}
-
-pub data Area { left: F64, top: F64, right: F64, bottom: F64 }
+import ./geometry { Area, Spot }
 
 pub fn px(length: F64) -> Text { length.to_fixed(2) }
 
