@@ -2,7 +2,7 @@
 // same, so an arrow is always level.
 import markup
 import ./bubbles { Bubble }
-import ./geometry { Spot }
+import ./geometry { Area, Segment, Spot }
 import ./plot { Plot }
 import ./review { Review }
 import ./svg
@@ -23,6 +23,10 @@ pub fn of(found: Review, scales: Plot, dishes: [Bubble]) -> List<Arrow> {
     },
     is_gain: bubble.plate.new_profit() > bubble.plate.profit(),
   })
+}
+
+pub fn Arrow.extent(self) -> Area {
+  Segment { from: @tail, to: @tip }.bounds().grown(head_half_width)
 }
 
 // The head is always full size, so that a move of one coin can still be seen.

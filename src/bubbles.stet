@@ -1,6 +1,6 @@
 // A bubble for each dish, whose area is its grill time.
 import markup
-import ./geometry { Spot }
+import ./geometry { Disc, Spot }
 import ./plot { Plot }
 import ./review { Plate, Review }
 import ./svg { px }
@@ -34,6 +34,11 @@ pub fn of(found: Review, scales: Plot) -> List<Bubble> {
       radius: radius_for(plate.grill_minutes_per_day().to_float(), most),
     })
     .sorted_by(bubble => -bubble.radius)
+}
+
+// The bubble together with its marks, if it has any.
+pub fn Bubble.extent(self) -> Disc {
+  Disc { center: @center, radius: if @radius < tiny_radius { marks_radius } else { @radius } }
 }
 
 // The radius is written in full, since rounding it would distort the smallest areas.

@@ -20,6 +20,14 @@ pub fn as_svg(found: Review) -> Text {
   dishes = bubbles.of(found, scales)
   moves = arrows.of(found, scales, dishes)
   first_small = dishes.partition_point(bubble => bubble.radius >= small_radius)
+
+  var board = scales.board(found)
+  board.discs = dishes.map(bubble => bubble.extent())
+  board.reserved += moves.map(arrow => arrow.extent())
+
+  // The smallest bubbles are the easiest to overlook, so they choose first.
+  for bubble in reverse dishes { _ = board.add_label(bubble.plate.name, bubble.extent()) }
+
   height = frame.bottom + 70.0
   parts = [
     svg.rectangle("page", Area { left: 0.0, top: 0.0, right: width, bottom: height }),
@@ -27,6 +35,7 @@ pub fn as_svg(found: Review) -> Text {
     svg.text("note", Spot { x: frame.left, y: 64.0 }, found.period()),
     scales.draw(found),
     curves.draw(scales, found.currency),
+    Html.join(board.labels.map(label => label.draw())),
     Html.join(dishes[..first_small].map(bubble => bubble.draw(found))),
     Html.join(moves.map(arrow => arrow.draw())),
     Html.join(dishes[first_small..].map(bubble => bubble.draw(found))),

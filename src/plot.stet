@@ -1,7 +1,8 @@
 // The chart's scales and its background: profit per plate runs across, and sales per day up.
 import markup
 import ./axis { Axis }
-import ./geometry { Area, Spot }
+import ./geometry { Area, Segment, Spot }
+import ./labels { Board }
 import ./quarters { Quarter }
 import ./review { Review }
 import ./svg
@@ -81,7 +82,7 @@ table advice(quarter: Quarter) -> Str {
 }
 
 // The outer corner of a quarter, where its name goes.
-pub fn name_area(quarter: Quarter) -> Area {
+fn name_area(quarter: Quarter) -> Area {
   left = if quarter.is_profitable { frame.right - 204.0 } else { frame.left + 12.0 }
   top = if quarter.is_popular { frame.top + 8.0 } else { frame.bottom - 46.0 }
   Area { left, top, right: left + 192.0, bottom: top + 38.0 }
@@ -96,12 +97,12 @@ fn draw_name(quarter: Quarter) -> Html {
   ])
 }
 
-fn upright(class: Str, x: F64) -> Html {
-  svg.line(class, Spot { x, y: frame.top }, Spot { x, y: frame.bottom })
+fn upright(x: F64) -> Segment {
+  Segment { from: Spot { x, y: frame.top }, to: Spot { x, y: frame.bottom } }
 }
 
-fn level(class: Str, y: F64) -> Html {
-  svg.line(class, Spot { x: frame.left, y }, Spot { x: frame.right, y })
+fn level(y: F64) -> Segment {
+  Segment { from: Spot { x: frame.left, y }, to: Spot { x: frame.right, y } }
 }
 
 fn Plot.draw_scales(self, found: Review) -> Html {
@@ -113,7 +114,7 @@ fn Plot.draw_scales(self, found: Review) -> Html {
       if profit == 0.0 {
         svg.line("zero", Spot { x, y: below_names }, @spot(0.0, 0.0))
       } else {
-        upright("grid", x)
+        svg.segment("grid", upright(x))
       }
     )
     words = found.currency.show_round(profit, profits.places)
@@ -123,7 +124,7 @@ fn Plot.draw_scales(self, found: Review) -> Html {
   rates = @up.ticks(below_names)
   for rate in rates.values {
     y = @up.pixel(rate)
-    parts.push(level(if rate == 0.0 { "zero" } else { "grid" }, y))
+    parts.push(svg.segment(if rate == 0.0 { "zero" } else { "grid" }, level(y)))
     parts.push(
       svg.text("tick end", Spot { x: frame.left - 8.0, y: y + 4.0 }, rate.to_fixed(rates.places))
     )
@@ -138,18 +139,35 @@ fn Plot.draw_scales(self, found: Review) -> Html {
   Html.join(parts)
 }
 
+fn popular_caption(found: Review) -> Text {
+  "popular from {found.lines.popular_from.to_fixed(2)} a day"
+}
+
+fn Plot.caption_spot(self) -> Spot { Spot { x: frame.left + 8.0, y: @crossing.y - 7.0 } }
+
+// Returns the background, as the dishes' labels have to find it.
+pub fn Plot.board(self, found: Review) -> Board {
+  caption_end = @caption_spot().moved(labels.width_of(popular_caption(found)), -12.0)
+  caption = Segment { from: @caption_spot(), to: caption_end }.bounds()
+  Board {
+    frame,
+    discs: [],
+    reserved: Quarter.all.map(quarter => name_area(quarter)) + [caption],
+    divides: [upright(@crossing.x), level(@crossing.y)],
+  }
+}
+
 pub fn Plot.draw(self, found: Review) -> Html {
-  popular = "popular from {found.lines.popular_from.to_fixed(2)} a day"
   profitable = "profitable from {found.currency.show(found.lines.profitable_from)}"
   Html.join([
     Html.join(
       Quarter.all.map(quarter => svg.rectangle("quarter {quarter.name}", @area_of(quarter)))
     ),
     @draw_scales(found),
-    upright("divide", @crossing.x),
-    level("divide", @crossing.y),
+    svg.segment("divide", upright(@crossing.x)),
+    svg.segment("divide", level(@crossing.y)),
     svg.text("caption middle", Spot { x: @crossing.x, y: frame.top - 7.0 }, profitable),
-    svg.text("caption", Spot { x: frame.left + 8.0, y: @crossing.y - 7.0 }, popular),
+    svg.text("caption", @caption_spot(), popular_caption(found)),
     Html.join(Quarter.all.map(quarter => draw_name(quarter))),
   ])
 }

@@ -1,6 +1,6 @@
 // The shapes that all the parts of the picture are drawn with.
 import markup
-import ./geometry { Area, Spot }
+import ./geometry { Area, Segment, Spot }
 
 pub fn px(length: F64) -> Text { length.to_fixed(2) }
 
@@ -10,6 +10,8 @@ pub fn points(spots: [Spot]) -> Text { spots.map(spot => "{px(spot.x)},{px(spot.
 pub fn line(class: Str, from: Spot, to: Spot) -> Html {
   "<line class='{class}' x1='{px(from.x)}' y1='{px(from.y)}' x2='{px(to.x)}' y2='{px(to.y)}'/>\n"
 }
+
+pub fn segment(class: Str, ends: Segment) -> Html { line(class, ends.from, ends.to) }
 
 pub fn rectangle(class: Str, area: Area) -> Html {
   (width, height) = (area.right - area.left, area.bottom - area.top)

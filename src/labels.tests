@@ -1,0 +1,37 @@
+const page = Area { left: 0.0, top: 0.0, right: 400.0, bottom: 400.0 }
+
+fn board_with(discs: [Disc]) -> Board { Board { frame: page, discs, reserved: [], divides: [] } }
+
+fn disc_at(x: F64, y: F64, radius: F64) -> Disc { Disc { center: Spot { x, y }, radius } }
+
+test "a label goes on the right, unless something's in the way" {
+  disc = disc_at(200.0, 200.0, 20.0)
+  var free = board_with([disc])
+  expect free.add_label("Wrap", disc) and free.labels[0].area.left == 228.0
+
+  var blocked = Board { ..board_with([disc]), reserved: [Area { ..page, left: 225.0 }] }
+  expect blocked.add_label("Wrap", disc) and blocked.labels[0].area.right == 172.0
+}
+
+test "a small bubble in the middle of a large one is labeled outside it" {
+  small = disc_at(200.0, 200.0, 2.0)
+  var board = board_with([disc_at(200.0, 200.0, 52.0), small])
+  expect board.add_label("Ayran", small) and board.labels[0].area.left > 252.0
+}
+
+test "a bubble with no room around it gets no label" {
+  small = disc_at(200.0, 200.0, 2.0)
+  var board = board_with([disc_at(200.0, 200.0, 190.0), small])
+  expect not board.add_label("Ayran", small) and board.labels.is_empty()
+}
+
+test "labels cover no bubble and no other label" (crowd: List<(u8, u8, u8)>) {
+  discs = crowd.map(((x, y, size)) => disc_at(F64(x) + 70.0, F64(y) + 70.0, F64(size) / 5.0))
+  var board = board_with(discs)
+  for disc in discs { _ = board.add_label("Adana kebab", disc) }
+  for at, label in board.labels {
+    expect page.contains(label.area)
+    expect not discs.any(disc => disc.overlaps(label.area))
+    expect not board.labels[..at].any(other => other.area.overlaps(label.area))
+  }
+}
