@@ -30,11 +30,15 @@ pub fn Arrow.extent(self) -> Area {
 }
 
 // The head is always full size, so that a move of one coin can still be seen.
-pub fn Arrow.draw(self) -> Html {
+pub fn Arrow.draw_shape(self) -> Html {
   back = if @is_gain { -1.0 } else { 1.0 }
   neck = @tip.moved(back * head_length, 0.0)
   shaft_end = @tip.moved(back * min(head_length, (@tip.x - @tail.x).abs()), 0.0)
   corners = [@tip, neck.moved(0.0, head_half_width), neck.moved(0.0, -head_half_width)]
   points = svg.points(corners)
-  "<g class='arrow'><title>{@dish}</title>{svg.line("shaft", @tail, shaft_end)}<polygon points='{points}'/></g>\n"
+  "{svg.line("shaft", @tail, shaft_end)}<polygon points='{points}'/>"
+}
+
+pub fn Arrow.draw(self) -> Html {
+  "<g class='arrow'><title>{@dish}</title>{@draw_shape()}</g>\n"
 }

@@ -4,8 +4,9 @@ import ./arrows
 import ./bubbles
 import ./curves
 import ./geometry { Area, Spot }
+import ./legend
 import ./plot { frame }
-import ./review { Review }
+import ./review { Plate, Review }
 import ./svg
 
 const style: Html = embed "style.html"
@@ -26,13 +27,18 @@ pub fn as_svg(found: Review) -> Text {
   board.reserved += moves.map(arrow => arrow.extent())
 
   // The smallest bubbles are the easiest to overlook, so they choose first.
-  for bubble in reverse dishes { _ = board.add_label(bubble.plate.name, bubble.extent()) }
+  var unlabeled = List<Plate>()
+  for bubble in reverse dishes {
+    if not board.add_label(bubble.plate.name, bubble.extent()) { unlabeled.push(bubble.plate) }
+  }
 
-  height = frame.bottom + 70.0
+  (notes, height) = legend.draw_notes(legend.notes(found, unlabeled))
   parts = [
     svg.rectangle("page", Area { left: 0.0, top: 0.0, right: width, bottom: height }),
     svg.text("heading", Spot { x: frame.left, y: 42.0 }, heading),
     svg.text("note", Spot { x: frame.left, y: 64.0 }, found.period()),
+    legend.draw_key(found),
+    notes,
     scales.draw(found),
     curves.draw(scales, found.currency),
     Html.join(board.labels.map(label => label.draw())),

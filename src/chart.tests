@@ -1,5 +1,4 @@
 // These tests read the finished SVG, since that's what the owner sees.
-import ./review { Plate }
 import ./samples { Sample, between, groups, number, plain, review_of }
 
 fn plate_in(group: Str, found: Review) -> Plate {
@@ -129,4 +128,34 @@ test "an arrow goes over a large bubble, and under a small one" {
   picture = as_svg(review_of(Sample { ..plain, new_cost: 301 }, [small]))
   order = picture.split_text("<g class='").list()[1..].map(group => Text(group.first_bytes(5)))
   expect order.last_items(3) == ["dish ", "arrow", "dish "]
+}
+
+test "the key's bubbles are to the same scale as the dishes'" {
+  picture = as_svg(review_of(Sample { ..plain, plates: 99, grill_seconds: 120 }, []))
+  dish_area = number(groups(picture, "dish")[0], "r").powi(2)
+  sizes = groups(picture, "size")
+  expect sizes.size == 3
+  for at, minutes in [100, 20, 5] {
+    expect sizes[at].contains(">{minutes} min<")
+    expect (number(sizes[at], "r").powi(2) / dish_area * 200.0 - F64(minutes)).abs() < 1e-9
+  }
+}
+
+test "in a crowd, each dish is named once, by a label or in the notes" {
+  found = review_of(plain, List.filled(60, plain))
+  picture = as_svg(found)
+  expect picture.contains("no room for a label")
+  for plate in found.plates {
+    expect picture.count(">{plate.name}</text>") + picture.count("'>{plate.name}: 6.00 a plate")
+      == 1
+  }
+}
+
+test "the notes say what the new prices would do" {
+  expect as_svg(review_of(plain, [])).contains(">No dish would change quarter<")
+
+  sinking = Sample { ..plain, cost: 800, new_cost: 901 }
+  picture = as_svg(review_of(Sample { ..plain, new_cost: 700 }, [sinking]))
+  expect picture.contains(">d0 would go from Star to Workhorse: 6.00 to 2.00 a plate<")
+  expect picture.contains(">d1 would begin to lose money: 1.00 to -0.01 a plate<")
 }

@@ -57,6 +57,13 @@ test "the chart names its quarters, and says where they divide" with scenarios {
   })
 }
 
+test "a dish that was never on the menu is noted, and isn't called a dog" with scenarios {
+  in_shop(() => {
+    picture = run_command("shop").stdout
+    expect picture.contains(">Quail</text>") and not picture.contains("<title>Quail")
+  })
+}
+
 // Returns the last two words of the rows for the wrap and the shish.
 fn moves_with_lamb_at(price: Str) -> List<Text> {
   write_file("new.csv", "ingredient,pack,price\nLamb,1 kg,{price}")

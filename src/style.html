@@ -12,11 +12,12 @@ svg { font-family: Helvetica, Arial, sans-serif; font-size: 13px; fill: #2b2622 
 .workhorse { fill: #b86e00; color: #b86e00 }
 .puzzle { fill: #2f6bbf; color: #2f6bbf }
 .dog { fill: #b5384d; color: #b5384d }
+.size .bubble { fill: #a39b93; color: #7d756d }
 .quarter { fill-opacity: 0.07 }
 .grid { stroke: #fff }
 .zero { stroke: #b9b2ab }
 .divide { stroke: #5f5852; stroke-width: 1.5 }
-.curve polyline { fill: none; stroke: #8a7fa8; stroke-dasharray: 5 4 }
+.curve polyline, .dashed { fill: none; stroke: #8a7fa8; stroke-dasharray: 5 4 }
 .level { fill: #665a8a; font-size: 12px }
 .lead { font-weight: bold }
 .shaft { stroke: #2b2622; stroke-width: 2 }

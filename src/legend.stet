@@ -1,0 +1,112 @@
+// The key and the notes under the chart.
+import markup
+import ./arrows { Arrow }
+import ./axis
+import ./bubbles
+import ./geometry { Spot }
+import ./labels { shortened }
+import ./plot { frame }
+import ./review { Plate, Review }
+import ./svg
+
+const key_middle = frame.bottom + 116.0
+const notes_top = key_middle + 58.0
+const line_height = 19.0
+
+// Draws three bubbles of round sizes, to the chart's own scale.
+fn draw_sizes(most_minutes: F64) -> Html {
+  var parts = List<Html>(), x = frame.left
+  parts.push(svg.text("lead", Spot { x, y: key_middle - 46.0 }, "Area is grill time per day"))
+  var size = axis.round_number_at_most(most_minutes / 2.0)
+  for _ in 0..3 {
+    radius = bubbles.radius_for(size.value(), most_minutes)
+    words = "{size.value().to_fixed(size.places())} min"
+    caption = svg.text("note", Spot { x: x + 2.0 * radius + 7.0, y: key_middle + 4.0 }, words)
+    parts.push(
+      "<g class='size'>{bubbles.draw_shape(Spot { x: x + radius, y: key_middle }, radius)}{caption}</g>\n"
+    )
+    x += 2.0 * radius + labels.width_of(words) + 28.0
+    size = size.smaller().smaller()
+  }
+
+  Html.join(parts)
+}
+
+pub fn draw_key(found: Review) -> Html {
+  first = Spot { x: 720.0, y: key_middle - 24.0 }
+  (second, third) = (first.moved(0.0, 24.0), first.moved(0.0, 48.0))
+  var parts: List<Html> = [
+    bubbles.draw_shape(first, 0.0),
+    svg.text("note", first.moved(28.0, 4.0), "Little or no grill time"),
+    svg.line("dashed", second.moved(-16.0, 0.0), second.moved(16.0, 0.0)),
+    svg.text("note", second.moved(28.0, 4.0), "Dishes on one curve make the same profit per day"),
+  ]
+
+  if found.has_new_prices {
+    parts.push(
+      Arrow {
+        dish: "",
+        tail: third.moved(16.0, 0.0),
+        tip: third.moved(-16.0, 0.0),
+        is_gain: false,
+      }.draw_shape()
+    )
+    parts.push(
+      svg.text("note", third.moved(28.0, 4.0), "New prices would move it to another quarter")
+    )
+  }
+
+  most_minutes = bubbles.most_grill_minutes(found)
+  if most_minutes > 0.0 { parts.push(draw_sizes(most_minutes)) }
+  Html.join(parts)
+}
+
+pub data Note { heading: Text, lines: List<Text> }
+
+// Says what the new prices would do to a dish, if it would change quarter or begin to lose money.
+fn price_news(found: Review, plate: Plate) -> Text? {
+  change =
+    "{found.currency.show(plate.profit())} to {found.currency.show(plate.new_profit())} a plate"
+  outcome = if found.move_of(plate) is some(to) {
+    "would go from {found.quarter_of(plate).title} to {to.title}"
+  } else if plate.new_profit() < 0 <= plate.profit() {
+    "would begin to lose money"
+  } else {
+    return none
+  }
+
+  "{shortened(plate.name)} {outcome}: {change}"
+}
+
+pub fn notes(found: Review, unlabeled: [Plate]) -> List<Note> {
+  var news = found.plates.filter_map(plate => price_news(found, plate))
+  if found.has_new_prices and news.is_empty() { news.push("No dish would change quarter") }
+  [
+    Note { heading: "At the new prices", lines: news },
+    Note {
+      heading: "On the chart, with no room for a label",
+      lines: unlabeled.map(plate => "{shortened(plate.name)}: {found.describe(plate)}"),
+    },
+    Note {
+      heading: "Not judged, since not on the menu on any open day",
+      lines: found.unjudged.map(name => shortened(name)),
+    },
+  ].filter(note => not note.lines.is_empty())
+}
+
+// Returns the notes, and how far down the picture they end.
+pub fn draw_notes(all: [Note]) -> (Html, F64) {
+  var parts = List<Html>(), y = notes_top
+  for note in all {
+    y += line_height / 2.0
+    parts.push(svg.text("lead", Spot { x: frame.left, y }, note.heading))
+    for line in note.lines {
+      y += line_height
+      parts.push(svg.text("note", Spot { x: frame.left, y }, line))
+    }
+
+    y += line_height
+  }
+
+  (Html.join(parts), y)
+}
