@@ -106,3 +106,23 @@ test "a missing file or a wrong option exits with 2" with scenarios {
     expect run_command("shop --coin 0").exit_code == 2
   })
 }
+
+test "a damaged file is charted or refused, and never crashes the command" (
+  file: u8,
+  position: u8,
+  byte: u8?,
+) with scenarios {
+  (path, contents) = small_shop[Int(file) % small_shop.size]
+  var damaged = copy contents
+  at = Int(position) % damaged.size
+  if byte is some(other) { damaged[at] = other } else { damaged.truncate(at) }
+  in_shop(() => {
+    write_file(path, damaged)
+    ran = run_command("shop --new-prices dear.csv")
+    if damaged.utf8() is none {
+      expect ran.exit_code == 2
+    } else {
+      expect ran.exit_code == if ran.stdout.is_empty() { 1 } else { 0 }
+    }
+  })
+}
