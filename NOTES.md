@@ -8,7 +8,7 @@ SPEC.md is a brief, so these were decided without the owner.
 - **Do the lines move with new prices?** No. They stay where today's prices put them, so a dish whose
   cost doesn't change never gets an arrow.
 - **What is "a boundary"?** A line between quarters. Crossing a curve, or falling from a small profit
-  into a loss within one quarter, gets no arrow.
+  into a loss within one quarter, gets no arrow, though a note under the chart reports the loss.
 - **Is "grill time used" per plate, per day or in all?** Per day on the menu, like sales, so that a
   seasonal dish compares fairly.
 - **Does a day count if the sales don't mention it at all?** No. The shop is taken to have been shut,
@@ -24,3 +24,18 @@ SPEC.md is a brief, so these were decided without the owner.
 5. A bubble's area is proportional to its grill time.
 6. No small bubble is hidden: every dish that was on the menu can be seen, however little grill it uses.
 7. A mistake in my files is pointed out, and never turns into a chart that looks right.
+
+## Other rules
+- Exactly half a coin rounds up.
+- A menu price has to be a whole number of coins. An ingredient's price may have any number of places.
+- Names match whatever their case, and spaces around a cell are ignored.
+- A sale on a day when the dish was off the menu is a mistake, unless it's of 0 plates. So are negative
+  numbers, a period in which nothing was sold, and a new price for something that had no old one.
+- Weight, volume and pieces are never converted into each other.
+- Only the first mistake is reported, and then nothing is written. `--out` never overwrites an input.
+- A dish that wasn't on the menu on any open day is listed, but isn't plotted or counted in the averages.
+- A bubble that's too small to notice keeps its true area, and gets four marks that point at it. A dish
+  with no grill time is just the marks.
+- A label is cut to 32 columns, and the bubble's tooltip has the whole name. A dish with no room for a
+  label is listed under the chart.
+- Curves are drawn at round amounts of daily profit, and not for losses.
