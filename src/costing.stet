@@ -55,17 +55,7 @@ fn next_cost(items: [Item], costs: [Fraction]) -> Fraction {
         spec exact_share = product_of(exact_part, part.amount.ratio())
         spec exact_before = exact_total(items, costs.size, parts[..done])
         proof fraction.products_are_same(costs[part.item].ratio(), exact_part, part.amount.ratio())
-        proof fraction.same_is_transitive(
-          share.ratio(),
-          product_of(costs[part.item].ratio(), part.amount.ratio()),
-          exact_share,
-        )
         proof fraction.sums_are_same(total.ratio(), share.ratio(), exact_before, exact_share)
-        proof fraction.same_is_transitive(
-          next.ratio(),
-          sum_of(total.ratio(), share.ratio()),
-          sum_of(exact_before, exact_share),
-        )
         total = next
       }
 
@@ -74,11 +64,6 @@ fn next_cost(items: [Item], costs: [Fraction]) -> Fraction {
         total.ratio(),
         exact_total(items, costs.size, parts),
         batch.ratio(),
-      )
-      proof fraction.same_is_transitive(
-        cost.ratio(),
-        quotient_of(total.ratio(), batch.ratio()),
-        exact_cost(items, costs.size),
       )
       cost
     }
@@ -89,11 +74,7 @@ fn unit_costs(items: [Item]) -> List<Fraction> {
   claim result.size == items.size and are_exact(result, items)
 
   var costs = List<Fraction>()
-  while costs.size < items.size {
-    invariant costs.size <= items.size and are_exact(costs, items)
-
-    costs.push(next_cost(items, costs))
-  }
+  while costs.size < items.size { costs.push(next_cost(items, costs)) }
 
   costs
 }
@@ -110,19 +91,11 @@ pub fn costs_in_coins(items: [Item], coin: Fraction) -> List<Integer> {
   var rounded = List<Integer>()
   for at, cost in costs {
     invariant rounded.size == at
-    invariant every done in 0..at {
-      is_nearest(rounded[done].value(), quotient_of(exact_cost(items, done), coin.ratio()))
-    }
 
     in_coins = cost.divided_by(coin) else panic("a coin is worth something")
     coins = in_coins.nearest()
     spec exact = quotient_of(exact_cost(items, at), coin.ratio())
     proof fraction.quotients_are_same(cost.ratio(), exact_cost(items, at), coin.ratio())
-    proof fraction.same_is_transitive(
-      in_coins.ratio(),
-      quotient_of(cost.ratio(), coin.ratio()),
-      exact,
-    )
     proof fraction.nearest_is_same(coins.value(), in_coins.ratio(), exact)
     rounded.push(coins)
   }

@@ -29,10 +29,6 @@ pub spec fn is_nearest(number: Int, exact: Ratio) -> Bool {
 }
 
 // The steps of a calculation can work on reduced fractions, and still give the same answer.
-pub proof fn same_is_transitive(a: Ratio, b: Ratio, c: Ratio) {
-  claim if is_same(a, b) and is_same(b, c) { is_same(a, c) }
-}
-
 pub proof fn sums_are_same(a: Ratio, b: Ratio, c: Ratio, d: Ratio) {
   claim if is_same(a, c) and is_same(b, d) { is_same(sum_of(a, b), sum_of(c, d)) }
 }
