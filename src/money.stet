@@ -6,7 +6,11 @@ pub type Coin = TenThousandths where it > 0, "has to be more than 0"
 
 pub data Currency { symbol: Text = "", coin: Coin = 0.01 }
 
-pub fn Currency.coin_value(self) -> Fraction { fraction.of(@coin.units, 10_000) }
+pub fn Currency.coin_value(self) -> Fraction {
+  claim fraction.is_same(result.ratio(), fraction.Ratio { top: @coin.units, bottom: 10_000 })
+
+  fraction.of(@coin.units, 10_000)
+}
 
 // The number of decimal places that it takes to write the coin.
 fn Currency.places(self) -> Size {
