@@ -47,7 +47,9 @@ pub fn draw_shape(center: Spot, radius: F64) -> Html {
   class = if radius < tiny_radius { "tiny" } else { "bubble" }
   var shape: Html = "<circle class='{class}' cx='{x}' cy='{y}' r='{r}'/>"
   if radius < tiny_radius {
-    for (across, down) in [(1.0, 0.0), (0.0, 1.0), (-1.0, 0.0), (0.0, -1.0)] {
+    // The marks slant, since level or upright ones could lie along an arrow or a dividing line.
+    slant = 0.5.sqrt()
+    for (across, down) in [(slant, slant), (-slant, slant), (-slant, -slant), (slant, -slant)] {
       shape.add(
         svg.line(
           "mark",

@@ -44,6 +44,31 @@ test "every dish is drawn whole, over any larger one, and marked if it's tiny" (
   }
 }
 
+test "a tiny bubble's marks are long enough to see, and slant toward it from four sides" {
+  tiny = Sample { ..plain, grill_seconds: each(0, 1, 5) }
+  group = groups(as_svg(review_of(Sample { ..plain, grill_seconds: 900 }, [tiny])), "dish")[1]
+  (x, y) = (number(group, "cx"), number(group, "cy"))
+  var sides = Set<(Bool, Bool)>()
+  for mark in group.split_text("<line class='mark'").list()[1..] {
+    inner = Spot { x: number(mark, "x1") - x, y: number(mark, "y1") - y }
+    outer = Spot { x: number(mark, "x2") - x, y: number(mark, "y2") - y }
+    expect number(group, "r") <= inner.x.hypot(inner.y) <= 5.0
+    expect (outer.x - inner.x).hypot(outer.y - inner.y) >= 4.5
+    expect (outer.x.abs() - outer.y.abs()).abs() <= 0.02
+    expect inner.x * outer.x > 0.0 and inner.y * outer.y > 0.0
+    _ = sides.add((outer.x > 0.0, outer.y > 0.0))
+  }
+
+  expect sides.size == 4
+}
+
+// test/visible.py judges the style by painting it, but is skipped where there's no browser.
+test "the style draws marks and outlines, and lets one bubble show through another" {
+  picture = as_svg(review_of(plain, []))
+  expect between(picture, "\n.mark \{ ", " }") == "stroke: #2b2622; stroke-width: 1.5"
+  expect between(picture, "\n.bubble \{ ", " }") == "fill-opacity: 0.45; stroke: currentColor"
+}
+
 test "a bubble is on its quarter's side of both lines" (first: Sample, others: List<Sample>) {
   found = review_of(first, others)
   picture = as_svg(found)

@@ -8,10 +8,10 @@ svg { font-family: Helvetica, Arial, sans-serif; font-size: 13px; fill: #2b2622 
 .tick, .caption, .note { fill: #5f5852 }
 .caption, .advice { font-size: 12px }
 .name { font-size: 19px; font-weight: bold }
-.star { fill: #12805c; color: #12805c }
-.workhorse { fill: #b86e00; color: #b86e00 }
-.puzzle { fill: #2f6bbf; color: #2f6bbf }
-.dog { fill: #b5384d; color: #b5384d }
+.star { fill: #12805c; color: #052b1e }
+.workhorse { fill: #b86e00; color: #452900 }
+.puzzle { fill: #2f6bbf; color: #0f2646 }
+.dog { fill: #b5384d; color: #44111a }
 .size .bubble { fill: #a39b93; color: #7d756d }
 .quarter { fill-opacity: 0.07 }
 .grid { stroke: #fff }
@@ -23,6 +23,7 @@ svg { font-family: Helvetica, Arial, sans-serif; font-size: 13px; fill: #2b2622 
 .shaft { stroke: #2b2622; stroke-width: 2 }
 .leader { stroke: #5f5852; stroke-width: 0.8 }
 .label text, .caption { stroke: #f8f7f6; stroke-width: 3; stroke-linejoin: round; paint-order: stroke }
+/* Enough bubbles in one place add up to solid fill, so an outline is much darker than its fill. */
 .bubble { fill-opacity: 0.45; stroke: currentColor }
 .mark { stroke: #2b2622; stroke-width: 1.5 }
 </style>

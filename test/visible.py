@@ -1,0 +1,124 @@
+#!/usr/bin/env python3
+# Has Chromium paint the charts of some awkward menus, with and without each dish, and checks that
+# every dish makes a difference that the eye would notice. The other tests read the SVG's text, so
+# they can't tell what its style or a neighbor hides.
+import base64, json, os, re, shutil, subprocess, sys
+import xml.etree.ElementTree as xml
+from collections import namedtuple
+
+SVG = "{http://www.w3.org/2000/svg}"
+xml.register_namespace("", SVG[1:-1])
+
+# A dish has to change this many square pixels, each by this much of 255 in red, green or blue.
+LEAST_AREA = 20
+STRONG, FAINT = 64, 32
+
+# A dish is given the grill time that makes about this radius, if the largest on its menu is 52.
+Dish = namedtuple("Dish", "name profit plates radius new_profit", defaults=[None])
+
+
+# Returns the chart of one day's sales. Each dish is bought ready for 20, and sells for more.
+def chart_of(dishes):
+    files = {
+        "menu.csv": ["dish,price,grill_seconds"] + [f"{d.name},{20 + d.profit},{round(1000 * d.radius**2 / max(d.plates, 1))}" for d in dishes],
+        "prices.csv": ["ingredient,pack,price"] + [f"{d.name},1,20" for d in dishes],
+        "new.csv": ["ingredient,pack,price"] + [f"{d.name},1,{20 + d.profit - d.new_profit}" for d in dishes if d.new_profit],
+        "recipes.csv": ["recipe,makes,ingredient,amount"],
+        "available.csv": ["dish,from,to,weekdays"] + [f"{d.name},,," for d in dishes],
+        "sales.csv": ["date,dish,plates"] + [f"2026-11-06,{d.name},{d.plates}" for d in dishes],
+    }
+    for name, lines in files.items():
+        with open(name, "w") as file:
+            file.write("\n".join(lines))
+    return subprocess.check_output([os.environ["PROGRAM"], ".", "--new-prices", "new.csv"], text=True)
+
+
+# Returns a case's title, its menu, the dishes to look for and how plainly they have to show.
+def cases():
+    corners = [Dish("Star", 9, 40, 52), Dish("Workhorse", 2, 40, 52), Dish("Puzzle", 9, 5, 52), Dish("Dog", 2, 5, 52)]
+    yield "four large bubbles", corners, corners, STRONG
+
+    # The drawing changes at 4 and at 14.
+    for radius in [0, 0.3, 3.9, 4.1, 13, 15]:
+        for large in corners:
+            small = large._replace(name="Small", radius=radius)
+            heap = [large._replace(name=f"Heap {n}") for n in range(8)]
+            yield f"radius {radius} inside a {large.name}", [small] + corners, [small], STRONG
+            yield f"radius {radius} on a heap of {large.name}s", [small] + corners + heap, [small], STRONG
+
+        small = Dish("Small", 5, 7, radius)
+        yield f"radius {radius} where the lines cross", [small, Dish("Large", 5, 13, 52)], [small], STRONG
+
+        small = Dish("Small", 3, 40, radius)
+        moving = [small, Dish("Large", 9, 40, 52, new_profit=3), Dish("Other", 9, 40, 30, new_profit=1)]
+        yield f"radius {radius} among arrows", moving, [small], STRONG
+        yield f"radius {radius} with its own arrow", [small._replace(new_profit=9)] + corners, [small], STRONG
+
+    unsold, loser = Dish("Unsold", 0, 0, 52), Dish("Loser", -15, 40, 0)
+    yield "no sales, and a loss", [unsold, loser] + corners, [unsold, loser], STRONG
+    yield "a menu of one salad", [loser], [loser], STRONG
+
+    # A bubble has to show through another that's just like it.
+    for large in corners:
+        twins = [large, large._replace(name="Twin")]
+        yield f"twin {large.name}s", corners + twins[1:], twins, FAINT
+
+
+# Returns two images of the square around a dish, with it and without it.
+def close_ups(chart, name):
+    root = xml.fromstring(chart)
+    [group] = [g for g in root.findall(SVG + "g") if g.findtext(SVG + "title", "").startswith(name + ":")]
+    x, y = (float(group.find(SVG + "circle").get(key)) for key in ["cx", "cy"])
+    assert 0 < x < float(root.get("width")) and 0 < y < float(root.get("height"))
+    root.attrib.update(viewBox=f"{x - 60} {y - 60} 120 120", width="360", height="360")
+    image = lambda: f"<img src='data:image/svg+xml;base64,{base64.b64encode(xml.tostring(root)).decode()}'>"
+    with_it = image()
+    root.remove(group)
+    return with_it + image()
+
+
+MEASURE = """
+function pixels(image) {
+  const canvas = new OffscreenCanvas(360, 360).getContext("2d", { willReadFrequently: true });
+  canvas.drawImage(image, 0, 0);
+  return canvas.getImageData(0, 0, 360, 360).data;
+}
+onload = () => {
+  const areas = contrasts.map((contrast, n) => {
+    const a = pixels(document.images[2 * n]), b = pixels(document.images[2 * n + 1]);
+    let changed = 0;
+    for (let at = 0; at < a.length; at += 4) {
+      if ([0, 1, 2].some(color => Math.abs(a[at + color] - b[at + color]) >= contrast)) changed++;
+    }
+    return changed / 9;
+  });
+  document.body.textContent = JSON.stringify(areas);
+};
+"""
+
+browser = next(filter(None, map(shutil.which, ["chromium", "chromium-browser", "google-chrome"])), None)
+if not browser:
+    with open(os.environ["SKIP_FILE"], "w") as file:
+        file.write("it needs Chromium to paint the chart")
+    sys.exit()
+
+titles, images, contrasts = [], [], []
+for title, dishes, sought, contrast in cases():
+    chart = chart_of(dishes)
+    for dish in sought:
+        titles.append(f"{title}: {dish.name}")
+        images.append(close_ups(chart, dish.name))
+        contrasts.append(contrast)
+
+with open("page.html", "w") as file:
+    file.write(f"<script>const contrasts = {contrasts};{MEASURE}</script><body>{''.join(images)}</body>")
+
+# Chromium's sandbox can't start in most CI containers, and this page is all our own.
+options = ["--headless", "--no-sandbox", "--disable-gpu", "--disable-background-networking", "--user-data-dir=profile"]
+page = subprocess.run([browser, *options, "--dump-dom", "page.html"], capture_output=True, text=True, timeout=120)
+painted = re.search(r"<body>(\[.*\])</body>", page.stdout)
+assert painted, page.stderr
+
+areas = zip(titles, json.loads(painted[1]), strict=True)
+hidden = [f"{title} shows as only {area:.0f} square pixels" for title, area in areas if area < LEAST_AREA]
+sys.exit("\n".join(hidden) or None)
