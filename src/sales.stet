@@ -1,7 +1,7 @@
 // Counts the plates that each dish sold, and the days on which it could have sold.
 import time { Date }
 import ./menu { Menu }
-import ./sheet { Row, Sheet }
+import ./sheet { Place, Row, Sheet }
 
 pub data Tally { plates: Size, days: Size }
 
@@ -16,10 +16,25 @@ fn Spell.covers(self, day: Date) -> Bool {
   @weekdays.has(day.weekday())
 }
 
-pub fn is_on_menu(spells: [Spell], day: Date) -> Bool { spells.any(spell => spell.covers(day)) }
+// Whether a dish was on the menu that day, in README.md's words.
+pub spec fn was_offered(spells: [Spell], day: Date) -> Bool {
+  any spell in spells {
+    (if spell.from is some(first) { first <= day })
+      and (if spell.to is some(last) { day <= last })
+      and spell.weekdays.has(day.weekday())
+  }
+}
+
+pub fn is_on_menu(spells: [Spell], day: Date) -> Bool {
+  claim result == was_offered(spells, day)
+
+  spells.any(spell => spell.covers(day))
+}
 
 // A day counts once, however many spells cover it.
 pub fn days_on_menu(spells: [Spell], open_days: [Date]) -> Size {
+  claim result == open_days.count(day => was_offered(spells, day))
+
   open_days.count(day => is_on_menu(spells, day))
 }
 
@@ -52,7 +67,9 @@ fn read_weekdays(row: Row) -> List<Int> {
 }
 
 // Returns the spells of each dish.
-fn read_spells(available: Sheet, dishes: Menu) -> List<List<Spell>> {
+pub fn read_spells(available: Sheet, dishes: Menu) -> List<List<Spell>> {
+  claim if succeeds { result.size == dishes.dishes.size }
+
   var spells = List.filled(dishes.dishes.size, List<Spell>())
   available.each_row(["dish", "from", "to", "weekdays"], row => {
     from = read_open_end(row, "from")
@@ -67,12 +84,24 @@ fn read_spells(available: Sheet, dishes: Menu) -> List<List<Spell>> {
   spells
 }
 
-// `open_days` are those that the sales mention, in order, and `tallies` has one for each dish.
-pub data Sales { open_days: List<Date>, tallies: List<Tally> }
+// A row of the sales. `dish` is a position on the menu.
+pub data Sale { day: Date, dish: Size, plates: Size, line: Int }
 
-pub fn load(sales: Sheet, available: Sheet, dishes: Menu) -> Sales {
-  spells = read_spells(available, dishes)
-  var plates = List.filled(dishes.dishes.size, Size(0)), seen_days = Set<Date>()
+pub fn read_sales(
+  sales: Sheet,
+  available: Sheet,
+  dishes: Menu,
+  spells: [List<Spell>],
+) -> List<Sale> {
+  claim if succeeds {
+    every sale in result {
+      if sale.plates > 0 {
+        sale.dish < spells.size and was_offered(spells[sale.dish], sale.day)
+      }
+    }
+  }
+
+  var rows = List<Sale>()
   sales.each_row(["date", "dish", "plates"], row => {
     day = row.date("date")
     at = dishes.position_of(row)
@@ -83,15 +112,80 @@ pub fn load(sales: Sheet, available: Sheet, dishes: Menu) -> Sales {
       )
     }
 
-    plates[at] = Size.of(plates[at] + sold) else fail row.mistake("that's too many plates to count")
-    _ = seen_days.add(day)
+    rows.push(Sale { day, dish: at, plates: sold, line: row.line() })
   })
 
+  rows
+}
+
+// Whether `days` has each date of the sales exactly once, and no other.
+pub spec fn are_open_days(days: [Date], rows: [Sale]) -> Bool {
+  (every sale in rows { days.has(sale.day) })
+    and (every day in days {
+      any sale in rows { sale.day == day }
+    })
+    and (every i in 0..days.size {
+      every j in 0..i { days[j] < days[i] }
+    })
+}
+
+fn open_days_of(rows: [Sale]) -> List<Date> {
+  claim are_open_days(result, rows)
+
+  var seen = Set<Date>()
+  for sale in rows { _ = seen.add(sale.day) }
+  seen.keys().sorted()
+}
+
+pub spec fn plates_sold(rows: [Sale], dish: Int) -> Int {
+  rows.sum(sale => if sale.dish == dish { sale.plates } else { 0 })
+}
+
+fn add_up_plates(rows: [Sale], dish_count: Size, file: Str) -> List<Size> {
+  claim if succeeds { result.size == dish_count }
+  claim if succeeds {
+    every dish in 0..dish_count { result[dish] == plates_sold(rows, dish) }
+  }
+
+  var plates = List.filled(dish_count, Size(0))
+  for done, sale in rows {
+    invariant every dish in 0..dish_count { plates[dish] == plates_sold(rows[..done], dish) }
+
+    plates[sale.dish] = Size.of(plates[sale.dish] + sale.plates)
+      else fail Place { file, line: sale.line }.mistake("that's too many plates to count")
+  }
+
+  plates
+}
+
+// `open_days` are those that the sales mention, in order, and `tallies` has one for each dish.
+pub data Sales { open_days: List<Date>, tallies: List<Tally> }
+
+pub fn load(sales: Sheet, available: Sheet, dishes: Menu) -> Sales {
+  claim if succeeds { result.tallies.size == dishes.dishes.size }
+  claim if succeeds {
+    read_spells(available, dishes) returns spells
+      and read_sales(sales, available, dishes, spells) returns rows
+      and are_open_days(result.open_days, rows)
+      and every at, tally in result.tallies {
+        tally.plates == plates_sold(rows, at)
+          and tally.days == result.open_days.count(day => was_offered(spells[at], day))
+      }
+  }
+
+  // A dish with no days isn't judged, so that mustn't lose any of its sales.
+  claim if succeeds {
+    every tally in result.tallies { tally.plates == 0 or tally.days > 0 }
+  }
+
+  spells = read_spells(available, dishes)
+  rows = read_sales(sales, available, dishes, spells)
+  plates = add_up_plates(rows, spells.size, sales.file)
   if plates.all(sold => sold == 0) {
     fail sheet.Mistake { message: "{sales.file}: nothing was sold" }
   }
 
-  open_days = seen_days.keys().sorted()
+  open_days = open_days_of(rows)
   tallies = List.filled_by(plates.size, at => Tally {
     plates: plates[at],
     days: days_on_menu(spells[at], open_days),

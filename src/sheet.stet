@@ -40,7 +40,9 @@ pub fn Sheet.each_row(self, columns: [Str], handle: fn(Row) fails Mistake) fails
   }
 }
 
-pub fn Row.place(self) -> Place { Place { file: @file, line: @reader.line } }
+pub fn Row.line(self) -> Int { @reader.line }
+
+pub fn Row.place(self) -> Place { Place { file: @file, line: @line() } }
 
 pub fn Row.mistake(self, message: Str) -> Mistake { @place().mistake(message) }
 
