@@ -52,9 +52,10 @@ fn next_cost(items: [Item], costs: [Fraction]) -> Fraction {
         next = total.plus(share)
 
         spec exact_part = exact_cost(items, part.item)
-        spec exact_share = product_of(exact_part, part.amount.ratio())
+        spec amount = part.amount.ratio()
+        spec exact_share = product_of(exact_part, amount)
         spec exact_before = exact_total(items, costs.size, parts[..done])
-        proof fraction.products_are_same(costs[part.item].ratio(), exact_part, part.amount.ratio())
+        proof fraction.products_are_same(costs[part.item].ratio(), amount, exact_part, amount)
         proof fraction.sums_are_same(total.ratio(), share.ratio(), exact_before, exact_share)
         total = next
       }
@@ -62,6 +63,7 @@ fn next_cost(items: [Item], costs: [Fraction]) -> Fraction {
       cost = total.divided_by(batch) else panic("a batch isn't empty")
       proof fraction.quotients_are_same(
         total.ratio(),
+        batch.ratio(),
         exact_total(items, costs.size, parts),
         batch.ratio(),
       )
@@ -95,7 +97,12 @@ pub fn costs_in_coins(items: [Item], coin: Fraction) -> List<Integer> {
     in_coins = cost.divided_by(coin) else panic("a coin is worth something")
     coins = in_coins.nearest()
     spec exact = quotient_of(exact_cost(items, at), coin.ratio())
-    proof fraction.quotients_are_same(cost.ratio(), exact_cost(items, at), coin.ratio())
+    proof fraction.quotients_are_same(
+      cost.ratio(),
+      coin.ratio(),
+      exact_cost(items, at),
+      coin.ratio(),
+    )
     proof fraction.nearest_is_same(coins.value(), in_coins.ratio(), exact)
     rounded.push(coins)
   }

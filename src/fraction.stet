@@ -23,6 +23,8 @@ pub spec fn is_same(a: Ratio, b: Ratio) -> Bool {
   a.bottom > 0 and b.bottom > 0 and a.top * b.bottom == b.top * a.bottom
 }
 
+pub spec fn is_at_most(a: Ratio, b: Ratio) -> Bool { a.top * b.bottom <= b.top * a.bottom }
+
 // Whether `number` is the whole number nearest to `exact`, with a half going up.
 pub spec fn is_nearest(number: Int, exact: Ratio) -> Bool {
   (2 * number - 1) * exact.bottom <= 2 * exact.top < (2 * number + 1) * exact.bottom
@@ -33,16 +35,18 @@ pub proof fn sums_are_same(a: Ratio, b: Ratio, c: Ratio, d: Ratio) {
   claim if is_same(a, c) and is_same(b, d) { is_same(sum_of(a, b), sum_of(c, d)) }
 }
 
-pub proof fn products_are_same(a: Ratio, b: Ratio, factor: Ratio) {
-  claim if is_same(a, b) and factor.bottom > 0 {
-    is_same(product_of(a, factor), product_of(b, factor))
+pub proof fn products_are_same(a: Ratio, b: Ratio, c: Ratio, d: Ratio) {
+  claim if is_same(a, c) and is_same(b, d) { is_same(product_of(a, b), product_of(c, d)) }
+}
+
+pub proof fn quotients_are_same(a: Ratio, b: Ratio, c: Ratio, d: Ratio) {
+  claim if is_same(a, c) and is_same(b, d) and b.top > 0 {
+    d.top > 0 and is_same(quotient_of(a, b), quotient_of(c, d))
   }
 }
 
-pub proof fn quotients_are_same(a: Ratio, b: Ratio, divisor: Ratio) {
-  claim if is_same(a, b) and divisor.top > 0 {
-    is_same(quotient_of(a, divisor), quotient_of(b, divisor))
-  }
+pub proof fn order_is_same(a: Ratio, b: Ratio, other: Ratio) {
+  claim if is_same(a, b) { is_at_most(a, other) == is_at_most(b, other) }
 }
 
 pub proof fn nearest_is_same(number: Int, a: Ratio, b: Ratio) {
@@ -151,6 +155,8 @@ pub fn Fraction.nearest(self) -> Integer {
 }
 
 pub fn Fraction.ceiling(self) -> Integer {
+  claim (result.value() - 1) * @ratio().bottom < @ratio().top <= result.value() * @ratio().bottom
+
   @numerator.div_rounded(@denominator, :ceiling) else panic("a denominator isn't zero")
 }
 
