@@ -1,20 +1,29 @@
 // Turns the price list and the recipes into items that can be costed.
 import graph
 import ./costing { Item, Part }
-import ./fraction { Fraction }
+import ./fraction { Fraction, Ratio }
 import ./quantity { Measure, Quantity }
 import ./sheet { Name, Place, Sheet }
 
 // `entries` finds an item by the key of its name.
-pub type Kitchen { pub readonly items: List<Item>, entries: Map<Text, Entry> }
+pub type Kitchen { pub readonly items: List<Item>, pub readonly entries: Map<Text, Entry> }
+  // Each name has an item of its own.
+  claim every _, entry in @entries { entry.at < @items.size }
+  claim every key, entry in @entries {
+    every other_key, other in @entries { key == other_key or entry.at != other.at }
+  }
 
 pub data Entry { at: Size, measure: Measure }
 
-data Price { name: Name, place: Place, price: Fraction, pack: Quantity }
-data Recipe { name: Name, place: Place, makes: Quantity? = none, lines: List<Line> = [] }
-data Line { ingredient: Name, place: Place, quantity: Quantity }
+pub data Price { name: Name, place: Place, price: Fraction, pack: Quantity }
+pub data Recipe { name: Name, place: Place, makes: Quantity? = none, lines: List<Line> = [] }
+pub data Line { ingredient: Name, place: Place, quantity: Quantity }
 
-fn read_prices(prices: Sheet) -> Map<Text, Price> {
+pub fn read_prices(prices: Sheet) -> Map<Text, Price> {
+  claim if succeeds {
+    every key, price in result { price.name.key == key }
+  }
+
   var found = Map<Text, Price>()
   prices.each_row(["ingredient", "pack", "price"], row => {
     name = row.name("ingredient")
@@ -30,7 +39,7 @@ fn read_prices(prices: Sheet) -> Map<Text, Price> {
   found
 }
 
-fn read_recipes(recipes: Sheet) -> Map<Text, Recipe> {
+pub fn read_recipes(recipes: Sheet) -> Map<Text, Recipe> {
   var found = Map<Text, Recipe>()
   recipes.each_row(["recipe", "makes", "ingredient", "amount"], row => {
     name = row.name("recipe")
@@ -73,32 +82,142 @@ fn cooking_order(recipes: Map<Text, Recipe>) -> List<Text> {
   }
 }
 
-pub fn load(prices: Sheet, recipes: Sheet) -> Kitchen {
-  var kitchen = Kitchen { items: [], entries: Map() }
-  for key, price in read_prices(prices) {
-    kitchen.add(key, :bought(price.price, price.pack.amount), price.pack.measure)
+// Whether a name leads to this item, and is counted in this measure.
+pub spec fn Kitchen.knows(self, key: Str, at: Int, measure: Measure) -> Bool {
+  @entries.get(key) is some(entry) and entry.at == at and entry.measure == measure
+}
+
+pub spec fn Kitchen.has_price(self, key: Str, price: Price) -> Bool {
+  @entries.get(key) is some(entry)
+    and entry.measure == price.pack.measure
+    and @items.get(entry.at) is some(:bought(paid, pack))
+    and paid == price.price
+    and pack == price.pack.amount
+}
+
+// Whether a name leads to this recipe, with each line's own ingredient and amount.
+pub spec fn Kitchen.has_recipe(self, key: Str, recipe: Recipe) -> Bool {
+  entry = @entries.get(key) else return false
+  some(:made(parts, batch)) = @items.get(entry.at) else return false
+  yields = match recipe.makes {
+    some(makes) => batch == makes.amount and entry.measure == makes.measure
+    none => batch.ratio() == Ratio { top: 1, bottom: 1 } and entry.measure is :count
   }
 
-  by_key = read_recipes(recipes)
-  for key in cooking_order(by_key) {
-    recipe = by_key[key]
-    if kitchen.entries.has(key) {
-      fail recipe.place.mistake("{recipe.name.text} has both a recipe and a price")
+  yields and parts.size == recipe.lines.size and every at, line in recipe.lines {
+    @knows(line.ingredient.key, parts[at].item, line.quantity.measure)
+      and parts[at].amount == line.quantity.amount
+  }
+}
+
+// Whether every name leads to its own price or its own recipe.
+pub spec fn Kitchen.follows(self, prices: Map<Text, Price>, recipes: Map<Text, Recipe>) -> Bool {
+  every key, _ in @entries {
+    if prices.get(key) is some(price) {
+      @has_price(key, price)
+    } else {
+      recipes.get(key) is some(recipe) and @has_recipe(key, recipe)
+    }
+  }
+}
+
+fn with_prices(prices: Map<Text, Price>) -> Kitchen {
+  claim every key, price in prices { result.has_price(key, price) }
+  claim every key, _ in result.entries { prices.has(key) }
+
+  var kitchen = Kitchen { items: [], entries: Map() }
+  for key, price in prices {
+    invariant every done, _ in kitchen.entries { prices.has(done) and not _rest.has(done) }
+    invariant every done, its_price in prices {
+      _rest.has(done) or kitchen.has_price(done, its_price)
     }
 
-    makes = recipe.makes else quantity.one_piece()
-    parts = recipe.lines.map(line => kitchen.part_for(line))
-    kitchen.add(key, :made(parts, makes.amount), makes.measure)
+    kitchen.add(key, :bought(price.price, price.pack.amount), price.pack.measure)
   }
 
   kitchen
 }
 
+fn Kitchen.add_recipe(edit self, key: Str, recipe: Recipe) {
+  claim if succeeds { not (old @entries).has(key) and @has_recipe(key, recipe) }
+  claim if succeeds {
+    @items.size == old @items.size + 1 and @items[..old @items.size] == old @items
+  }
+
+  claim if succeeds {
+    every other: Text {
+      other == key or @entries.get(other) == (old @entries).get(other)
+    }
+  }
+
+  if @entries.has(key) {
+    fail recipe.place.mistake("{recipe.name.text} has both a recipe and a price")
+  }
+
+  makes = recipe.makes else quantity.one_piece()
+  var parts = List<Part>()
+  for line in recipe.lines { parts.push(@part_for(line)) }
+  @add(key, :made(parts, makes.amount), makes.measure)
+}
+
+pub fn load(prices: Sheet, recipes: Sheet) -> Kitchen {
+  claim if succeeds {
+    read_prices(prices) returns price_list
+      and read_recipes(recipes) returns book
+      and result.follows(price_list, book)
+  }
+
+  price_list = read_prices(prices)
+  var kitchen = with_prices(price_list)
+  book = read_recipes(recipes)
+  for key in cooking_order(book) {
+    invariant every bought, _ in price_list { kitchen.entries.has(bought) }
+    invariant kitchen.follows(price_list, book)
+
+    kitchen.add_recipe(key, book[key])
+  }
+
+  kitchen
+}
+
+// Whether each new price has taken the place of an old one, and all else is as it was.
+pub spec fn Kitchen.is_repriced(self, before: Kitchen, changes: Map<Text, Price>) -> Bool {
+  identical(@entries, before.entries)
+    and @items.size == before.items.size
+    and (every key, new in changes {
+      @has_price(key, new) and before.items[@entries[key].at] is :bought(_, _)
+    })
+    and every at, item in before.items {
+      @items[at] == item or any key, _ in changes { @entries[key].at == at }
+    }
+}
+
 // Returns the same kitchen at new prices. An ingredient that they leave out keeps its price.
 pub fn Kitchen.repriced(self, new_prices: Sheet) -> Kitchen {
+  claim if succeeds {
+    read_prices(new_prices) returns changes and result.is_repriced(self, changes)
+  }
+
+  changes = read_prices(new_prices)
   var items = @items
-  for key, new in read_prices(new_prices) {
-    if not (@entries.get(key) is some(entry) and items[entry.at] is :bought(_, _)) {
+  for key, new in changes {
+    invariant items.size == @items.size
+    invariant every done, price in changes {
+      _rest.has(done)
+        or (@entries.get(done) is some(entry)
+          and entry.measure == price.pack.measure
+          and @items[entry.at] is :bought(_, _)
+          and items[entry.at] is :bought(paid, pack)
+          and paid == price.price
+          and pack == price.pack.amount)
+    }
+
+    invariant every at, item in @items {
+      items[at] == item
+        or any done, _ in changes { @entries.get(done) is some(entry) and entry.at == at }
+    }
+
+    if not (@entries.get(key) is some(entry) and @items[entry.at] is :bought(_, _)) {
       fail new.place.mistake("{new.name.text} has no old price to replace")
     }
 
@@ -120,6 +239,8 @@ fn Kitchen.part_for(self, line: Line) -> Part {
 
 // Returns the position of the item that the line at `place` uses.
 pub fn Kitchen.find(self, name: Name, measure: Measure, place: Place) -> Size {
+  claim if succeeds { @knows(name.key, result, measure) }
+
   entry = @entries.get(name.key) else fail place.mistake("{name.text} has no price and no recipe")
   if entry.measure != measure {
     source = if @items[entry.at] is :bought(_, _) { "bought" } else { "made" }

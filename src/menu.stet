@@ -1,5 +1,6 @@
 // The dishes on the menu, with what each sells for and costs.
 import big
+import unicode
 import ./costing
 import ./fraction
 import ./kitchen { Kitchen }
@@ -16,8 +17,16 @@ pub data Dish {
 
 // `positions` finds a dish by the key of its name.
 pub type Menu { pub readonly dishes: List<Dish>, positions: Map<Text, Size> }
+  claim every key, at in @positions {
+    at < @dishes.size and unicode.name_key(@dishes[at].name) == key
+  }
 
 pub fn load(menu: Sheet, stock: Kitchen, currency: Currency) -> Menu {
+  // A dish is costed as one piece of what has its name in the kitchen.
+  claim if succeeds {
+    every dish in result.dishes { stock.knows(unicode.name_key(dish.name), dish.item, :count) }
+  }
+
   var dishes = List<Dish>(), positions = Map<Text, Size>()
   menu.each_row(["dish", "price", "grill_seconds"], row => {
     name = row.name("dish")
@@ -72,6 +81,11 @@ pub fn Menu.plate_costs(self, stock: Kitchen, currency: Currency) -> List<Size> 
 
 // Returns the position of the dish that a row of another sheet names.
 pub fn Menu.position_of(self, row: Row) -> Size {
+  claim if succeeds {
+    result < @dishes.size
+      and unicode.name_key(@dishes[result].name) == unicode.name_key(row.cell("dish"))
+  }
+
   name = row.name("dish")
   @positions.get(name.key) else fail row.mistake("{name.text} isn't on the menu")
 }
