@@ -2,7 +2,7 @@
 import big
 import unicode
 import ./costing
-import ./fraction
+import ./fraction { Fraction }
 import ./kitchen { Kitchen }
 import ./money { Currency }
 import ./sheet { Place, Row, Sheet }
@@ -57,19 +57,19 @@ fn read_price(row: Row, currency: Currency) -> Size {
 
 fn to_size(number: big.Integer) -> Size? { Size.of(try number.to_int()) }
 
+// Whether `coins` is the exact cost of a plate of this dish, rounded once.
+pub spec fn Dish.costs(self, coins: Int, stock: Kitchen, coin: Fraction) -> Bool {
+  fraction.is_nearest(
+    coins,
+    fraction.quotient_of(costing.exact_cost(stock.items, @item), coin.ratio()),
+  )
+}
+
 // Returns what a plate of each dish costs, in coins.
 pub fn Menu.plate_costs(self, stock: Kitchen, currency: Currency) -> List<Size> {
   claim if succeeds { result.size == @dishes.size }
   claim if succeeds {
-    every at, dish in @dishes {
-      fraction.is_nearest(
-        result[at],
-        fraction.quotient_of(
-          costing.exact_cost(stock.items, dish.item),
-          currency.coin_value().ratio(),
-        ),
-      )
-    }
+    every at, dish in @dishes { dish.costs(result[at], stock, currency.coin_value()) }
   }
 
   costs = costing.costs_in_coins(stock.items, currency.coin_value())

@@ -1,8 +1,8 @@
 // Puts the sheets together into a verdict on each dish.
 import time { Date }
-import ./fraction { Fraction }
+import ./fraction { Fraction, Ratio }
 import ./kitchen
-import ./menu
+import ./menu { Dish }
 import ./money { Currency }
 import ./quarters { Lines, Point, Quarter }
 import ./sales { Tally }
@@ -38,7 +38,7 @@ pub data Review {
 }
 
 pub fn Plate.sales_per_day(self) -> Fraction {
-  claim fraction.is_same(result.ratio(), fraction.Ratio { top: @tally.plates, bottom: @tally.days })
+  claim fraction.is_same(result.ratio(), Ratio { top: @tally.plates, bottom: @tally.days })
 
   fraction.of(@tally.plates, @tally.days)
 }
@@ -47,9 +47,26 @@ pub fn Plate.profit(self) -> Int { @price - @cost }
 
 pub fn Plate.new_profit(self) -> Int { @price - @new_cost }
 
-pub fn Plate.point(self) -> Point { Point { sales_per_day: @sales_per_day(), profit: @profit() } }
+// Whether a point is at this dish's plates per day on the menu, and its profit at today's prices.
+pub spec fn Plate.is_at(self, point: Point) -> Bool {
+  point.profit == @price - @cost and fraction.is_same(point.sales_per_day.ratio(), Ratio {
+    top: @tally.plates,
+    bottom: @tally.days,
+  })
+}
+
+pub fn Plate.point(self) -> Point {
+  claim @is_at(result)
+
+  Point { sales_per_day: @sales_per_day(), profit: @profit() }
+}
 
 pub fn Plate.grill_minutes_per_day(self) -> Fraction {
+  claim fraction.is_same(result.ratio(), Ratio {
+    top: @tally.plates * @grill_seconds,
+    bottom: @tally.days * 60,
+  })
+
   @sales_per_day().times(fraction.of(@grill_seconds, 60))
 }
 
@@ -58,7 +75,13 @@ pub fn Plate.profit_per_grill_minute(self) -> Fraction? {
   fraction.whole(@profit()).divided_by(fraction.of(@grill_seconds, 60))
 }
 
-pub fn Review.quarter_of(self, plate: Plate) -> Quarter { @lines.quarter_of(plate.point()) }
+pub fn Review.quarter_of(self, plate: Plate) -> Quarter {
+  spec sales_per_day = Ratio { top: plate.tally.plates, bottom: plate.tally.days }
+  claim result.is_popular == fraction.is_at_most(@lines.popular_from.ratio(), sales_per_day)
+  claim result.is_profitable == (plate.price - plate.cost >= @lines.profitable_from)
+
+  @lines.quarter_of(plate.point())
+}
 
 // Returns the quarter that the new prices would move a dish to, or none if it would stay. The lines
 // and the sales stay as they are.
@@ -87,21 +110,46 @@ pub fn Review.period(self) -> Text {
   "{@open_days.size.with_noun("open day", "open days")}, {@open_days[0]} to {@open_days[@open_days.size - 1]}"
 }
 
-pub fn of(sheets: Sheets, currency: Currency) -> Review {
-  stock = kitchen.load(sheets.prices, sheets.recipes)
-  offered = menu.load(sheets.menu, stock, currency)
-  costs = offered.plate_costs(stock, currency)
-  new_costs = if sheets.new_prices is some(changes) {
-    offered.plate_costs(stock.repriced(changes), currency)
-  } else {
-    copy costs
+// The positions, among the first `count` dishes, of those that had a day on the menu.
+spec fn judged(tallies: [Tally], count: Int) -> [Int] {
+  range_list(0, count).filter(at => tallies.get(at) is some(tally) and tally.days > 0)
+}
+
+spec fn Plate.is_of(self, dish: Dish, tally: Tally) -> Bool {
+  @name == dish.name
+    and @price == dish.price
+    and @grill_seconds == dish.grill_seconds
+    and @tally == tally
+}
+
+// Returns the plates, and the names of the dishes that had no day on the menu.
+fn sort_out(
+  dishes: [Dish],
+  costs: [Size],
+  new_costs: [Size],
+  tallies: [Tally],
+) -> (List<Plate>, List<Text>) {
+  require costs.size == dishes.size, new_costs.size == dishes.size, tallies.size == dishes.size
+  claim result.0.size == judged(tallies, dishes.size).size
+  claim every nth, at in judged(tallies, dishes.size) {
+    result.0[nth].is_of(dishes[at], tallies[at])
+      and result.0[nth].cost == costs[at]
+      and result.0[nth].new_cost == new_costs[at]
   }
 
-  sold = sales.load(sheets.sales, sheets.available, offered)
+  claim result.1
+    == range_list(0, dishes.size).filter(at => tallies[at].days == 0).map(at => dishes[at].name)
 
   var plates = List<Plate>(), unjudged = List<Text>()
-  for at, dish in offered.dishes {
-    tally = sold.tallies[at]
+  for at, dish in dishes {
+    invariant plates.size == judged(tallies, at).size
+    invariant every nth, done in judged(tallies, at) {
+      plates[nth].is_of(dishes[done], tallies[done])
+        and plates[nth].cost == costs[done]
+        and plates[nth].new_cost == new_costs[done]
+    }
+
+    tally = tallies[at]
     if tally.days == 0 {
       unjudged.push(dish.name)
       continue
@@ -117,7 +165,60 @@ pub fn of(sheets: Sheets, currency: Currency) -> Review {
     })
   }
 
-  lines = quarters.lines_for(plates.map(plate => plate.point()))
+  (plates, unjudged)
+}
+
+fn points_of(plates: [Plate]) -> List<Point> {
+  claim result.size == plates.size
+  claim every at, plate in plates { plate.is_at(result[at]) }
+
+  var points = List<Point>()
+  for plate in plates { points.push(plate.point()) }
+  points
+}
+
+pub fn of(sheets: Sheets, currency: Currency) -> Review {
+  // Each dish that had a day on the menu has one plate, with its own figures. The rest are named.
+  claim if succeeds {
+    kitchen.load(sheets.prices, sheets.recipes) returns stock
+      and menu.load(sheets.menu, stock, currency) returns offered
+      and sales.load(sheets.sales, sheets.available, offered) returns sold
+      and result.open_days == sold.open_days
+      and result.unjudged
+        == range_list(0, offered.dishes.size)
+          .filter(at => sold.tallies[at].days == 0)
+          .map(at => offered.dishes[at].name)
+      and result.plates.size == judged(sold.tallies, offered.dishes.size).size
+      and every nth, at in judged(sold.tallies, offered.dishes.size) {
+        (plate, dish) = (result.plates[nth], offered.dishes[at])
+        plate.is_of(dish, sold.tallies[at])
+          and dish.costs(plate.cost, stock, currency.coin_value())
+          and match sheets.new_prices {
+            some(changes) => stock.repriced(changes) returns new_stock
+              and dish.costs(plate.new_cost, new_stock, currency.coin_value())
+            none => plate.new_cost == plate.cost
+          }
+      }
+  }
+
+  claim if succeeds {
+    quarters.are_lines_for(result.lines, points_of(result.plates))
+  }
+
+  claim if succeeds { result.currency == currency }
+
+  stock = kitchen.load(sheets.prices, sheets.recipes)
+  offered = menu.load(sheets.menu, stock, currency)
+  costs = offered.plate_costs(stock, currency)
+  new_costs = if sheets.new_prices is some(changes) {
+    offered.plate_costs(stock.repriced(changes), currency)
+  } else {
+    copy costs
+  }
+
+  sold = sales.load(sheets.sales, sheets.available, offered)
+  (plates, unjudged) = sort_out(offered.dishes, costs, new_costs, sold.tallies)
+  lines = quarters.lines_for(points_of(plates))
   Review {
     currency,
     open_days: sold.open_days,
