@@ -14,6 +14,21 @@ const head_half_width = 5.0
 pub data Arrow { dish: Text, tail: Spot, tip: Spot, is_gain: Bool }
 
 pub fn of(found: Review, scales: Plot, dishes: [Bubble]) -> List<Arrow> {
+  spec line = found.lines.profitable_from
+  spec crossing = dishes.filter(bubble => {
+    plate = bubble.plate
+    plate.price - max(plate.cost, plate.new_cost)
+      < line
+      <= plate.price - min(plate.cost, plate.new_cost)
+  })
+
+  claim result.size == crossing.size
+  claim every at, bubble in crossing {
+    result[at].dish == bubble.plate.name
+      and identical(result[at].tail, bubble.center)
+      and result[at].is_gain == (bubble.plate.new_cost < bubble.plate.cost)
+  }
+
   dishes.filter(bubble => found.move_of(bubble.plate) is not none).map(bubble => Arrow {
     dish: bubble.plate.name,
     tail: bubble.center,

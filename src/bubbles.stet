@@ -26,14 +26,21 @@ pub fn radius_for(minutes: F64, most_minutes: F64) -> F64 {
 
 // Returns the largest first, so that drawing them in order never puts one over a smaller one.
 pub fn of(found: Review, scales: Plot) -> List<Bubble> {
+  claim is_permutation(result.map(bubble => bubble.plate), found.plates)
+
   most = most_grill_minutes(found)
-  found.plates
-    .map(plate => Bubble {
+  var bubbles = List<Bubble>()
+  for at, plate in found.plates {
+    invariant bubbles.map(bubble => bubble.plate) == found.plates[..at]
+
+    bubbles.push(Bubble {
       plate,
       center: scales.spot(found.currency.amount(plate.profit()), plate.sales_per_day().to_float()),
       radius: radius_for(plate.grill_minutes_per_day().to_float(), most),
     })
-    .sorted_by(bubble => -bubble.radius)
+  }
+
+  bubbles.sorted_by(bubble => -bubble.radius)
 }
 
 // The bubble together with its marks, if it has any.

@@ -53,6 +53,12 @@ fn stop(exit_code: u8, message: Str) -> u8 {
 }
 
 fn main() -> u8 {
+  // After a mistake in a file, nothing is printed or saved, and the exit code says so.
+  claim before io.save_or_print(_, _) { review.of returned _ }
+  claim never uses files except [read_sheet, io.save_or_print]
+  claim never uses Stdout except [cli.read, cli.report, io.save_or_print]
+  claim if review.of failed _ { result == 1 }
+
   options = cli.read<Options>("menu-bubbles") catch e { return cli.report(e) }
   sheets = read_sheets(options) catch e {
     return match e {
