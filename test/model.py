@@ -1,112 +1,111 @@
 #!/usr/bin/env python3
 # Runs the built program on random shops and on one very large one, and compares its table and its
-# chart with a plain model of the README.
-import datetime, functools, math, os, random, re, subprocess
-import xml.etree.ElementTree as xml
+# chart with the model in plain.py.
+import datetime, random
 from fractions import Fraction
+from random import choice, randint as pick
+import plain
+from plain import UNITS, WEEKDAYS
 
-SVG = "{http://www.w3.org/2000/svg}"
-WEEKDAYS = "Mon Tue Wed Thu Fri Sat Sun".split()
-GRAMS = {"g": 1, "kg": 1000, "oz": Fraction("28.349523125")}
-QUARTERS = {(True, True): "Star", (True, False): "Workhorse", (False, True): "Puzzle", (False, False): "Dog"}
+COINS = ["0.01", "0.05", "0.25", "0.005", "1", "10"]
+PACKS = {
+    "weight": ["1 kg", "2.5 kg", "900 g", "48 oz", "5 lb"],
+    "volume": ["1 l", "75 cl", "330 ml", "2.5L"],
+    "pieces": ["1", "24", "7 each"],
+}
 
 
-def write(name, header, rows):
+# The rows and the columns are in any order.
+def sheet(header, rows):
     random.shuffle(rows)
-    with open(name, "w") as file:
-        file.writelines(",".join(map(str, row)) + "\n" for row in [header.split()] + rows)
+    columns = random.sample(range(len(header.split())), len(header.split()))
+    return "".join(",".join(str(row[at]) for at in columns) + "\n" for row in [header.split()] + rows)
 
 
-def grams(text):
-    number, unit = text.split()
-    return Fraction(number) * GRAMS[unit]
+def typed(name):
+    return choice([name, name.upper(), f" {name} "])
 
 
-def money(pennies):
-    return f"{'-' * (pennies < 0)}{abs(pennies) // 100}.{abs(pennies) % 100:02}"
+# Returns about this many grams, milliliters or pieces, in any unit and any form of number.
+def amount(measure, about):
+    unit, size = choice(list(UNITS[measure].items()))
+    number = Fraction(about) / size
+    below = choice([3, 4, 7, 1000])
+    return choice([f"{max(round(number), 1)}" if size < 100 else f"{float(number):.4f}", f"{float(number):.6f}", f"{max(round(number * below), 1)}/{below}"]) + f" {unit}"
 
 
-def check_shop(dish_count, sauce_count, day_count):
-    pick = random.randint
-    price = lambda: (random.choice(["1 kg", "2.5 kg", "900 g", "48 oz"]), money(pick(0, 2500)))
-    prices = {f"i{n}": price() for n in range(20)}
-    new_prices = {name: price() for name in random.sample(list(prices), 5)}
+def helping(measure):
+    return amount(measure, choice([Fraction(1, 2), 1, 2]) if measure == "pieces" else pick(1, 120))
 
-    # A sauce weighs about as much as what's in it, and may use any earlier one.
-    recipes = {}
+
+def random_shop(dish_count, sauce_count, day_count, coin):
     dishes = [f"d{n}" for n in range(dish_count)]
-    for name in [f"s{n}" for n in range(sauce_count)] + dishes:
-        usable = list(prices) + [other for other in recipes if other[0] == "s"]
-        parts = [(random.choice(usable), pick(1, 120)) for _ in range(pick(1, 5))]
-        makes = f"{sum(amount for _, amount in parts) + pick(0, 9)} g" if name[0] == "s" else ""
-        recipes[name] = (makes, parts)
+    ready_made = [dish for dish in dishes if pick(0, 7) == 0]
+    measures = {f"i{n}": choice(list(UNITS)) for n in range(20)} | dict.fromkeys(ready_made, "pieces")
 
-    menu = {dish: (pick(0, 1500), random.choice([0, 1, pick(30, 900)])) for dish in dishes}
+    def price(name):
+        pack = choice(PACKS[measures[name]])
+        return typed(name), pack, plain.fixed(coin * pick(0, 150 if pack == "1" else 2500) * Fraction(pick(90, 100), 100), 5)
+
+    prices = [price(name) for name in measures]
+    new_prices = [price(name) for name in random.sample(list(measures), pick(0, 20))]
+
+    # A recipe may use any earlier one, even a dish. A dish may make several plates.
+    recipes = []
+    for name in [f"s{n}" for n in range(sauce_count)] + [dish for dish in dishes if dish not in ready_made]:
+        parts = random.choices(list(measures), k=pick(1, 5))
+        measures[name] = "pieces" if name in dishes else choice(list(UNITS))
+        if measures[name] == "pieces":
+            makes = choice(["", "", "1", "4", "3 each", "2.5"])
+        else:
+            makes = amount(measures[name], pick(60, 120) * len(parts))
+        for at, part in enumerate(parts):
+            recipes.append((typed(name), choice([makes, ""]) if at else makes, typed(part), helping(measures[part])))
+
     calendar = [datetime.date(2020, 1, 1) + datetime.timedelta(n) for n in range(day_count)]
     open_days = calendar[:1] + [day for day in calendar[1:] if pick(0, 6)]
-    spells = {
-        dish: [(*sorted(random.choices(calendar, k=2)), random.sample(WEEKDAYS, pick(1, 7))) for _ in range(pick(0, 4))]
-        for dish in dishes
-    }
-    spells["d0"] = [(calendar[0], calendar[-1], WEEKDAYS)]
 
-    sold = {}
+    def spell():
+        ends = [day if pick(0, 3) else "" for day in sorted(random.choices(calendar, k=2))]
+        return *ends, random.sample(WEEKDAYS, pick(0, 7))
+
+    spells = {dish: [spell() for _ in range(pick(0, 4))] for dish in dishes}
+    spells["d0"] = [("", "", [])]
+
+    # A till may split a day's sales in two, and may list a dish that sold none or wasn't on.
+    sales = [(open_days[0], "d0", 1)]
     for dish in dishes:
-        days = [day for day in open_days if any(a <= day <= b and WEEKDAYS[day.weekday()] in names for a, b, names in spells[dish])]
         most = pick(1, 80)
-        if days:
-            sold[dish] = {day: pick(int(dish == "d0"), most) for day in days}
+        for day in open_days:
+            is_on = any((a or day) <= day <= (b or day) and WEEKDAYS[day.weekday()] in (names or WEEKDAYS) for a, b, names in spells[dish])
+            if is_on or pick(0, 19) == 0:
+                sales += [(day, dish, pick(0, most * is_on)) for _ in range(1 + (pick(0, 19) == 0))]
 
-    write("prices.csv", "ingredient pack price", [(name, *row) for name, row in prices.items()])
-    write("new.csv", "ingredient pack price", [(name, *row) for name, row in new_prices.items()])
-    write("recipes.csv", "recipe makes ingredient amount", [(name, makes, part, f"{amount} g") for name, (makes, parts) in recipes.items() for part, amount in parts])
-    write("menu.csv", "dish price grill_seconds", [(dish, money(pennies), seconds) for dish, (pennies, seconds) in menu.items()])
-    write("available.csv", "dish from to weekdays", [(dish, a, b, " ".join(names)) for dish in dishes for a, b, names in spells[dish]])
-    write("sales.csv", "date dish plates", [(day, dish, n) for dish in sold for day, n in sold[dish].items() if n])
-
-    def profits(price_list):
-        @functools.cache
-        def cost(name):
-            if name in price_list:
-                return Fraction(price_list[name][1]) / grams(price_list[name][0])
-            makes, parts = recipes[name]
-            return sum(cost(part) * amount for part, amount in parts) / (grams(makes) if makes else 1)
-
-        return {dish: menu[dish][0] - math.floor(cost(dish) * 100 + Fraction(1, 2)) for dish in sold}
-
-    now, later = profits(prices), profits(prices | new_prices)
-    rate = {dish: Fraction(sum(sold[dish].values()), len(sold[dish])) for dish in sold}
-    all_sales = sum(rate.values())
-    average_profit = sum(rate[dish] * now[dish] for dish in sold) / all_sales
-
-    def quarter(dish, profit):
-        return QUARTERS[rate[dish] >= all_sales / len(sold) * Fraction(7, 10), profit > 0 and profit >= average_profit]
-
-    moves = {dish: quarter(dish, later[dish]) for dish in sold if quarter(dish, later[dish]) != quarter(dish, now[dish])}
-
-    def run(*options):
-        return subprocess.check_output([os.environ["PROGRAM"], ".", "--new-prices", "new.csv", *options], text=True)
-
-    rows = [line.split() for line in run("--table").splitlines() if re.match(r"d\d", line)]
-    assert sorted(row[0] for row in rows) == sorted(sold)
-    for dish, named, _, _, profit, days, _, _, _, _, new_profit, *moved in rows:
-        assert (named, profit, new_profit) == (quarter(dish, now[dish]), money(now[dish]), money(later[dish])), dish
-        assert int(days) == len(sold[dish]), dish
-        assert moved == ([moves[dish]] if dish in moves else []), dish
-
-    groups = xml.fromstring(run()).findall(SVG + "g")
-    titled = lambda kind: [(g.find(SVG + "title").text.split(":")[0], g) for g in groups if g.get("class", "").startswith(kind)]
-    assert sorted(dish for dish, _ in titled("arrow")) == sorted(moves)
-    assert sorted(dish for dish, _ in titled("dish")) == sorted(sold)
-    areas = [(float(g.find(SVG + "circle").get("r")) ** 2, rate[dish] * menu[dish][1]) for dish, g in titled("dish")]
-    for area, seconds in areas:
-        assert math.isclose(area * areas[0][1], areas[0][0] * seconds)
+    return {
+        "prices.csv": sheet("ingredient pack price", prices),
+        "new.csv": sheet("ingredient pack price", new_prices),
+        "recipes.csv": sheet("recipe makes ingredient amount", recipes),
+        "menu.csv": sheet("dish price grill_seconds", [(dish, plain.money(pick(0, 1500), coin), choice([0, 1, pick(30, 900)])) for dish in dishes]),
+        "available.csv": sheet("dish from to weekdays", [(typed(dish), a, b, typed(" ".join(names))) for dish in dishes for a, b, names in spells[dish]]),
+        "sales.csv": sheet("date dish plates", sales),
+    }
 
 
-for seed in range(100):
+seen = set()
+for seed in range(300):
     print("seed", seed, flush=True)
     random.seed(seed)
-    check_shop(dish_count=random.randint(1, 30), sauce_count=random.randint(0, 12), day_count=random.randint(1, 40))
+    coin = COINS[seed % len(COINS)]
+    files = random_shop(dish_count=pick(1, 30), sauce_count=pick(0, 12), day_count=pick(1, 40), coin=Fraction(coin))
+    verdict = plain.check(files, coin)
+    assert verdict, "the shop has no mistakes"
+    seen |= {(coin, plain.move(verdict, dish)) for dish in verdict.dishes}
+
+    del files["new.csv"]
+    assert plain.check(files, coin)
+
+# The shops are varied enough that with each coin, dishes stay put and move to every quarter.
+assert len(seen) == len(COINS) * 5, seen
 
 # Ten years of a menu that's far longer than any real one.
-check_shop(dish_count=500, sauce_count=300, day_count=3650)
+assert plain.check(random_shop(dish_count=500, sauce_count=300, day_count=3650, coin=Fraction("0.01")))

@@ -1,0 +1,274 @@
+# A slow, plain model of README.md and NOTES.md, which reads the owner's files for itself, and a
+# comparison of all that the built program says with it. It shares nothing with the program.
+import datetime, functools, math, os, re, subprocess
+import xml.etree.ElementTree as xml
+from collections import namedtuple
+from fractions import Fraction
+
+SVG = "{http://www.w3.org/2000/svg}"
+WEEKDAYS = "mon tue wed thu fri sat sun".split()
+QUARTERS = {(True, True): "Star", (True, False): "Workhorse", (False, True): "Puzzle", (False, False): "Dog"}
+UNITS = {
+    "weight": {"g": 1, "kg": 1000, "oz": Fraction("28.349523125"), "lb": Fraction("453.59237")},
+    "volume": {"ml": 1, "cl": 10, "l": 1000},
+    "pieces": {"": 1, "each": 1},
+}
+
+# Money is in coins, and `rate` is plates per day.
+Dish = namedtuple("Dish", "name price cost profit new_profit days rate seconds minutes")
+Verdict = namedtuple("Verdict", "dishes unjudged open_days popular_from average_profit")
+
+
+class Mistake(Exception):
+    pass
+
+
+def need(condition):
+    if not condition:
+        raise Mistake
+    return condition
+
+
+def rows(text, headings):
+    cell = re.compile(r'(?:"((?:[^"]|"")*)"|([^",\r\n]*))(,|\r?\n|\Z)')
+    table, row, at = [], [], 0
+    while at < len(text) or row:
+        found = need(cell.match(text, at))
+        quoted, bare, end = found.groups()
+        at = found.end()
+        if end == "," or row or bare != "":
+            row.append((bare if quoted is None else quoted.replace('""', '"')).strip())
+        if end != "," and row:
+            table.append(row)
+            row = []
+
+    names = [name.lower() for name in need(table)[0]]
+    need(all(names.count(name) == 1 for name in names + headings.split() if name))
+    need(all(len(row) == len(names) for row in table))
+    columns = [names.index(name) for name in headings.split()]
+    return [[row[column] for column in columns] for row in table[1:] if any(row)]
+
+
+def number(text):
+    return Fraction(need(re.fullmatch(r"\d+\.?\d*|\.\d+|\d+/0*[1-9]\d*", text))[0])
+
+
+def count(text):
+    return int(need(re.fullmatch(r"\+?\d+|-0+", text))[0])
+
+
+def amount(text):
+    digits, unit = need(re.fullmatch(r"([\d./]+)\s*([a-z]*)", text.lower())).groups()
+    [measure] = need([measure for measure in UNITS if unit in UNITS[measure]])
+    return number(digits) * UNITS[measure][unit], measure
+
+
+@functools.cache
+def date(text):
+    try:
+        return datetime.date.fromisoformat(need(re.fullmatch(r"\d{4}-\d\d-\d\d", text))[0])
+    except ValueError:
+        raise Mistake
+
+
+# Returns the cost of one gram, milliliter or piece of each ingredient, and which of those it is.
+def read_prices(text):
+    prices = {}
+    for name, pack, price in rows(text, "ingredient pack price"):
+        size, measure = amount(pack)
+        need(name and name.lower() not in prices and size > 0)
+        prices[name.lower()] = (number(price) / size, measure)
+    return prices
+
+
+# Returns the same for every ingredient and every recipe.
+def unit_costs(prices, recipe_rows):
+    costs = dict(prices)
+
+    def cost(key, inside=()):
+        if key not in costs:
+            lines = need([row for row in recipe_rows if row[0].lower() == key])
+            need(key not in inside)
+            batches = {amount(makes) for _, makes, _, _ in lines if makes} or {(1, "pieces")}
+            need(len(batches) == 1)
+            [(batch, measure)] = batches
+            total = 0
+            for _, _, part, how_much in lines:
+                (each, bought_by), (size, used_by) = cost(need(part).lower(), (*inside, key)), amount(how_much)
+                need(bought_by == used_by)
+                total += each * size
+            costs[key] = (total / need(batch), measure)
+        return costs[key]
+
+    for name, *_ in recipe_rows:
+        need(name and name.lower() not in prices)
+        cost(name.lower())
+    return costs
+
+
+def nearest(exact):
+    return math.floor(exact + Fraction(1, 2))
+
+
+# `files` has each file's text by its name. The new prices, if there are any, are in new.csv.
+def judge(files, coin):
+    prices = read_prices(files["prices.csv"])
+    changes = read_prices(files.get("new.csv", "ingredient,pack,price"))
+    need(all(key in prices and prices[key][1] == measure for key, (_, measure) in changes.items()))
+    recipe_rows = rows(files["recipes.csv"], "recipe makes ingredient amount")
+    now, later = unit_costs(prices, recipe_rows), unit_costs(prices | changes, recipe_rows)
+
+    menu = {}
+    for name, price, seconds in rows(files["menu.csv"], "dish price grill_seconds"):
+        key, coins = name.lower(), number(price) / coin
+        need(key not in menu and key in now and now[key][1] == "pieces" and coins.denominator == 1)
+        menu[key] = (name, coins, count(seconds))
+
+    spells = {key: [] for key in menu}
+    for name, first, last, weekdays in rows(files["available.csv"], "dish from to weekdays"):
+        first, last, weekdays = date(first or "0001-01-01"), date(last or "9999-12-31"), weekdays.lower().split() or WEEKDAYS
+        need(name.lower() in menu and first <= last and set(weekdays) <= set(WEEKDAYS))
+        spells[name.lower()].append((first, last, weekdays))
+
+    sales = [(date(day), name.lower(), count(plates)) for day, name, plates in rows(files["sales.csv"], "date dish plates")]
+    open_days = sorted({day for day, _, _ in sales})
+    days = {key: {day for a, b, names in spells[key] for day in open_days if a <= day <= b and WEEKDAYS[day.weekday()] in names} for key in menu}
+    sold = dict.fromkeys(menu, 0)
+    for day, key, plates in sales:
+        need(key in menu and (plates == 0 or day in days[key]))
+        sold[key] += plates
+    need(any(sold.values()))
+
+    dishes = []
+    for key, (name, price, seconds) in menu.items():
+        if days[key]:
+            cost, new_cost, rate = nearest(now[key][0] / coin), nearest(later[key][0] / coin), Fraction(sold[key], len(days[key]))
+            dishes.append(Dish(name, price, cost, price - cost, price - new_cost, len(days[key]), rate, seconds, rate * seconds / 60))
+
+    all_sales = sum(dish.rate for dish in dishes)
+    return Verdict(
+        dishes,
+        unjudged=[menu[key][0] for key in menu if not days[key]],
+        open_days=open_days,
+        popular_from=all_sales / len(dishes) * Fraction(7, 10),
+        average_profit=sum(dish.rate * dish.profit for dish in dishes) / all_sales,
+    )
+
+
+def quarter(verdict, dish, profit):
+    return QUARTERS[dish.rate >= verdict.popular_from, profit > 0 and profit >= verdict.average_profit]
+
+
+def move(verdict, dish):
+    to = quarter(verdict, dish, dish.new_profit)
+    return None if to == quarter(verdict, dish, dish.profit) else to
+
+
+def profitable_from(verdict):
+    return max(math.ceil(verdict.average_profit), 1)
+
+
+def fixed(exact, places):
+    scaled = nearest(exact * 10**places)
+    whole, rest = divmod(abs(scaled), 10**places)
+    return "-" * (scaled < 0) + str(whole) + f".{rest:0{places}}" * (places > 0)
+
+
+def money(coins, coin):
+    return fixed(coins * coin, next(places for places in range(5) if (coin * 10**places).denominator == 1))
+
+
+def check_table(text, verdict, coin, has_new_prices):
+    expected = []
+    for dish in sorted(verdict.dishes, key=lambda dish: -dish.rate * dish.profit):
+        expected.append([
+            *dish.name.split(),
+            quarter(verdict, dish, dish.profit),
+            *(money(coins, coin) for coins in [dish.price, dish.cost, dish.profit]),
+            str(dish.days),
+            fixed(dish.rate, 2),
+            money(dish.rate * dish.profit, coin),
+            fixed(dish.minutes, 1),
+            money(dish.profit * 60 / Fraction(dish.seconds), coin) if dish.seconds else "-",
+            *[money(dish.new_profit, coin)] * has_new_prices,
+            *filter(None, [move(verdict, dish)]),
+        ])
+
+    table, notes = text.split("\n\n")
+    assert [line.split() for line in table.splitlines()[2:]] == expected, expected
+    days = verdict.open_days
+    assert notes.splitlines() == [
+        f"{len(days):,} open day{'s' * (len(days) > 1)}, {days[0]} to {days[-1]}. Popular from {fixed(verdict.popular_from, 2)} a day, "
+        f"and profitable from {money(profitable_from(verdict), coin)} a plate.",
+        *[f"Not on the menu on any of those days: {', '.join(verdict.unjudged)}."] * bool(verdict.unjudged),
+    ], notes
+
+
+# Returns the scale that a reader would take from the numbers along one side.
+def scale(ticks, key, offset):
+    marks = [(float(tick.text), float(tick.get(key)) - offset) for tick in ticks]
+    (low, start), (high, end) = marks[0], marks[-1]
+    pixel = lambda value: start + (float(value) - low) / (high - low) * (end - start)
+    assert all(is_near(at, pixel(value)) for value, at in marks)
+    return pixel
+
+
+# Each position is written to a hundredth of a pixel, and so are the ticks that it's judged by.
+def is_near(written, pixel):
+    return abs(float(written) - pixel) <= 0.03
+
+
+def check_chart(text, verdict, coin):
+    root = xml.fromstring(text)
+    of_class = lambda name: [part for part in root if part.get("class", "").startswith(name)]
+    across, up = scale(of_class("tick middle"), "x", 0), scale(of_class("tick end"), "y", 4)
+    upright, level = of_class("divide")
+    assert is_near(upright.get("x1"), across(profitable_from(verdict) * coin))
+    assert is_near(level.get("y1"), up(verdict.popular_from))
+
+    by_name = {dish.name: dish for dish in verdict.dishes}
+    titled = lambda kind: [(by_name[g.findtext(SVG + "title").split(":")[0]], g) for g in of_class(kind)]
+    assert sorted(dish for dish, _ in titled("dish")) == sorted(verdict.dishes)
+    areas = []
+    for dish, group in titled("dish"):
+        circle = group.find(SVG + "circle")
+        assert group.get("class") == "dish " + quarter(verdict, dish, dish.profit).lower(), dish
+        assert is_near(circle.get("cx"), across(dish.profit * coin)) and is_near(circle.get("cy"), up(dish.rate)), dish
+        areas.append((float(circle.get("r")) ** 2, dish.minutes))
+    for area, minutes in areas:
+        assert math.isclose(area * areas[0][1], areas[0][0] * minutes) and (area > 0) == (minutes > 0)
+
+    assert sorted(dish for dish, _ in titled("arrow")) == sorted(dish for dish in verdict.dishes if move(verdict, dish))
+    for dish, group in titled("arrow"):
+        x, y = group.find(SVG + "polygon").get("points").split()[0].split(",")
+        assert is_near(group.find(SVG + "line").get("x1"), across(dish.profit * coin)), dish
+        assert is_near(x, across(dish.new_profit * coin)) and is_near(y, up(dish.rate)), dish
+
+    notes = [note.text for note in of_class("note")]
+    assert all(name in notes for name in verdict.unjudged)
+
+
+# Runs the program on these files, in the current folder. It has to refuse them if the model does,
+# and otherwise agree with it. Returns the model's verdict, or none.
+def check(files, coin="0.01"):
+    for name, text in files.items():
+        with open(name, "w", newline="") as file:
+            file.write(text)
+
+    def run(*options):
+        new_prices = ["--new-prices", "new.csv"] * ("new.csv" in files)
+        return subprocess.run([os.environ["PROGRAM"], ".", "--coin", coin, *new_prices, *options], capture_output=True, text=True)
+
+    chart = run()
+    try:
+        verdict = judge(files, Fraction(coin))
+    except Mistake:
+        assert (chart.returncode, chart.stdout) == (1, ""), "a mistake got through"
+        assert re.fullmatch(r"menu-bubbles: \w+\.csv(, line \d+)?: .+\n", chart.stderr), chart.stderr
+        return None
+
+    table = run("--table")
+    assert (chart.returncode, chart.stderr, table.returncode, table.stderr) == (0, "", 0, ""), chart.stderr
+    check_chart(chart.stdout, verdict, Fraction(coin))
+    check_table(table.stdout, verdict, Fraction(coin), "new.csv" in files)
+    return verdict
