@@ -1,0 +1,49 @@
+#!/usr/bin/env python3
+# Makes each small slip in each file of a shop. The built program has to refuse the files if the model
+# in plain.py does, and otherwise give the table and the chart of what they now say.
+import multiprocessing, os, tempfile
+import plain
+
+SHOP = {
+    "menu.csv": "dish,price,grill_seconds\nShish,9.50,300\nWrap,6,90\nCola,2,0\n",
+    "prices.csv": "ingredient,pack,price\nLamb,1 kg,10\nOil,1 l,8.40\nPita,10,2\nCola,24,9\n",
+    "new.csv": "ingredient,pack,price\nLamb,2 lb,25\n",
+    "recipes.csv": 'recipe,makes,ingredient,amount\nShish,2,lamb,500 g\nWrap,,shish,1/2\nWrap,,pita,1\nWrap,,"dip",2 cl\nDip,1 l,oil,400 ml\n',
+    "available.csv": "dish,from,to,weekdays\nShish,,,Sat Sun\nWrap,2026-11-06,,\nCola,,2026-11-07,\n",
+    "sales.csv": "date,dish,plates\n2026-11-06,Wrap,25\n2026-11-07,Shish,20\n2026-11-07,Cola,3\n2026-11-08,Wrap,0\n",
+}
+KEYS = '07gX,."/- \n'
+
+
+def slips(text):
+    for at in range(len(text)):
+        before, here, after = text[:at], text[at], text[at + 1 :]
+        yield before
+        yield before + after
+        yield before + after[:1] + here + after[1:]
+        for key in KEYS:
+            yield before + key + after
+            yield before + key + here + after
+
+    for line in text.splitlines(keepends=True):
+        yield text.replace(line, "")
+        yield text + line
+
+
+def is_charted(name, text):
+    with tempfile.TemporaryDirectory(dir=TOP) as folder:
+        os.chdir(folder)
+        try:
+            return plain.check(SHOP | {name: text}) is not None
+        except Exception as failure:
+            raise AssertionError(f"{name} was {text!r}") from failure
+
+
+TOP = os.getcwd()
+if __name__ == "__main__":
+    assert plain.check(SHOP)
+    with multiprocessing.Pool(4) as pool:
+        for name, text in SHOP.items():
+            charted = pool.starmap(is_charted, [(name, damaged) for damaged in sorted(set(slips(text)))])
+            print(f"{name}: {sum(charted)} charted, {charted.count(False)} refused")
+            assert any(charted) and not all(charted)
