@@ -13,6 +13,9 @@ SPEC.md is a brief, so these were decided without the owner.
   seasonal dish compares fairly.
 - **Does a day count if the sales don't mention it at all?** No. The shop is taken to have been shut,
   or the day to be outside the period. So sales have to be given by the day, not as weekly totals.
+- **Is a recipe that nothing uses a mistake?** It may be a misspelling, which leaves a line out of a
+  dish's cost, or just a dish that has left the menu. So it's named under the chart and the table, and
+  doesn't stop the command.
 
 ## Rules that must always hold
 1. A plate's cost is the exact cost of all that's in it, through every sauce within a sauce, rounded

@@ -32,6 +32,12 @@ pub fn as_text(found: Review) -> Text {
     text.add("Not on the menu on any of those days: {names}.\n")
   }
 
+  if not found.unused_recipes.is_empty() {
+    names = printf.replace_control_chars(found.unused_recipes.join(", "))
+    text.add("Recipes that nothing uses: {names}. ")
+    text.add("If one is misspelled, a dish costs more than is shown.\n")
+  }
+
   text
 }
 

@@ -5,8 +5,12 @@ import ./fraction { Fraction, Ratio }
 import ./quantity { Measure, Quantity }
 import ./sheet { Name, Place, Sheet }
 
-// `entries` finds an item by the key of its name.
-pub type Kitchen { pub readonly items: List<Item>, pub readonly entries: Map<Text, Entry> }
+// `entries` finds an item by the key of its name. `outermost` has the recipes that no other uses.
+pub type Kitchen {
+  pub readonly items: List<Item>,
+  pub readonly entries: Map<Text, Entry>,
+  pub readonly outermost: List<Name> = [],
+}
   // Each name has an item of its own.
   claim every _, entry in @entries { entry.at < @items.size }
   claim every key, entry in @entries {
@@ -80,6 +84,15 @@ fn cooking_order(recipes: Map<Text, Recipe>) -> List<Text> {
       fail first.place.mistake("a recipe contains itself: {chain} > {first.name.text}")
     }
   }
+}
+
+fn outermost_of(recipes: Map<Text, Recipe>) -> List<Name> {
+  var used = Set<Text>()
+  for _, recipe in recipes {
+    for line in recipe.lines { _ = used.add(line.ingredient.key) }
+  }
+
+  recipes.filter_map((key, recipe) => if used.has(key) { none } else { recipe.name })
 }
 
 // Whether a name leads to this item, and is counted in this measure.
@@ -177,6 +190,7 @@ pub fn load(prices: Sheet, recipes: Sheet) -> Kitchen {
     kitchen.add_recipe(key, book[key])
   }
 
+  kitchen.outermost = outermost_of(book)
   kitchen
 }
 
@@ -224,7 +238,7 @@ pub fn Kitchen.repriced(self, new_prices: Sheet) -> Kitchen {
     items[@find(new.name, new.pack.measure, new.place)] = :bought(new.price, new.pack.amount)
   }
 
-  Kitchen { items, entries: @entries }
+  Kitchen { items, entries: @entries, outermost: @outermost }
 }
 
 fn Kitchen.add(edit self, key: Str, take item: Item, measure: Measure) {

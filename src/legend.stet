@@ -82,6 +82,10 @@ pub fn notes(found: Review, unlabeled: [Plate]) -> List<Note> {
   var news = found.plates.filter_map(plate => price_news(found, plate))
   if found.has_new_prices and news.is_empty() { news.push("No dish would change quarter") }
   [
+    Note {
+      heading: "Recipes that nothing uses. If one is misspelled, a dish costs more than is shown",
+      lines: found.unused_recipes.map(name => shortened(name)),
+    },
     Note { heading: "At the new prices", lines: news },
     Note {
       heading: "On the chart, with no room for a label",

@@ -64,6 +64,18 @@ test "a dish that was never on the menu is noted, and isn't called a dog" with s
   })
 }
 
+test "a misspelled recipe is pointed out, since a dish is costed without it" with scenarios {
+  in_shop(() => {
+    write_file(
+      "shop/recipes.csv",
+      "recipe,makes,ingredient,amount\nShish,,lamb,250 g\nWarp,,shish,1/2\nWrap,,pita,1",
+    )
+    expect run_command("shop").stdout.contains(">Warp</text>")
+    expect run_command("shop --table").stdout.lines().last()
+      == "Recipes that nothing uses: Warp. If one is misspelled, a dish costs more than is shown."
+  })
+}
+
 // Returns the last two words of the rows for the wrap and the shish.
 fn moves_with_lamb_at(price: Str) -> List<Text> {
   write_file("new.csv", "ingredient,pack,price\nLamb,1 kg,{price}")
@@ -107,6 +119,34 @@ test "a missing file or a wrong option exits with 2" with scenarios {
   })
 }
 
+// Whether this byte is in a cell that has a digit, where a slip may make another valid figure.
+fn is_in_figure(contents: [u8], at: Size) -> Bool {
+  start = contents[..at].find_last_where(byte => byte is ',' | '\n') else 0
+  size = contents[at..].find_where(byte => byte is ',' | '\n') else contents.size - at
+  size > 0 and contents[start..at + size].any(byte => byte.is_digit())
+}
+
+fn is_pointed_out_or_harmless(ran: CommandResult, intact: CommandResult) -> Bool {
+  if ran.stdout.is_empty() { return ran.exit_code == 1 and ran.stderr.contains(".csv") }
+  ran.stdout.contains("Recipes that nothing uses") or ran.stdout.equals_no_case_ascii(intact.stdout)
+}
+
+test "a slip in any name, heading or comma is pointed out" with scenarios {
+  (path, contents) = small_shop[each(0..small_shop.size)]
+  in_shop(() => {
+    intact = run_command("shop --new-prices dear.csv")
+    expect intact.exit_code == 0 and not intact.stdout.contains("Recipes that nothing uses")
+    for at in 0..contents.size {
+      if is_in_figure(contents, at) { continue }
+      var damaged = copy contents
+      damaged[at] = 'x'
+      write_file(path, damaged)
+      expect is_pointed_out_or_harmless(run_command("shop --new-prices dear.csv"), intact)
+    }
+  })
+}
+
+// test/damaged.py checks the charts of files whose figures have changed.
 test "a damaged file is charted or refused, and never crashes the command" (
   file: u8,
   position: u8,
@@ -117,12 +157,16 @@ test "a damaged file is charted or refused, and never crashes the command" (
   at = Int(position) % damaged.size
   if byte is some(other) { damaged[at] = other } else { damaged.truncate(at) }
   in_shop(() => {
+    intact = run_command("shop --new-prices dear.csv")
     write_file(path, damaged)
     ran = run_command("shop --new-prices dear.csv")
     if damaged.utf8() is none {
       expect ran.exit_code == 2
     } else {
       expect ran.exit_code == if ran.stdout.is_empty() { 1 } else { 0 }
+      if byte is not none and not is_in_figure(contents, at) {
+        expect is_pointed_out_or_harmless(ran, intact)
+      }
     }
   })
 }

@@ -79,6 +79,12 @@ pub fn Menu.plate_costs(self, stock: Kitchen, currency: Currency) -> List<Size> 
   )
 }
 
+// Returns the recipes that are neither on the menu nor in another recipe. A line whose recipe is
+// misspelled makes one of these, and its cost is missing from the dish that it was meant for.
+pub fn Menu.unused_recipes(self, stock: Kitchen) -> List<Text> {
+  stock.outermost.filter(name => not @positions.has(name.key)).map(name => name.text)
+}
+
 // Returns the position of the dish that a row of another sheet names.
 pub fn Menu.position_of(self, row: Row) -> Size {
   claim if succeeds {

@@ -33,6 +33,7 @@ pub data Review {
   open_days: List<Date>,
   plates: List<Plate>,   // In the menu's order. There's at least one.
   unjudged: List<Text>,  // The dishes that were never on the menu while the shop was open.
+  unused_recipes: List<Text> = [],
   lines: Lines,
   has_new_prices: Bool,
 }
@@ -224,6 +225,7 @@ pub fn of(sheets: Sheets, currency: Currency) -> Review {
     open_days: sold.open_days,
     plates,
     unjudged,
+    unused_recipes: offered.unused_recipes(stock),
     lines,
     has_new_prices: sheets.new_prices is not none,
   }

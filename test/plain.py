@@ -16,7 +16,7 @@ UNITS = {
 
 # Money is in coins, and `rate` is plates per day.
 Dish = namedtuple("Dish", "name price cost profit new_profit days rate seconds minutes")
-Verdict = namedtuple("Verdict", "dishes unjudged open_days popular_from average_profit")
+Verdict = namedtuple("Verdict", "dishes unjudged unused open_days popular_from average_profit")
 
 
 class Mistake(Exception):
@@ -145,10 +145,16 @@ def judge(files, coin):
             cost, new_cost, rate = nearest(now[key][0] / coin), nearest(later[key][0] / coin), Fraction(sold[key], len(days[key]))
             dishes.append(Dish(name, price, cost, price - cost, price - new_cost, len(days[key]), rate, seconds, rate * seconds / 60))
 
+    used, unused = set(menu) | {part.lower() for _, _, part, _ in recipe_rows}, {}
+    for name, *_ in recipe_rows:
+        if name.lower() not in used:
+            unused.setdefault(name.lower(), name)
+
     all_sales = sum(dish.rate for dish in dishes)
     return Verdict(
         dishes,
         unjudged=[menu[key][0] for key in menu if not days[key]],
+        unused=list(unused.values()),
         open_days=open_days,
         popular_from=all_sales / len(dishes) * Fraction(7, 10),
         average_profit=sum(dish.rate * dish.profit for dish in dishes) / all_sales,
@@ -201,6 +207,7 @@ def check_table(text, verdict, coin, has_new_prices):
         f"{len(days):,} open day{'s' * (len(days) > 1)}, {days[0]} to {days[-1]}. Popular from {fixed(verdict.popular_from, 2)} a day, "
         f"and profitable from {money(profitable_from(verdict), coin)} a plate.",
         *[f"Not on the menu on any of those days: {', '.join(verdict.unjudged)}."] * bool(verdict.unjudged),
+        *[f"Recipes that nothing uses: {', '.join(verdict.unused)}. If one is misspelled, a dish costs more than is shown."] * bool(verdict.unused),
     ], notes
 
 
@@ -245,7 +252,8 @@ def check_chart(text, verdict, coin):
         assert is_near(x, across(dish.new_profit * coin)) and is_near(y, up(dish.rate)), dish
 
     notes = [note.text for note in of_class("note")]
-    assert all(name in notes for name in verdict.unjudged)
+    assert all(name in notes for name in verdict.unjudged + verdict.unused)
+    assert ("Recipes that nothing uses" in text) == bool(verdict.unused)
 
 
 # Runs the program on these files, in the current folder. It has to refuse them if the model does,
