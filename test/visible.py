@@ -1,10 +1,11 @@
 #!/usr/bin/env python3
-# Has Chromium paint the charts of some awkward menus, with and without each dish, and checks that
-# every dish makes a difference that the eye would notice. The other tests read the SVG's text, so
+# Has Chromium paint the charts of some awkward menus, with and without a dish or an arrow, and checks
+# that each makes a difference that the eye would notice. The other tests read the SVG's text, so
 # they can't tell what its style or a neighbor hides.
 import base64, json, os, re, shutil, subprocess, sys
 import xml.etree.ElementTree as xml
 from collections import namedtuple
+from decimal import Decimal
 
 SVG = "{http://www.w3.org/2000/svg}"
 xml.register_namespace("", SVG[1:-1])
@@ -33,7 +34,8 @@ def chart_of(dishes):
     return subprocess.check_output([os.environ["PROGRAM"], ".", "--new-prices", "new.csv"], text=True)
 
 
-# Returns a case's title, its menu, the dishes to look for and how plainly they have to show.
+# Returns a case's title, its menu, the dishes to look for and how plainly they have to show. If one
+# of those has a new profit, its arrow is looked for too.
 def cases():
     corners = [Dish("Star", 9, 40, 52), Dish("Workhorse", 2, 40, 52), Dish("Puzzle", 9, 5, 52), Dish("Dog", 2, 5, 52)]
     yield "four large bubbles", corners, corners, STRONG
@@ -52,7 +54,12 @@ def cases():
         small = Dish("Small", 3, 40, radius)
         moving = [small, Dish("Large", 9, 40, 52, new_profit=3), Dish("Other", 9, 40, 30, new_profit=1)]
         yield f"radius {radius} among arrows", moving, [small], STRONG
-        yield f"radius {radius} with its own arrow", [small._replace(new_profit=9)] + corners, [small], STRONG
+        mover = small._replace(new_profit=9)
+        yield f"radius {radius} with its own arrow", [mover] + corners, [mover], STRONG
+
+        # The line is at 5, so this arrow is a single coin long.
+        mover = Dish("Small", 5, 40, radius, new_profit=Decimal("4.99"))
+        yield f"radius {radius} with the shortest arrow", [mover, Dish("Large", 5, 10, 52)], [mover], STRONG
 
     unsold, loser = Dish("Unsold", 0, 0, 52), Dish("Loser", -15, 40, 0)
     yield "no sales, and a loss", [unsold, loser] + corners, [unsold, loser], STRONG
@@ -64,11 +71,14 @@ def cases():
         yield f"twin {large.name}s", corners + twins[1:], twins, FAINT
 
 
-# Returns two images of the square around a dish, with it and without it.
-def close_ups(chart, name):
+# Returns two images of the square around a dish or the tip of its arrow, with it and without it.
+def close_ups(chart, kind, name):
     root = xml.fromstring(chart)
-    [group] = [g for g in root.findall(SVG + "g") if g.findtext(SVG + "title", "").startswith(name + ":")]
-    x, y = (float(group.find(SVG + "circle").get(key)) for key in ["cx", "cy"])
+    [group] = [g for g in root if g.get("class", "").startswith(kind) and g.findtext(SVG + "title").split(":")[0] == name]
+    if kind == "arrow":
+        x, y = map(float, group.find(SVG + "polygon").get("points").split()[0].split(","))
+    else:
+        x, y = (float(group.find(SVG + "circle").get(key)) for key in ["cx", "cy"])
     assert 0 < x < float(root.get("width")) and 0 < y < float(root.get("height"))
     root.attrib.update(viewBox=f"{x - 60} {y - 60} 120 120", width="360", height="360")
     image = lambda: f"<img src='data:image/svg+xml;base64,{base64.b64encode(xml.tostring(root)).decode()}'>"
@@ -106,9 +116,10 @@ titles, images, contrasts = [], [], []
 for title, dishes, sought, contrast in cases():
     chart = chart_of(dishes)
     for dish in sought:
-        titles.append(f"{title}: {dish.name}")
-        images.append(close_ups(chart, dish.name))
-        contrasts.append(contrast)
+        for kind in ["dish", "arrow"] if dish.new_profit else ["dish"]:
+            titles.append(f"{title}: the {kind} {dish.name}")
+            images.append(close_ups(chart, kind, dish.name))
+            contrasts.append(contrast)
 
 with open("page.html", "w") as file:
     file.write(f"<script>const contrasts = {contrasts};{MEASURE}</script><body>{''.join(images)}</body>")
