@@ -1,7 +1,7 @@
 #!/usr/bin/env python3
 # Makes each small slip in each file of a shop. The built program has to refuse the files if the model
 # in plain.py does, and otherwise give the table and the chart of what they now say.
-import multiprocessing, os, tempfile
+import multiprocessing, os, re, tempfile
 import plain
 
 SHOP = {
@@ -24,6 +24,12 @@ def slips(text):
         for key in KEYS:
             yield before + key + after
             yield before + key + here + after
+
+    # A cell is left empty, or has what belongs in another.
+    cells = list(re.finditer(r"[^,\n]+", text))
+    for cell in cells:
+        for other in [""] + [other[0] for other in cells]:
+            yield text[: cell.start()] + other + text[cell.end() :]
 
     for line in text.splitlines(keepends=True):
         yield text.replace(line, "")
