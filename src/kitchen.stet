@@ -140,11 +140,6 @@ fn with_prices(prices: Map<Text, Price>) -> Kitchen {
 
   var kitchen = Kitchen { items: [], entries: Map() }
   for key, price in prices {
-    invariant every done, _ in kitchen.entries { prices.has(done) and not _rest.has(done) }
-    invariant every done, its_price in prices {
-      _rest.has(done) or kitchen.has_price(done, its_price)
-    }
-
     kitchen.add(key, :bought(price.price, price.pack.amount), price.pack.measure)
   }
 

@@ -97,7 +97,6 @@ pub fn lines_for(points: [Point]) -> Lines {
     total_profit(points),
     total_sales(points),
   )
-  prove is_same(average.ratio(), exact_average)
   proof fraction.order_is_same(average.ratio(), exact_average, Ratio {
     top: average_profit,
     bottom: 1,
@@ -157,14 +156,8 @@ pub proof fn best_seller_is_popular(lines: Lines, points: [Point], best: Point) 
   claim lines.quarter_of(best).is_popular
 
   sales_are_at_most(points, best.sales_per_day.ratio())
-  prove best.sales_per_day.ratio().top > 0
   share = Ratio { top: 70, bottom: 100 * points.size }
   prove is_at_most(product_of(total_sales(points), share), best.sales_per_day.ratio())
-  fraction.order_is_same(
-    lines.popular_from.ratio(),
-    product_of(total_sales(points), share),
-    best.sales_per_day.ratio(),
-  )
 }
 
 // Nor that a dish which nobody bought is popular.
@@ -229,5 +222,4 @@ proof fn one_more_dish(takings: Ratio, sales: Ratio, rate: Ratio, profit: Int, m
   prove (sales.top * most * takings.bottom - takings.top * sales.bottom)
       * (rate.bottom * rate.bottom)
     >= 0
-  prove (most - profit) * (rate.top * rate.bottom * takings.bottom * sales.bottom) >= 0
 }

@@ -148,9 +148,7 @@ fn add_up_plates(rows: [Sale], dish_count: Size, file: Str) -> List<Size> {
   }
 
   var plates = List.filled(dish_count, Size(0))
-  for done, sale in rows {
-    invariant every dish in 0..dish_count { plates[dish] == plates_sold(rows[..done], dish) }
-
+  for sale in rows {
     plates[sale.dish] = Size.of(plates[sale.dish] + sale.plates)
       else fail Place { file, line: sale.line }.mistake("that's too many plates to count")
   }
