@@ -27,7 +27,8 @@ point. Each needs all the headings below, and any other columns are ignored.
 | available.csv | `dish,from,to,weekdays` | A spell on the menu, including both dates, on days such as `Fri Sat`. A blank means no limit, so `Ayran,,,` is always. |
 
 An amount is a number such as `1.5` or `1/4`, alone for pieces, or with `g`, `kg`, `oz`, `lb`, `ml`,
-`cl`, `l` or `each`. Something that you sell just as you buy it needs a price but no recipe.
+`cl`, `l` or `each`. Something that you sell just as you buy it needs a price but no recipe. A
+recipe that nothing uses is named under the chart, in case it's a misspelling.
 
 ## How a dish is judged
 Its sales are divided by the days when it was on the menu and the shop was open. The shop was open on
@@ -42,17 +43,37 @@ a plate makes at least as much as the average plate on a day with every dish on,
 | **Not popular** | Dog | Puzzle |
 
 ## How far you can trust it
-Proved:
-- A plate's cost is the exact cost of its recipe, through any depth of sauces, rounded once to the
-  nearest coin. Reading the recipes, the prices and their units is only tested.
-- Open days outside a dish's spells don't change the number of days that its sales are divided by.
-  That each day inside them counts once is only tested.
-- A dish's quarter is decided by its side of the two lines, and one that makes no money is never a Star
-  or a Puzzle. Where the lines fall is only tested.
-- A dish counts as moving exactly when its new cost takes its profit across the line. Drawing the
-  arrow is only tested.
+**Proved,** from the rows as they were read, whenever the command gives a result:
+- A plate's cost is the exact cost of the dish's own recipe, through any depth of sauces, rounded once
+  to the nearest coin. Each name in it leads to its own price or recipe.
+- New prices replace just the ingredients that they list, and the new cost is as exact as the old.
+- A dish's plates are the sum of its rows. They're divided by the number of dates in the sales that
+  its spells cover, so each counts once and a day off never does.
+- Each dish that had such a day is judged once, on its own price, costs, sales and grill time. The
+  rest sold nothing, and are set aside by name.
+- The two lines fall as described above, and a dish's quarter is its side of them. The best seller is
+  always popular, and a dish that sold nothing never is. The plate that makes the most is profitable
+  if it makes anything, and one that makes no money is never a Star or a Puzzle.
+- Each judged dish is given one bubble, and an arrow exactly when its new cost takes its profit across
+  the line. Their size, their place and their drawing are only tested.
+- Once a mistake is found, no chart or table is printed or saved, and the exit code is 1.
 
-Only tested: the whole picture. Tests read the SVG of generated menus to check that areas are
-proportional, that no bubble is drawn over a smaller one, that tiny ones are marked, and that curves
-and arrows are where they should be. The built program is also compared with a separate model, on up
-to 500 dishes and ten years of sales. Labels are placed by an estimate of the font's width.
+**Only tested:**
+- Reading the files: cells, numbers, units and dates, finding the mistakes, and accepting files that
+  have none. test/model.py compares the table and the chart with a separate model, on 300 random shops
+  with every unit and six coins, and on one with 500 dishes and ten years of sales.
+- Damaged files. test/damaged.py makes some 12,000 slips, and each has to be refused or charted just
+  as the model says. Another test asks that a wrong letter in any name or heading be pointed out.
+- The picture. Tests read the SVG to check that areas are proportional, that no bubble is drawn over
+  a smaller one, that tiny ones are marked, and that bubbles, lines, curves and arrows are in place.
+- That dishes and arrows can be seen. test/visible.py has Chromium paint awkward menus with and without
+  each, and is skipped if there's no Chromium. No other viewer is tried.
+
+**Checked on every call,** and not proved: that nothing is divided by zero, that each recipe is costed
+after its sauces, and that reducing a fraction leaves no remainder. If one failed, the command would
+stop with no output.
+
+**Not checked:** a slip that leaves a valid file, such as a wrong digit, a lost row or one dish's name
+in place of another's, is charted as written. Labels are placed by an estimate of the font's width.
+
+The scripts in test/ need python3, and `stet test --scripts` runs them.
