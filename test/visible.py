@@ -70,6 +70,9 @@ def cases():
         twins = [large, large._replace(name="Twin")]
         yield f"twin {large.name}s", corners + twins[1:], twins, FAINT
 
+    sides = [Dish("Hummus", 4, 10, 3.6), Dish("Cacik", 4, 10, 1.8), Dish("Salad", 4, 10, 0)]
+    yield "three sides in one place", sides + corners, sides, STRONG
+
 
 # Returns two images of the square around a dish or the tip of its arrow, with it and without it.
 def close_ups(chart, kind, name):
