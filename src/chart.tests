@@ -1,4 +1,5 @@
 // These tests read the finished SVG, since that's what the owner sees.
+import ./geometry { Disc, Segment }
 import ./samples { Sample, between, groups, number, plain, review_of }
 
 fn plate_in(group: Str, found: Review) -> Plate {
@@ -60,6 +61,39 @@ test "a tiny bubble's marks are long enough to see, and slant toward it from fou
   }
 
   expect sides.size == 4
+}
+
+fn marks_in(group: Str) -> List<Segment> {
+  group.split_text("<line class='mark'").list()[1..].map(mark => Segment {
+    from: Spot { x: number(mark, "x1"), y: number(mark, "y1") },
+    to: Spot { x: number(mark, "x2"), y: number(mark, "y2") },
+  })
+}
+
+// A mark is 1.5 pixels wide, so its middle is clear of any that keeps that far away.
+fn is_clear_of(mark: Segment, others: [Segment]) -> Bool {
+  middle = Spot { x: (mark.from.x + mark.to.x) / 2.0, y: (mark.from.y + mark.to.y) / 2.0 }
+  not others.any(other => other.enters(Disc { center: middle, radius: 1.5 }))
+}
+
+type Nudge = Int where 0 <= it <= 15
+
+test "no tiny dish's marks hide another's" (crowd: List<(Nudge, Nudge, Nudge)>) {
+  // This dish makes a coin and a plate each about a pixel.
+  largest = Sample { ..plain, price: 1192, plates: 545, grill_seconds: 900 }
+  sides = crowd.map(((across, up, seconds)) => Sample {
+    ..plain,
+    price: u16(700 + across),
+    plates: u16(150 + up),
+    grill_seconds: u16(seconds),
+  })
+
+  marks = groups(as_svg(review_of(largest, sides)), "dish")[1..].map(group => marks_in(group))
+  for at, own in marks {
+    for other_at, others in marks {
+      expect at == other_at or own.count(mark => is_clear_of(mark, others)) >= 2
+    }
+  }
 }
 
 // test/visible.py judges the style by painting it, but is skipped where there's no browser.

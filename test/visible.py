@@ -2,7 +2,7 @@
 # Has Chromium paint the charts of some awkward menus, with and without a dish or an arrow, and checks
 # that each makes a difference that the eye would notice. The other tests read the SVG's text, so
 # they can't tell what its style or a neighbor hides.
-import base64, json, os, re, shutil, subprocess, sys
+import base64, json, math, os, random, re, shutil, subprocess, sys
 import xml.etree.ElementTree as xml
 from collections import namedtuple
 from decimal import Decimal
@@ -73,9 +73,28 @@ def cases():
     sides = [Dish("Hummus", 4, 10, 3.6), Dish("Cacik", 4, 10, 1.8), Dish("Salad", 4, 10, 0)]
     yield "three sides in one place", sides + corners, sides, STRONG
 
+    # With these two, a coin and a plate are each about a pixel.
+    ends = [Dish("Tea", 1, 546, 52), Dish("Platter", 9, 5, 52)]
+    for seed in range(24):
+        random.seed(seed)
+        nudge = lambda: random.randint(0, [0, 1, 3, 8][seed % 4])
+        crowd = [Dish(f"Side {n}", 4 + Decimal(nudge()) / 100, 300 + nudge(), random.choice([0, 0, 0.3, 1.5, 3.9, 5])) for n in range(random.randint(2, 7))]
+        yield f"crowd {seed}", crowd + ends, [side for side in crowd if side.radius < 4], STRONG
 
-# Returns two images of the square around a dish or the tip of its arrow, with it and without it.
-def close_ups(chart, kind, name):
+
+# Marks say where a tiny bubble is, but only the bubble itself has its grill time. So that has to show
+# too, on anything that's larger. Returns a case's title, its menu and the dish to look for.
+def nested_cases():
+    for profit, plates in [(9, 40), (2, 40), (9, 5), (2, 5)]:
+        for radius, under in [(1.5, [2.5]), (1.8, [3.6]), (3, [3.9]), (2, [3, 3.9, 5]), (2, [52] * 8)]:
+            small = Dish("Small", profit, plates, radius)
+            larger = [Dish(f"Larger {n}", profit, plates, size) for n, size in enumerate(under)]
+            yield f"radius {radius} on {under} at {profit, plates}", [small, Dish("Other", 5, 20, 52)] + larger, small
+
+
+# Returns two images of the square around a dish or the tip of its arrow, with it and without it, or
+# else without just the part of it that has this tag.
+def close_ups(chart, kind, name, tag=None):
     root = xml.fromstring(chart)
     [group] = [g for g in root if g.get("class", "").startswith(kind) and g.findtext(SVG + "title").split(":")[0] == name]
     if kind == "arrow":
@@ -86,7 +105,10 @@ def close_ups(chart, kind, name):
     root.attrib.update(viewBox=f"{x - 60} {y - 60} 120 120", width="360", height="360")
     image = lambda: f"<img src='data:image/svg+xml;base64,{base64.b64encode(xml.tostring(root)).decode()}'>"
     with_it = image()
-    root.remove(group)
+    if tag:
+        group.remove(group.find(SVG + tag))
+    else:
+        root.remove(group)
     return with_it + image()
 
 
@@ -115,7 +137,7 @@ if not browser:
         file.write("it needs Chromium to paint the chart")
     sys.exit()
 
-titles, images, contrasts = [], [], []
+titles, images, contrasts, least_areas = [], [], [], []
 for title, dishes, sought, contrast in cases():
     chart = chart_of(dishes)
     for dish in sought:
@@ -123,6 +145,13 @@ for title, dishes, sought, contrast in cases():
             titles.append(f"{title}: the {kind} {dish.name}")
             images.append(close_ups(chart, kind, dish.name))
             contrasts.append(contrast)
+            least_areas.append(LEAST_AREA)
+
+for title, dishes, dish in nested_cases():
+    titles.append(f"{title}: the bubble")
+    images.append(close_ups(chart_of(dishes), "dish", dish.name, "circle"))
+    contrasts.append(FAINT)
+    least_areas.append(math.pi * dish.radius**2 / 4)
 
 with open("page.html", "w") as file:
     file.write(f"<script>const contrasts = {contrasts};{MEASURE}</script><body>{''.join(images)}</body>")
@@ -133,6 +162,6 @@ page = subprocess.run([browser, *options, "--dump-dom", "page.html"], capture_ou
 painted = re.search(r"<body>(\[.*\])</body>", page.stdout)
 assert painted, page.stderr
 
-areas = zip(titles, json.loads(painted[1]), strict=True)
-hidden = [f"{title} shows as only {area:.0f} square pixels" for title, area in areas if area < LEAST_AREA]
+areas = zip(titles, json.loads(painted[1]), least_areas, strict=True)
+hidden = [f"{title} shows as only {area:.0f} square pixels" for title, area, least in areas if area < least]
 sys.exit("\n".join(hidden) or None)
