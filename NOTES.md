@@ -38,7 +38,8 @@ SPEC.md is a brief, so these were decided without the owner.
 - Only the first mistake is reported, and then nothing is written. `--out` never overwrites an input.
 - A dish that wasn't on the menu on any open day is listed, but isn't plotted or counted in the averages.
 - A bubble that's too small to notice keeps its true area, and gets four slanting marks that point at it.
-  A dish with no grill time is just the marks.
+  A dish with no grill time is just the marks. If several are in one place, each has its own marks,
+  further out or at another slant.
 - Dishes with the same profit, sales and grill time are drawn in the same place, and each is named.
 - A label is cut to 32 columns, and the bubble's tooltip has the whole name. A dish with no room for a
   label is listed under the chart.

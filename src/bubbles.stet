@@ -10,9 +10,17 @@ pub const largest_radius = 52.0
 // A bubble below this radius is too easy to miss. Enlarging it would misstate its grill time, so it
 // gets four marks that point at it.
 const tiny_radius = 4.0
-const marks_radius = 9.0
+const mark_length = 5.0
 
-pub data Bubble { plate: Plate, center: Spot, radius: F64 }
+// Marks come in patterns, so that tiny bubbles in one place can each have their own. The patterns
+// take these angles in turn. The innermost ring has room for one pattern, and each of the others
+// for three. They all slant, since level or upright marks could lie along an arrow or a dividing
+// line.
+const mark_degrees = [45.0, 22.5, 67.5]
+const ring_spacing = 7.0
+
+// `pattern` only matters if the bubble is tiny.
+pub data Bubble { plate: Plate, center: Spot, radius: F64, pattern: Size }
 
 pub fn most_grill_minutes(found: Review) -> F64 {
   var most = 0.0
@@ -24,6 +32,24 @@ pub fn radius_for(minutes: F64, most_minutes: F64) -> F64 {
   if minutes == 0.0 { 0.0 } else { largest_radius * (minutes / most_minutes).sqrt() }
 }
 
+// Returns the first pattern that no tiny bubble near this spot has.
+fn free_pattern(center: Spot, others: [Bubble]) -> Size {
+  near = Disc { center, radius: mark_length }
+  var taken = Set<Size>()
+  for other in others {
+    if other.radius < tiny_radius and near.contains(other.center) { _ = taken.add(other.pattern) }
+  }
+
+  var pattern: Size = 0
+  while taken.has(pattern) { pattern += 1 }
+  pattern
+}
+
+// How far from the bubble's center a pattern's marks begin.
+fn marks_start(pattern: Size) -> F64 {
+  tiny_radius + ring_spacing * F64(pattern.ceil_div(mark_degrees.size))
+}
+
 // Returns the largest first, so that drawing them in order never puts one over a smaller one.
 pub fn of(found: Review, scales: Plot) -> List<Bubble> {
   claim is_permutation(result.map(bubble => bubble.plate), found.plates)
@@ -33,10 +59,12 @@ pub fn of(found: Review, scales: Plot) -> List<Bubble> {
   for at, plate in found.plates {
     invariant bubbles.map(bubble => bubble.plate) == found.plates[..at]
 
+    center = scales.spot(found.currency.amount(plate.profit()), plate.sales_per_day().to_float())
     bubbles.push(Bubble {
       plate,
-      center: scales.spot(found.currency.amount(plate.profit()), plate.sales_per_day().to_float()),
+      center,
       radius: radius_for(plate.grill_minutes_per_day().to_float(), most),
+      pattern: free_pattern(center, bubbles),
     })
   }
 
@@ -45,25 +73,23 @@ pub fn of(found: Review, scales: Plot) -> List<Bubble> {
 
 // The bubble together with its marks, if it has any.
 pub fn Bubble.extent(self) -> Disc {
-  Disc { center: @center, radius: if @radius < tiny_radius { marks_radius } else { @radius } }
+  Disc {
+    center: @center,
+    radius: if @radius < tiny_radius { marks_start(@pattern) + mark_length } else { @radius },
+  }
 }
 
-// The radius is written in full, since rounding it would distort the smallest areas.
-pub fn draw_shape(center: Spot, radius: F64) -> Html {
-  (x, y, r) = (px(center.x), px(center.y), "{radius}")
-  class = if radius < tiny_radius { "tiny" } else { "bubble" }
-  var shape: Html = "<circle class='{class}' cx='{x}' cy='{y}' r='{r}'/>"
+// The radius is written in full, since rounding it would distort the smallest areas. So would an
+// outline of full width, so a tiny bubble's shrinks with it.
+pub fn draw_shape(center: Spot, radius: F64, pattern: Size = 0) -> Html {
+  (x, y, r, outline) = (px(center.x), px(center.y), "{radius}", px(min(radius / tiny_radius, 1.0)))
+  var shape: Html = "<circle class='bubble' cx='{x}' cy='{y}' r='{r}' stroke-width='{outline}'/>"
   if radius < tiny_radius {
-    // The marks slant, since level or upright ones could lie along an arrow or a dividing line.
-    slant = 0.5.sqrt()
-    for (across, down) in [(slant, slant), (-slant, slant), (-slant, -slant), (slant, -slant)] {
-      shape.add(
-        svg.line(
-          "mark",
-          center.moved(across, down, tiny_radius),
-          center.moved(across, down, marks_radius),
-        )
-      )
+    start = marks_start(pattern)
+    for side in 0..4 {
+      angle = (mark_degrees[pattern % mark_degrees.size] + 90.0 * F64(side)).to_radians()
+      inner = center.moved(angle.cos(), angle.sin(), start)
+      shape.add(svg.line("mark", inner, inner.moved(angle.cos(), angle.sin(), mark_length)))
     }
   }
 
@@ -73,5 +99,5 @@ pub fn draw_shape(center: Spot, radius: F64) -> Html {
 pub fn Bubble.draw(self, found: Review) -> Html {
   quarter = found.quarter_of(@plate)
   tooltip = "{@plate.name}: {found.describe(@plate)}"
-  "<g class='dish {quarter.name}'><title>{tooltip}</title>{draw_shape(@center, @radius)}</g>\n"
+  "<g class='dish {quarter.name}'><title>{tooltip}</title>{draw_shape(@center, @radius, @pattern)}</g>\n"
 }

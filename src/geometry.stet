@@ -26,7 +26,7 @@ pub fn Area.grown(self, margin: F64) -> Area {
   }
 }
 
-fn Disc.contains(self, spot: Spot) -> Bool {
+pub fn Disc.contains(self, spot: Spot) -> Bool {
   (spot.x - @center.x).powi(2) + (spot.y - @center.y).powi(2) < @radius.powi(2)
 }
 
