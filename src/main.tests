@@ -76,6 +76,17 @@ test "a misspelled recipe is pointed out, since a dish is costed without it" wit
   })
 }
 
+test "a misspelling at the end of a long name is pointed out too" with scenarios {
+  in_shop(() => {
+    slip = "Lamb shish with rice and salad (lagre)"
+    write_file(
+      "shop/recipes.csv",
+      "recipe,makes,ingredient,amount\nShish,,lamb,250 g\n{slip},,shish,2\nWrap,,pita,1",
+    )
+    expect run_command("shop").stdout.contains(">{slip}</text>")
+  })
+}
+
 // Returns the last two words of the rows for the wrap and the shish.
 fn moves_with_lamb_at(price: Str) -> List<Text> {
   write_file("new.csv", "ingredient,pack,price\nLamb,1 kg,{price}")
