@@ -1,5 +1,6 @@
 // These tests read the finished SVG, since that's what the owner sees.
 import ./geometry { Disc, Segment }
+import ./labels
 import ./samples { Sample, between, groups, number, plain, review_of }
 
 fn plate_in(group: Str, found: Review) -> Plate {
@@ -217,4 +218,37 @@ test "the notes say what the new prices would do" {
   picture = as_svg(review_of(Sample { ..plain, new_cost: 700 }, [sinking]))
   expect picture.contains(">d0 would go from Star to Workhorse: 6.00 to 2.00 a plate<")
   expect picture.contains(">d1 would begin to lose money: 1.00 to -0.01 a plate<")
+}
+
+// Returns each line of writing under the key, and how far to the right it's likely to end.
+fn note_lines(picture: Str) -> List<(Text, F64)> {
+  picture.split_text("<text class='note'")
+    .list()[1..]
+    .filter(line => number(line, "y") > 960.0)
+    .map(line => {
+      words = between(line, ">", "<")
+      (words, number(line, "x") + labels.width_of(words))
+    })
+}
+
+test "each note has the whole name, however long, and stays on the page" (
+  word_count: u8,
+  last_word: u32,
+) {
+  name = "{"lamb WITH şiş ".repeat(Int(word_count) / 3)}no.{last_word}"
+
+  // The last dish is the largest of a crowd, so it gets no label.
+  last = Sample { ..plain, new_cost: 700, grill_seconds: 61 }
+  var found = review_of(plain, List.filled(30, plain) + [last])
+  found.plates[31].name = "{name} dish"
+  found.unjudged = ["{name} special"]
+  found.unused_recipes = ["{name} sauce"]
+
+  picture = as_svg(found)
+  lines = note_lines(picture)
+  expect lines.all(((_, end)) => end <= number(picture, "width"))
+  notes = lines.map(((words, _)) => words).join(" ")
+  for ending in ["dish would go from Star", "dish: 6.00 a plate", "special", "sauce"] {
+    expect notes.contains("{name} {ending}")
+  }
 }
