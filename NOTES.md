@@ -42,5 +42,5 @@ SPEC.md is a brief, so these were decided without the owner.
   further out or at another slant.
 - Dishes with the same profit, sales and grill time are drawn in the same place, and each is named.
 - A label is cut to 32 columns, and the bubble's tooltip has the whole name. A dish with no room for a
-  label is listed under the chart.
+  label is listed under the chart. The notes there give names in full.
 - Curves are drawn at round amounts of daily profit, and not for losses.

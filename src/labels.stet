@@ -29,8 +29,6 @@ pub data Board {
   labels: List<Label> = [],
 }
 
-pub fn shortened(name: Str) -> Text { unicode.truncate(name, most_columns) }
-
 // The viewer chooses the font, so this is a generous estimate for one like Arial at 13 pixels.
 pub fn width_of(words: Str) -> F64 {
   var width = 0.0
@@ -81,7 +79,7 @@ fn Board.detours(self, label: Label, own: Disc) -> Size {
 
 // Labels the disc in the best free place, or returns false if there's none.
 pub fn Board.add_label(edit self, name: Str, disc: Disc) -> Bool {
-  words = shortened(name)
+  words = unicode.truncate(name, most_columns)
   width = width_of(words) + 4.0
   var best: Label? = none, best_cost = F64.infinity()
   for gap in gaps {

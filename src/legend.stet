@@ -1,10 +1,11 @@
 // The key and the notes under the chart.
 import markup
+import unicode/wrapping
 import ./arrows { Arrow }
 import ./axis
 import ./bubbles
 import ./geometry { Spot }
-import ./labels { shortened }
+import ./labels
 import ./plot { frame }
 import ./review { Plate, Review }
 import ./svg
@@ -12,6 +13,7 @@ import ./svg
 const key_middle = frame.bottom + 116.0
 const notes_top = key_middle + 58.0
 const line_height = 19.0
+const indent = 16.0
 
 // Draws three bubbles of round sizes, to the chart's own scale.
 fn draw_sizes(most_minutes: F64) -> Html {
@@ -75,7 +77,7 @@ fn price_news(found: Review, plate: Plate) -> Text? {
     return none
   }
 
-  "{shortened(plate.name)} {outcome}: {change}"
+  "{plate.name} {outcome}: {change}"
 }
 
 pub fn notes(found: Review, unlabeled: [Plate]) -> List<Note> {
@@ -84,17 +86,14 @@ pub fn notes(found: Review, unlabeled: [Plate]) -> List<Note> {
   [
     Note {
       heading: "Recipes that nothing uses. If one is misspelled, a dish costs more than is shown",
-      lines: found.unused_recipes.map(name => shortened(name)),
+      lines: found.unused_recipes,
     },
     Note { heading: "At the new prices", lines: news },
     Note {
       heading: "On the chart, with no room for a label",
-      lines: unlabeled.map(plate => "{shortened(plate.name)}: {found.describe(plate)}"),
+      lines: unlabeled.map(plate => "{plate.name}: {found.describe(plate)}"),
     },
-    Note {
-      heading: "Not judged, since not on the menu on any open day",
-      lines: found.unjudged.map(name => shortened(name)),
-    },
+    Note { heading: "Not judged, since not on the menu on any open day", lines: found.unjudged },
   ].filter(note => not note.lines.is_empty())
 }
 
@@ -105,8 +104,11 @@ pub fn draw_notes(all: [Note]) -> (Html, F64) {
     y += line_height / 2.0
     parts.push(svg.text("lead", Spot { x: frame.left, y }, note.heading))
     for line in note.lines {
-      y += line_height
-      parts.push(svg.text("note", Spot { x: frame.left, y }, line))
+      for at, row in wrapping.at_spaces(line, frame.right - frame.left, labels.width_of) {
+        y += line_height
+        x = if at == 0 { frame.left } else { frame.left + indent }
+        parts.push(svg.text("note", Spot { x, y }, row))
+      }
     }
 
     y += line_height
