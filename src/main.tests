@@ -123,6 +123,13 @@ test "a mistake in a file stops the command before it writes anything" with scen
   })
 }
 
+test "a new price that has run into the headings isn't lost" with scenarios {
+  in_shop(() => {
+    write_file("dear.csv", "ingredient,pack,price,Lamb,1 kg,15")
+    expect run_command("shop --new-prices dear.csv") == stopped(1, "dear.csv: it lists no prices")
+  })
+}
+
 test "a missing file or a wrong option exits with 2" with scenarios {
   in_shop(() => {
     expect run_command("cafe") == stopped(2, `"cafe/menu.csv": no such file or folder`)
