@@ -151,16 +151,28 @@ fn is_pointed_out_or_harmless(ran: CommandResult, intact: CommandResult) -> Bool
 
 test "a slip in any name, heading or comma is pointed out" with scenarios {
   (path, contents) = small_shop[each(0..small_shop.size)]
+  slip: u8 = each('x', ',', '\n', ' ', '"')
   in_shop(() => {
     intact = run_command("shop --new-prices dear.csv")
     expect intact.exit_code == 0 and not intact.stdout.contains("Recipes that nothing uses")
     for at in 0..contents.size {
       if is_in_figure(contents, at) { continue }
       var damaged = copy contents
-      damaged[at] = 'x'
+      damaged[at] = slip
       write_file(path, damaged)
       expect is_pointed_out_or_harmless(run_command("shop --new-prices dear.csv"), intact)
     }
+  })
+}
+
+test "a file that has lost all its rows is pointed out" with scenarios {
+  (path, contents) = small_shop[each(0..small_shop.size)]
+  headings = contents.cut('\n').0
+  damaged = each(concat([headings]), concat([headings, "\n,,\n"]), contents.replace("\n", ","))
+  in_shop(() => {
+    write_file(path, damaged)
+    ran = run_command("shop --new-prices dear.csv")
+    expect ran.exit_code == 1 and ran.stdout.is_empty() and ran.stderr.contains(".csv")
   })
 }
 
