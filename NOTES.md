@@ -33,7 +33,8 @@ SPEC.md is a brief, so these were decided without the owner.
 - A menu price has to be a whole number of coins. An ingredient's price may have any number of places.
 - Names match whatever their case, and spaces around a cell are ignored.
 - A sale on a day when the dish was off the menu is a mistake, unless it's of 0 plates. So are negative
-  numbers, a period in which nothing was sold, and a new price for something that had no old one.
+  numbers, a period in which nothing was sold, a new price for something that had no old one, and a
+  file of new prices that lists none.
 - Weight, volume and pieces are never converted into each other.
 - Only the first mistake is reported, and then nothing is written. `--out` never overwrites an input.
 - A dish that wasn't on the menu on any open day is listed, but isn't plotted or counted in the averages.

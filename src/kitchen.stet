@@ -208,6 +208,10 @@ pub fn Kitchen.repriced(self, new_prices: Sheet) -> Kitchen {
   }
 
   changes = read_prices(new_prices)
+  if changes.is_empty() {
+    fail sheet.Mistake { message: "{new_prices.file}: it lists no prices" }
+  }
+
   var items = @items
   for key, new in changes {
     invariant items.size == @items.size

@@ -79,11 +79,12 @@ fn repriced_outcome(new_prices: Str) -> Text {
 }
 
 test "a new price reaches a dish through its sauce, and other prices stay" {
-  expect repriced_outcome("") == "36"
+  expect repriced_outcome("Oil,5 l,28.00") == "36"
   expect repriced_outcome("yogurt,500 g,2.00") == "55"
 }
 
 test "a new price has to replace an old one of the same kind" {
+  expect repriced_outcome("") == "new.csv: it lists no prices"
   expect repriced_outcome("Yoghurt,1 kg,3")
     == "new.csv, line 2: Yoghurt has no old price to replace"
   expect repriced_outcome("Dip,1 kg,3") == "new.csv, line 2: Dip has no old price to replace"

@@ -48,7 +48,7 @@ def random_shop(dish_count, sauce_count, day_count, coin):
         return typed(name), pack, plain.fixed(coin * pick(0, 150 if pack == "1" else 2500) * Fraction(pick(90, 100), 100), 5)
 
     prices = [price(name) for name in measures]
-    new_prices = [price(name) for name in random.sample(list(measures), pick(0, 20))]
+    new_prices = [price(name) for name in random.sample(list(measures), pick(1, 20))]
 
     # A recipe may use any earlier one, even a dish. A dish may make several plates.
     recipes = []

@@ -113,7 +113,7 @@ def nearest(exact):
 # `files` has each file's text by its name. The new prices, if there are any, are in new.csv.
 def judge(files, coin):
     prices = read_prices(files["prices.csv"])
-    changes = read_prices(files.get("new.csv", "ingredient,pack,price"))
+    changes = need(read_prices(files["new.csv"])) if "new.csv" in files else {}
     need(all(key in prices and prices[key][1] == measure for key, (_, measure) in changes.items()))
     recipe_rows = rows(files["recipes.csv"], "recipe makes ingredient amount")
     now, later = unit_costs(prices, recipe_rows), unit_costs(prices | changes, recipe_rows)

@@ -23,7 +23,7 @@ def chart_of(dishes):
     files = {
         "menu.csv": ["dish,price,grill_seconds"] + [f"{d.name},{20 + d.profit},{round(1000 * d.radius**2 / max(d.plates, 1))}" for d in dishes],
         "prices.csv": ["ingredient,pack,price"] + [f"{d.name},1,20" for d in dishes],
-        "new.csv": ["ingredient,pack,price"] + [f"{d.name},1,{20 + d.profit - d.new_profit}" for d in dishes if d.new_profit],
+        "new.csv": ["ingredient,pack,price"] + [f"{d.name},1,{20 + d.profit - (d.new_profit or d.profit)}" for d in dishes],
         "recipes.csv": ["recipe,makes,ingredient,amount"],
         "available.csv": ["dish,from,to,weekdays"] + [f"{d.name},,," for d in dishes],
         "sales.csv": ["date,dish,plates"] + [f"2026-11-06,{d.name},{d.plates}" for d in dishes],
