@@ -3,7 +3,7 @@ fn costs_of(dishes: Str, currency: Currency = Currency {}) -> Text {
     stock = kitchen.load(
       Sheet {
         file: "prices.csv",
-        text: "ingredient,pack,price\nLamb,1 kg,8.45\nCola,24,9\nGold,1,{"9".repeat(30)}",
+        text: "ingredient,pack,price\nLamb,1 kg,8.45\nCola,24,9\nKısır,1,0.80\nGold,1,{"9".repeat(30)}",
       },
       Sheet {
         file: "recipes.csv",
@@ -25,6 +25,8 @@ test "a dish within a dish goes in at its exact cost" {
 test "something that's bought ready to sell needs no recipe" {
   expect costs_of("Cola,1.50,0") == "[38]"
 }
+
+test "a Turkish name is the same in capitals" { expect costs_of("KISIR,4,0") == "[80]" }
 
 test "mistakes in the menu are pointed out" {
   expect costs_of("Adana,5,60") == "menu.csv, line 2: Adana has no price and no recipe"
