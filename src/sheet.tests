@@ -25,3 +25,26 @@ expect read_counts("dish,plates\na,1.5\n")
   == `a.csv, line 2: plates should be a whole number, but it's "1.5"`
 
 expect read_counts("dish,plates\n\"a,1\n") == "a.csv, line 2: a quote isn't closed"
+
+// Each has its capital at the same place in `capitals`. Turkish pairs ı with I, and i with İ.
+const letters = "abcçdeéfgğhıiijklmnoöprsştuüvyzøžжγσς '"
+const capitals = "ABCÇDEÉFGĞHIIİJKLMNOÖPRSŞTUÜVYZØŽЖΓΣΣ '"
+
+fn key_as_read(name: Str) -> Text { read_counts("dish,plates\n{name},1") }
+
+test "a name is the same whichever of its letters are capitals" (picks: List<(u8, Bool)>) {
+  var small = "x", mixed = "x"
+  for (pick, is_capital) in picks {
+    at = Int(pick) % letters.char_count()
+    small.push_char(letters.char_list()[at])
+    mixed.push_char((if is_capital { capitals } else { letters }).char_list()[at])
+  }
+
+  expect key_as_read(mixed) == key_as_read(small)
+  expect key_as_read(unicode.nfd(mixed)) == key_as_read(small)
+}
+
+test "names with different accents stay different" {
+  names = ["sis", "şis", "şiş", "sîs", "sís", "sus", "süs", "sos", "sös"]
+  expect Set.of(names.map(name => key_as_read(name))).size == names.size
+}
