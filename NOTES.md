@@ -31,7 +31,8 @@ SPEC.md is a brief, so these were decided without the owner.
 ## Other rules
 - Exactly half a coin rounds up.
 - A menu price has to be a whole number of coins. An ingredient's price may have any number of places.
-- Names match whatever their case, and spaces around a cell are ignored.
+- Names match whatever their case, and spaces around a cell are ignored. Accents count, but i, ı, I and
+  İ are all one letter, so that Turkish names match their capitals.
 - A sale on a day when the dish was off the menu is a mistake, unless it's of 0 plates. So are negative
   numbers, a period in which nothing was sold, a new price for something that had no old one, and a
   file of new prices that lists none.

@@ -1,11 +1,10 @@
 // The dishes on the menu, with what each sells for and costs.
 import big
-import unicode
 import ./costing
 import ./fraction { Fraction }
 import ./kitchen { Kitchen }
 import ./money { Currency }
-import ./sheet { Place, Row, Sheet }
+import ./sheet { Place, Row, Sheet, key_of }
 
 pub data Dish {
   name: Text,
@@ -17,14 +16,12 @@ pub data Dish {
 
 // `positions` finds a dish by the key of its name.
 pub type Menu { pub readonly dishes: List<Dish>, positions: Map<Text, Size> }
-  claim every key, at in @positions {
-    at < @dishes.size and unicode.name_key(@dishes[at].name) == key
-  }
+  claim every key, at in @positions { at < @dishes.size and key_of(@dishes[at].name) == key }
 
 pub fn load(menu: Sheet, stock: Kitchen, currency: Currency) -> Menu {
   // A dish is costed as one piece of what has its name in the kitchen.
   claim if succeeds {
-    every dish in result.dishes { stock.knows(unicode.name_key(dish.name), dish.item, :count) }
+    every dish in result.dishes { stock.knows(key_of(dish.name), dish.item, :count) }
   }
 
   var dishes = List<Dish>(), positions = Map<Text, Size>()
@@ -88,8 +85,7 @@ pub fn Menu.unused_recipes(self, stock: Kitchen) -> List<Text> {
 // Returns the position of the dish that a row of another sheet names.
 pub fn Menu.position_of(self, row: Row) -> Size {
   claim if succeeds {
-    result < @dishes.size
-      and unicode.name_key(@dishes[result].name) == unicode.name_key(row.cell("dish"))
+    result < @dishes.size and key_of(@dishes[result].name) == key_of(row.cell("dish"))
   }
 
   name = row.name("dish")

@@ -18,6 +18,12 @@ pub fn Place.mistake(self, message: Str) -> Mistake {
 // A name as it was typed, and the key by which it's compared.
 pub data Name { text: Text, key: Text }
 
+// Case is ignored. Turkish pairs I with ı and İ with i, and English pairs I with i, so all four are
+// one letter here. name_key leaves İ as an i with a dot to go over it.
+pub fn key_of(name: Str) -> Text {
+  unicode.name_key(name).replace("ı", "i").replace("i\u{307}", "i")
+}
+
 pub type Row { file: Str, reader: read csv.Reader }
 
 // Every one of `columns` has to be there, so that a misspelled heading isn't read as empty cells.
@@ -57,7 +63,7 @@ pub fn Row.bad_cell(self, column: Str, expected: Str) -> Mistake {
 pub fn Row.name(self, column: Str) -> Name {
   text = @cell(column)
   if text.is_empty() { fail @mistake("{column} is blank") }
-  Name { text, key: unicode.name_key(text) }
+  Name { text, key: key_of(text) }
 }
 
 pub fn Row.number(self, column: Str) -> Fraction {
