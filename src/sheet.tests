@@ -14,6 +14,7 @@ test "a spreadsheet's export is read, whatever its case, spaces and extra column
   expect read_counts(text) == "döner=3 fish, chips=4"
 }
 
+expect read_counts("dish,note,plates,note\na,x,1,y\n") == "a=1"
 expect read_counts("") == "a.csv: there's no column called dish"
 expect read_counts("dish,plate\n") == "a.csv: there's no column called plates"
 expect read_counts("dish,plates\n,1\n") == "a.csv, line 2: dish is blank"
