@@ -15,15 +15,17 @@ PACKS = {
 }
 
 
-# The rows and the columns are in any order.
+# The rows and the columns are in any order, and there may be other columns with any headings.
 def sheet(header, rows):
     random.shuffle(rows)
-    columns = random.sample(range(len(header.split())), len(header.split()))
-    return "".join(",".join(str(row[at]) for at in columns) + "\n" for row in [header.split()] + rows)
+    others = random.choices(["note", "Note", "", " ", "2026"], k=pick(0, 3))
+    table = [[*map(typed, header.split()), *others]] + [[*row, *others] for row in rows]
+    columns = random.sample(range(len(table[0])), len(table[0]))
+    return "".join(",".join(str(row[at]) for at in columns) + "\n" for row in table)
 
 
 def typed(name):
-    return choice([name, name.upper(), f" {name} "])
+    return choice([name, name.upper(), f" {name} ", f"{name}\N{NO-BREAK SPACE}"])
 
 
 # Returns about this many grams, milliliters or pieces, in any unit and any form of number.

@@ -43,7 +43,7 @@ def rows(text, headings):
             row = []
 
     names = [name.lower() for name in need(table)[0]]
-    need(all(names.count(name) == 1 for name in names + headings.split() if name))
+    need(all(names.count(name) == 1 for name in headings.split()))
     need(all(len(row) == len(names) for row in table))
     columns = [names.index(name) for name in headings.split()]
     return [[row[column] for column in columns] for row in table[1:] if any(row)]
@@ -260,7 +260,7 @@ def check_chart(text, verdict, coin):
 # and otherwise agree with it. Returns the model's verdict, or none.
 def check(files, coin="0.01"):
     for name, text in files.items():
-        with open(name, "w", newline="") as file:
+        with open(name, "w", newline="", encoding="utf-8") as file:
             file.write(text)
 
     def run(*options):
