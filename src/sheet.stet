@@ -24,22 +24,29 @@ pub fn key_of(name: Str) -> Text {
   unicode.name_key(name).replace("ı", "i").replace("i\u{307}", "i")
 }
 
-pub type Row { file: Str, reader: read csv.Reader }
+pub type Row { file: Str, headings: [Text], reader: read csv.Reader }
 
-// Every one of `columns` has to be there, so that a misspelled heading isn't read as empty cells.
+// Every one of `columns` has to be there once, so that a misspelled heading isn't read as empty
+// cells. The other headings may repeat, which csv.named_reader wouldn't allow.
 pub fn Sheet.each_row(self, columns: [Str], handle: fn(Row) fails Mistake) fails Mistake {
   {
-    var reader = csv.named_reader(@text, ',')
-    reader.rename_columns(name => name.trim().lower_ascii())
+    var reader = csv.reader(@text, ',')
+    headings: List<Text> = if reader.next() { reader.row.map(cell => key_of(cell)) } else { [] }
     for column in columns {
-      if not reader.names.any(name => name == column) {
-        fail Mistake { message: "{@file}: there's no column called {column}" }
+      match headings.count(heading => heading == column) {
+        1 => {}
+        0 => fail Mistake { message: "{@file}: there's no column called {column}" }
+        else => fail Mistake { message: "{@file}: there's more than one column called {column}" }
       }
     }
 
     while reader.next() {
-      if reader.row.all(cell => cell.is_blank()) { continue }
-      handle(Row { file: @file, reader })
+      row = Row { file: @file, headings, reader }
+      if reader.row.size != headings.size {
+        fail row.mistake("a row has a different number of cells than the header")
+      }
+
+      if not reader.row.all(cell => cell.is_blank()) { handle(row) }
     }
   } catch csv.ParseError(e) {
     fail Place { file: @file, line: e.line }.mistake("{e.kind.message()}")
@@ -53,7 +60,9 @@ pub fn Row.place(self) -> Place { Place { file: @file, line: @line() } }
 pub fn Row.mistake(self, message: Str) -> Mistake { @place().mistake(message) }
 
 pub fn Row.cell(self, column: Str) -> Str {
-  unicode.trim(@reader.get(column) else panic("the column was passed to each_row"))
+  at = @headings.find_where(heading => heading == column)
+    else panic("the column was passed to each_row")
+  unicode.trim(@reader.row[at])
 }
 
 pub fn Row.bad_cell(self, column: Str, expected: Str) -> Mistake {

@@ -17,6 +17,7 @@ test "a spreadsheet's export is read, whatever its case, spaces and extra column
 expect read_counts("dish,note,plates,note\na,x,1,y\n") == "a=1"
 expect read_counts("") == "a.csv: there's no column called dish"
 expect read_counts("dish,plate\n") == "a.csv: there's no column called plates"
+expect read_counts("dish,plates,Dish\n") == "a.csv: there's more than one column called dish"
 expect read_counts("dish,plates\n,1\n") == "a.csv, line 2: dish is blank"
 
 expect read_counts("dish,plates\n\na,-1\n")
