@@ -6,16 +6,35 @@ SPEC.md is a brief, so these were decided without the owner.
 - **Where do the quarters divide?** The usual lines of menu engineering are used: 70% of the average
   dish's sales per day, and the profit of the average plate.
 - **Do the lines move with new prices?** No. They stay where today's prices put them, so a dish whose
-  cost doesn't change never gets an arrow.
+  cost doesn't change never gets an arrow. But once the new prices are in prices.csv, the line does
+  move. With everything in example/ 30% dearer, the Köfte wrap's arrow says Workhorse, and the next
+  chart still calls it a Star.
+- **Should busy and quiet days count alike?** They do, since the spec asks for sales per day. So a
+  Monday special can be the best seller every Monday and still be unpopular, beside dishes that have
+  Saturdays too. The alternative is to judge each dish by its share of the days when it was on.
 - **What is "a boundary"?** A line between quarters. Crossing a curve, or falling from a small profit
   into a loss within one quarter, gets no arrow, though a note under the chart reports the loss.
 - **Is "grill time used" per plate, per day or in all?** Per day on the menu, like sales, so that a
   seasonal dish compares fairly.
 - **Does a day count if the sales don't mention it at all?** No. The shop is taken to have been shut,
-  or the day to be outside the period. So sales have to be given by the day, not as weekly totals.
+  or the day to be outside the period. So sales have to be given by the day, not as weekly totals,
+  which would be charted as one day's. A date with the wrong year adds an open day, and shows only in
+  the period that's printed.
 - **Is a recipe that nothing uses a mistake?** It may be a misspelling, which leaves a line out of a
   dish's cost, or just a dish that has left the menu. So it's named under the chart and the table, and
   doesn't stop the command.
+- **Is a repeated row a mistake?** Not in the sales or the recipes, where a till may split a day and a
+  dish may use oil twice. So a week or a recipe that's pasted in twice counts double, with no warning.
+  The alternative is to point out rows that are exactly alike.
+- **May a cell run over several lines?** Yes, as in a spreadsheet's notes. So in a file typed by hand,
+  ditto marks (`"`) on two rows of a spare column make one cell, and the rows after the first are lost
+  as far as the second mark. The alternative is to refuse line breaks in cells.
+- **May the new prices be an empty list?** No, since that looks just like a file that has lost its rows.
+  The alternative is a note under the chart.
+- **May a file in the folder be a link to somewhere else?** No, it's refused with exit code 2. So two
+  shops can't share one prices.csv by a link. The alternative is to follow links.
+- **Is 32 columns enough for a label?** Two sizes of a dish with a long name can get the same label, and
+  on paper there's no tooltip. The alternative is to cut out the middle, or to use two lines.
 
 ## Rules that must always hold
 1. A plate's cost is the exact cost of all that's in it, through every sauce within a sauce, rounded

@@ -43,29 +43,35 @@ a plate makes at least as much as the average plate on a day with every dish on,
 | **Not popular** | Dog | Puzzle |
 
 ## How far you can trust it
-**Proved,** from the rows as they were read, whenever the command gives a result:
+The proofs cover the working out, whenever the command gives a result. They begin after the files are
+read, and end before the table is written or the chart is drawn.
+
+**Proved:**
 - A plate's cost is the exact cost of the dish's own recipe, through any depth of sauces, rounded once
   to the nearest coin. Each name in it leads to its own price or recipe.
 - New prices replace just the ingredients that they list, and the new cost is as exact as the old.
-- A dish's plates are the sum of its rows. They're divided by the number of dates in the sales that
-  its spells cover, so each counts once and a day off never does.
+- A dish's plates are the sum of the sales that were read for it. They're divided by the number of
+  dates in the sales that its spells cover, so each counts once and a day off never does.
 - Each dish that had such a day is judged once, on its own price, costs, sales and grill time. The
   rest sold nothing, and are set aside by name.
 - The two lines fall as described above, and a dish's quarter is its side of them. The best seller is
   always popular, and a dish that sold nothing never is. The plate that makes the most is profitable
   if it makes anything, and one that makes no money is never a Star or a Puzzle.
 - Each judged dish is given one bubble, and an arrow exactly when its new cost takes its profit across
-  the line. Their size, their place and their drawing are only tested.
+  today's line.
 - Once a mistake is found, no chart or table is printed or saved, and the exit code is 1.
 
 **Only tested:**
-- Reading the files: cells, numbers, units and dates, finding the mistakes, and accepting files that
-  have none. test/model.py compares the table and the chart with a separate model, on 300 random shops
-  with every unit and six coins, and on one with 500 dishes and ten years of sales.
+- Reading the files: that every row is read and goes to the right dish or recipe, its numbers, units and
+  dates, finding the mistakes, and accepting files that have none.
+- The figures and quarters as they're printed. test/model.py compares the table and the chart with a
+  separate model, on 300 random shops with every unit and six coins, and on one with 500 dishes and ten
+  years of sales.
 - Damaged files. test/damaged.py makes some 12,000 slips, and each has to be refused or charted just
   as the model says. Another test asks that a wrong letter in any name or heading be pointed out.
 - The picture. Tests read the SVG to check that areas are proportional, that no bubble is drawn over
-  a smaller one, that tiny ones are marked, and that bubbles, lines, curves and arrows are in place.
+  a smaller one, that each tiny one has its own marks, and that bubbles, lines, curves and arrows are
+  in place.
 - That dishes and arrows can be seen. test/visible.py has Chromium paint awkward menus with and without
   each, and is skipped if there's no Chromium. No other viewer is tried.
 
@@ -73,7 +79,8 @@ a plate makes at least as much as the average plate on a day with every dish on,
 after its sauces, and that reducing a fraction leaves no remainder. If one failed, the command would
 stop with no output.
 
-**Not checked:** a slip that leaves a valid file, such as a wrong digit, a lost row or one dish's name
-in place of another's, is charted as written. Labels are placed by an estimate of the font's width.
+**Not checked:** a slip that leaves a valid file, such as a wrong digit, a lost or repeated row, or one
+dish's name in place of another's, is charted as written. Labels are placed by an estimate of the font's
+width.
 
 The scripts in test/ need python3, and `stet test --scripts` runs them.
