@@ -200,3 +200,71 @@ test "a damaged file is charted or refused, and never crashes the command" (
     }
   })
 }
+
+const two_dishes: [(Str, [u8])] = [
+  ("menu.csv", "dish,price,grill_seconds\nShish,9.00,300\nWrap,6.00,120\n"),
+  ("prices.csv", "ingredient,pack,price\nLamb,1 kg,12.00\nBread,10,2.00\n"),
+  (
+    "recipes.csv",
+    "recipe,makes,ingredient,amount\nShish,,Lamb,200 g\nWrap,,Lamb,100 g\nWrap,,Bread,1\n",
+  ),
+  ("available.csv", "dish,from,to,weekdays\nShish,,,\nWrap,,,\n"),
+  (
+    "sales.csv",
+    "date,dish,plates\n2027-01-04,Shish,10\n2027-01-04,Wrap,20\n2027-01-05,Shish,10\n2027-01-05,Wrap,20\n",
+  ),
+]
+
+fn with_two_dishes(scene: fn()) {
+  scenarios.run(main, autostart: false, files: two_dishes, scene)
+}
+
+// A run that prints these rows and notes under the table's headings.
+fn printed_table(rest: Str) -> CommandResult {
+  headings = """
+    Dish   Quarter    Price  Cost   Profit  Days  Sales  Profit  Grill min   Profit a
+                                   a plate        a day   a day      a day  grill min
+    """
+  CommandResult { stdout: "{headings}\n{rest}\n" }
+}
+
+const line_break =
+  `a quote isn't closed before a line break, which a cell can't hold. A stray " may be the cause`
+
+test "ditto marks don't swallow a line of a recipe, or a new price" with scenarios {
+  with_two_dishes(() => {
+    write_file("new.csv", "ingredient,pack,price,from\nBread,10,2.50,\"\nLamb,1 kg,18.00,\"\n")
+    expect run_command(". --table --new-prices new.csv")
+      == stopped(1, "new.csv, line 2: {line_break}")
+
+    recipes = """
+      recipe,makes,ingredient,amount,note
+      Shish,,Lamb,200 g,weigh raw
+      Wrap,,Lamb,100 g,"
+      Wrap,,Bread,1,"
+
+      """
+    write_file("recipes.csv", recipes)
+    expect run_command(". --table") == stopped(1, "recipes.csv, line 3: {line_break}")
+    expect run_command(". -o saved").exit_code == 1 and read_file("saved") is none
+  })
+}
+
+test "a quoted cell on one line may hold commas and quotes" with scenarios {
+  recipes = [
+    "recipe,makes,ingredient,amount,note",
+    `Shish,,Lamb,200 g,"trimmed, raw"`,
+    `Wrap,,Lamb,100 g,""""`,
+    `Wrap,,"Bread",1,"12"" round"`,
+  ]
+  expected = """
+    Wrap   Workhorse   6.00  1.40     4.60     2  20.00   92.00       40.0       2.30
+    Shish  Puzzle      9.00  2.40     6.60     2  10.00   66.00       50.0       1.32
+
+    2 open days, 2027-01-04 to 2027-01-05. Popular from 10.50 a day, and profitable from 5.27 a plate.
+    """
+  with_two_dishes(() => {
+    write_file("recipes.csv", "{recipes.join("\r\n")}\r\n")
+    expect run_command(". --table") == printed_table(expected)
+  })
+}
