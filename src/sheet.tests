@@ -28,6 +28,43 @@ expect read_counts("dish,plates\na,1.5\n")
 
 expect read_counts("dish,plates\n\"a,1\n") == "a.csv, line 2: a quote isn't closed"
 
+table Remark | typed: Str     | breaks: Bool {
+  blank      | ""             | false
+  plain      | "raw"          | false
+  quoted     | `"cut, raw"`   | false
+  inches     | `"12"" round"` | false
+  ditto      | `"`            | true
+  unclosed   | `"see below`   | true
+  two_lines  | "\"a\nb\""     | true
+  only_break | "\"\r\n\""     | true
+  lone_cr    | "\"a\rb\""     | true
+}
+
+// The first line has the headings. Each remark's Bool puts an empty line before its own.
+test "every row is read, or else the first with a line break in a cell is named" (
+  heading: (Remark, Bool),
+  remarks: List<(Remark, Bool)>,
+  column: u8,
+  is_crlf: Bool,
+) {
+  var lines = List<Text>(), read = List<Text>(), first_broken: Int? = none
+  for at, (remark, has_gap) in [heading] + remarks {
+    var cells: List<Text> = if at == 0 { ["dish", "plates"] } else { ["d{at}", "{at}"] }
+    if at > 0 { read.push(cells.join("=")) }
+    cells.insert(Int(column) % 3, remark.typed)
+    if has_gap { lines.push("") }
+    lines.push(cells.join(","))
+    if remark.breaks and first_broken is none { first_broken = lines.size }
+  }
+
+  outcome = read_counts(lines.map(line => line + if is_crlf { "\r\n" } else { "\n" }).join(""))
+  if first_broken is some(line) {
+    expect outcome.starts_with("a.csv, line {line}: ") and outcome.contains(`A stray " may be`)
+  } else {
+    expect outcome == read.join(" ")
+  }
+}
+
 // Each has its capital at the same place in `capitals`. Turkish pairs ı with I, and i with İ.
 const letters = "abcçdeéfgğhıiijklmnoöprsştuüvyzøžжγσς '"
 const capitals = "ABCÇDEÉFGĞHIIİJKLMNOÖPRSŞTUÜVYZØŽЖΓΣΣ '"

@@ -1,7 +1,7 @@
 #!/usr/bin/env python3
 # Makes each small slip in each file of a shop. The built program has to refuse the files if the model
 # in plain.py does, and otherwise give the table and the chart of what they now say.
-import multiprocessing, os, re, tempfile
+import itertools, multiprocessing, os, re, tempfile
 import plain
 
 SHOP = {
@@ -34,6 +34,11 @@ def slips(text):
     for line in text.splitlines(keepends=True):
         yield text.replace(line, "")
         yield text + line
+
+    # There's a spare column, with ditto marks on any two lines.
+    lines = text.splitlines()
+    for marked in itertools.combinations(range(len(lines)), 2):
+        yield "".join(line + (',"\n' if at in marked else ",\n") for at, line in enumerate(lines))
 
 
 def is_charted(name, text):

@@ -30,7 +30,7 @@ def need(condition):
 
 
 def rows(text, headings):
-    cell = re.compile(r'(?:"((?:[^"]|"")*)"|([^",\r\n]*))(,|\r?\n|\Z)')
+    cell = re.compile(r'(?:"((?:[^"\r\n]|"")*)"|([^",\r\n]*))(,|\r?\n|\Z)')
     table, row, at = [], [], 0
     while at < len(text) or row:
         found = need(cell.match(text, at))
