@@ -26,9 +26,6 @@ SPEC.md is a brief, so these were decided without the owner.
 - **Is a repeated row a mistake?** Not in the sales or the recipes, where a till may split a day and a
   dish may use oil twice. So a week or a recipe that's pasted in twice counts double, with no warning.
   The alternative is to point out rows that are exactly alike.
-- **May a cell run over several lines?** Yes, as in a spreadsheet's notes. So in a file typed by hand,
-  ditto marks (`"`) on two rows of a spare column make one cell, and the rows after the first are lost
-  as far as the second mark. The alternative is to refuse line breaks in cells.
 - **May the new prices be an empty list?** No, since that looks just like a file that has lost its rows.
   The alternative is a note under the chart.
 - **May a file in the folder be a link to somewhere else?** No, it's refused with exit code 2. So two
@@ -46,6 +43,7 @@ SPEC.md is a brief, so these were decided without the owner.
 5. A bubble's area is proportional to its grill time.
 6. No small bubble is hidden: every dish that was on the menu can be seen, however little grill it uses.
 7. A mistake in my files is pointed out, and never turns into a chart that looks right.
+8. No row of my files is lost without a word.
 
 ## Other rules
 - Exactly half a coin rounds up.
@@ -55,6 +53,9 @@ SPEC.md is a brief, so these were decided without the owner.
 - A sale on a day when the dish was off the menu is a mistake, unless it's of 0 plates. So are negative
   numbers, a period in which nothing was sold, a new price for something that had no old one, and a
   file of new prices that lists none.
+- A line break in a cell is a mistake in any file and column, even a heading or an ignored one. So is a
+  quote that's never closed. The message gives the line where the row begins, and says that a stray `"`
+  may be the cause.
 - Weight, volume and pieces are never converted into each other.
 - Only the first mistake is reported, and then nothing is written. `--out` never overwrites an input.
 - A dish that wasn't on the menu on any open day is listed, but isn't plotted or counted in the averages.

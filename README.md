@@ -16,7 +16,8 @@ output can't be written.
 
 ## The files
 example/ has a week at a kebab house. The files are UTF-8, with commas between cells and a decimal
-point. Each needs all the headings below, and any other columns are ignored.
+point. Each needs all the headings below, and any other columns are ignored. A cell in quotes may hold
+commas and doubled quotes, but no cell may hold a line break, so don't use `"` as a ditto mark.
 
 | File | Headings | A row is |
 |-|-|-|

@@ -112,7 +112,7 @@ pub fn read_sales(
       )
     }
 
-    rows.push(Sale { day, dish: at, plates: sold, line: row.line() })
+    rows.push(Sale { day, dish: at, plates: sold, line: row.line })
   })
 
   rows

@@ -24,45 +24,79 @@ pub fn key_of(name: Str) -> Text {
   unicode.name_key(name).replace("ı", "i").replace("i\u{307}", "i")
 }
 
-pub type Row { file: Str, headings: [Text], reader: read csv.Reader }
+const line_break =
+  `a quote isn't closed before a line break, which a cell can't hold. A stray " may be the cause`
+
+// Takes each line as one row, so that a quote can't draw later rows into its cell. `line` is the
+// number of the last line that was read.
+type Reader { file: Str, lines: List<Str>, line: Size = 0, parser: csv.LineReader }
+
+fn Sheet.reader(self) -> Reader {
+  var parser = csv.line_reader(',')
+  parser.max_row_bytes = Size.max_items()
+  Reader { file: @file, lines: @text.lines(), parser }
+}
+
+// Reads the next line that isn't empty, or returns false if there's none.
+fn Reader.next(edit self) -> Bool {
+  while @lines.get(@line) is some(text) {
+    @line += 1
+    match @parser.add_line(text) {
+      :invalid(kind) => fail @mistake("{kind.message()}")
+      :need_input => if @parser.is_mid_row() { fail @mistake(line_break) }
+      :row => {
+        // A CR on its own is a line break too, and the parser allows it between quotes.
+        if text.has('\r') { fail @mistake(line_break) }
+        return true
+      }
+    }
+  }
+
+  false
+}
+
+fn Reader.mistake(self, message: Str) -> Mistake {
+  Place { file: @file, line: @line }.mistake(message)
+}
+
+pub type Row { file: Str, pub readonly line: Int, headings: [Text], cells: [Text] }
 
 // Every one of `columns` has to be there once, so that a misspelled heading isn't read as empty
-// cells. The other headings may repeat, which csv.named_reader wouldn't allow.
+// cells. The other headings may repeat, which csv.named_line_reader wouldn't allow.
 pub fn Sheet.each_row(self, columns: [Str], handle: fn(Row) fails Mistake) fails Mistake {
-  {
-    var reader = csv.reader(@text, ',')
-    headings: List<Text> = if reader.next() { reader.row.map(cell => key_of(cell)) } else { [] }
-    for column in columns {
-      match headings.count(heading => heading == column) {
-        1 => {}
-        0 => fail Mistake { message: "{@file}: there's no column called {column}" }
-        else => fail Mistake { message: "{@file}: there's more than one column called {column}" }
-      }
+  var reader = @reader()
+  headings: List<Text> = if reader.next() {
+    reader.parser.row.map(cell => key_of(cell))
+  } else {
+    []
+  }
+
+  for column in columns {
+    match headings.count(heading => heading == column) {
+      1 => {}
+      0 => fail Mistake { message: "{@file}: there's no column called {column}" }
+      else => fail Mistake { message: "{@file}: there's more than one column called {column}" }
+    }
+  }
+
+  while reader.next() {
+    row = Row { file: @file, line: reader.line, headings, cells: reader.parser.row }
+    if row.cells.size != headings.size {
+      fail row.mistake("a row has a different number of cells than the header")
     }
 
-    while reader.next() {
-      row = Row { file: @file, headings, reader }
-      if reader.row.size != headings.size {
-        fail row.mistake("a row has a different number of cells than the header")
-      }
-
-      if not reader.row.all(cell => cell.is_blank()) { handle(row) }
-    }
-  } catch csv.ParseError(e) {
-    fail Place { file: @file, line: e.line }.mistake("{e.kind.message()}")
+    if not row.cells.all(cell => cell.is_blank()) { handle(row) }
   }
 }
 
-pub fn Row.line(self) -> Int { @reader.line }
-
-pub fn Row.place(self) -> Place { Place { file: @file, line: @line() } }
+pub fn Row.place(self) -> Place { Place { file: @file, line: @line } }
 
 pub fn Row.mistake(self, message: Str) -> Mistake { @place().mistake(message) }
 
 pub fn Row.cell(self, column: Str) -> Str {
   at = @headings.find_where(heading => heading == column)
     else panic("the column was passed to each_row")
-  unicode.trim(@reader.row[at])
+  unicode.trim(@cells[at])
 }
 
 pub fn Row.bad_cell(self, column: Str, expected: Str) -> Mistake {

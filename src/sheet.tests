@@ -26,7 +26,13 @@ expect read_counts("dish,plates\n\na,-1\n")
 expect read_counts("dish,plates\na,1.5\n")
   == `a.csv, line 2: plates should be a whole number, but it's "1.5"`
 
-expect read_counts("dish,plates\n\"a,1\n") == "a.csv, line 2: a quote isn't closed"
+expect read_counts("dish,plates\n\"a,1\n") == "a.csv, line 2: {line_break}"
+expect read_counts("dish,plates\n\"a\",\"1") == "a.csv, line 2: {line_break}"
+
+expect read_counts("dish,plates\n\"a\"b,1\n")
+  == "a.csv, line 2: there's text after a cell's closing quote"
+
+expect read_counts("dish,plates,note\na,1,{"x".repeat(2_000_000)}") == "a=1"
 
 table Remark | typed: Str     | breaks: Bool {
   blank      | ""             | false
