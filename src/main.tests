@@ -268,3 +268,28 @@ test "a quoted cell on one line may hold commas and quotes" with scenarios {
     expect run_command(". --table") == printed_table(expected)
   })
 }
+
+fn write_recipes(rows: [Text]) {
+  write_file("recipes.csv", "recipe,makes,ingredient,amount\n{rows.join("\n")}\n")
+}
+
+test "a line of a recipe that's entered twice isn't costed twice" with scenarios {
+  with_two_dishes(() => {
+    write_recipes(["Shish,,Lamb,200 g", "Wrap,,Lamb,100 g", "Wrap,,Bread,1", "SHISH,,lamb,0.2 kg"])
+    expect run_command(". --table")
+      == stopped(1, "recipes.csv, line 5: SHISH already has this amount of lamb, on line 2")
+  })
+}
+
+test "different amounts of one ingredient add up" with scenarios {
+  expected = """
+    Wrap   Workhorse   6.00  1.40     4.60     2  20.00   92.00       40.0       2.30
+    Shish  Puzzle      9.00  3.00     6.00     2  10.00   60.00       50.0       1.20
+
+    2 open days, 2027-01-04 to 2027-01-05. Popular from 10.50 a day, and profitable from 5.07 a plate.
+    """
+  with_two_dishes(() => {
+    write_recipes(["Shish,,Lamb,100 g", "Shish,,Lamb,150 g", "Wrap,,Lamb,100 g", "Wrap,,Bread,1"])
+    expect run_command(". --table") == printed_table(expected)
+  })
+}
