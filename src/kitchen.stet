@@ -43,7 +43,20 @@ pub fn read_prices(prices: Sheet) -> Map<Text, Price> {
   found
 }
 
+// Whether no two lines are for the same amount of the same ingredient.
+spec fn are_all_different(lines: [Line]) -> Bool {
+  every i, line in lines {
+    every j in 0..i {
+      lines[j].ingredient.key != line.ingredient.key or lines[j].quantity != line.quantity
+    }
+  }
+}
+
 pub fn read_recipes(recipes: Sheet) -> Map<Text, Recipe> {
+  claim if succeeds {
+    every _, recipe in result { are_all_different(recipe.lines) }
+  }
+
   var found = Map<Text, Recipe>()
   recipes.each_row(["recipe", "makes", "ingredient", "amount"], row => {
     name = row.name("recipe")

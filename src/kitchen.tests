@@ -45,6 +45,50 @@ test "an ingredient that's listed twice is counted twice" {
   expect outcome("Wrap,,pita,1\nWrap,,pita,1/2") == "23"
 }
 
+// Each row is one amount, in several spellings.
+const amounts: List<List<Text>> = [
+  ["200 g", "0.2 kg", "1/5KG"],
+  ["200 ml", "20 cl", ".20 l"],
+  ["200", "200 each", "400/2"],
+  ["1 lb", "16 oz", "453.59237 g"],
+  ["0 g", "0.0 kg", "0/3 oz"],
+]
+
+type Pick = Int where 0 <= it <= 29
+
+test "a line is refused exactly when it repeats an earlier one, however it's typed" (
+  picks: List<(Pick, Pick, Pick, Bool)>,
+) {
+  var rows: List<Text> = ["recipe,makes,ingredient,amount"], meanings = List<(Int, Int, Int)>()
+  var first_repeat: (Int, Int)? = none
+  for at, (recipe, ingredient, amount, says_makes) in picks {
+    cells: List<Text> = [
+      ["Wrap", "Dürüm", " wrap", "DÜRÜM"][recipe % 4],
+      if says_makes { "2" } else { "" },
+      ["Lamb", "Kısır", "lamb ", "KISIR"][ingredient % 4],
+      amounts[amount % 5][amount % 3],
+    ]
+
+    rows.push(cells.join(","))
+    meaning = (recipe % 2, ingredient % 2, amount % 5)
+    if first_repeat is none and meanings.find(meaning) is some(earlier) {
+      first_repeat = (earlier + 2, at + 2)
+    }
+
+    meanings.push(meaning)
+  }
+
+  book = read_recipes(Sheet { file: "recipes.csv", text: rows.join("\n") }) catch e {
+    (earlier, later) = first_repeat else panic("only a repeated line is refused")
+    expect e.message.starts_with("recipes.csv, line {later}: ")
+    expect e.message.ends_with(" on line {earlier}")
+    return
+  }
+
+  expect first_repeat is none
+  expect book.values().sum(recipe => recipe.lines.size) == picks.size
+}
+
 test "mistakes in the recipes are pointed out" {
   expect outcome("Wrap,,beef,1 g") == "recipes.csv, line 2: beef has no price and no recipe"
   expect outcome("Wrap,,oil,1 g")

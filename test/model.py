@@ -61,8 +61,11 @@ def random_shop(dish_count, sauce_count, day_count, coin):
             makes = choice(["", "", "1", "4", "3 each", "2.5"])
         else:
             makes = amount(measures[name], pick(60, 120) * len(parts))
-        for at, part in enumerate(parts):
-            recipes.append((typed(name), choice([makes, ""]) if at else makes, typed(part), helping(measures[part])))
+
+        # An ingredient may be used twice, but not in the same amount.
+        helpings = [(part, helping(measures[part])) for part in parts]
+        for at, (part, size) in enumerate({(part, plain.amount(size)): (part, size) for part, size in helpings}.values()):
+            recipes.append((typed(name), choice([makes, ""]) if at else makes, typed(part), size))
 
     calendar = [datetime.date(2020, 1, 1) + datetime.timedelta(n) for n in range(day_count)]
     open_days = calendar[:1] + [day for day in calendar[1:] if pick(0, 6)]

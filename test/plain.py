@@ -116,6 +116,7 @@ def judge(files, coin):
     changes = need(read_prices(files["new.csv"])) if "new.csv" in files else {}
     need(all(key in prices and prices[key][1] == measure for key, (_, measure) in changes.items()))
     recipe_rows = rows(files["recipes.csv"], "recipe makes ingredient amount")
+    need(len({(name.lower(), part.lower(), amount(size)) for name, _, part, size in recipe_rows}) == len(recipe_rows))
     now, later = unit_costs(prices, recipe_rows), unit_costs(prices | changes, recipe_rows)
 
     menu = {}
