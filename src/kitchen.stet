@@ -57,9 +57,29 @@ pub fn read_recipes(recipes: Sheet) -> Map<Text, Recipe> {
     every _, recipe in result { are_all_different(recipe.lines) }
   }
 
-  var found = Map<Text, Recipe>()
+  // `first_lines` says where each recipe first had each amount of an ingredient.
+  var found = Map<Text, Recipe>(), first_lines = Map<(Text, Text, Quantity), Int>()
   recipes.each_row(["recipe", "makes", "ingredient", "amount"], row => {
+    invariant every _, recipe in found { are_all_different(recipe.lines) }
+    invariant every key, recipe in found {
+      every line in recipe.lines { first_lines.has((key, line.ingredient.key, line.quantity)) }
+    }
+
     name = row.name("recipe")
+    line = Line {
+      ingredient: row.name("ingredient"),
+      place: row.place(),
+      quantity: quantity.read_amount(row, "amount"),
+    }
+
+    helping = (name.key, line.ingredient.key, line.quantity)
+    if first_lines.get(helping) is some(earlier) {
+      fail row.mistake(
+        "{name.text} already has this amount of {line.ingredient.text}, on line {earlier}"
+      )
+    }
+
+    first_lines[helping] = row.line
     edit recipe = found.get_or_insert(name.key, Recipe { name, place: row.place() })
     if not row.cell("makes").is_empty() {
       makes = quantity.read_size(row, "makes")
@@ -70,11 +90,7 @@ pub fn read_recipes(recipes: Sheet) -> Map<Text, Recipe> {
       recipe.makes = makes
     }
 
-    recipe.lines.push(Line {
-      ingredient: row.name("ingredient"),
-      place: row.place(),
-      quantity: quantity.read_amount(row, "amount"),
-    })
+    recipe.lines.push(line)
   })
 
   found

@@ -41,7 +41,7 @@ test "a recipe for several plates is shared among them" {
   expect outcome("Wrap,3,lamb,500 g") == "142"
 }
 
-test "an ingredient that's listed twice is counted twice" {
+test "an ingredient that's listed twice, in different amounts, is counted twice" {
   expect outcome("Wrap,,pita,1\nWrap,,pita,1/2") == "23"
 }
 
@@ -99,6 +99,8 @@ test "mistakes in the recipes are pointed out" {
   expect outcome("Wrap,0,pita,1")
     == `recipes.csv, line 2: makes should be more than 0, but it's "0"`
   expect outcome("Wrap,1,pita,1\nWrap,2,pita,1")
+    == "recipes.csv, line 3: Wrap already has this amount of pita, on line 2"
+  expect outcome("Wrap,1,pita,1\nWrap,2,pita,2")
     == "recipes.csv, line 3: an earlier line says that Wrap makes a different amount"
 }
 
