@@ -96,6 +96,15 @@ def random_shop(dish_count, sauce_count, day_count, coin):
     }
 
 
+# Returns the sales with some whole days entered again, anywhere, and those of them that sold anything.
+def with_days_twice(sales):
+    rows = plain.rows(sales, "date dish plates")
+    days = sorted({day for day, _, _ in rows})
+    pasted = random.sample(days, pick(1, len(days)))
+    again = [(day, typed(dish), plates) for day, dish, plates in rows if day in pasted]
+    return sheet("date dish plates", rows + again), {plain.date(day) for day, _, plates in again if int(plates)}
+
+
 seen = set()
 for seed in range(300):
     print("seed", seed, flush=True)
@@ -108,6 +117,9 @@ for seed in range(300):
 
     del files["new.csv"]
     assert plain.check(files, coin)
+
+    files["sales.csv"], doubled = with_days_twice(files["sales.csv"])
+    assert doubled <= set(plain.check(files, coin).suspect)
 
 # The shops are varied enough that with each coin, dishes stay put and move to every quarter.
 assert len(seen) == len(COINS) * 5, seen

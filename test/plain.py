@@ -2,7 +2,7 @@
 # comparison of all that the built program says with it. It shares nothing with the program.
 import datetime, functools, math, os, re, subprocess
 import xml.etree.ElementTree as xml
-from collections import namedtuple
+from collections import Counter, namedtuple
 from fractions import Fraction
 
 SVG = "{http://www.w3.org/2000/svg}"
@@ -16,7 +16,7 @@ UNITS = {
 
 # Money is in coins, and `rate` is plates per day.
 Dish = namedtuple("Dish", "name price cost profit new_profit days rate seconds minutes")
-Verdict = namedtuple("Verdict", "dishes unjudged unused open_days popular_from average_profit")
+Verdict = namedtuple("Verdict", "dishes unjudged unused open_days suspect popular_from average_profit")
 
 
 class Mistake(Exception):
@@ -139,6 +139,8 @@ def judge(files, coin):
         need(key in menu and (plates == 0 or day in days[key]))
         sold[key] += plates
     need(any(sold.values()))
+    times = Counter(sale for sale in sales if sale[2] > 0)
+    suspect = sorted({day for day, _, _ in times} - {day for (day, _, _), n in times.items() if n % 2})
 
     dishes = []
     for key, (name, price, seconds) in menu.items():
@@ -157,6 +159,7 @@ def judge(files, coin):
         unjudged=[menu[key][0] for key in menu if not days[key]],
         unused=list(unused.values()),
         open_days=open_days,
+        suspect=suspect,
         popular_from=all_sales / len(dishes) * Fraction(7, 10),
         average_profit=sum(dish.rate * dish.profit for dish in dishes) / all_sales,
     )
@@ -185,6 +188,10 @@ def money(coins, coin):
     return fixed(coins * coin, next(places for places in range(5) if (coin * 10**places).denominator == 1))
 
 
+def first_seven(days):
+    return ", ".join(map(str, days[:7])) + f" and {len(days) - 7} more" * (len(days) > 7)
+
+
 def check_table(text, verdict, coin, has_new_prices):
     expected = []
     for dish in sorted(verdict.dishes, key=lambda dish: -dish.rate * dish.profit):
@@ -209,6 +216,7 @@ def check_table(text, verdict, coin, has_new_prices):
         f"and profitable from {money(profitable_from(verdict), coin)} a plate.",
         *[f"Not on the menu on any of those days: {', '.join(verdict.unjudged)}."] * bool(verdict.unjudged),
         *[f"Recipes that nothing uses: {', '.join(verdict.unused)}. If one is misspelled, a dish costs more than is shown."] * bool(verdict.unused),
+        *[f"Sales that may be entered twice: {first_seven(verdict.suspect)}."] * bool(verdict.suspect),
     ], notes
 
 
@@ -255,6 +263,7 @@ def check_chart(text, verdict, coin):
     notes = [note.text for note in of_class("note")]
     assert all(name in notes for name in verdict.unjudged + verdict.unused)
     assert ("Recipes that nothing uses" in text) == bool(verdict.unused)
+    assert ("Sales that may be entered twice" in text) == (first_seven(verdict.suspect) in notes) == bool(verdict.suspect)
 
 
 # Runs the program on these files, in the current folder. It has to refuse them if the model does,
