@@ -23,8 +23,6 @@ SPEC.md is a brief, so these were decided without the owner.
 - **Is a recipe that nothing uses a mistake?** It may be a misspelling, which leaves a line out of a
   dish's cost, or just a dish that has left the menu. So it's named under the chart and the table, and
   doesn't stop the command.
-- **Is a repeated row a mistake?** Not in the sales, where a till may split a day. So a week that's
-  pasted in twice counts double, with no warning.
 - **May the new prices be an empty list?** No, since that looks just like a file that has lost its rows.
   The alternative is a note under the chart.
 - **May a file in the folder be a link to somewhere else?** No, it's refused with exit code 2. So two
@@ -43,7 +41,7 @@ SPEC.md is a brief, so these were decided without the owner.
 6. No small bubble is hidden: every dish that was on the menu can be seen, however little grill it uses.
 7. A mistake in my files is pointed out, and never turns into a chart that looks right.
 8. No row of my files is lost without a word.
-9. A recipe entered twice is always pointed out.
+9. A recipe, or a whole day's sales, entered twice is always pointed out.
 
 ## Other rules
 - Exactly half a coin rounds up.
@@ -58,6 +56,10 @@ SPEC.md is a brief, so these were decided without the owner.
   may be the cause.
 - A line with the same recipe, ingredient and amount as an earlier one is a mistake, reported at the later
   line and naming the earlier. `0.2 kg` is the same amount as `200 g`, and `makes` isn't compared.
+- Leaving aside rows of 0 plates, a date is suspect if it has rows, and each of them (same dish, same
+  plates) appears an even number of times, anywhere in sales.csv. Its rows still add up, but the table
+  ends with `Sales that may be entered twice: 2027-01-04, 2027-01-05.`, earliest first. More than seven
+  end like `2027-01-07 and 2 more.` The notes under the chart give the same warning and dates.
 - Weight, volume and pieces are never converted into each other.
 - Only the first mistake is reported, and then nothing is written. `--out` never overwrites an input.
 - A dish that wasn't on the menu on any open day is listed, but isn't plotted or counted in the averages.

@@ -24,7 +24,7 @@ commas and doubled quotes, but no cell may hold a line break, so don't use `"` a
 | menu.csv | `dish,price,grill_seconds` | A dish, what you keep of its price after tax, and its grill time per plate. |
 | recipes.csv | `recipe,makes,ingredient,amount` | One line of a dish or a sauce. The ingredient may be another recipe. Give `makes` on any one line, or leave it blank for one plate. Different amounts of one ingredient add up, but the same amount twice is a mistake. |
 | prices.csv, and the new prices | `ingredient,pack,price` | What a pack costs. The new prices need only list what changes. |
-| sales.csv | `date,dish,plates` | Plates sold on one day, such as `2026-11-03`. Rows for the same day add up. |
+| sales.csv | `date,dish,plates` | Plates sold on one day, such as `2026-11-03`. Rows for the same day add up. You're warned of a day that looks entered twice. |
 | available.csv | `dish,from,to,weekdays` | A spell on the menu, including both dates, on days such as `Fri Sat`. A blank means no limit, so `Ayran,,,` is always. |
 
 An amount is a number such as `1.5` or `1/4`, alone for pieces, or with `g`, `kg`, `oz`, `lb`, `ml`,

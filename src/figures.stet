@@ -38,6 +38,10 @@ pub fn as_text(found: Review) -> Text {
     text.add("If one is misspelled, a dish costs more than is shown.\n")
   }
 
+  if found.suspect_dates() is some(dates) {
+    text.add("Sales that may be entered twice: {dates}.\n")
+  }
+
   text
 }
 

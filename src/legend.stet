@@ -88,6 +88,10 @@ pub fn notes(found: Review, unlabeled: [Plate]) -> List<Note> {
       heading: "Recipes that nothing uses. If one is misspelled, a dish costs more than is shown",
       lines: found.unused_recipes,
     },
+    Note {
+      heading: "Sales that may be entered twice",
+      lines: if found.suspect_dates() is some(dates) { [dates] } else { [] },
+    },
     Note { heading: "At the new prices", lines: news },
     Note {
       heading: "On the chart, with no room for a label",

@@ -34,6 +34,7 @@ pub data Review {
   plates: List<Plate>,   // In the menu's order. There's at least one.
   unjudged: List<Text>,  // The dishes that were never on the menu while the shop was open.
   unused_recipes: List<Text> = [],
+  suspect_days: List<Date> = [],  // Their sales may have been entered twice.
   lines: Lines,
   has_new_prices: Bool,
 }
@@ -111,6 +112,16 @@ pub fn Review.period(self) -> Text {
   "{@open_days.size.with_noun("open day", "open days")}, {@open_days[0]} to {@open_days[@open_days.size - 1]}"
 }
 
+const most_dates = 7
+
+// Lists the earliest of the suspect days, or returns none if there aren't any.
+pub fn Review.suspect_dates(self) -> Text? {
+  if @suspect_days.is_empty() { return none }
+  dates = @suspect_days.first_items(most_dates).map(day => "{day}").join(", ")
+  left_out = @suspect_days.size - most_dates
+  if left_out > 0 { "{dates} and {left_out} more" } else { dates }
+}
+
 // The positions, among the first `count` dishes, of those that had a day on the menu.
 spec fn judged(tallies: [Tally], count: Int) -> [Int] {
   range_list(0, count).filter(at => tallies.get(at) is some(tally) and tally.days > 0)
@@ -185,6 +196,7 @@ pub fn of(sheets: Sheets, currency: Currency) -> Review {
       and menu.load(sheets.menu, stock, currency) returns offered
       and sales.load(sheets.sales, sheets.available, offered) returns sold
       and result.open_days == sold.open_days
+      and result.suspect_days == sold.suspect_days
       and result.unjudged
         == range_list(0, offered.dishes.size)
           .filter(at => sold.tallies[at].days == 0)
@@ -226,6 +238,7 @@ pub fn of(sheets: Sheets, currency: Currency) -> Review {
     plates,
     unjudged,
     unused_recipes: offered.unused_recipes(stock),
+    suspect_days: sold.suspect_days,
     lines,
     has_new_prices: sheets.new_prices is not none,
   }

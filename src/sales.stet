@@ -156,8 +156,79 @@ fn add_up_plates(rows: [Sale], dish_count: Size, file: Str) -> List<Size> {
   plates
 }
 
-// `open_days` are those that the sales mention, in order, and `tallies` has one for each dish.
-pub data Sales { open_days: List<Date>, tallies: List<Tally> }
+spec fn times_entered(rows: [Sale], day: Date, dish: Int, plates: Int) -> Int {
+  rows.count(sale => sale.day == day and sale.dish == dish and sale.plates == plates)
+}
+
+// Whether a date has rows of more than 0 plates, and each appears an even number of times.
+pub spec fn is_suspect(rows: [Sale], day: Date) -> Bool {
+  (any sale in rows { sale.day == day and sale.plates > 0 }) and every sale in rows {
+    if sale.day == day and sale.plates > 0 {
+      times_entered(rows, day, sale.dish, sale.plates) % 2 == 0
+    }
+  }
+}
+
+// If the rows of a day that sold anything are entered a second time, in any order and among any
+// others, that day is suspect.
+pub proof fn a_day_entered_twice_is_suspect(
+  first: [Sale],
+  second: [Sale],
+  rows: [Sale],
+  day: Date,
+) {
+  require is_permutation(rows, first + second)
+  require any sale in first { sale.day == day and sale.plates > 0 }
+  require every sale in rows {
+    times_entered(first, day, sale.dish, sale.plates)
+      == times_entered(second, day, sale.dish, sale.plates)
+  }
+
+  claim is_suspect(rows, day)
+}
+
+fn suspect_days_of(rows: [Sale], open_days: [Date]) -> List<Date> {
+  claim result == open_days.filter(day => is_suspect(rows, day))
+
+  var selling = Set<Date>(), unpaired = Set<(Date, Size, Size)>()
+  for at, sale in rows {
+    invariant every day: Date {
+      selling.has(day) == any done in rows[..at] { done.day == day and done.plates > 0 }
+    }
+
+    invariant every day: Date, dish: Size, plates: Size {
+      unpaired.has((day, dish, plates))
+        == (plates > 0 and times_entered(rows[..at], day, dish, plates) % 2 == 1)
+    }
+
+    if sale.plates == 0 { continue }
+    selling.add(sale.day)
+    entry = (sale.day, sale.dish, sale.plates)
+    if not unpaired.add(entry) { unpaired.swap_remove(entry) }
+  }
+
+  uneven = Set.of(unpaired.keys().map(entry => entry.0))
+  prove every entry in unpaired {
+    any sale in rows {
+      sale.day == entry.0 and sale.dish == entry.1 and sale.plates == entry.2
+    }
+  }
+
+  prove every entry in unpaired { not is_suspect(rows, entry.0) }
+  prove every sale in rows {
+    if unpaired.has((sale.day, sale.dish, sale.plates)) { uneven.has(sale.day) }
+  }
+
+  prove every day: Date {
+    is_suspect(rows, day) == (selling.has(day) and not uneven.has(day))
+  }
+
+  open_days.filter(day => selling.has(day) and not uneven.has(day))
+}
+
+// `open_days` are those that the sales mention, in order, and `suspect_days` are those of them that
+// may have been entered twice. `tallies` has one for each dish.
+pub data Sales { open_days: List<Date>, suspect_days: List<Date>, tallies: List<Tally> }
 
 pub fn load(sales: Sheet, available: Sheet, dishes: Menu) -> Sales {
   claim if succeeds { result.tallies.size == dishes.dishes.size }
@@ -165,6 +236,7 @@ pub fn load(sales: Sheet, available: Sheet, dishes: Menu) -> Sales {
     read_spells(available, dishes) returns spells
       and read_sales(sales, available, dishes, spells) returns rows
       and are_open_days(result.open_days, rows)
+      and result.suspect_days == result.open_days.filter(day => is_suspect(rows, day))
       and every at, tally in result.tallies {
         tally.plates == plates_sold(rows, at)
           and tally.days == result.open_days.count(day => was_offered(spells[at], day))
@@ -189,5 +261,5 @@ pub fn load(sales: Sheet, available: Sheet, dishes: Menu) -> Sales {
     days: days_on_menu(spells[at], open_days),
   })
 
-  Sales { open_days, tallies }
+  Sales { open_days, suspect_days: suspect_days_of(rows, open_days), tallies }
 }
