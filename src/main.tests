@@ -376,3 +376,16 @@ test "the warning comes last, and gives the earliest seven dates" with scenarios
     expect run_command(". --table").stdout.ends_with(": {seven}.\n")
   })
 }
+
+test "two long names that begin alike are labeled whole" with scenarios {
+  large = "Chicken shish with rice and salad (large)"
+  small = "Chicken shish with rice and salad (small)"
+  with_two_dishes(() => {
+    for (path, contents) in two_dishes {
+      write_file(path, contents.replace("Shish", large).replace("Wrap", small))
+    }
+
+    picture = run_command(".").stdout
+    expect picture.contains(">{large}</text>") and picture.contains(">{small}</text>")
+  })
+}
