@@ -1,7 +1,9 @@
 // These tests read the finished SVG, since that's what the owner sees.
+import unicode
 import ./geometry { Disc, Segment }
 import ./labels
 import ./samples { Sample, between, groups, number, plain, review_of }
+import ./sheet
 
 fn plate_in(group: Str, found: Review) -> Plate {
   name = between(group, "<title>", ":")
@@ -251,4 +253,119 @@ test "each note has the whole name, however long, and stays on the page" (
   for ending in ["dish would go from Star", "dish: 6.00 a plate", "special", "sauce"] {
     expect notes.contains("{name} {ending}")
   }
+}
+
+table Beginning | text: Str {
+  short         | "Lamb shish"
+  cut_short     | "Chicken shish with rice and sal"
+  long          | "Köfte with rice, salad and garlic sauce"
+  unspaced      | "羊肉串配米饭沙拉和大蒜酱"
+}
+
+table Ending | text: Str {
+  nothing    | ""
+  dots       | "…"
+  large      | " (large)"
+  small      | " (small)"
+}
+
+type Typing = usual | capitals | split_accents | no_break | two_spaces | invisible | control(Bool)
+type Repeats = Int where 1 <= it <= 8
+data Name { beginning: Beginning, repeats: Repeats, ending: Ending, typing: Typing }
+
+fn Name.typed(self) -> Text {
+  name = @beginning.text.repeat(@repeats) + @ending.text
+  match @typing {
+    :usual => name
+    :capitals => unicode.upper(name)
+    :split_accents => unicode.nfd(name)
+    :no_break => name.replace(" ", "\u{a0}")
+    :two_spaces => name.replace(" shish", "  shish")
+    :invisible => "\u{200b}{name}"
+    :control(is_first) => (if is_first { "\u{1}" } else { "\u{2}" }) + name
+  }
+}
+
+// The dishes are spread along a diagonal. A name that the menu would refuse as a repeat is left
+// out.
+fn review_with(names: [Text]) -> Review {
+  distinct = names.group_by(name => sheet.key_of(name)).map((_, same) => same[0])
+  samples = List.filled_by(distinct.size, at => Sample {
+    ..plain,
+    price: u16(900 + 50 * at),
+    plates: u16(10 + at),
+  })
+
+  var found = review_of(samples[0], samples[1..])
+  for at, name in distinct { found.plates[at].name = name }
+  found
+}
+
+// Returns what a reader would make of some words, on however many lines.
+fn as_read(words: Str) -> Text {
+  var read = unicode.nfc(unicode.lower(words))
+  for unseen in [" ", "\u{a0}", "\u{200b}"] { read = read.replace(unseen, "") }
+  read.replace("\u{1}", "\u{fffd}").replace("\u{2}", "\u{fffd}")
+}
+
+// Returns each line of a label, and the area that it's likely to cover.
+fn rows_of(label: Str) -> List<(Text, Area)> {
+  label.split_text("<text class=").list()[1..].map(row => {
+    words = between(row, ">", "<")
+    (size, y) = (labels.width_of(words), number(row, "y"))
+    before = match between(row, "'", "'")[..] {
+      "start" => 0.0
+      "middle" => 0.5
+      else => 1.0
+    }
+
+    left = number(row, "x") - before * size
+    (words, Area { left, top: y - 11.0, right: left + size, bottom: y + 3.0 })
+  })
+}
+
+fn labels_in(picture: Str) -> List<Text> {
+  groups(picture, "label").map(label => rows_of(label).map(((words, _)) => words).join(" "))
+}
+
+test "no two labels read alike, and a name is whole just where cutting would do that" (
+  first: Name,
+  others: List<Name>,
+) {
+  found = review_with(([first] + others).map(name => name.typed()))
+  picture = as_svg(found)
+  drawn = labels_in(picture).map(label => as_read(label))
+  expect Set.of(drawn).size == drawn.size
+
+  notes = as_read(note_lines(picture).map(((words, _)) => words).join(""))
+  expect drawn.size + notes.count("soldaday") == found.plates.size
+  cut = found.plates.map(plate => as_read(unicode.truncate(plate.name, 32)))
+  for at, plate in found.plates {
+    expected = if cut.count(other => other == cut[at]) > 1 { as_read(plate.name) } else { cut[at] }
+    expect drawn.has(expected) or notes.contains(as_read("{plate.name}: {found.describe(plate)}"))
+  }
+}
+
+test "every line of a label is in the frame, and covers no bubble and no other line" (
+  first: Name,
+  others: List<Name>,
+) {
+  picture = as_svg(review_with(([first] + others).map(name => name.typed())))
+  discs = groups(picture, "dish").map(group => Disc {
+    center: Spot { x: number(group, "cx"), y: number(group, "cy") },
+    radius: number(group, "r"),
+  })
+
+  areas = groups(picture, "label").flat_map(label => rows_of(label).map(((_, area)) => area))
+  for at, area in areas {
+    expect frame.contains(area) and not discs.any(disc => disc.overlaps(area))
+    expect not areas[..at].any(other => other.overlaps(area))
+  }
+}
+
+test "where there's room, whole names are labels, even if they're wider than the page" {
+  stem = each(Beginning.all).text.repeat(each(3, 8))
+  names: List<Text> = ["{stem} (large)", "{stem} (small)"]
+  expect labels_in(as_svg(review_with(names))).map(label => as_read(label)).sorted()
+    == names.map(name => as_read(name))
 }
