@@ -27,8 +27,9 @@ SPEC.md is a brief, so these were decided without the owner.
   The alternative is a note under the chart.
 - **May a file in the folder be a link to somewhere else?** No, it's refused with exit code 2. So two
   shops can't share one prices.csv by a link. The alternative is to follow links.
-- **Is 32 columns enough for a label?** Two sizes of a dish with a long name can get the same label, and
-  on paper there's no tooltip. The alternative is to cut out the middle, or to use two lines.
+- **What if two whole names read alike?** `Lamb shish` with one space and with two are different dishes,
+  but no label could tell them apart. The larger bubble gets the label, and the other is listed under the
+  chart with its figures. The alternative is to refuse such a menu.
 
 ## Rules that must always hold
 1. A plate's cost is the exact cost of all that's in it, through every sauce within a sauce, rounded
@@ -42,6 +43,7 @@ SPEC.md is a brief, so these were decided without the owner.
 7. A mistake in my files is pointed out, and never turns into a chart that looks right.
 8. No row of my files is lost without a word.
 9. A recipe, or a whole day's sales, entered twice is always pointed out.
+10. No two dishes on a chart have the same label.
 
 ## Other rules
 - Exactly half a coin rounds up.
@@ -67,6 +69,8 @@ SPEC.md is a brief, so these were decided without the owner.
   A dish with no grill time is just the marks. If several are in one place, each has its own marks,
   further out or at another slant.
 - Dishes with the same profit, sales and grill time are drawn in the same place, and each is named.
-- A label is cut to 32 columns, and the bubble's tooltip has the whole name. A dish with no room for a
-  label is listed under the chart. The notes there give names in full.
+- A label is cut to 32 columns, and the bubble's tooltip has the whole name. But where cutting would make
+  two labels read alike, both names are given whole, on more than one line if need be. Capitals, extra
+  spaces and invisible characters don't tell labels apart.
+- A dish with no room for a label is listed under the chart. The notes there give names in full.
 - Curves are drawn at round amounts of daily profit, and not for losses.

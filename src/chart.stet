@@ -4,6 +4,7 @@ import ./arrows
 import ./bubbles
 import ./curves
 import ./geometry { Area, Spot }
+import ./labels
 import ./legend
 import ./plot { frame }
 import ./review { Plate, Review }
@@ -27,9 +28,11 @@ pub fn as_svg(found: Review) -> Text {
   board.reserved += moves.map(arrow => arrow.extent())
 
   // The smallest bubbles are the easiest to overlook, so they choose first.
+  wordings = labels.words_for(dishes.map(bubble => bubble.plate.name))
   var unlabeled = List<Plate>()
-  for bubble in reverse dishes {
-    if not board.add_label(bubble.plate.name, bubble.extent()) { unlabeled.push(bubble.plate) }
+  for at, bubble in reverse dishes {
+    is_labeled = wordings[at] is some(words) and board.add_label(words, bubble.extent())
+    if not is_labeled { unlabeled.push(bubble.plate) }
   }
 
   (notes, height) = legend.draw_notes(legend.notes(found, unlabeled))

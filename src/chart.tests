@@ -2,7 +2,7 @@
 import unicode
 import ./geometry { Disc, Segment }
 import ./labels
-import ./samples { Sample, between, groups, number, plain, review_of }
+import ./samples { Sample, between, expect_clear_labels, groups, number, plain, review_of, rows_of }
 import ./sheet
 
 fn plate_in(group: Str, found: Review) -> Plate {
@@ -308,22 +308,6 @@ fn as_read(words: Str) -> Text {
   read.replace("\u{1}", "\u{fffd}").replace("\u{2}", "\u{fffd}")
 }
 
-// Returns each line of a label, and the area that it's likely to cover.
-fn rows_of(label: Str) -> List<(Text, Area)> {
-  label.split_text("<text class=").list()[1..].map(row => {
-    words = between(row, ">", "<")
-    (size, y) = (labels.width_of(words), number(row, "y"))
-    before = match between(row, "'", "'")[..] {
-      "start" => 0.0
-      "middle" => 0.5
-      else => 1.0
-    }
-
-    left = number(row, "x") - before * size
-    (words, Area { left, top: y - 11.0, right: left + size, bottom: y + 3.0 })
-  })
-}
-
 fn labels_in(picture: Str) -> List<Text> {
   groups(picture, "label").map(label => rows_of(label).map(((words, _)) => words).join(" "))
 }
@@ -351,16 +335,7 @@ test "every line of a label is in the frame, and covers no bubble and no other l
   others: List<Name>,
 ) {
   picture = as_svg(review_with(([first] + others).map(name => name.typed())))
-  discs = groups(picture, "dish").map(group => Disc {
-    center: Spot { x: number(group, "cx"), y: number(group, "cy") },
-    radius: number(group, "r"),
-  })
-
-  areas = groups(picture, "label").flat_map(label => rows_of(label).map(((_, area)) => area))
-  for at, area in areas {
-    expect frame.contains(area) and not discs.any(disc => disc.overlaps(area))
-    expect not areas[..at].any(other => other.overlaps(area))
-  }
+  expect_clear_labels(picture)
 }
 
 test "where there's room, whole names are labels, even if they're wider than the page" {
@@ -369,3 +344,28 @@ test "where there's room, whole names are labels, even if they're wider than the
   expect labels_in(as_svg(review_with(names))).map(label => as_read(label)).sorted()
     == names.map(name => as_read(name))
 }
+
+test "other long names are still cut" {
+  large = "Chicken shish with rice and salad (large)"
+  small = "CHICKEN SHISH with rice and salad (small)"
+  picture = as_svg(review_with([large, small, "Lamb shish with rice and salad (large)"]))
+  expect labels_in(picture).sorted() == [small, large, "Lamb shish with rice and salad …"]
+}
+
+test "of two names that read alike even when whole, one is listed under the chart" {
+  stem = each("Lamb", "Köfte with rice, salad and garlic sauce, and a loaf of bread,")
+  space = each("  ", "\u{a0}", " \u{200b}")
+  picture = as_svg(review_with(["{stem} to share", "{stem} to{space}share"]))
+  expect labels_in(picture) == ["{stem} to share"]
+  expect picture.count("sold a day, 11.0 grill minutes a day</text>") == 1
+}
+
+test "a whole name is wrapped between its words, even at no-break spaces" {
+  stem = "Köfte with rice, salad and garlic sauce, and a loaf of bread, to share"
+  names: List<Text> = ["{stem} (large)", "{stem} (small)"]
+  picture = as_svg(review_with(names.map(name => name.replace(" ", "\u{a0}"))))
+  expect labels_in(picture).sorted() == names
+}
+
+// A control character is drawn as U+FFFD.
+expect labels.width_of("\u{1}") == labels.width_of("\u{fffd}")

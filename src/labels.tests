@@ -25,6 +25,17 @@ test "a bubble with no room around it gets no label" {
   expect not board.add_label("Ayran", small) and board.labels.is_empty()
 }
 
+test "a long label has one line if there's room, and more if there isn't" {
+  name = "Chicken shish with rice and salad (large)"
+  disc = disc_at(200.0, 200.0, 20.0)
+  var wide = board_with([disc])
+  expect wide.add_label(name, disc) and wide.labels[0].rows == [name]
+
+  var narrow = Board { ..board_with([disc]), frame: Area { ..page, left: 130.0, right: 270.0 } }
+  expect narrow.add_label(name, disc)
+  expect narrow.labels[0].rows == ["Chicken shish", "with rice and", "salad (large)"]
+}
+
 test "labels cover no bubble and no other label" (crowd: List<(u8, u8, u8)>) {
   discs = crowd.map(((x, y, size)) => disc_at(F64(x) + 70.0, F64(y) + 70.0, F64(size) / 5.0))
   var board = board_with(discs)

@@ -1,5 +1,6 @@
 // These tests run the real main on a simulated machine.
 import server/scenarios { CommandResult, read_file, run_command, write_file }
+import ./samples
 
 const small_shop: [(Str, [u8])] = [
   ("dear.csv", "ingredient,pack,price\nLamb,1 kg,15"),
@@ -387,5 +388,6 @@ test "two long names that begin alike are labeled whole" with scenarios {
 
     picture = run_command(".").stdout
     expect picture.contains(">{large}</text>") and picture.contains(">{small}</text>")
+    samples.expect_clear_labels(picture)
   })
 }

@@ -1,6 +1,9 @@
 // Makes reviews for the tests of the picture, and reads the picture back.
 import time { Date }
+import ./geometry { Area, Disc, Spot }
+import ./labels
 import ./money { Currency }
+import ./plot { frame }
 import ./quarters
 import ./review { Plate, Review }
 import ./sales { Tally }
@@ -59,4 +62,34 @@ pub fn number(markup: Str, name: Str) -> F64 {
 // Returns what's in each group whose class begins with `class`, from back to front.
 pub fn groups(picture: Str, class: Str) -> List<Text> {
   picture.split_text("<g class='{class}").list()[1..].map(rest => Text(rest.cut_text("</g>").0))
+}
+
+// Returns each line of a label, and the area that it's likely to cover.
+pub fn rows_of(label: Str) -> List<(Text, Area)> {
+  label.split_text("<text class=").list()[1..].map(row => {
+    words = between(row, ">", "<")
+    (size, y) = (labels.width_of(words), number(row, "y"))
+    before = match between(row, "'", "'")[..] {
+      "start" => 0.0
+      "middle" => 0.5
+      else => 1.0
+    }
+
+    left = number(row, "x") - before * size
+    (words, Area { left, top: y - 11.0, right: left + size, bottom: y + 3.0 })
+  })
+}
+
+// Each line of each label has to be in the frame, and cover no bubble and no other line.
+pub fn expect_clear_labels(picture: Str) {
+  discs = groups(picture, "dish").map(group => Disc {
+    center: Spot { x: number(group, "cx"), y: number(group, "cy") },
+    radius: number(group, "r"),
+  })
+
+  areas = groups(picture, "label").flat_map(label => rows_of(label).map(((_, area)) => area))
+  for at, area in areas {
+    expect frame.contains(area) and not discs.any(disc => disc.overlaps(area))
+    expect not areas[..at].any(other => other.overlaps(area))
+  }
 }
