@@ -1,32 +1,6 @@
 # Notes
 
 ## Open questions
-SPEC.md is a brief, so these were decided without the owner.
-
-- **Where do the quarters divide?** The usual lines of menu engineering are used: 70% of the average
-  dish's sales per day, and the profit of the average plate.
-- **Do the lines move with new prices?** No. They stay where today's prices put them, so a dish whose
-  cost doesn't change never gets an arrow. But once the new prices are in prices.csv, the line does
-  move. With everything in example/ 30% dearer, the Köfte wrap's arrow says Workhorse, and the next
-  chart still calls it a Star.
-- **Should busy and quiet days count alike?** They do, since the spec asks for sales per day. So a
-  Monday special can be the best seller every Monday and still be unpopular, beside dishes that have
-  Saturdays too. The alternative is to judge each dish by its share of the days when it was on.
-- **What is "a boundary"?** A line between quarters. Crossing a curve, or falling from a small profit
-  into a loss within one quarter, gets no arrow, though a note under the chart reports the loss.
-- **Is "grill time used" per plate, per day or in all?** Per day on the menu, like sales, so that a
-  seasonal dish compares fairly.
-- **Does a day count if the sales don't mention it at all?** No. The shop is taken to have been shut,
-  or the day to be outside the period. So sales have to be given by the day, not as weekly totals,
-  which would be charted as one day's. A date with the wrong year adds an open day, and shows only in
-  the period that's printed.
-- **Is a recipe that nothing uses a mistake?** It may be a misspelling, which leaves a line out of a
-  dish's cost, or just a dish that has left the menu. So it's named under the chart and the table, and
-  doesn't stop the command.
-- **May the new prices be an empty list?** No, since that looks just like a file that has lost its rows.
-  The alternative is a note under the chart.
-- **May a file in the folder be a link to somewhere else?** No, it's refused with exit code 2. So two
-  shops can't share one prices.csv by a link. The alternative is to follow links.
 - **What if two whole names read alike?** `Lamb shish` with one space and with two are different dishes,
   but no label could tell them apart. The larger bubble gets the label, and the other is listed under the
   chart with its figures. The alternative is to refuse such a menu.
@@ -46,6 +20,15 @@ SPEC.md is a brief, so these were decided without the owner.
 10. No two dishes on a chart have the same label.
 
 ## Other rules
+- The lines are at 70% of the average dish's sales per day, and at the profit of the average plate.
+- Arrows cross today's lines, so a dish whose cost doesn't change never gets one.
+- Only a line between quarters is a boundary. Crossing a curve, or falling into a loss within one quarter,
+  gets no arrow, though a note under the chart reports the loss.
+- Busy and quiet days count alike, so a Monday special can be Monday's best seller and still be unpopular.
+- Grill time is per day on the menu, like sales.
+- A date with no row in the sales is closed.
+- A recipe that nothing uses gets a note under the chart and the table, and doesn't stop the command.
+- A file in the folder that's a link out of it is refused, with exit code 2.
 - Exactly half a coin rounds up.
 - A menu price has to be a whole number of coins. An ingredient's price may have any number of places.
 - Names match whatever their case, and spaces around a cell are ignored. Accents count, but i, ı, I and

@@ -43,6 +43,13 @@ a plate makes at least as much as the average plate on a day with every dish on,
 | **Popular** | Workhorse | Star |
 | **Not popular** | Dog | Puzzle |
 
+## Limits
+- Arrows cross today's profit line. Once new prices are adopted the line is redrawn, so a dish may not
+  end where its arrow pointed.
+- Sales must be by the day. A weekly total would be charted as one day's.
+- A wrong year shows only in the printed period.
+- Sales that are repeated for only part of a day, or entered three times, get no warning.
+
 ## How far you can trust it
 The proofs cover the working out, whenever the command gives a result. They begin after the files are
 read, and end before the table is written or the chart is drawn.
@@ -50,10 +57,13 @@ read, and end before the table is written or the chart is drawn.
 **Proved:**
 - A plate's cost is the exact cost of the dish's own recipe, through any depth of sauces, rounded once
   to the nearest coin. Each name in it leads to its own price or recipe.
+- No recipe that's costed has two lines that were read as the same amount of the same ingredient.
 - New prices replace just the ingredients that they list, and the new cost is as exact as the old.
 - A dish's plates are the sum of the sales that were read for it. They're divided by the number of
   dates in the sales that its spells cover, so each counts once and a day off never does.
-- Each dish that had such a day is judged once, on its own price, costs, sales and grill time. The
+- The dates that are found suspect are exactly those that have rows of more than 0 plates, each of which
+  appears an even number of times. So a whole day's sales entered twice are always among them.
+- Each dish that had a day on the menu is judged once, on its own price, costs, sales and grill time. The
   rest sold nothing, and are set aside by name.
 - The two lines fall as described above, and a dish's quarter is its side of them. The best seller is
   always popular, and a dish that sold nothing never is. The plate that makes the most is profitable
@@ -64,15 +74,16 @@ read, and end before the table is written or the chart is drawn.
 
 **Only tested:**
 - Reading the files: that every row is read and goes to the right dish or recipe, its numbers, units and
-  dates, finding the mistakes, and accepting files that have none.
-- The figures and quarters as they're printed. test/model.py compares the table and the chart with a
-  separate model, on 300 random shops with every unit and six coins, and on one with 500 dishes and ten
-  years of sales.
+  dates, finding the mistakes, and accepting files that have none. That includes refusing a line break in
+  a cell, and knowing `0.2 kg` for a repeat of `200 g`.
+- The figures, quarters and warnings as they're printed. test/model.py compares the table and the chart
+  with a separate model, on 300 random shops with every unit and six coins, and on one with 500 dishes and
+  ten years of sales.
 - Damaged files. test/damaged.py makes some 12,000 slips, and each has to be refused or charted just
   as the model says. Another test asks that a wrong letter in any name or heading be pointed out.
 - The picture. Tests read the SVG to check that areas are proportional, that no bubble is drawn over
-  a smaller one, that each tiny one has its own marks, and that bubbles, lines, curves and arrows are
-  in place.
+  a smaller one, that each tiny one has its own marks, that no two labels read alike, and that bubbles,
+  labels, lines, curves and arrows are in place.
 - That dishes and arrows can be seen. test/visible.py has Chromium paint awkward menus with and without
   each, and is skipped if there's no Chromium. No other viewer is tried.
 
@@ -80,8 +91,7 @@ read, and end before the table is written or the chart is drawn.
 after its sauces, and that reducing a fraction leaves no remainder. If one failed, the command would
 stop with no output.
 
-**Not checked:** a slip that leaves a valid file, such as a wrong digit, a lost or repeated row, or one
-dish's name in place of another's, is charted as written. Labels are placed by an estimate of the font's
-width.
+**Not checked:** a slip that leaves a valid file, such as a wrong digit, a deleted row, or one dish's
+name in place of another's, is charted as written. Labels are placed by an estimate of the font's width.
 
 The scripts in test/ need python3, and `stet test --scripts` runs them.
