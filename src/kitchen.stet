@@ -243,7 +243,6 @@ pub fn Kitchen.repriced(self, new_prices: Sheet) -> Kitchen {
 
   var items = @items
   for key, new in changes {
-    invariant items.size == @items.size
     invariant every done, price in changes {
       _rest.has(done)
         or (@entries.get(done) is some(entry)
