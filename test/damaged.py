@@ -1,7 +1,7 @@
 #!/usr/bin/env python3
 # Makes each small slip in each file of a shop. The built program has to refuse the files if the model
 # in plain.py does, and otherwise give the table and the chart of what they now say.
-import itertools, multiprocessing, os, re, tempfile
+import itertools, multiprocessing, os, re, subprocess, tempfile
 import plain
 
 SHOP = {
@@ -50,9 +50,22 @@ def is_charted(name, text):
             raise AssertionError(f"{name} was {text!r}") from failure
 
 
+# The shop's files have to be in the current folder already.
+def check_link_is_refused():
+    os.mkdir("linked")
+    for name in SHOP:
+        if name == "prices.csv":
+            os.symlink(f"../{name}", f"linked/{name}")
+        else:
+            os.link(name, f"linked/{name}")
+    ran = subprocess.run([os.environ["PROGRAM"], "linked"], capture_output=True, text=True)
+    assert (ran.returncode, ran.stdout) == (2, "") and '"linked/prices.csv": access is denied' in ran.stderr, ran
+
+
 TOP = os.getcwd()
 if __name__ == "__main__":
     assert plain.check(SHOP)
+    check_link_is_refused()
     with multiprocessing.Pool(4) as pool:
         for name, text in SHOP.items():
             charted = pool.starmap(is_charted, [(name, damaged) for damaged in sorted(set(slips(text)))])
