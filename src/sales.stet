@@ -190,6 +190,7 @@ pub proof fn a_day_entered_twice_is_suspect(
 fn suspect_days_of(rows: [Sale], open_days: [Date]) -> List<Date> {
   claim result == open_days.filter(day => is_suspect(rows, day))
 
+  // A row joins `unpaired` when it's seen, and leaves when it's seen again.
   var selling = Set<Date>(), unpaired = Set<(Date, Size, Size)>()
   for at, sale in rows {
     invariant every day: Date {
