@@ -1,9 +1,9 @@
 # Notes
 
 ## Open questions
-- **What if two whole names read alike?** `Lamb shish` with one space and with two are different dishes,
-  but no label could tell them apart. The larger bubble gets the label, and the other is listed under the
-  chart with its figures. The alternative is to refuse such a menu.
+- **Is a sale on a new date a change of "plates sold"?** Open days are the whole shop's, so adding a date's
+  first row, or deleting its last, changes the sales per day in every section, and may change a quarter.
+  Rule 11 is taken to be about the same open days. A row of 0 plates keeps its day open.
 
 ## Rules that must always hold
 1. A plate's cost is the exact cost of all that's in it, through every sauce within a sauce, rounded
@@ -17,10 +17,24 @@
 7. A mistake in my files is pointed out, and never turns into a chart that looks right.
 8. No row of my files is lost without a word.
 9. A recipe, or a whole day's sales, entered twice is always pointed out.
-10. No two dishes on a chart have the same label.
+10. No two dishes on a page have the same label, even in different panels.
+11. Changing a dish's menu price or plates sold never changes a quarter or an arrow in another section.
+12. Each dish is in exactly one section, and the sections' exact totals add up to the whole menu's.
+13. Equal grill time has equal area in every panel.
 
 ## Other rules
 - The lines are at 70% of the average dish's sales per day, and at the profit of the average plate.
+  With `--by`, each section has its own, from its dishes alone.
+- The column that `--by` names has to be in menu.csv once, with no blank cell. Its heading and its cells
+  match as names do. Sections take their order and spelling from their first row.
+- A total counts every plate sold, at its profit a plate, and is divided by the shop's open days. It's
+  rounded only when printed, so the printed totals may not quite add up.
+- A section where just one dish had a day on the menu is still judged, and says that there's nothing to
+  compare it with. One that sold nothing has no lines, table, panel or total, and names all its dishes.
+- `--only` changes no figure or bubble size, and keeps the whole menu's total and notes. It's a wrong option
+  without `--by`, or if it names no section, but a mistake in a file is reported before an unknown name.
+- Under a panel are its total, what the new prices would do to its dishes, and those with no label. The
+  key, and the whole menu's total and notes, come once at the end.
 - Arrows cross today's lines, so a dish whose cost doesn't change never gets one.
 - Only a line between quarters is a boundary. Crossing a curve, or falling into a loss within one quarter,
   gets no arrow, though a note under the chart reports the loss.
@@ -55,5 +69,12 @@
 - A label is cut to 32 columns, and the bubble's tooltip has the whole name. But where cutting would make
   two labels read alike, both names are given whole, on more than one line if need be. Capitals, extra
   spaces and invisible characters don't tell labels apart.
+- Of names on one page that read alike even when whole, such as `Lamb shish` with one space and with two,
+  the largest bubble gets the label, and the others are listed with their figures.
+- A label's line is drawn over the bubbles, and ends in a dot on its own bubble's outline, clear of any
+  other's. A tiny bubble's line ends at its marks, with no dot. Bubbles whose outlines are within 4 pixels
+  all the way round count as one for this.
+- No bubble touches a quarter's name.
 - A dish with no room for a label is listed under the chart. The notes there give names in full.
-- Curves are drawn at round amounts of daily profit, and not for losses.
+- Curves are drawn at round amounts of daily profit, and not for losses. At most one lies above the plot's
+  best daily profit at today's prices. There are at least three, or just one if no dish makes anything.
