@@ -2,7 +2,10 @@
 import unicode
 import ./geometry { Disc, Segment }
 import ./labels
-import ./samples { Sample, between, expect_clear_labels, groups, number, plain, review_of, rows_of }
+import ./quarters { Quarter }
+import ./samples {
+  Sample, between, discs_in, expect_clear_labels, groups, number, plain, review_of, rows_of,
+}
 import ./sheet
 
 fn plate_in(group: Str, found: Review) -> Plate {
@@ -48,6 +51,28 @@ test "every dish is drawn whole, over any larger one, and marked if it's tiny" (
   }
 }
 
+// The band across the frame that a quarter's name and its advice lie in, whatever their width.
+fn name_band(picture: Str, quarter: Quarter) -> Area {
+  name = between(picture, "<text class='name {quarter.name} ", ">")
+  advice = between(picture, "<text class='advice {quarter.name} ", ">")
+  Area { ..frame, top: number(name, "y") - 17.0, bottom: number(advice, "y") + 4.0 }
+}
+
+fn expect_clear_names(picture: Str) {
+  for disc in discs_in(picture) {
+    expect not Quarter.all.any(quarter => disc.overlaps(name_band(picture, quarter).grown(1.0)))
+  }
+}
+
+test "no bubble touches a quarter's name" (first: Sample, others: List<Sample>) {
+  expect_clear_names(as_svg(review_of(first, others)))
+}
+
+test "a platter that's seldom sold, and fills the grill, stays clear of the names" {
+  platter = Sample { ..plain, price: each(4000, 100), plates: 1, days: 30, grill_seconds: 3600 }
+  expect_clear_names(as_svg(review_of(Sample { ..plain, plates: 90, grill_seconds: 0 }, [platter])))
+}
+
 test "a tiny bubble's marks are long enough to see, and slant toward it from four sides" {
   tiny = Sample { ..plain, grill_seconds: each(0, 1, 5) }
   group = groups(as_svg(review_of(Sample { ..plain, grill_seconds: 900 }, [tiny])), "dish")[1]
@@ -83,7 +108,7 @@ type Nudge = Int where 0 <= it <= 15
 
 test "no tiny dish's marks hide another's" (crowd: List<(Nudge, Nudge, Nudge)>) {
   // This dish makes a coin and a plate each about a pixel.
-  largest = Sample { ..plain, price: 1192, plates: 545, grill_seconds: 900 }
+  largest = Sample { ..plain, price: 1192, plates: 499, grill_seconds: 900 }
   sides = crowd.map(((across, up, seconds)) => Sample {
     ..plain,
     price: u16(700 + across),

@@ -12,8 +12,7 @@ pub const frame = Area { left: 84.0, top: 96.0, right: 1104.0, bottom: 796.0 }
 // The scales stop this far inside the frame, which leaves room for a whole bubble, and above and
 // below for the quarters' names.
 const side_margin = 64.0
-const top_margin = 100.0
-const bottom_margin = 54.0
+const end_margin = 100.0
 
 pub const below_names = frame.top + 52.0
 
@@ -46,8 +45,8 @@ pub fn of(found: Review) -> Plot {
   up = Axis {
     low: 0.0,
     high: best_sales,
-    start: frame.bottom - bottom_margin,
-    end: frame.top + top_margin,
+    start: frame.bottom - end_margin,
+    end: frame.top + end_margin,
   }
 
   crossing = Spot { x: across.pixel(line), y: up.pixel(found.lines.popular_from.to_float()) }

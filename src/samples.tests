@@ -80,13 +80,16 @@ pub fn rows_of(label: Str) -> List<(Text, Area)> {
   })
 }
 
-// Each line of each label has to be in the frame, and cover no bubble and no other line.
-pub fn expect_clear_labels(picture: Str) {
-  discs = groups(picture, "dish").map(group => Disc {
+pub fn discs_in(picture: Str) -> List<Disc> {
+  groups(picture, "dish").map(group => Disc {
     center: Spot { x: number(group, "cx"), y: number(group, "cy") },
     radius: number(group, "r"),
   })
+}
 
+// Each line of each label has to be in the frame, and cover no bubble and no other line.
+pub fn expect_clear_labels(picture: Str) {
+  discs = discs_in(picture)
   areas = groups(picture, "label").flat_map(label => rows_of(label).map(((_, area)) => area))
   for at, area in areas {
     expect frame.contains(area) and not discs.any(disc => disc.overlaps(area))

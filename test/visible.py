@@ -74,7 +74,7 @@ def cases():
     yield "three sides in one place", sides + corners, sides, STRONG
 
     # With these two, a coin and a plate are each about a pixel.
-    ends = [Dish("Tea", 1, 546, 52), Dish("Platter", 9, 5, 52)]
+    ends = [Dish("Tea", 1, 500, 52), Dish("Platter", 9, 5, 52)]
     for seed in range(24):
         random.seed(seed)
         nudge = lambda: random.randint(0, [0, 1, 3, 8][seed % 4])
