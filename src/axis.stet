@@ -24,11 +24,18 @@ pub fn RoundNumber.places(self) -> Size { max(-@rank.floor_div(3), 0) }
 
 pub fn RoundNumber.smaller(self) -> RoundNumber { RoundNumber { rank: @rank - 1 } }
 
+pub fn RoundNumber.larger(self) -> RoundNumber { RoundNumber { rank: @rank + 1 } }
+
 pub fn round_number_at_most(limit: F64) -> RoundNumber {
   exponent = limit.log10().floor().to_int() else panic("the limit is above 0")
   var number = RoundNumber { rank: 3 * exponent + 3 }
   while number.value() > limit { number = number.smaller() }
   number
+}
+
+pub fn round_number_at_least(limit: F64) -> RoundNumber {
+  number = round_number_at_most(limit)
+  if number.value() < limit { number.larger() } else { number }
 }
 
 pub data Ticks { values: List<F64>, places: Size }

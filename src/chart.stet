@@ -43,7 +43,7 @@ pub fn as_svg(found: Review) -> Text {
     legend.draw_key(found),
     notes,
     scales.draw(found),
-    curves.draw(scales, found.currency),
+    curves.draw(found, scales),
     Html.join(board.labels.map(label => label.draw())),
     Html.join(dishes[..first_small].map(bubble => bubble.draw(found))),
     Html.join(moves.map(arrow => arrow.draw())),

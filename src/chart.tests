@@ -162,24 +162,62 @@ test "a dish's name can't break the picture" {
   expect picture.contains("&lt;b&gt; &amp; \u{fffd}") and not picture.contains("<b>")
 }
 
-test "every point of a curve earns the daily profit on its label" (
+fn level_of(curve: Str) -> F64 {
+  between(curve.cut_text("<text").1 else "", ">", "<").to_float() else panic("it has a label")
+}
+
+test "at most one curve is above the best daily profit, and their labels keep apart" (
   first: Sample,
   others: List<Sample>,
 ) {
   found = review_of(first, others)
+  drawn = groups(as_svg(found), "curve")
+  above = drawn.count(curve => found.plates.all(plate => {
+    F64(plate.profit() * plate.tally.plates) / F64(100 * plate.tally.days) < level_of(curve)
+  }))
+
+  expect above <= 1
+  for at in 1..drawn.size {
+    expect number(drawn[at], "y") - number(drawn[at - 1], "y") >= 13.98
+    expect number(drawn[at], "y") < frame.bottom
+  }
+}
+
+test "a dear platter and a cheap drink don't lift the curves above every dish" {
+  tea = Sample { ..plain, price: 400, plates: 99 }
+  platter = Sample { ..plain, price: 3300, plates: 1 }
+  kebab = Sample { ..plain, price: 1330, plates: 20 }
+  drawn = groups(as_svg(review_of(tea, [platter, kebab])), "curve")
+  expect drawn.map(curve => level_of(curve)) == [500.0, 200.0, 100.0]
+}
+
+test "every point of a curve earns the daily profit on its label" (
+  first: Sample,
+  others: List<Sample>,
+) {
+  expect_true_curves(review_of(first, others))
+}
+
+test "curves are true even if they're within a pixel of both axes" {
+  unsold = Sample { ..plain, price: 65_535, plates: 0 }
+  given_away = Sample { ..plain, price: 300, plates: 65_535 }
+  expect_true_curves(review_of(Sample { ..unsold, price: 301, days: 400 }, [unsold, given_away]))
+}
+
+fn expect_true_curves(found: Review) {
   scales = plot.of(found)
   drawn = groups(as_svg(found), "curve")
-  expect drawn.size >= 2
+  is_earning = found.plates.any(plate => plate.profit() > 0 and plate.tally.plates > 0)
+  expect if is_earning { drawn.size >= 3 } else { drawn.size == 1 }
   for curve in drawn {
-    level =
-      between(curve.cut_text("<text").1 else "", ">", "<").to_float() else panic("it has a label")
+    level = level_of(curve)
     for point in between(curve, "points='", "'").words() {
       [some(x), some(y)] =
         point.split(',').map(part => part.to_float()) else panic("that's not a point")
       expect frame.left <= x <= frame.right and frame.top <= y <= frame.bottom
 
-      // A position is written to a hundredth of a pixel.
-      expect scales.across.value(x - 0.01) * scales.up.value(y + 0.01) <= level
+      // A position is written to a hundredth of a pixel, which may take it past both axes.
+      expect max(scales.across.value(x - 0.01), 0.0) * scales.up.value(y + 0.01) <= level
       expect scales.across.value(x + 0.01) * scales.up.value(y - 0.01) >= level
     }
   }

@@ -18,6 +18,7 @@ svg { font-family: Helvetica, Arial, sans-serif; font-size: 13px; fill: #2b2622 
 .zero { stroke: #b9b2ab }
 .divide { stroke: #5f5852; stroke-width: 1.5 }
 .curve polyline, .dashed { fill: none; stroke: #8a7fa8; stroke-dasharray: 5 4 }
+.joint { stroke: #8a7fa8 }
 .level { fill: #665a8a; font-size: 12px }
 .lead { font-weight: bold }
 .shaft { stroke: #2b2622; stroke-width: 2 }
