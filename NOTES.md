@@ -71,9 +71,9 @@
   spaces and invisible characters don't tell labels apart.
 - Of names on one page that read alike even when whole, such as `Lamb shish` with one space and with two,
   the largest bubble gets the label, and the others are listed with their figures.
-- A label's line is drawn over the bubbles, and ends in a dot on its own bubble's outline, clear of any
-  other's. A tiny bubble's line ends at its marks, with no dot. Bubbles whose outlines are within 4 pixels
-  all the way round count as one for this.
+- A label's line is drawn over the bubbles, and ends on its own bubble's outline or at its marks, clear of
+  any other outline. Unless the bubble is very small, it ends in a dot, and the outline is darkened there.
+  Outlines that are within 4 pixels all the way round count as one for this.
 - No bubble touches a quarter's name.
 - A dish with no room for a label is listed under the chart. The notes there give names in full.
 - Curves are drawn at round amounts of daily profit, and not for losses. At most one lies above the plot's

@@ -37,7 +37,7 @@ fn free_pattern(center: Spot, others: [Bubble]) -> Size {
   near = Disc { center, radius: mark_length }
   var taken = Set<Size>()
   for other in others {
-    if other.radius < tiny_radius and near.contains(other.center) { _ = taken.add(other.pattern) }
+    if other.is_tiny() and near.contains(other.center) { _ = taken.add(other.pattern) }
   }
 
   var pattern: Size = 0
@@ -71,11 +71,13 @@ pub fn of(found: Review, scales: Plot) -> List<Bubble> {
   bubbles.sorted_by(bubble => -bubble.radius)
 }
 
+pub fn Bubble.is_tiny(self) -> Bool { @radius < tiny_radius }
+
 // The bubble together with its marks, if it has any.
 pub fn Bubble.extent(self) -> Disc {
   Disc {
     center: @center,
-    radius: if @radius < tiny_radius { marks_start(@pattern) + mark_length } else { @radius },
+    radius: if @is_tiny() { marks_start(@pattern) + mark_length } else { @radius },
   }
 }
 

@@ -3,7 +3,7 @@ import markup
 import ./arrows
 import ./bubbles
 import ./curves
-import ./geometry { Area, Spot }
+import ./geometry { Area, Disc, Spot }
 import ./labels
 import ./legend
 import ./plot { frame }
@@ -14,24 +14,32 @@ const style: Html = embed "style.html"
 const heading = "Which dishes earn their place on the grill?"
 const width = 1200.0
 
-// An arrow could hide a bubble below this radius, so those are drawn last of all.
+// An arrow could hide a bubble below this radius, so those are drawn after the arrows. A leader
+// could hide a tiny one, so those are drawn last of all.
 const small_radius = 14.0
+
+// A leader's dot would hide too much of a bubble below this radius, or look like another dish
+// beside a tiny one's marks.
+const dotted_radius = 7.0
 
 pub fn as_svg(found: Review) -> Text {
   scales = plot.of(found)
   dishes = bubbles.of(found, scales)
   moves = arrows.of(found, scales, dishes)
   first_small = dishes.partition_point(bubble => bubble.radius >= small_radius)
+  first_tiny = dishes.partition_point(bubble => not bubble.is_tiny())
 
   var board = scales.board(found)
   board.discs = dishes.map(bubble => bubble.extent())
+  board.specks = dishes[first_tiny..].map(tiny => Disc { center: tiny.center, radius: tiny.radius })
   board.reserved += moves.map(arrow => arrow.extent())
 
   // The smallest bubbles are the easiest to overlook, so they choose first.
   wordings = labels.words_for(dishes.map(bubble => bubble.plate.name))
   var unlabeled = List<Plate>()
   for at, bubble in reverse dishes {
-    is_labeled = wordings[at] is some(words) and board.add_label(words, bubble.extent())
+    is_labeled = wordings[at] is some(words)
+      and board.add_label(words, bubble.extent(), has_dot: bubble.radius >= dotted_radius)
     if not is_labeled { unlabeled.push(bubble.plate) }
   }
 
@@ -44,10 +52,11 @@ pub fn as_svg(found: Review) -> Text {
     notes,
     scales.draw(found),
     curves.draw(found, scales),
-    Html.join(board.labels.map(label => label.draw())),
     Html.join(dishes[..first_small].map(bubble => bubble.draw(found))),
     Html.join(moves.map(arrow => arrow.draw())),
-    Html.join(dishes[first_small..].map(bubble => bubble.draw(found))),
+    Html.join(dishes[first_small..first_tiny].map(bubble => bubble.draw(found))),
+    Html.join(board.labels.map(label => label.draw())),
+    Html.join(dishes[first_tiny..].map(bubble => bubble.draw(found))),
   ]
 
   picture: Html = """

@@ -252,7 +252,28 @@ test "an arrow goes over a large bubble, and under a small one" {
   small = Sample { ..plain, grill_seconds: 1 }
   picture = as_svg(review_of(Sample { ..plain, new_cost: 301 }, [small]))
   order = picture.split_text("<g class='").list()[1..].map(group => Text(group.first_bytes(5)))
-  expect order.last_items(3) == ["dish ", "arrow", "dish "]
+  expect order.last_items(5) == ["dish ", "arrow", "dish ", "label", "label"]
+}
+
+test "a leader begins on its own bubble, clear of the others" (crowd: List<(Nudge, Nudge, u8)>) {
+  largest = Sample { ..plain, price: 1192, plates: 499, grill_seconds: 100 }
+  heap = crowd.map(((across, up, seconds)) => Sample {
+    ..plain,
+    price: u16(700 + 4 * across),
+    plates: u16(150 + 4 * up),
+    grill_seconds: seconds,
+  })
+
+  samples.expect_plain_leaders(as_svg(review_of(largest, heap)))
+}
+
+test "bubbles inside each other are all labeled, over all but the tiny one" {
+  inside = [150, 20, 0].map(seconds => Sample { ..plain, plates: 11, grill_seconds: u16(seconds) })
+  picture = as_svg(review_of(Sample { ..plain, grill_seconds: 600 }, inside))
+  samples.expect_plain_leaders(picture)
+  order = picture.split_text("<g class='").list()[1..].map(group => Text(group.first_bytes(5)))
+  expect order.last_items(6) == ["dish ", "label", "label", "label", "label", "dish "]
+  expect picture.count("class='arc'") == 3
 }
 
 test "the key's bubbles are to the same scale as the dishes'" {

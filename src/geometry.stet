@@ -9,6 +9,8 @@ pub fn Spot.moved(self, across: F64, down: F64, times: F64 = 1.0) -> Spot {
   Spot { x: @x + across * times, y: @y + down * times }
 }
 
+pub fn Spot.distance_to(self, other: Spot) -> F64 { (other.x - @x).hypot(other.y - @y) }
+
 pub fn Area.contains(self, other: Area) -> Bool {
   @left <= other.left and other.right <= @right and @top <= other.top and other.bottom <= @bottom
 }
@@ -28,6 +30,15 @@ pub fn Area.grown(self, margin: F64) -> Area {
 
 pub fn Disc.contains(self, spot: Spot) -> Bool {
   (spot.x - @center.x).powi(2) + (spot.y - @center.y).powi(2) < @radius.powi(2)
+}
+
+pub fn Disc.touches(self, other: Disc) -> Bool {
+  Disc { ..self, radius: @radius + other.radius }.contains(other.center)
+}
+
+// Whether the other's outline runs through this disc.
+pub fn Disc.crosses(self, other: Disc) -> Bool {
+  @touches(other) and @center.distance_to(other.center) + @radius > other.radius
 }
 
 pub fn Disc.overlaps(self, area: Area) -> Bool {

@@ -13,6 +13,11 @@ expect not square.overlaps(Area { ..square, left: 11.0, right: 20.0 })
 expect disc(13.0, 14.0, 5.1).overlaps(square) and not disc(13.0, 14.0, 4.9).overlaps(square)
 expect disc(5.0, 5.0, 1.0).overlaps(square)
 
+expect disc(0.0, 0.0, 2.0).touches(disc(3.0, 4.0, 3.1))
+expect not disc(0.0, 0.0, 2.0).touches(disc(3.0, 4.0, 2.9))
+expect disc(0.0, 0.0, 2.0).crosses(disc(3.0, 4.0, 6.9))
+expect not disc(0.0, 0.0, 2.0).crosses(disc(3.0, 4.0, 7.1))
+
 expect segment(-5.0, 5.0, 15.0, 5.0).crosses(square)
 expect not segment(-5.0, 5.0, -1.0, 5.0).crosses(square)
 expect not segment(8.0, 14.0, 14.0, 8.0).crosses(square)

@@ -14,21 +14,35 @@ const clearance = 2.0
 // A name that's given whole is wrapped to the first of these widths for which there's room.
 const row_widths = [400.0, 220.0, 120.0]
 
-// A label is tried this far from its bubble, in sixteenths of a turn clockwise from the right.
+// A label is tried this far from its bubble, in 32nds of a turn clockwise from the right.
 const gaps = [8.0, 20.0, 36.0, 56.0, 84.0, 120.0]
-const directions = [0, 8, 12, 4, 14, 10, 2, 6, 15, 9, 1, 7, 13, 11, 3, 5]
+
+const directions = [
+  0, 16, 24, 8, 28, 20, 4, 12, 30, 18, 2, 14, 26, 22, 6, 10,
+  31, 17, 1, 15, 29, 19, 3, 13, 27, 21, 5, 11, 25, 23, 7, 9,
+]
 
 // A label would rather be this much further away than have its leader run through another bubble,
 // or lie across a line between quarters.
 const detour = 40.0
 
-// The leader is the thin line from the edge of the bubble to the label.
-pub data Label { rows: List<Text>, area: Area, leader: Segment }
+// A leader begins at a dot, which keeps this far from other outlines and leaders. That can't be
+// asked of outlines that are within `same_outline` all the way round, so those count as one.
+const dot_radius = 2.2
+const dot_clearance = 3.0
+const same_outline = 4.0
 
-// What's in the picture so far.
+// The outline is drawn again this far to each side of the dot, since other bubbles may cover it.
+const arc_radians = 0.45
+
+// The leader is the thin line from the edge of the disc to the label.
+pub data Label { rows: List<Text>, area: Area, disc: Disc, leader: Segment, has_dot: Bool = true }
+
+// What's in the picture so far. `specks` are the tiny bubbles, whose marks are among the `discs`.
 pub data Board {
   frame: Area,
   discs: List<Disc>,
+  specks: List<Disc> = [],
   reserved: List<Area>,
   divides: List<Segment>,
   labels: List<Label> = [],
@@ -92,9 +106,11 @@ pub fn words_for(names: [Text]) -> List<Text?> {
   chosen
 }
 
+fn angle_of(direction: Int) -> F64 { tau * F64(direction) / 32.0 }
+
 fn candidate(rows: [Text], width: F64, disc: Disc, gap: F64, direction: Int) -> Label {
   height = row_height * F64(rows.size)
-  angle = tau * F64(direction) / 16.0
+  angle = angle_of(direction)
   (across, down) = (angle.cos(), angle.sin())
   leader = Segment {
     from: disc.center.moved(across, down, disc.radius),
@@ -108,7 +124,7 @@ fn candidate(rows: [Text], width: F64, disc: Disc, gap: F64, direction: Int) -> 
     to: middle.moved(width, height, 0.5),
   }
 
-  Label { rows, area: corners.bounds(), leader }
+  Label { rows, area: corners.bounds(), disc, leader }
 }
 
 fn Board.has_room_for(self, label: Label) -> Bool {
@@ -117,41 +133,72 @@ fn Board.has_room_for(self, label: Label) -> Bool {
     and not @discs.any(disc => disc.overlaps(area))
     and not @reserved.any(other => other.overlaps(area))
     and not @labels.any(other => {
-      other.area.overlaps(area) or other.leader.crosses(area) or label.leader.crosses(other.area)
+      other.area.overlaps(area)
+        or other.leader.crosses(area)
+        or label.leader.crosses(other.area)
+        or label.leader.enters(Disc { center: other.leader.from, radius: dot_clearance })
     })
 }
 
-fn Board.detours(self, label: Label, own: Disc) -> Size {
-  @discs.count(disc => disc != own and label.leader.enters(disc))
+// Whether a leader that leaves the disc this way couldn't be taken for another bubble's.
+fn Board.is_plain(self, own: Disc, direction: Int) -> Bool {
+  angle = angle_of(direction)
+  dot = Disc {
+    center: own.center.moved(angle.cos(), angle.sin(), own.radius),
+    radius: dot_clearance,
+  }
+
+  @discs.all(disc => {
+    not dot.crosses(disc)
+      or own.center.distance_to(disc.center) + (own.radius - disc.radius).abs() < same_outline
+  })
+    and not @specks.any(speck => dot.touches(speck))
+    and not @labels.any(other => other.leader.enters(dot))
+}
+
+fn Board.detours(self, label: Label) -> Size {
+  @discs.count(disc => disc != label.disc and label.leader.enters(disc))
     + @divides.count(divide => divide.crosses(label.area))
 }
 
 // Labels the disc in the best free place, or returns false if there's none. Only words that are
 // longer than a cut name are wrapped.
-pub fn Board.add_label(edit self, words: Str, disc: Disc) -> Bool {
-  if unicode.display_width(words) <= most_columns { return @add_rows([words], disc) }
+pub fn Board.add_label(edit self, words: Str, disc: Disc, has_dot: Bool = true) -> Bool {
+  if unicode.display_width(words) <= most_columns { return @add_rows([words], disc, has_dot) }
   for width in row_widths {
-    if @add_rows(wrapping.at_spaces(words, width, width_of), disc) { return true }
+    if @add_rows(wrapping.at_spaces(words, width, width_of), disc, has_dot) { return true }
   }
 
   false
 }
 
-fn Board.add_rows(edit self, rows: [Text], disc: Disc) -> Bool {
+fn Board.add_rows(edit self, rows: [Text], disc: Disc, has_dot: Bool) -> Bool {
   width = (rows.map(row => width_of(row)).max() else panic("a name isn't blank")) + 4.0
+  plain_directions = directions.filter(direction => @is_plain(disc, direction))
   var best: Label? = none, best_cost = F64.infinity()
   for gap in gaps {
-    for direction in directions {
+    for direction in plain_directions {
       if gap >= best_cost { break }
       label = candidate(rows, width, disc, gap, direction)
       if not @has_room_for(label) { continue }
-      cost = gap + detour * F64(@detours(label, disc))
+      cost = gap + detour * F64(@detours(label))
       if cost < best_cost { (best, best_cost) = (label, cost) }
     }
   }
 
-  @labels.push(best else return false)
+  @labels.push(Label { ..(best else return false), has_dot })
   true
+}
+
+fn Label.draw_dot(self) -> Html {
+  (center, dot) = (@disc.center, @leader.from)
+  angle = (dot.y - center.y).atan2(dot.x - center.x)
+  arc = List.filled_by(9, step => {
+    turned = angle + arc_radians * F64(step - 4) / 4.0
+    center.moved(turned.cos(), turned.sin(), @disc.radius)
+  })
+
+  "<polyline class='arc' points='{svg.points(arc)}'/>{svg.circle("dot", dot, dot_radius)}"
 }
 
 // The words keep to the leader's side of their area, since the area is only an estimate.
@@ -169,5 +216,6 @@ pub fn Label.draw(self) -> Html {
     svg.text(side, last.moved(0.0, -row_height, F64(@rows.size - 1 - at)), @rows[at])
   })
 
-  "<g class='label'>{svg.segment("leader", @leader)}{Html.join(rows)}</g>\n"
+  dot: Html = if @has_dot { @draw_dot() } else { "" }
+  "<g class='label'>{svg.segment("leader", @leader)}{dot}{Html.join(rows)}</g>\n"
 }

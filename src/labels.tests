@@ -46,3 +46,12 @@ test "labels cover no bubble and no other label" (crowd: List<(u8, u8, u8)>) {
     expect not board.labels[..at].any(other => other.area.overlaps(label.area))
   }
 }
+
+test "a leader doesn't begin where another bubble's outline or a tiny bubble is" {
+  disc = disc_at(200.0, 200.0, 20.0)
+  var touching = board_with([disc, disc_at(210.0, 200.0, 10.0)])
+  expect touching.add_label("Wrap", disc) and touching.labels[0].area.right == 172.0
+
+  var speckled = Board { ..board_with([disc]), specks: [disc_at(220.0, 200.0, 1.0)] }
+  expect speckled.add_label("Wrap", disc) and speckled.labels[0].area.right == 172.0
+}

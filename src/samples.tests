@@ -87,6 +87,30 @@ pub fn discs_in(picture: Str) -> List<Disc> {
   })
 }
 
+// Each leader has to begin at its own marks, or on its own bubble and clear of every outline that
+// isn't much the same. The labels mustn't be cut or wrapped.
+pub fn expect_plain_leaders(picture: Str) {
+  (dishes, discs) = (groups(picture, "dish"), discs_in(picture))
+  for label in groups(picture, "label") {
+    at = dishes.find_where(dish => dish.contains("<title>{rows_of(label)[0].0}:"))
+      else panic("a label is a dish's name")
+    (own, start) = (discs[at], Spot { x: number(label, "x1"), y: number(label, "y1") })
+    reach = start.distance_to(own.center)
+    expect label.contains("'dot'") == (own.radius >= 7.0)
+    expect own.radius < 7.0 or start == Spot { x: number(label, "cx"), y: number(label, "cy") }
+    if own.radius < 4.0 {
+      mark_end = Spot { x: number(dishes[at], "x2"), y: number(dishes[at], "y2") }
+      expect (reach - mark_end.distance_to(own.center)).abs() < 0.03
+    } else {
+      expect (reach - own.radius).abs() < 0.02
+      for other in discs {
+        is_same = own.center.distance_to(other.center) + (own.radius - other.radius).abs() < 4.02
+        expect is_same or (start.distance_to(other.center) - other.radius).abs() >= 2.98
+      }
+    }
+  }
+}
+
 // Each line of each label has to be in the frame, and cover no bubble and no other line.
 pub fn expect_clear_labels(picture: Str) {
   discs = discs_in(picture)

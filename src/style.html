@@ -22,7 +22,8 @@ svg { font-family: Helvetica, Arial, sans-serif; font-size: 13px; fill: #2b2622 
 .level { fill: #665a8a; font-size: 12px }
 .lead { font-weight: bold }
 .shaft { stroke: #2b2622; stroke-width: 2 }
-.leader { stroke: #5f5852; stroke-width: 0.8 }
+.leader { stroke: #2b2622 }
+.arc { fill: none; stroke: #2b2622; stroke-width: 2 }
 .label text, .caption { stroke: #f8f7f6; stroke-width: 3; stroke-linejoin: round; paint-order: stroke }
 /* Enough bubbles in one place add up to solid fill, so an outline is much darker than its fill. */
 .bubble { fill-opacity: 0.45; stroke: currentColor }

@@ -18,6 +18,10 @@ pub fn rectangle(class: Str, area: Area) -> Html {
   "<rect class='{class}' x='{px(area.left)}' y='{px(area.top)}' width='{px(width)}' height='{px(height)}'/>\n"
 }
 
+pub fn circle(class: Str, center: Spot, radius: F64) -> Html {
+  "<circle class='{class}' cx='{px(center.x)}' cy='{px(center.y)}' r='{px(radius)}'/>\n"
+}
+
 pub fn text(class: Str, at: Spot, words: Str) -> Html {
   "<text class='{class}' x='{px(at.x)}' y='{px(at.y)}'>{words}</text>\n"
 }
