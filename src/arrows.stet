@@ -4,7 +4,7 @@ import markup
 import ./bubbles { Bubble }
 import ./geometry { Area, Segment, Spot }
 import ./plot { Plot }
-import ./review { Review }
+import ./review { Comparison }
 import ./svg
 
 const head_length = 10.0
@@ -13,7 +13,7 @@ const head_half_width = 5.0
 // It runs from the middle of the dish's bubble to where that would be.
 pub data Arrow { dish: Text, tail: Spot, tip: Spot, is_gain: Bool }
 
-pub fn of(found: Review, scales: Plot, dishes: [Bubble]) -> List<Arrow> {
+pub fn of(found: Comparison, scales: Plot, dishes: [Bubble]) -> List<Arrow> {
   spec line = found.lines.profitable_from
   spec crossing = dishes.filter(bubble => {
     plate = bubble.plate

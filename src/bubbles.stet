@@ -2,7 +2,7 @@
 import markup
 import ./geometry { Disc, Spot }
 import ./plot { Plot }
-import ./review { Plate, Review }
+import ./review { Comparison, Plate }
 import ./svg { px }
 
 pub const largest_radius = 52.0
@@ -22,9 +22,9 @@ const ring_spacing = 7.0
 // `pattern` only matters if the bubble is tiny.
 pub data Bubble { plate: Plate, center: Spot, radius: F64, pattern: Size }
 
-pub fn most_grill_minutes(found: Review) -> F64 {
+pub fn most_grill_minutes(plates: [Plate]) -> F64 {
   var most = 0.0
-  for plate in found.plates { most = max(most, plate.grill_minutes_per_day().to_float()) }
+  for plate in plates { most = max(most, plate.grill_minutes_per_day().to_float()) }
   most
 }
 
@@ -51,10 +51,9 @@ fn marks_start(pattern: Size) -> F64 {
 }
 
 // Returns the largest first, so that drawing them in order never puts one over a smaller one.
-pub fn of(found: Review, scales: Plot) -> List<Bubble> {
+pub fn of(found: Comparison, scales: Plot, most_minutes: F64) -> List<Bubble> {
   claim is_permutation(result.map(bubble => bubble.plate), found.plates)
 
-  most = most_grill_minutes(found)
   var bubbles = List<Bubble>()
   for at, plate in found.plates {
     invariant bubbles.map(bubble => bubble.plate) == found.plates[..at]
@@ -63,7 +62,7 @@ pub fn of(found: Review, scales: Plot) -> List<Bubble> {
     bubbles.push(Bubble {
       plate,
       center,
-      radius: radius_for(plate.grill_minutes_per_day().to_float(), most),
+      radius: radius_for(plate.grill_minutes_per_day().to_float(), most_minutes),
       pattern: free_pattern(center, bubbles),
     })
   }
@@ -98,7 +97,7 @@ pub fn draw_shape(center: Spot, radius: F64, pattern: Size = 0) -> Html {
   shape
 }
 
-pub fn Bubble.draw(self, found: Review) -> Html {
+pub fn Bubble.draw(self, found: Comparison) -> Html {
   quarter = found.quarter_of(@plate)
   tooltip = "{@plate.name}: {found.describe(@plate)}"
   "<g class='dish {quarter.name}'><title>{tooltip}</title>{draw_shape(@center, @radius, @pattern)}</g>\n"

@@ -23,13 +23,14 @@ const small_radius = 14.0
 const dotted_radius = 7.0
 
 pub fn as_svg(found: Review) -> Text {
-  scales = plot.of(found)
-  dishes = bubbles.of(found, scales)
-  moves = arrows.of(found, scales, dishes)
+  compared = found.comparison
+  scales = plot.of(compared)
+  dishes = bubbles.of(compared, scales, bubbles.most_grill_minutes(found.plates))
+  moves = arrows.of(compared, scales, dishes)
   first_small = dishes.partition_point(bubble => bubble.radius >= small_radius)
   first_tiny = dishes.partition_point(bubble => not bubble.is_tiny())
 
-  var board = scales.board(found)
+  var board = scales.board(compared)
   board.discs = dishes.map(bubble => bubble.extent())
   board.specks = dishes[first_tiny..].map(tiny => Disc { center: tiny.center, radius: tiny.radius })
   board.reserved += moves.map(arrow => arrow.extent())
@@ -50,13 +51,13 @@ pub fn as_svg(found: Review) -> Text {
     svg.text("note", Spot { x: frame.left, y: 64.0 }, found.period()),
     legend.draw_key(found),
     notes,
-    scales.draw(found),
-    curves.draw(found, scales),
-    Html.join(dishes[..first_small].map(bubble => bubble.draw(found))),
+    scales.draw(compared),
+    curves.draw(compared, scales),
+    Html.join(dishes[..first_small].map(bubble => bubble.draw(compared))),
     Html.join(moves.map(arrow => arrow.draw())),
-    Html.join(dishes[first_small..first_tiny].map(bubble => bubble.draw(found))),
+    Html.join(dishes[first_small..first_tiny].map(bubble => bubble.draw(compared))),
     Html.join(board.labels.map(label => label.draw())),
-    Html.join(dishes[first_tiny..].map(bubble => bubble.draw(found))),
+    Html.join(dishes[first_tiny..].map(bubble => bubble.draw(compared))),
   ]
 
   picture: Html = """

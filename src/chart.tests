@@ -3,12 +3,16 @@ import unicode
 import ./geometry { Disc, Segment }
 import ./labels
 import ./quarters { Quarter }
+import ./review { Comparison }
 import ./samples {
-  Sample, between, discs_in, expect_clear_labels, groups, number, plain, review_of, rows_of,
+  compared, Sample, between, discs_in, expect_clear_labels, groups, number, plain, review_of,
+  rows_of,
 }
 import ./sheet
 
-fn plate_in(group: Str, found: Review) -> Plate {
+fn chart_of(found: Comparison) -> Text { as_svg(review_of(found)) }
+
+fn plate_in(group: Str, found: Comparison) -> Plate {
   name = between(group, "<title>", ":")
   found.plates.first_where(plate => plate.name == name) else panic("there's no such dish")
 }
@@ -24,8 +28,8 @@ fn crossing_in(picture: Str) -> Spot {
 }
 
 test "a bubble's area is proportional to its grill time" (first: Sample, others: List<Sample>) {
-  found = review_of(first, others)
-  drawn = groups(as_svg(found), "dish")
+  found = compared(first, others)
+  drawn = groups(chart_of(found), "dish")
   (most_time, most_area) = (grill_time(plate_in(drawn[0], found)), number(drawn[0], "r").powi(2))
   expect (most_area > 0.0) == found.plates.any(plate => grill_time(plate) > 0.0)
   for group in drawn {
@@ -38,8 +42,8 @@ test "every dish is drawn whole, over any larger one, and marked if it's tiny" (
   first: Sample,
   others: List<Sample>,
 ) {
-  found = review_of(first, others)
-  drawn = groups(as_svg(found), "dish")
+  found = compared(first, others)
+  drawn = groups(chart_of(found), "dish")
   expect drawn.map(group => plate_in(group, found).name).sorted()
     == found.plates.map(plate => plate.name).sorted()
   expect drawn.map(group => -number(group, "r")).is_sorted()
@@ -65,17 +69,19 @@ fn expect_clear_names(picture: Str) {
 }
 
 test "no bubble touches a quarter's name" (first: Sample, others: List<Sample>) {
-  expect_clear_names(as_svg(review_of(first, others)))
+  expect_clear_names(chart_of(compared(first, others)))
 }
 
 test "a platter that's seldom sold, and fills the grill, stays clear of the names" {
   platter = Sample { ..plain, price: each(4000, 100), plates: 1, days: 30, grill_seconds: 3600 }
-  expect_clear_names(as_svg(review_of(Sample { ..plain, plates: 90, grill_seconds: 0 }, [platter])))
+  expect_clear_names(chart_of(compared(Sample { ..plain, plates: 90, grill_seconds: 0 }, [
+    platter,
+  ])))
 }
 
 test "a tiny bubble's marks are long enough to see, and slant toward it from four sides" {
   tiny = Sample { ..plain, grill_seconds: each(0, 1, 5) }
-  group = groups(as_svg(review_of(Sample { ..plain, grill_seconds: 900 }, [tiny])), "dish")[1]
+  group = groups(chart_of(compared(Sample { ..plain, grill_seconds: 900 }, [tiny])), "dish")[1]
   (x, y) = (number(group, "cx"), number(group, "cy"))
   var sides = Set<(Bool, Bool)>()
   for mark in group.split_text("<line class='mark'").list()[1..] {
@@ -116,7 +122,7 @@ test "no tiny dish's marks hide another's" (crowd: List<(Nudge, Nudge, Nudge)>) 
     grill_seconds: u16(seconds),
   })
 
-  marks = groups(as_svg(review_of(largest, sides)), "dish")[1..].map(group => marks_in(group))
+  marks = groups(chart_of(compared(largest, sides)), "dish")[1..].map(group => marks_in(group))
   for at, own in marks {
     for other_at, others in marks {
       expect at == other_at or own.count(mark => is_clear_of(mark, others)) >= 2
@@ -126,14 +132,14 @@ test "no tiny dish's marks hide another's" (crowd: List<(Nudge, Nudge, Nudge)>) 
 
 // test/visible.py judges the style by painting it, but is skipped where there's no browser.
 test "the style draws marks and outlines, and lets one bubble show through another" {
-  picture = as_svg(review_of(plain, []))
+  picture = chart_of(compared(plain, []))
   expect between(picture, "\n.mark \{ ", " }") == "stroke: #2b2622; stroke-width: 1.5"
   expect between(picture, "\n.bubble \{ ", " }") == "fill-opacity: 0.45; stroke: currentColor"
 }
 
 test "a bubble is on its quarter's side of both lines" (first: Sample, others: List<Sample>) {
-  found = review_of(first, others)
-  picture = as_svg(found)
+  found = compared(first, others)
+  picture = chart_of(found)
   crossing = crossing_in(picture)
   for group in groups(picture, "dish") {
     quarter = found.quarter_of(plate_in(group, found))
@@ -145,7 +151,7 @@ test "a bubble is on its quarter's side of both lines" (first: Sample, others: L
 }
 
 test "a bubble lines up with the scales" {
-  picture = as_svg(review_of(Sample { ..plain, plates: 39 }, [
+  picture = chart_of(compared(Sample { ..plain, plates: 39 }, [
     Sample { ..plain, price: 700, plates: 60, days: 3 },
   ]))
   second = groups(picture, "dish")[1]
@@ -156,9 +162,9 @@ test "a bubble lines up with the scales" {
 }
 
 test "a dish's name can't break the picture" {
-  var found = review_of(plain, [])
+  var found = compared(plain, [])
   found.plates[0].name = "</title><b> & \u{1}"
-  picture = as_svg(found)
+  picture = chart_of(found)
   expect picture.contains("&lt;b&gt; &amp; \u{fffd}") and not picture.contains("<b>")
 }
 
@@ -170,8 +176,8 @@ test "at most one curve is above the best daily profit, and their labels keep ap
   first: Sample,
   others: List<Sample>,
 ) {
-  found = review_of(first, others)
-  drawn = groups(as_svg(found), "curve")
+  found = compared(first, others)
+  drawn = groups(chart_of(found), "curve")
   above = drawn.count(curve => found.plates.all(plate => {
     F64(plate.profit() * plate.tally.plates) / F64(100 * plate.tally.days) < level_of(curve)
   }))
@@ -187,7 +193,7 @@ test "a dear platter and a cheap drink don't lift the curves above every dish" {
   tea = Sample { ..plain, price: 400, plates: 99 }
   platter = Sample { ..plain, price: 3300, plates: 1 }
   kebab = Sample { ..plain, price: 1330, plates: 20 }
-  drawn = groups(as_svg(review_of(tea, [platter, kebab])), "curve")
+  drawn = groups(chart_of(compared(tea, [platter, kebab])), "curve")
   expect drawn.map(curve => level_of(curve)) == [500.0, 200.0, 100.0]
 }
 
@@ -195,18 +201,18 @@ test "every point of a curve earns the daily profit on its label" (
   first: Sample,
   others: List<Sample>,
 ) {
-  expect_true_curves(review_of(first, others))
+  expect_true_curves(compared(first, others))
 }
 
 test "curves are true even if they're within a pixel of both axes" {
   unsold = Sample { ..plain, price: 65_535, plates: 0 }
   given_away = Sample { ..plain, price: 300, plates: 65_535 }
-  expect_true_curves(review_of(Sample { ..unsold, price: 301, days: 400 }, [unsold, given_away]))
+  expect_true_curves(compared(Sample { ..unsold, price: 301, days: 400 }, [unsold, given_away]))
 }
 
-fn expect_true_curves(found: Review) {
+fn expect_true_curves(found: Comparison) {
   scales = plot.of(found)
-  drawn = groups(as_svg(found), "curve")
+  drawn = groups(chart_of(found), "curve")
   is_earning = found.plates.any(plate => plate.profit() > 0 and plate.tally.plates > 0)
   expect if is_earning { drawn.size >= 3 } else { drawn.size == 1 }
   for curve in drawn {
@@ -227,8 +233,8 @@ test "a dish has an arrow exactly when it would cross the line" (
   first: Sample,
   others: List<Sample>,
 ) {
-  found = review_of(first, others)
-  picture = as_svg(found)
+  found = compared(first, others)
+  picture = chart_of(found)
   (drawn, scales, line) = (groups(picture, "arrow"), plot.of(found), found.lines.profitable_from)
   for bubble in groups(picture, "dish") {
     plate = plate_in(bubble, found)
@@ -250,7 +256,7 @@ test "a dish has an arrow exactly when it would cross the line" (
 
 test "an arrow goes over a large bubble, and under a small one" {
   small = Sample { ..plain, grill_seconds: 1 }
-  picture = as_svg(review_of(Sample { ..plain, new_cost: 301 }, [small]))
+  picture = chart_of(compared(Sample { ..plain, new_cost: 301 }, [small]))
   order = picture.split_text("<g class='").list()[1..].map(group => Text(group.first_bytes(5)))
   expect order.last_items(5) == ["dish ", "arrow", "dish ", "label", "label"]
 }
@@ -264,12 +270,12 @@ test "a leader begins on its own bubble, clear of the others" (crowd: List<(Nudg
     grill_seconds: seconds,
   })
 
-  samples.expect_plain_leaders(as_svg(review_of(largest, heap)))
+  samples.expect_plain_leaders(chart_of(compared(largest, heap)))
 }
 
 test "bubbles inside each other are all labeled, over all but the tiny one" {
   inside = [150, 20, 0].map(seconds => Sample { ..plain, plates: 11, grill_seconds: u16(seconds) })
-  picture = as_svg(review_of(Sample { ..plain, grill_seconds: 600 }, inside))
+  picture = chart_of(compared(Sample { ..plain, grill_seconds: 600 }, inside))
   samples.expect_plain_leaders(picture)
   order = picture.split_text("<g class='").list()[1..].map(group => Text(group.first_bytes(5)))
   expect order.last_items(6) == ["dish ", "label", "label", "label", "label", "dish "]
@@ -277,7 +283,7 @@ test "bubbles inside each other are all labeled, over all but the tiny one" {
 }
 
 test "the key's bubbles are to the same scale as the dishes'" {
-  picture = as_svg(review_of(Sample { ..plain, plates: 99, grill_seconds: 120 }, []))
+  picture = chart_of(compared(Sample { ..plain, plates: 99, grill_seconds: 120 }, []))
   dish_area = number(groups(picture, "dish")[0], "r").powi(2)
   sizes = groups(picture, "size")
   expect sizes.size == 3
@@ -288,8 +294,8 @@ test "the key's bubbles are to the same scale as the dishes'" {
 }
 
 test "in a crowd, each dish is named once, by a label or in the notes" {
-  found = review_of(plain, List.filled(60, plain))
-  picture = as_svg(found)
+  found = compared(plain, List.filled(60, plain))
+  picture = chart_of(found)
   expect picture.contains("no room for a label")
   for plate in found.plates {
     expect picture.count(">{plate.name}</text>") + picture.count("'>{plate.name}: 6.00 a plate")
@@ -298,10 +304,10 @@ test "in a crowd, each dish is named once, by a label or in the notes" {
 }
 
 test "the notes say what the new prices would do" {
-  expect as_svg(review_of(plain, [])).contains(">No dish would change quarter<")
+  expect chart_of(compared(plain, [])).contains(">No dish would change quarter<")
 
   sinking = Sample { ..plain, cost: 800, new_cost: 901 }
-  picture = as_svg(review_of(Sample { ..plain, new_cost: 700 }, [sinking]))
+  picture = chart_of(compared(Sample { ..plain, new_cost: 700 }, [sinking]))
   expect picture.contains(">d0 would go from Star to Workhorse: 6.00 to 2.00 a plate<")
   expect picture.contains(">d1 would begin to lose money: 1.00 to -0.01 a plate<")
 }
@@ -325,12 +331,14 @@ test "each note has the whole name, however long, and stays on the page" (
 
   // The last dish is the largest of a crowd, so it gets no label.
   last = Sample { ..plain, new_cost: 700, grill_seconds: 61 }
-  var found = review_of(plain, List.filled(30, plain) + [last])
+  var found = compared(plain, List.filled(30, plain) + [last])
   found.plates[31].name = "{name} dish"
-  found.unjudged = ["{name} special"]
-  found.unused_recipes = ["{name} sauce"]
+  picture = as_svg(Review {
+    ..review_of(found),
+    unjudged: ["{name} special"],
+    unused_recipes: ["{name} sauce"],
+  })
 
-  picture = as_svg(found)
   lines = note_lines(picture)
   expect lines.all(((_, end)) => end <= number(picture, "width"))
   notes = lines.map(((words, _)) => words).join(" ")
@@ -372,7 +380,7 @@ fn Name.typed(self) -> Text {
 
 // The dishes are spread along a diagonal. A name that the menu would refuse as a repeat is left
 // out.
-fn review_with(names: [Text]) -> Review {
+fn compared_with(names: [Text]) -> Comparison {
   distinct = names.group_by(name => sheet.key_of(name)).map((_, same) => same[0])
   samples = List.filled_by(distinct.size, at => Sample {
     ..plain,
@@ -380,7 +388,7 @@ fn review_with(names: [Text]) -> Review {
     plates: u16(10 + at),
   })
 
-  var found = review_of(samples[0], samples[1..])
+  var found = compared(samples[0], samples[1..])
   for at, name in distinct { found.plates[at].name = name }
   found
 }
@@ -400,8 +408,8 @@ test "no two labels read alike, and a name is whole just where cutting would do 
   first: Name,
   others: List<Name>,
 ) {
-  found = review_with(([first] + others).map(name => name.typed()))
-  picture = as_svg(found)
+  found = compared_with(([first] + others).map(name => name.typed()))
+  picture = chart_of(found)
   drawn = labels_in(picture).map(label => as_read(label))
   expect Set.of(drawn).size == drawn.size
 
@@ -418,28 +426,28 @@ test "every line of a label is in the frame, and covers no bubble and no other l
   first: Name,
   others: List<Name>,
 ) {
-  picture = as_svg(review_with(([first] + others).map(name => name.typed())))
+  picture = chart_of(compared_with(([first] + others).map(name => name.typed())))
   expect_clear_labels(picture)
 }
 
 test "where there's room, whole names are labels, even if they're wider than the page" {
   stem = each(Beginning.all).text.repeat(each(3, 8))
   names: List<Text> = ["{stem} (large)", "{stem} (small)"]
-  expect labels_in(as_svg(review_with(names))).map(label => as_read(label)).sorted()
+  expect labels_in(chart_of(compared_with(names))).map(label => as_read(label)).sorted()
     == names.map(name => as_read(name))
 }
 
 test "other long names are still cut" {
   large = "Chicken shish with rice and salad (large)"
   small = "CHICKEN SHISH with rice and salad (small)"
-  picture = as_svg(review_with([large, small, "Lamb shish with rice and salad (large)"]))
+  picture = chart_of(compared_with([large, small, "Lamb shish with rice and salad (large)"]))
   expect labels_in(picture).sorted() == [small, large, "Lamb shish with rice and salad …"]
 }
 
 test "of two names that read alike even when whole, one is listed under the chart" {
   stem = each("Lamb", "Köfte with rice, salad and garlic sauce, and a loaf of bread,")
   space = each("  ", "\u{a0}", " \u{200b}")
-  picture = as_svg(review_with(["{stem} to share", "{stem} to{space}share"]))
+  picture = chart_of(compared_with(["{stem} to share", "{stem} to{space}share"]))
   expect labels_in(picture) == ["{stem} to share"]
   expect picture.count("sold a day, 11.0 grill minutes a day</text>") == 1
 }
@@ -447,7 +455,7 @@ test "of two names that read alike even when whole, one is listed under the char
 test "a whole name is wrapped between its words, even at no-break spaces" {
   stem = "Köfte with rice, salad and garlic sauce, and a loaf of bread, to share"
   names: List<Text> = ["{stem} (large)", "{stem} (small)"]
-  picture = as_svg(review_with(names.map(name => name.replace(" ", "\u{a0}"))))
+  picture = chart_of(compared_with(names.map(name => name.replace(" ", "\u{a0}"))))
   expect labels_in(picture).sorted() == names
 }
 

@@ -3,7 +3,7 @@ import markup
 import ./axis { RoundNumber }
 import ./geometry { Spot }
 import ./plot { Plot, frame }
-import ./review { Review }
+import ./review { Comparison }
 import ./svg
 
 // The curves are labeled where they leave the frame on the right, and crowd together toward the
@@ -18,7 +18,7 @@ fn right_end(level: RoundNumber, scales: Plot) -> Spot {
   Spot { x: frame.right, y: scales.up.pixel(level.value() / scales.across.value(frame.right)) }
 }
 
-fn best_daily_profit(found: Review) -> F64 {
+fn best_daily_profit(found: Comparison) -> F64 {
   coin = found.currency.coin_value()
   found.plates.map(plate => plate.point().daily_profit().times(coin).to_float()).max()
     else panic("something was sold")
@@ -51,7 +51,7 @@ fn spots_along(level: RoundNumber, scales: Plot) -> List<Spot> {
   })
 }
 
-pub fn draw(found: Review, scales: Plot) -> Html {
+pub fn draw(found: Comparison, scales: Plot) -> Html {
   var parts = List<Html>(), free_from = frame.top
   for at, level in levels(scales, best_daily_profit(found)) {
     points = svg.points(spots_along(level, scales))

@@ -1,10 +1,14 @@
 // The review as a table of text.
 import printf
 import unicode
-import ./review { Plate, Review }
+import ./review { Comparison, Plate, Review }
 
 pub fn as_text(found: Review) -> Text {
-  currency = found.currency
+  rows = table_of(found.comparison, found.has_new_prices)
+  "{rows}\n{found.period()}. {lines_of(found.comparison)}\n{notes_on(found)}"
+}
+
+fn table_of(found: Comparison, has_new_prices: Bool) -> Text {
   var rows: List<List<Text>> = [
     [
       "Dish", "Quarter", "Price", "Cost", "Profit", "Days", "Sales", "Profit", "Grill min",
@@ -13,20 +17,25 @@ pub fn as_text(found: Review) -> Text {
     ["", "", "", "", "a plate", "", "a day", "a day", "a day", "grill min"],
   ]
 
-  if found.has_new_prices {
+  if has_new_prices {
     rows[0] += ["New profit", "Moves to"]
     rows[1] += ["a plate"]
   }
 
   var best_first = found.plates
   best_first.sort_with((a, b) => not b.point().daily_profit().is_at_least(a.point().daily_profit()))
-  for plate in best_first { rows.push(row_for(found, plate)) }
+  for plate in best_first { rows.push(row_for(found, plate, has_new_prices)) }
 
-  var text =
-    unicode.format_table(rows, [unicode.Align.left, :left] + List.filled(9, unicode.Align.right))
-  text.add("\n{found.period()}. ")
-  text.add("Popular from {found.lines.popular_from.to_fixed(2)} a day, ")
-  text.add("and profitable from {currency.show(found.lines.profitable_from)} a plate.\n")
+  unicode.format_table(rows, [unicode.Align.left, :left] + List.filled(9, unicode.Align.right))
+}
+
+fn lines_of(found: Comparison) -> Text {
+  profit = found.currency.show(found.lines.profitable_from)
+  "Popular from {found.lines.popular_from.to_fixed(2)} a day, and profitable from {profit} a plate."
+}
+
+fn notes_on(found: Review) -> Text {
+  var text = ""
   if not found.unjudged.is_empty() {
     names = printf.replace_control_chars(found.unjudged.join(", "))
     text.add("Not on the menu on any of those days: {names}.\n")
@@ -45,7 +54,7 @@ pub fn as_text(found: Review) -> Text {
   text
 }
 
-fn row_for(found: Review, plate: Plate) -> List<Text> {
+fn row_for(found: Comparison, plate: Plate, has_new_prices: Bool) -> List<Text> {
   currency = found.currency
   var row: List<Text> = [
     plate.name,
@@ -60,7 +69,7 @@ fn row_for(found: Review, plate: Plate) -> List<Text> {
     plate.profit_per_grill_minute().map(profit => currency.show_fraction(profit)) else "-",
   ]
 
-  if found.has_new_prices { row.push(currency.show(plate.new_profit())) }
+  if has_new_prices { row.push(currency.show(plate.new_profit())) }
   if found.move_of(plate) is some(to) { row.push(to.title) }
   row
 }

@@ -7,7 +7,7 @@ import ./bubbles
 import ./geometry { Spot }
 import ./labels
 import ./plot { frame }
-import ./review { Plate, Review }
+import ./review { Comparison, Plate, Review }
 import ./svg
 
 const key_middle = frame.bottom + 116.0
@@ -58,7 +58,7 @@ pub fn draw_key(found: Review) -> Html {
     )
   }
 
-  most_minutes = bubbles.most_grill_minutes(found)
+  most_minutes = bubbles.most_grill_minutes(found.plates)
   if most_minutes > 0.0 { parts.push(draw_sizes(most_minutes)) }
   Html.join(parts)
 }
@@ -66,7 +66,7 @@ pub fn draw_key(found: Review) -> Html {
 pub data Note { heading: Text, lines: List<Text> }
 
 // Says what the new prices would do to a dish, if it would change quarter or begin to lose money.
-fn price_news(found: Review, plate: Plate) -> Text? {
+fn price_news(found: Comparison, plate: Plate) -> Text? {
   change =
     "{found.currency.show(plate.profit())} to {found.currency.show(plate.new_profit())} a plate"
   outcome = if found.move_of(plate) is some(to) {
@@ -81,7 +81,7 @@ fn price_news(found: Review, plate: Plate) -> Text? {
 }
 
 pub fn notes(found: Review, unlabeled: [Plate]) -> List<Note> {
-  var news = found.plates.filter_map(plate => price_news(found, plate))
+  var news = found.plates.filter_map(plate => price_news(found.comparison, plate))
   if found.has_new_prices and news.is_empty() { news.push("No dish would change quarter") }
   [
     Note {
@@ -95,7 +95,7 @@ pub fn notes(found: Review, unlabeled: [Plate]) -> List<Note> {
     Note { heading: "At the new prices", lines: news },
     Note {
       heading: "On the chart, with no room for a label",
-      lines: unlabeled.map(plate => "{plate.name}: {found.describe(plate)}"),
+      lines: unlabeled.map(plate => "{plate.name}: {found.comparison.describe(plate)}"),
     },
     Note { heading: "Not judged, since not on the menu on any open day", lines: found.unjudged },
   ].filter(note => not note.lines.is_empty())

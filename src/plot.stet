@@ -4,7 +4,7 @@ import ./axis { Axis }
 import ./geometry { Area, Segment, Spot }
 import ./labels { Board }
 import ./quarters { Quarter }
-import ./review { Review }
+import ./review { Comparison }
 import ./svg
 
 pub const frame = Area { left: 84.0, top: 96.0, right: 1104.0, bottom: 796.0 }
@@ -19,7 +19,7 @@ pub const below_names = frame.top + 52.0
 // `crossing` is where the lines between the quarters meet.
 pub data Plot { across: Axis, up: Axis, crossing: Spot }
 
-pub fn of(found: Review) -> Plot {
+pub fn of(found: Comparison) -> Plot {
   line = found.currency.amount(found.lines.profitable_from)
   var least = 0.0, most = line, best_sales = 0.0
   for plate in found.plates {
@@ -104,7 +104,7 @@ fn level(y: F64) -> Segment {
   Segment { from: Spot { x: frame.left, y }, to: Spot { x: frame.right, y } }
 }
 
-fn Plot.draw_scales(self, found: Review) -> Html {
+fn Plot.draw_scales(self, found: Comparison) -> Html {
   var parts = List<Html>()
   profits = @across.ticks(frame.right)
   for profit in profits.values {
@@ -138,14 +138,14 @@ fn Plot.draw_scales(self, found: Review) -> Html {
   Html.join(parts)
 }
 
-fn popular_caption(found: Review) -> Text {
+fn popular_caption(found: Comparison) -> Text {
   "popular from {found.lines.popular_from.to_fixed(2)} a day"
 }
 
 fn Plot.caption_spot(self) -> Spot { Spot { x: frame.left + 8.0, y: @crossing.y - 7.0 } }
 
 // Returns the background, as the dishes' labels have to find it.
-pub fn Plot.board(self, found: Review) -> Board {
+pub fn Plot.board(self, found: Comparison) -> Board {
   caption_end = @caption_spot().moved(labels.width_of(popular_caption(found)), -12.0)
   caption = Segment { from: @caption_spot(), to: caption_end }.bounds()
   Board {
@@ -156,7 +156,7 @@ pub fn Plot.board(self, found: Review) -> Board {
   }
 }
 
-pub fn Plot.draw(self, found: Review) -> Html {
+pub fn Plot.draw(self, found: Comparison) -> Html {
   profitable = "profitable from {found.currency.show(found.lines.profitable_from)}"
   Html.join([
     Html.join(

@@ -28,6 +28,9 @@ pub data Plate {
   tally: Tally,
 } where tally.days > 0
 
+// Dishes that are judged against each other, in the menu's order. At least one of them was sold.
+pub data Comparison { currency: Currency, plates: List<Plate>, lines: Lines }
+
 pub data Review {
   currency: Currency,
   open_days: List<Date>,
@@ -35,7 +38,7 @@ pub data Review {
   unjudged: List<Text>,  // The dishes that were never on the menu while the shop was open.
   unused_recipes: List<Text> = [],
   suspect_days: List<Date> = [],  // Their sales may have been entered twice.
-  lines: Lines,
+  comparison: Comparison,
   has_new_prices: Bool,
 }
 
@@ -77,7 +80,7 @@ pub fn Plate.profit_per_grill_minute(self) -> Fraction? {
   fraction.whole(@profit()).divided_by(fraction.of(@grill_seconds, 60))
 }
 
-pub fn Review.quarter_of(self, plate: Plate) -> Quarter {
+pub fn Comparison.quarter_of(self, plate: Plate) -> Quarter {
   spec sales_per_day = Ratio { top: plate.tally.plates, bottom: plate.tally.days }
   claim result.is_popular == fraction.is_at_most(@lines.popular_from.ratio(), sales_per_day)
   claim result.is_profitable == (plate.price - plate.cost >= @lines.profitable_from)
@@ -87,7 +90,7 @@ pub fn Review.quarter_of(self, plate: Plate) -> Quarter {
 
 // Returns the quarter that the new prices would move a dish to, or none if it would stay. The lines
 // and the sales stay as they are.
-pub fn Review.move_of(self, plate: Plate) -> Quarter? {
+pub fn Comparison.move_of(self, plate: Plate) -> Quarter? {
   spec line = @lines.profitable_from
   claim (result is not none)
     == ((plate.price - plate.cost >= line) != (plate.price - plate.new_cost >= line))
@@ -100,7 +103,7 @@ pub fn Review.move_of(self, plate: Plate) -> Quarter? {
   if to == @quarter_of(plate) { none } else { to }
 }
 
-pub fn Review.describe(self, plate: Plate) -> Text {
+pub fn Comparison.describe(self, plate: Plate) -> Text {
   [
     "{@currency.show(plate.profit())} a plate",
     "{plate.sales_per_day().to_fixed(2)} sold a day",
@@ -189,6 +192,17 @@ fn points_of(plates: [Plate]) -> List<Point> {
   points
 }
 
+// Whether these are the dishes that are compared, and the lines come from them alone.
+spec fn Comparison.is_of(self, plates: [Plate], currency: Currency) -> Bool {
+  @currency == currency and @plates == plates and quarters.are_lines_for(@lines, points_of(@plates))
+}
+
+pub fn compare(plates: [Plate], currency: Currency) -> Comparison {
+  claim result.is_of(plates, currency)
+
+  Comparison { currency, plates, lines: quarters.lines_for(points_of(plates)) }
+}
+
 pub fn of(sheets: Sheets, currency: Currency) -> Review {
   // Each dish that had a day on the menu has one plate, with its own figures. The rest are named.
   claim if succeeds {
@@ -214,10 +228,7 @@ pub fn of(sheets: Sheets, currency: Currency) -> Review {
       }
   }
 
-  claim if succeeds {
-    quarters.are_lines_for(result.lines, points_of(result.plates))
-  }
-
+  claim if succeeds { result.comparison.is_of(result.plates, currency) }
   claim if succeeds { result.currency == currency }
 
   stock = kitchen.load(sheets.prices, sheets.recipes)
@@ -231,7 +242,7 @@ pub fn of(sheets: Sheets, currency: Currency) -> Review {
 
   sold = sales.load(sheets.sales, sheets.available, offered)
   (plates, unjudged) = sort_out(offered.dishes, costs, new_costs, sold.tallies)
-  lines = quarters.lines_for(points_of(plates))
+  comparison = compare(plates, currency)
   Review {
     currency,
     open_days: sold.open_days,
@@ -239,7 +250,7 @@ pub fn of(sheets: Sheets, currency: Currency) -> Review {
     unjudged,
     unused_recipes: offered.unused_recipes(stock),
     suspect_days: sold.suspect_days,
-    lines,
+    comparison,
     has_new_prices: sheets.new_prices is not none,
   }
 }

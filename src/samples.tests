@@ -1,11 +1,10 @@
-// Makes reviews for the tests of the picture, and reads the picture back.
+// Makes dishes and reviews for the tests of the picture, and reads the picture back.
 import time { Date }
 import ./geometry { Area, Disc, Spot }
 import ./labels
 import ./money { Currency }
 import ./plot { frame }
-import ./quarters
-import ./review { Plate, Review }
+import ./review { Comparison, Plate, Review }
 import ./sales { Tally }
 
 pub type Days = Int where 1 <= it <= 400
@@ -30,7 +29,7 @@ pub const plain = Sample {
 
 // The dishes are called d0, d1 and so on. The first sells one plate more than its sample says,
 // since a period in which nothing was sold is refused before there's a review.
-pub fn review_of(first: Sample, others: [Sample]) -> Review {
+pub fn compared(first: Sample, others: [Sample]) -> Comparison {
   var plates = List<Plate>()
   for at, sample in [first] + others {
     plates.push(Plate {
@@ -43,9 +42,19 @@ pub fn review_of(first: Sample, others: [Sample]) -> Review {
     })
   }
 
-  lines = quarters.lines_for(plates.map(plate => plate.point()))
+  review.compare(plates, Currency {})
+}
+
+pub fn review_of(found: Comparison) -> Review {
   open_days: List<Date> = [Date { year: 2026, month: 11, day: 6 }]
-  Review { currency: Currency {}, open_days, plates, unjudged: [], lines, has_new_prices: true }
+  Review {
+    currency: found.currency,
+    open_days,
+    plates: found.plates,
+    unjudged: [],
+    comparison: found,
+    has_new_prices: true,
+  }
 }
 
 // Returns the text between the first `before` and the next `after`.
