@@ -4,7 +4,7 @@ import ./costing
 import ./fraction { Fraction }
 import ./kitchen { Kitchen }
 import ./money { Currency }
-import ./sheet { Place, Row, Sheet, key_of }
+import ./sheet { Name, Place, Row, Sheet, key_of }
 
 pub data Dish {
   name: Text,
@@ -12,20 +12,33 @@ pub data Dish {
   item: Size,   // Its position in the kitchen.
   price: Size,  // In coins.
   grill_seconds: Size,
+  section: Size,  // Its position among the menu's sections, if there are any.
 }
 
-// `positions` finds a dish by the key of its name.
-pub type Menu { pub readonly dishes: List<Dish>, positions: Map<Text, Size> }
+// `positions` finds a dish by the key of its name. `sections` are as their first rows have them.
+pub type Menu {
+  pub readonly dishes: List<Dish>,
+  pub readonly sections: List<Name>,
+  positions: Map<Text, Size>,
+}
   claim every key, at in @positions { at < @dishes.size and key_of(@dishes[at].name) == key }
 
-pub fn load(menu: Sheet, stock: Kitchen, currency: Currency) -> Menu {
+// `by` is the column that gives each dish's section. Without one there are no sections.
+pub fn load(menu: Sheet, stock: Kitchen, currency: Currency, by: Str? = none) -> Menu {
   // A dish is costed as one piece of what has its name in the kitchen.
   claim if succeeds {
     every dish in result.dishes { stock.knows(key_of(dish.name), dish.item, :count) }
   }
 
-  var dishes = List<Dish>(), positions = Map<Text, Size>()
-  menu.each_row(["dish", "price", "grill_seconds"], row => {
+  claim if succeeds and by is not none {
+    every dish in result.dishes { dish.section < result.sections.size }
+  }
+
+  var columns: List<Str> = ["dish", "price", "grill_seconds"]
+  if by is some(column) { columns.push(column) }
+
+  var dishes = List<Dish>(), sections = List<Name>(), positions = Map<Text, Size>()
+  menu.each_row(columns, row => {
     name = row.name("dish")
     if positions.has(name.key) { fail row.mistake("{name.text} is already on the menu") }
     positions[name.key] = dishes.size
@@ -35,10 +48,19 @@ pub fn load(menu: Sheet, stock: Kitchen, currency: Currency) -> Menu {
       item: stock.find(name, :count, row.place()),
       price: read_price(row, currency),
       grill_seconds: row.count("grill_seconds"),
+      section: if by is some(column) { find_or_add(edit sections, row.name(column)) } else { 0 },
     })
   })
 
-  Menu { dishes, positions }
+  Menu { dishes, sections, positions }
+}
+
+fn find_or_add(edit sections: List<Name>, take name: Name) -> Size {
+  claim result < sections.size and sections.size >= old sections.size
+
+  if sections.find_where(section => section.key == name.key) is some(at) { return at }
+  sections.push(name)
+  sections.size - 1
 }
 
 fn read_price(row: Row, currency: Currency) -> Size {

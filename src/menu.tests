@@ -39,3 +39,36 @@ test "mistakes in the menu are pointed out" {
     .starts_with("menu.csv, line 2: price should be smaller")
   expect costs_of("Gold,1,0") == "menu.csv, line 2: Gold costs too much to count"
 }
+
+// Returns the sections and each dish's position among them.
+fn sections_of(heading: Str, cells: [Str], by: Str) -> Text {
+  {
+    stock = kitchen.load(
+      Sheet { file: "prices.csv", text: "ingredient,pack,price\nd0,1,1\nd1,1,1\nd2,1,1" },
+      Sheet { file: "recipes.csv", text: "recipe,makes,ingredient,amount" },
+    )
+    var text = "dish,price,grill_seconds,{heading}"
+    for at, cell in cells { text.add("\nd{at},2,0,{cell}") }
+    menu = load(Sheet { file: "menu.csv", text }, stock, Currency {}, by)
+    "{menu.sections.map(name => name.text).join(" ")} {menu.dishes.map(dish => dish.section)}"
+  } catch e {
+    e.message
+  }
+}
+
+test "sections take their order and spelling from their first rows" {
+  expect sections_of("section", ["Izgara", "Drinks", " ızgara "], "section")
+    == "Izgara Drinks [0, 1, 0]"
+}
+
+test "the column of sections matches as a name does, and may be any column" {
+  expect sections_of("KISIM", ["Grill"], " Kısım") == "Grill [0]"
+  expect sections_of("note", ["", ""], "Dish") == "d0 d1 [0, 1]"
+}
+
+test "a missing or doubled column of sections, or a blank cell in it, is a mistake" {
+  expect sections_of("secton", ["Grill"], "Section") == "menu.csv: there's no column called Section"
+  expect sections_of("section,SECTION", ["Grill,Grill"], "section")
+    == "menu.csv: there's more than one column called section"
+  expect sections_of("section", ["Grill", " "], "section") == "menu.csv, line 3: section is blank"
+}

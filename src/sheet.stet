@@ -59,7 +59,8 @@ fn Reader.mistake(self, message: Str) -> Mistake {
   Place { file: @file, line: @line }.mistake(message)
 }
 
-pub type Row { file: Str, pub readonly line: Int, headings: [Text], cells: [Text] }
+// `positions` says which of the cells is in each of the columns.
+pub type Row { file: Str, pub readonly line: Int, columns: [Str], positions: [Size], cells: [Text] }
 
 // Every one of `columns` has to be there once, so that a misspelled heading isn't read as empty
 // cells. The other headings may repeat, which csv.named_line_reader wouldn't allow.
@@ -71,16 +72,18 @@ pub fn Sheet.each_row(self, columns: [Str], handle: fn(Row) fails Mistake) fails
     []
   }
 
+  var positions = List<Size>()
   for column in columns {
-    match headings.count(heading => heading == column) {
-      1 => {}
-      0 => fail Mistake { message: "{@file}: there's no column called {column}" }
-      else => fail Mistake { message: "{@file}: there's more than one column called {column}" }
+    key = key_of(column)
+    positions.push(headings.find(key)
+      else fail Mistake { message: "{@file}: there's no column called {column}" })
+    if headings.count(heading => heading == key) > 1 {
+      fail Mistake { message: "{@file}: there's more than one column called {column}" }
     }
   }
 
   while reader.next() {
-    row = Row { file: @file, line: reader.line, headings, cells: reader.parser.row }
+    row = Row { file: @file, line: reader.line, columns, positions, cells: reader.parser.row }
     if row.cells.size != headings.size {
       fail row.mistake("a row has a different number of cells than the header")
     }
@@ -94,9 +97,8 @@ pub fn Row.place(self) -> Place { Place { file: @file, line: @line } }
 pub fn Row.mistake(self, message: Str) -> Mistake { @place().mistake(message) }
 
 pub fn Row.cell(self, column: Str) -> Str {
-  at = @headings.find_where(heading => heading == column)
-    else panic("the column was passed to each_row")
-  unicode.trim(@cells[at])
+  at = @columns.find(column) else panic("the column was passed to each_row")
+  unicode.trim(@cells[@positions[at]])
 }
 
 pub fn Row.bad_cell(self, column: Str, expected: Str) -> Mistake {
