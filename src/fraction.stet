@@ -91,6 +91,13 @@ pub fn of(numerator: Int, denominator: Int) -> Fraction {
   reduced(Integer.from_int(numerator), Integer.from_int(denominator))
 }
 
+pub fn of_big(numerator: Integer, denominator: Int) -> Fraction {
+  require denominator > 0
+  claim is_same(result.ratio(), Ratio { top: numerator.value(), bottom: denominator })
+
+  reduced(numerator, Integer.from_int(denominator))
+}
+
 // Reads 12, 0.125, .5 or 1/3. A sign isn't allowed.
 pub fn parse(text: Str) -> Fraction? {
   if text.cut('/') is (above, some(below)) {

@@ -1,0 +1,64 @@
+// What some dishes earn, and how long they keep the grill busy, on the average open day.
+import big { Integer }
+import ./fraction { Fraction, Ratio, is_same }
+import ./review { Plate, Review }
+
+// The profits are in coins.
+pub data Total { profit: Fraction, new_profit: Fraction, grill_minutes: Fraction }
+
+// Adds up an amount for every plate that was sold, and divides by `divisor`.
+fn share(plates: [Plate], divisor: Int, amount: fn(Plate) -> Int) -> Fraction {
+  require divisor > 0
+  claim is_same(result.ratio(), Ratio {
+    top: plates.sum(plate => plate.tally.plates * amount(plate)),
+    bottom: divisor,
+  })
+
+  var sum = Integer.from_int(0)
+  for at, plate in plates {
+    invariant sum.value() == plates[..at].sum(done => done.tally.plates * amount(done))
+
+    sum = sum.add(Integer.from_int(plate.tally.plates).mul(Integer.from_int(amount(plate))))
+  }
+
+  fraction.of_big(sum, divisor)
+}
+
+pub fn of(plates: [Plate], open_days: Size) -> Total {
+  require open_days > 0
+  claim is_same(result.profit.ratio(), Ratio {
+    top: plates.sum(plate => plate.tally.plates * (plate.price - plate.cost)),
+    bottom: open_days,
+  })
+
+  claim is_same(result.new_profit.ratio(), Ratio {
+    top: plates.sum(plate => plate.tally.plates * (plate.price - plate.new_cost)),
+    bottom: open_days,
+  })
+
+  claim is_same(result.grill_minutes.ratio(), Ratio {
+    top: plates.sum(plate => plate.tally.plates * plate.grill_seconds),
+    bottom: 60 * open_days,
+  })
+
+  Total {
+    profit: share(plates, open_days, plate => plate.profit()),
+    new_profit: share(plates, open_days, plate => plate.new_profit()),
+    grill_minutes: share(plates, 60 * open_days, plate => plate.grill_seconds),
+  }
+}
+
+// Gives the total of some of a review's plates, as the end of a sentence.
+pub fn describe(found: Review, plates: [Plate]) -> Text {
+  total = of(plates, found.open_days.size)
+  var parts: List<Text> = [
+    "{found.currency.show_fraction(total.profit)} profit",
+    "{total.grill_minutes.to_fixed(1)} grill minutes",
+  ]
+
+  if found.has_new_prices {
+    parts.push("{found.currency.show_fraction(total.new_profit)} profit at the new prices")
+  }
+
+  "{parts.join(", ")}."
+}
