@@ -23,7 +23,7 @@ const small_radius = 14.0
 const dotted_radius = 7.0
 
 pub fn as_svg(found: Review) -> Text {
-  compared = found.comparison
+  :together(compared) = found.judging else panic("--by needs --table")
   scales = plot.of(compared)
   dishes = bubbles.of(compared, scales, bubbles.most_grill_minutes(found.plates))
   moves = arrows.of(compared, scales, dishes)
@@ -44,7 +44,7 @@ pub fn as_svg(found: Review) -> Text {
     if not is_labeled { unlabeled.push(bubble.plate) }
   }
 
-  (notes, height) = legend.draw_notes(legend.notes(found, unlabeled))
+  (notes, height) = legend.draw_notes(legend.notes(found, compared, unlabeled))
   parts = [
     svg.rectangle("page", Area { left: 0.0, top: 0.0, right: width, bottom: height }),
     svg.text("heading", Spot { x: frame.left, y: 42.0 }, heading),

@@ -1,11 +1,34 @@
 // The review as a table of text.
 import printf
 import unicode
-import ./review { Comparison, Plate, Review }
+import ./review { Comparison, Plate, Review, Section }
+import ./totals
 
 pub fn as_text(found: Review) -> Text {
-  rows = table_of(found.comparison, found.has_new_prices)
-  "{rows}\n{found.period()}. {lines_of(found.comparison)}\n{notes_on(found)}"
+  parts: List<Text> = match found.judging {
+    :together(compared) => [
+      table_of(compared, found.has_new_prices),
+      "{found.period()}. {lines_of(compared)}\n",
+    ]
+    :by_section(sections) => ["{found.period()}.\n"]
+      + sections.map(section => part_for(found, section))
+      + ["{totals.of_menu(found)}\n"]
+  }
+
+  parts.join("\n") + notes_on(found)
+}
+
+fn part_for(found: Review, section: Section) -> Text {
+  var text = "Section: {printf.replace_control_chars(section.name.text)}\n"
+  if section.comparison is some(compared) {
+    text.add("{table_of(compared, found.has_new_prices)}{lines_of(compared)}\n")
+  }
+
+  for sentence in totals.of_section(found, section) {
+    text.add("{printf.replace_control_chars(sentence)}\n")
+  }
+
+  text
 }
 
 fn table_of(found: Comparison, has_new_prices: Bool) -> Text {

@@ -80,8 +80,8 @@ fn price_news(found: Comparison, plate: Plate) -> Text? {
   "{plate.name} {outcome}: {change}"
 }
 
-pub fn notes(found: Review, unlabeled: [Plate]) -> List<Note> {
-  var news = found.plates.filter_map(plate => price_news(found.comparison, plate))
+pub fn notes(found: Review, compared: Comparison, unlabeled: [Plate]) -> List<Note> {
+  var news = found.plates.filter_map(plate => price_news(compared, plate))
   if found.has_new_prices and news.is_empty() { news.push("No dish would change quarter") }
   [
     Note {
@@ -95,7 +95,7 @@ pub fn notes(found: Review, unlabeled: [Plate]) -> List<Note> {
     Note { heading: "At the new prices", lines: news },
     Note {
       heading: "On the chart, with no room for a label",
-      lines: unlabeled.map(plate => "{plate.name}: {found.comparison.describe(plate)}"),
+      lines: unlabeled.map(plate => "{plate.name}: {compared.describe(plate)}"),
     },
     Note { heading: "Not judged, since not on the menu on any open day", lines: found.unjudged },
   ].filter(note => not note.lines.is_empty())

@@ -13,15 +13,17 @@ import ./sheet { Sheet }
 data Options {
   folder: cli.File,
   new_prices: cli.File?,  // show what these ingredient prices would do
+  by: Text?,              // judge each section apart, by this column of the menu
   table: Bool,            // give the figures as text instead of the SVG chart
   out: cli.File?,         // save to this file instead of printing
   currency: Text = "",    // the symbol to put before amounts
   coin: Coin = 0.01,      // the smallest coin
-}
+} where by is none or table, "--by needs --table"
 
 Options is cli.Cli {
   folder as "FOLDER",
   new_prices as "--new-prices FILE",
+  by as "--by COLUMN",
   out as "-o --out FILE",
   currency as "--currency SYMBOL",
   coin as "--coin AMOUNT"
@@ -68,7 +70,7 @@ fn main() -> u8 {
   }
 
   currency = Currency { symbol: options.currency, coin: options.coin }
-  found = review.of(sheets, currency) catch mistake { return stop(1, mistake.message) }
+  found = review.of(sheets, currency, options.by) catch mistake { return stop(1, mistake.message) }
   output = if options.table { figures.as_text(found) } else { chart.as_svg(found) }
   io.save_or_print(options.out?.path(), add => add(output)) catch e { return stop(3, "{e}") }
 

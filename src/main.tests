@@ -391,3 +391,208 @@ test "two long names that begin alike are labeled whole" with scenarios {
     samples.expect_clear_labels(picture)
   })
 }
+
+const sections_menu = """
+  dish,price,grill_seconds,section
+  Shish,9.00,300,Grill
+  Cola,1.50,0,Drinks
+  Wrap,6.00,120, GRILL
+  Ayran,2.00,0,drinks
+
+  """
+
+// Returns the rows of a day's usual sales.
+fn sales_on(day: Str) -> Text {
+  "{day},Shish,10\n{day},Wrap,20\n{day},Cola,60\n{day},Ayran,20\n"
+}
+
+fn add_rows(path: Str, rows: Str) {
+  before = read_file(path) else panic("the shop has that file")
+  write_file(path, "{before}{rows}")
+}
+
+fn with_sections(scene: fn()) {
+  with_two_dishes(() => {
+    write_file("menu.csv", sections_menu)
+    add_rows("prices.csv", "Cola,24,12.00\nAyran,10,6.00\n")
+    add_rows("available.csv", "Cola,,,\nAyran,,,\n")
+    write_sales(sales_on("2027-01-04") + sales_on("2027-01-05"))
+    write_file("new.csv", "ingredient,pack,price\nLamb,1 kg,20.00\nCola,24,9.60\n")
+    scene()
+  })
+}
+
+test "each section has its own table, lines and total" with scenarios {
+  expected = """
+    2 open days, 2027-01-04 to 2027-01-05.
+
+    Section: Grill
+    Dish   Quarter    Price  Cost   Profit  Days  Sales  Profit  Grill min   Profit a
+                                   a plate        a day   a day      a day  grill min
+    Wrap   Workhorse   6.00  1.40     4.60     2  20.00   92.00       40.0       2.30
+    Shish  Puzzle      9.00  2.40     6.60     2  10.00   66.00       50.0       1.32
+    Popular from 10.50 a day, and profitable from 5.27 a plate.
+    Per open day: 158.00 profit, 90.0 grill minutes.
+
+    Section: Drinks
+    Dish   Quarter    Price  Cost   Profit  Days  Sales  Profit  Grill min   Profit a
+                                   a plate        a day   a day      a day  grill min
+    Cola   Workhorse   1.50  0.50     1.00     2  60.00   60.00        0.0          -
+    Ayran  Puzzle      2.00  0.60     1.40     2  20.00   28.00        0.0          -
+    Popular from 28.00 a day, and profitable from 1.10 a plate.
+    Per open day: 88.00 profit, 0.0 grill minutes.
+
+    Whole menu per open day: 246.00 profit, 90.0 grill minutes.
+
+    """
+  with_sections(() => {
+    expect run_command(". --table --by section") == CommandResult { stdout: expected }
+  })
+}
+
+test "new prices move a dish across its own section's line, and change each total" with scenarios {
+  expected = """
+    2 open days, 2027-01-04 to 2027-01-05.
+
+    Section: Grill
+    Dish   Quarter    Price   Cost   Profit  Days  Sales  Profit  Grill min   Profit a  New profit  Moves to
+                                    a plate        a day   a day      a day  grill min     a plate
+    Wrap   Workhorse  £6.00  £1.40    £4.60     2  20.00  £92.00       40.0      £2.30       £3.80
+    Shish  Puzzle     £9.00  £2.40    £6.60     2  10.00  £66.00       50.0      £1.32       £5.00  Dog
+    Popular from 10.50 a day, and profitable from £5.27 a plate.
+    Per open day: £158.00 profit, 90.0 grill minutes, £126.00 profit at the new prices.
+
+    Section: Drinks
+    Dish   Quarter    Price   Cost   Profit  Days  Sales  Profit  Grill min   Profit a  New profit  Moves to
+                                    a plate        a day   a day      a day  grill min     a plate
+    Cola   Workhorse  £1.50  £0.50    £1.00     2  60.00  £60.00        0.0          -       £1.10  Star
+    Ayran  Puzzle     £2.00  £0.60    £1.40     2  20.00  £28.00        0.0          -       £1.40
+    Popular from 28.00 a day, and profitable from £1.10 a plate.
+    Per open day: £88.00 profit, 0.0 grill minutes, £94.00 profit at the new prices.
+
+    Whole menu per open day: £246.00 profit, 90.0 grill minutes, £220.00 profit at the new prices.
+
+    """
+  with_sections(() => {
+    expect run_command(". --table --by section --new-prices new.csv --currency £")
+      == CommandResult { stdout: expected }
+  })
+}
+
+// The meal deal is made of other sections' dishes, and is on the menu for one day of three.
+fn add_meal_deal() {
+  write_file("menu.csv", sections_menu.replace("section", "Category").replace("9.00", "9.10"))
+  add_rows("menu.csv", "Meal deal,7.00,120,Deals\n")
+  add_rows("recipes.csv", "Meal deal,,Wrap,1\nMeal deal,,Cola,1\n")
+  add_rows("available.csv", "Meal deal,,,Sat\n")
+  saturday = sales_on("2027-01-09").replace("Shish,10", "Shish,11").replace("Cola,60", "Cola,61")
+  write_sales("{sales_on("2027-01-07")}{sales_on("2027-01-08")}{saturday}2027-01-09,Meal deal,10")
+}
+
+test "a section of one dish is judged, and its total is over the shop's open days" with scenarios {
+  expected = """
+    3 open days, 2027-01-07 to 2027-01-09.
+
+    Section: Grill
+    Dish   Quarter    Price  Cost   Profit  Days  Sales  Profit  Grill min   Profit a
+                                   a plate        a day   a day      a day  grill min
+    Wrap   Workhorse   6.00  1.40     4.60     3  20.00   92.00       40.0       2.30
+    Shish  Puzzle      9.10  2.40     6.70     3  10.33   69.23       51.7       1.34
+    Popular from 10.62 a day, and profitable from 5.32 a plate.
+    Per open day: 161.23 profit, 91.7 grill minutes.
+
+    Section: Drinks
+    Dish   Quarter    Price  Cost   Profit  Days  Sales  Profit  Grill min   Profit a
+                                   a plate        a day   a day      a day  grill min
+    Cola   Workhorse   1.50  0.50     1.00     3  60.33   60.33        0.0          -
+    Ayran  Puzzle      2.00  0.60     1.40     3  20.00   28.00        0.0          -
+    Popular from 28.12 a day, and profitable from 1.10 a plate.
+    Per open day: 88.33 profit, 0.0 grill minutes.
+
+    Section: Deals
+    Dish       Quarter  Price  Cost   Profit  Days  Sales  Profit  Grill min   Profit a
+                                     a plate        a day   a day      a day  grill min
+    Meal deal  Star      7.00  1.90     5.10     1  10.00   51.00       20.0       2.55
+    Popular from 7.00 a day, and profitable from 5.10 a plate.
+    Only one dish, so there's nothing to compare it with.
+    Per open day: 17.00 profit, 6.7 grill minutes.
+
+    Whole menu per open day: 266.57 profit, 98.3 grill minutes.
+
+    """
+  with_sections(() => {
+    add_meal_deal()
+    expect run_command(". --table --by category") == CommandResult { stdout: expected }
+  })
+}
+
+// No sweet is sold, and the sutlac and the rice have no day on the menu.
+fn add_sweets_and_sides() {
+  add_rows(
+    "menu.csv",
+    "Baklava,4.00,0,Sweets\nSutlac,3.50,0,Sweets\nChips,2.80,0,Sides\nRice,2.50,0,Sides\n",
+  )
+  add_rows("prices.csv", "Baklava,1,1.40\nSutlac,1,0.90\nChips,1,0.40\nRice,1,0.30\n")
+  add_rows("available.csv", "Baklava,,,\nChips,,,\nRice,2027-02-01,,\n")
+  add_rows("sales.csv", "2027-01-04,Chips,25\n2027-01-05,Baklava,0\n")
+}
+
+test "a section that sold nothing names all its dishes" with scenarios {
+  expected = """
+    2 open days, 2027-01-04 to 2027-01-05.
+
+    Section: Grill
+    Dish   Quarter    Price  Cost   Profit  Days  Sales  Profit  Grill min   Profit a
+                                   a plate        a day   a day      a day  grill min
+    Wrap   Workhorse   6.00  1.40     4.60     2  20.00   92.00       40.0       2.30
+    Shish  Puzzle      9.00  2.40     6.60     2  10.00   66.00       50.0       1.32
+    Popular from 10.50 a day, and profitable from 5.27 a plate.
+    Per open day: 158.00 profit, 90.0 grill minutes.
+
+    Section: Drinks
+    Dish   Quarter    Price  Cost   Profit  Days  Sales  Profit  Grill min   Profit a
+                                   a plate        a day   a day      a day  grill min
+    Cola   Workhorse   1.50  0.50     1.00     2  60.00   60.00        0.0          -
+    Ayran  Puzzle      2.00  0.60     1.40     2  20.00   28.00        0.0          -
+    Popular from 28.00 a day, and profitable from 1.10 a plate.
+    Per open day: 88.00 profit, 0.0 grill minutes.
+
+    Section: Sweets
+    Nothing sold: Baklava, Sutlac.
+
+    Section: Sides
+    Dish   Quarter  Price  Cost   Profit  Days  Sales  Profit  Grill min   Profit a
+                                 a plate        a day   a day      a day  grill min
+    Chips  Star      2.80  0.40     2.40     2  12.50   30.00        0.0          -
+    Popular from 8.75 a day, and profitable from 2.40 a plate.
+    Only one dish, so there's nothing to compare it with.
+    Per open day: 30.00 profit, 0.0 grill minutes.
+
+    Whole menu per open day: 276.00 profit, 90.0 grill minutes.
+    Not on the menu on any of those days: Sutlac, Rice.
+
+    """
+  with_sections(() => {
+    add_sweets_and_sides()
+    expect run_command(". --table --by section") == CommandResult { stdout: expected }
+  })
+}
+
+test "a missing column of sections is a mistake, but only with --by" with scenarios {
+  with_sections(() => {
+    intact = run_command(". --table")
+    write_file("menu.csv", sections_menu.replace("section", "secton").replace("drinks", ""))
+    expect run_command(". --table --by section")
+      == stopped(1, "menu.csv: there's no column called section")
+    expect intact.exit_code == 0 and run_command(". --table") == intact
+  })
+}
+
+test "a section's name, or an unsold dish's, can't send codes to the terminal" with scenarios {
+  with_sections(() => {
+    add_rows("menu.csv", "Tea\u{1b},1,0,Hot\u{1b}\n")
+    add_rows("prices.csv", "Tea\u{1b},1,0.10\n")
+    expect run_command(". --table --by section").stdout
+      .contains("Section: Hot\u{fffd}\nNothing sold: Tea\u{fffd}.\n")
+  })
+}

@@ -2,11 +2,11 @@
 import time { Date }
 import ./fraction { Fraction, Ratio }
 import ./kitchen
-import ./menu { Dish }
+import ./menu { Dish, Menu }
 import ./money { Currency }
 import ./quarters { Lines, Point, Quarter }
 import ./sales { Tally }
-import ./sheet { Sheet }
+import ./sheet { Name, Sheet }
 
 pub data Sheets {
   menu: Sheet,
@@ -26,10 +26,17 @@ pub data Plate {
   new_cost: Size,
   grill_seconds: Size,
   tally: Tally,
+  section: Size = 0,
 } where tally.days > 0
 
 // Dishes that are judged against each other, in the menu's order. At least one of them was sold.
 pub data Comparison { currency: Currency, plates: List<Plate>, lines: Lines }
+
+// `dish_names` has all of a section's dishes, even those that had no day on the menu. There's no
+// comparison if it sold nothing.
+pub data Section { name: Name, dish_names: List<Text>, comparison: Comparison? }
+
+pub type Judging = together(Comparison) | by_section(List<Section>)
 
 pub data Review {
   currency: Currency,
@@ -38,7 +45,7 @@ pub data Review {
   unjudged: List<Text>,  // The dishes that were never on the menu while the shop was open.
   unused_recipes: List<Text> = [],
   suspect_days: List<Date> = [],  // Their sales may have been entered twice.
-  comparison: Comparison,
+  judging: Judging,
   has_new_prices: Bool,
 }
 
@@ -134,6 +141,7 @@ spec fn Plate.is_of(self, dish: Dish, tally: Tally) -> Bool {
   @name == dish.name
     and @price == dish.price
     and @grill_seconds == dish.grill_seconds
+    and @section == dish.section
     and @tally == tally
 }
 
@@ -177,6 +185,7 @@ fn sort_out(
       new_cost: new_costs[at],
       grill_seconds: dish.grill_seconds,
       tally,
+      section: dish.section,
     })
   }
 
@@ -203,11 +212,49 @@ pub fn compare(plates: [Plate], currency: Currency) -> Comparison {
   Comparison { currency, plates, lines: quarters.lines_for(points_of(plates)) }
 }
 
-pub fn of(sheets: Sheets, currency: Currency) -> Review {
+// Whether this section compares just the plates that have its position, unless none of them sold.
+pub spec fn Section.is_of(self, plates: [Plate], position: Int, currency: Currency) -> Bool {
+  own = plates.filter(plate => plate.section == position)
+  match @comparison {
+    some(compared) => compared.is_of(own, currency)
+    none => every plate in own { plate.tally.plates == 0 }
+  }
+}
+
+pub spec fn are_sections_of(sections: [Section], plates: [Plate], currency: Currency) -> Bool {
+  (every plate in plates { plate.section < sections.size })
+    and every at, section in sections { section.is_of(plates, at, currency) }
+}
+
+pub fn compare_section(plates: [Plate], position: Size, currency: Currency) -> Comparison? {
+  own = plates.filter(plate => plate.section == position)
+  if own.all(plate => plate.tally.plates == 0) { none } else { compare(own, currency) }
+}
+
+fn sections_of(offered: Menu, plates: [Plate], currency: Currency) -> List<Section> {
+  claim result.size == offered.sections.size
+  claim every at, section in result {
+    section.name == offered.sections[at] and section.is_of(plates, at, currency)
+  }
+
+  var sections = List<Section>()
+  for at, name in offered.sections {
+    sections.push(Section {
+      name,
+      dish_names: offered.dishes.filter(dish => dish.section == at).map(dish => dish.name),
+      comparison: compare_section(plates, at, currency),
+    })
+  }
+
+  sections
+}
+
+// `by` is the menu's column of sections, if each is to be judged apart.
+pub fn of(sheets: Sheets, currency: Currency, by: Str?) -> Review {
   // Each dish that had a day on the menu has one plate, with its own figures. The rest are named.
   claim if succeeds {
     kitchen.load(sheets.prices, sheets.recipes) returns stock
-      and menu.load(sheets.menu, stock, currency) returns offered
+      and menu.load(sheets.menu, stock, currency, by) returns offered
       and sales.load(sheets.sales, sheets.available, offered) returns sold
       and result.open_days == sold.open_days
       and result.suspect_days == sold.suspect_days
@@ -228,11 +275,18 @@ pub fn of(sheets: Sheets, currency: Currency) -> Review {
       }
   }
 
-  claim if succeeds { result.comparison.is_of(result.plates, currency) }
+  // Each plate is compared with the whole menu, or else is in one section and compared with that.
+  claim if succeeds {
+    match result.judging {
+      :together(compared) => by is none and compared.is_of(result.plates, currency)
+      :by_section(sections) => by is not none and are_sections_of(sections, result.plates, currency)
+    }
+  }
+
   claim if succeeds { result.currency == currency }
 
   stock = kitchen.load(sheets.prices, sheets.recipes)
-  offered = menu.load(sheets.menu, stock, currency)
+  offered = menu.load(sheets.menu, stock, currency, by)
   costs = offered.plate_costs(stock, currency)
   new_costs = if sheets.new_prices is some(changes) {
     offered.plate_costs(stock.repriced(changes), currency)
@@ -242,7 +296,12 @@ pub fn of(sheets: Sheets, currency: Currency) -> Review {
 
   sold = sales.load(sheets.sales, sheets.available, offered)
   (plates, unjudged) = sort_out(offered.dishes, costs, new_costs, sold.tallies)
-  comparison = compare(plates, currency)
+  judging: Judging = if by is none {
+    :together(compare(plates, currency))
+  } else {
+    :by_section(sections_of(offered, plates, currency))
+  }
+
   Review {
     currency,
     open_days: sold.open_days,
@@ -250,7 +309,7 @@ pub fn of(sheets: Sheets, currency: Currency) -> Review {
     unjudged,
     unused_recipes: offered.unused_recipes(stock),
     suspect_days: sold.suspect_days,
-    comparison,
+    judging,
     has_new_prices: sheets.new_prices is not none,
   }
 }

@@ -52,7 +52,7 @@ pub fn review_of(found: Comparison) -> Review {
     open_days,
     plates: found.plates,
     unjudged: [],
-    comparison: found,
+    judging: :together(found),
     has_new_prices: true,
   }
 }

@@ -1,7 +1,7 @@
 // What some dishes earn, and how long they keep the grill busy, on the average open day.
 import big { Integer }
 import ./fraction { Fraction, Ratio, is_same }
-import ./review { Plate, Review }
+import ./review { Plate, Review, Section }
 
 // The profits are in coins.
 pub data Total { profit: Fraction, new_profit: Fraction, grill_minutes: Fraction }
@@ -49,7 +49,7 @@ pub fn of(plates: [Plate], open_days: Size) -> Total {
 }
 
 // Gives the total of some of a review's plates, as the end of a sentence.
-pub fn describe(found: Review, plates: [Plate]) -> Text {
+fn describe(found: Review, plates: [Plate]) -> Text {
   total = of(plates, found.open_days.size)
   var parts: List<Text> = [
     "{found.currency.show_fraction(total.profit)} profit",
@@ -61,4 +61,14 @@ pub fn describe(found: Review, plates: [Plate]) -> Text {
   }
 
   "{parts.join(", ")}."
+}
+
+pub fn of_menu(found: Review) -> Text { "Whole menu per open day: {describe(found, found.plates)}" }
+
+// Returns the sentences that end a section, in the table and in the chart.
+pub fn of_section(found: Review, section: Section) -> List<Text> {
+  compared = section.comparison else return ["Nothing sold: {section.dish_names.join(", ")}."]
+  total = "Per open day: {describe(found, compared.plates)}"
+  if compared.plates.size > 1 { return [total] }
+  ["Only one dish, so there's nothing to compare it with.", total]
 }
