@@ -3,7 +3,8 @@ import unicode
 import ./geometry { Disc, Segment }
 import ./labels
 import ./quarters { Quarter }
-import ./review { Comparison }
+import ./plot
+import ./review { Plate }
 import ./samples {
   compared, Sample, between, discs_in, expect_clear_labels, groups, number, plain, review_of,
   rows_of,

@@ -10,13 +10,12 @@ import ./plot { frame }
 import ./review { Comparison, Plate, Review }
 import ./svg
 
-const key_middle = frame.bottom + 116.0
-const notes_top = key_middle + 58.0
+pub const key_height = 122.0
 const line_height = 19.0
 const indent = 16.0
 
 // Draws three bubbles of round sizes, to the chart's own scale.
-fn draw_sizes(most_minutes: F64) -> Html {
+fn draw_sizes(most_minutes: F64, key_middle: F64) -> Html {
   var parts = List<Html>(), x = frame.left
   parts.push(svg.text("lead", Spot { x, y: key_middle - 46.0 }, "Area is grill time per day"))
   var size = axis.round_number_at_most(most_minutes / 2.0)
@@ -34,7 +33,8 @@ fn draw_sizes(most_minutes: F64) -> Html {
   Html.join(parts)
 }
 
-pub fn draw_key(found: Review) -> Html {
+pub fn draw_key(found: Review, most_minutes: F64, top: F64) -> Html {
+  key_middle = top + 64.0
   first = Spot { x: 720.0, y: key_middle - 24.0 }
   (second, third) = (first.moved(0.0, 24.0), first.moved(0.0, 48.0))
   var parts: List<Html> = [
@@ -58,8 +58,7 @@ pub fn draw_key(found: Review) -> Html {
     )
   }
 
-  most_minutes = bubbles.most_grill_minutes(found.plates)
-  if most_minutes > 0.0 { parts.push(draw_sizes(most_minutes)) }
+  if most_minutes > 0.0 { parts.push(draw_sizes(most_minutes, key_middle)) }
   Html.join(parts)
 }
 
@@ -80,10 +79,22 @@ fn price_news(found: Comparison, plate: Plate) -> Text? {
   "{plate.name} {outcome}: {change}"
 }
 
-pub fn notes(found: Review, compared: Comparison, unlabeled: [Plate]) -> List<Note> {
-  var news = found.plates.filter_map(plate => price_news(compared, plate))
+// The notes about the dishes in one plot.
+pub fn plot_notes(found: Review, compared: Comparison, unlabeled: [Plate]) -> List<Note> {
+  var news = compared.plates.filter_map(plate => price_news(compared, plate))
   if found.has_new_prices and news.is_empty() { news.push("No dish would change quarter") }
   [
+    Note { heading: "At the new prices", lines: news },
+    Note {
+      heading: "On the chart, with no room for a label",
+      lines: unlabeled.map(plate => "{plate.name}: {compared.describe(plate)}"),
+    },
+  ]
+}
+
+// The notes about the whole menu, with `others` after the warnings.
+pub fn notes(found: Review, others: [Note]) -> List<Note> {
+  warnings: List<Note> = [
     Note {
       heading: "Recipes that nothing uses. If one is misspelled, a dish costs more than is shown",
       lines: found.unused_recipes,
@@ -92,19 +103,21 @@ pub fn notes(found: Review, compared: Comparison, unlabeled: [Plate]) -> List<No
       heading: "Sales that may be entered twice",
       lines: if found.suspect_dates() is some(dates) { [dates] } else { [] },
     },
-    Note { heading: "At the new prices", lines: news },
-    Note {
-      heading: "On the chart, with no room for a label",
-      lines: unlabeled.map(plate => "{plate.name}: {compared.describe(plate)}"),
-    },
-    Note { heading: "Not judged, since not on the menu on any open day", lines: found.unjudged },
-  ].filter(note => not note.lines.is_empty())
+  ]
+
+  unjudged = Note {
+    heading: "Not judged, since not on the menu on any open day",
+    lines: found.unjudged,
+  }
+
+  warnings + others + [unjudged]
 }
 
-// Returns the notes, and how far down the picture they end.
-pub fn draw_notes(all: [Note]) -> (Html, F64) {
-  var parts = List<Html>(), y = notes_top
+// Returns the notes that have any lines, and how far down the picture they end.
+pub fn draw_notes(all: [Note], top: F64) -> (Html, F64) {
+  var parts = List<Html>(), y = top
   for note in all {
+    if note.lines.is_empty() { continue }
     y += line_height / 2.0
     parts.push(svg.text("lead", Spot { x: frame.left, y }, note.heading))
     for line in note.lines {

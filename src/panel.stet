@@ -1,0 +1,64 @@
+// Puts the parts of one plot together, from back to front.
+import markup
+import ./arrows
+import ./bubbles
+import ./curves
+import ./geometry { Disc }
+import ./labels
+import ./plot
+import ./review { Comparison, Plate }
+
+// An arrow could hide a bubble below this radius, so those are drawn after the arrows. A leader
+// could hide a tiny one, so those are drawn last of all.
+const small_radius = 14.0
+
+// A leader's dot would hide too much of a bubble below this radius, or look like another dish
+// beside a tiny one's marks.
+const dotted_radius = 7.0
+
+// What all the panels on a page have in common: the grill time that gets the largest radius, and
+// the words for each dish's label, by its name.
+pub type Shared { pub readonly most_minutes: F64, wordings: Map<Text, Text?> }
+
+// The scale comes from the whole menu, so that it's the same whichever dishes are shown.
+pub fn shared_by(shown: [Plate], whole_menu: [Plate]) -> Shared {
+  names =
+    shown.sorted_by(plate => -plate.grill_minutes_per_day().to_float()).map(plate => plate.name)
+  var wordings = Map<Text, Text?>()
+  for at, words in labels.words_for(names) { wordings[names[at]] = words }
+  Shared { most_minutes: bubbles.most_grill_minutes(whole_menu), wordings }
+}
+
+// Returns the plot, and the dishes that have no label in it.
+pub fn draw(found: Comparison, page: Shared) -> (Html, List<Plate>) {
+  scales = plot.of(found)
+  dishes = bubbles.of(found, scales, page.most_minutes)
+  moves = arrows.of(found, scales, dishes)
+  first_small = dishes.partition_point(bubble => bubble.radius >= small_radius)
+  first_tiny = dishes.partition_point(bubble => not bubble.is_tiny())
+
+  var board = scales.board(found)
+  board.discs = dishes.map(bubble => bubble.extent())
+  board.specks = dishes[first_tiny..].map(tiny => Disc { center: tiny.center, radius: tiny.radius })
+  board.reserved += moves.map(arrow => arrow.extent())
+
+  // The smallest bubbles are the easiest to overlook, so they choose first.
+  var unlabeled = List<Plate>()
+  for bubble in reverse dishes {
+    is_labeled = page.wordings[bubble.plate.name] is some(words)
+      and board.add_label(words, bubble.extent(), has_dot: bubble.radius >= dotted_radius)
+    if not is_labeled { unlabeled.push(bubble.plate) }
+  }
+
+  parts = [
+    scales.draw(found),
+    curves.draw(found, scales),
+    Html.join(dishes[..first_small].map(bubble => bubble.draw(found))),
+    Html.join(moves.map(arrow => arrow.draw())),
+    Html.join(dishes[first_small..first_tiny].map(bubble => bubble.draw(found))),
+    Html.join(board.labels.map(label => label.draw())),
+    Html.join(dishes[first_tiny..].map(bubble => bubble.draw(found))),
+  ]
+
+  (Html.join(parts), unlabeled)
+}
