@@ -1,17 +1,27 @@
 // Lays out the page, from top to bottom.
 import markup
+import unicode/wrapping
 import ./geometry { Area, Spot }
-import ./legend
-import ./panel
+import ./labels
+import ./legend { line_height }
+import ./panel { Shared }
 import ./plot { frame }
-import ./review { Comparison, Review }
+import ./review { Comparison, Review, Section }
 import ./svg
+import ./totals
 
 const style: Html = embed "style.html"
 const heading = "Which dishes earn their place on the grill?"
 const width = 1200.0
 
-// A plot's scale and its title end here.
+const below_heading = 84.0
+
+// A section's name is about twice the size of a label.
+const name_width = (frame.right - frame.left) / 1.9
+const name_height = 27.0
+
+// A plot's captions begin and end here.
+const above_plot = frame.top - 24.0
 const below_plot = frame.bottom + 52.0
 
 // Returns all that's under the page's heading, and how far down it ends.
@@ -24,9 +34,62 @@ fn draw_together(found: Review, compared: Comparison) -> (Html, F64) {
   (Html.join([key, notes, drawn]), bottom)
 }
 
+fn draw_rule(y: F64) -> Html {
+  svg.line("rule", Spot { x: frame.left, y }, Spot { x: frame.right, y })
+}
+
+// Draws a section from 0 downward, and returns how far down it ends.
+fn draw_section(found: Review, section: Section, page: Shared) -> (Html, F64) {
+  var parts: List<Html> = [draw_rule(0.0)], y = 8.0
+  for row in wrapping.at_spaces(
+    labels.with_breaks(section.name.text),
+    name_width,
+    labels.width_of,
+  ) {
+    y += name_height
+    parts.push(svg.text("section", Spot { x: frame.left, y }, row))
+  }
+
+  var notes = List<legend.Note>()
+  if section.comparison is some(compared) {
+    (drawn, unlabeled) = panel.draw(compared, page)
+    parts.push(svg.lowered("panel", y - above_plot + 4.0, drawn))
+    y += below_plot - above_plot + 4.0
+    notes = legend.plot_notes(found, compared, unlabeled)
+  }
+
+  (total, below_total) = legend.draw_lines("total", totals.of_section(found, section), y + 4.0)
+  (under, bottom) = legend.draw_notes(notes, below_total + line_height)
+  (Html.join(parts + [total, under]), bottom)
+}
+
+fn draw_by_section(found: Review, sections: [Section]) -> (Html, F64) {
+  shown = sections.filter_map(section => section.comparison).flat_map(compared => compared.plates)
+  page = panel.shared_by(shown, found.plates)
+  var parts = List<Html>(), y = below_heading
+  for section in sections {
+    (drawn, height) = draw_section(found, section, page)
+    parts.push(svg.lowered("part", y, drawn))
+    y += height + 8.0
+  }
+
+  parts.push(draw_rule(y))
+  if not shown.is_empty() {
+    parts.push(legend.draw_key(found, page.most_minutes, y + 12.0))
+    y += legend.key_height
+  }
+
+  (total, below_total) = legend.draw_lines("total", [totals.of_menu(found)], y + 8.0)
+  (notes, bottom) = legend.draw_notes(legend.notes(found, []), below_total + line_height)
+  (Html.join(parts + [total, notes]), bottom)
+}
+
 pub fn as_svg(found: Review) -> Text {
-  :together(compared) = found.judging else panic("--by needs --table")
-  (body, height) = draw_together(found, compared)
+  (body, height) = match found.judging {
+    :together(compared) => draw_together(found, compared)
+    :by_section(sections) => draw_by_section(found, sections)
+  }
+
   parts = [
     svg.rectangle("page", Area { left: 0.0, top: 0.0, right: width, bottom: height }),
     svg.text("heading", Spot { x: frame.left, y: 42.0 }, heading),

@@ -460,5 +460,61 @@ test "a whole name is wrapped between its words, even at no-break spaces" {
   expect labels_in(picture).sorted() == names
 }
 
+// Each dish is put in one of three sections, as its position in `places` says.
+fn in_sections(found: Comparison, places: [u8], name: Str = "Section") -> Review {
+  var plates = found.plates
+  for at, place in places.first_items(plates.size) { plates[at].section = place % 3 }
+  sections = List.filled_by(3, at => Section {
+    name: sheet.Name { text: "{name} {at}", key: "{at}" },
+    dish_names: plates.filter(plate => plate.section == at).map(plate => plate.name),
+    comparison: review.compare_section(plates, at, found.currency),
+  })
+
+  Review { ..review_of(found), plates, judging: :by_section(sections) }
+}
+
+test "equal grill time has equal area in every panel" (
+  first: Sample,
+  others: List<Sample>,
+  places: List<u8>,
+) {
+  found = compared(first, others)
+  together = chart_of(found)
+  for group in groups(as_svg(in_sections(found, places)), "dish") {
+    expect number(group, "r")
+      == number(samples.bubble_of(together, plate_in(group, found).name), "r")
+  }
+}
+
+test "no two labels read alike, even in different panels" (
+  first: Name,
+  others: List<Name>,
+  places: List<u8>,
+) {
+  found = compared_with(([first] + others).map(name => name.typed()))
+  picture = as_svg(in_sections(found, places))
+  drawn = labels_in(picture).map(label => as_read(label))
+  expect Set.of(drawn).size == drawn.size
+
+  notes = picture.split_text("<text class='note'").list()[1..].map(line => between(line, ">", "<"))
+  expect drawn.size + as_read(notes.join("")).count("soldaday") == found.plates.size
+}
+
+test "of two names that read alike in different panels, the larger bubble has the label" {
+  var found = compared_with(["Lamb shish", "Lamb  shish"])
+  found.plates[1].grill_seconds = 600
+  parts = samples.parts_of(as_svg(in_sections(found, [0, 1])))
+  expect labels_in(parts[0]).is_empty() and parts[0].contains("'>Lamb shish: 6.00 a plate")
+  expect labels_in(parts[1]) == ["Lamb shish"]
+}
+
+test "a section's long name is given whole, and stays on the page" {
+  name = each(Beginning.all).text.repeat(12)
+  part = samples.parts_of(as_svg(in_sections(compared(plain, []), [], name)))[0]
+  rows = part.split_text("<text class='section'").list()[1..].map(row => between(row, ">", "<"))
+  expect as_read(rows.join("")) == as_read("{name} 0")
+  expect rows.all(row => frame.left + labels.width_of(row) * 1.8 <= frame.right)
+}
+
 // A control character is drawn as U+FFFD.
 expect labels.width_of("\u{1}") == labels.width_of("\u{fffd}")

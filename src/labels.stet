@@ -76,7 +76,7 @@ fn reading_of(words: Str) -> Text {
 }
 
 // Puts a plain space wherever a row may end: between words, and inside any that's too wide for one.
-fn with_breaks(name: Str) -> Text {
+pub fn with_breaks(name: Str) -> Text {
   spaced = unicode.words(name).join(" ")
   var words = "", width = 0.0
   for letter in unicode.graphemes(spaced) {

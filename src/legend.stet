@@ -11,7 +11,7 @@ import ./review { Comparison, Plate, Review }
 import ./svg
 
 pub const key_height = 122.0
-const line_height = 19.0
+pub const line_height = 19.0
 const indent = 16.0
 
 // Draws three bubbles of round sizes, to the chart's own scale.
@@ -113,6 +113,20 @@ pub fn notes(found: Review, others: [Note]) -> List<Note> {
   warnings + others + [unjudged]
 }
 
+// Returns the lines, wrapped to the frame's width, and how far down the picture they end.
+pub fn draw_lines(class: Str, lines: [Text], top: F64) -> (Html, F64) {
+  var parts = List<Html>(), y = top
+  for line in lines {
+    for at, row in wrapping.at_spaces(line, frame.right - frame.left, labels.width_of) {
+      y += line_height
+      x = if at == 0 { frame.left } else { frame.left + indent }
+      parts.push(svg.text(class, Spot { x, y }, row))
+    }
+  }
+
+  (Html.join(parts), y)
+}
+
 // Returns the notes that have any lines, and how far down the picture they end.
 pub fn draw_notes(all: [Note], top: F64) -> (Html, F64) {
   var parts = List<Html>(), y = top
@@ -120,15 +134,9 @@ pub fn draw_notes(all: [Note], top: F64) -> (Html, F64) {
     if note.lines.is_empty() { continue }
     y += line_height / 2.0
     parts.push(svg.text("lead", Spot { x: frame.left, y }, note.heading))
-    for line in note.lines {
-      for at, row in wrapping.at_spaces(line, frame.right - frame.left, labels.width_of) {
-        y += line_height
-        x = if at == 0 { frame.left } else { frame.left + indent }
-        parts.push(svg.text("note", Spot { x, y }, row))
-      }
-    }
-
-    y += line_height
+    (lines, last) = draw_lines("note", note.lines, y)
+    parts.push(lines)
+    y = last + line_height
   }
 
   (Html.join(parts), y)

@@ -18,7 +18,7 @@ data Options {
   out: cli.File?,         // save to this file instead of printing
   currency: Text = "",    // the symbol to put before amounts
   coin: Coin = 0.01,      // the smallest coin
-} where by is none or table, "--by needs --table"
+}
 
 Options is cli.Cli {
   folder as "FOLDER",

@@ -1,6 +1,6 @@
 // These tests run the real main on a simulated machine.
 import server/scenarios { CommandResult, read_file, run_command, write_file }
-import ./samples
+import ./samples { between, bubble_of, groups, number, parts_of }
 
 const small_shop: [(Str, [u8])] = [
   ("dear.csv", "ingredient,pack,price\nLamb,1 kg,15"),
@@ -594,5 +594,66 @@ test "a section's name, or an unsold dish's, can't send codes to the terminal" w
     add_rows("prices.csv", "Tea\u{1b},1,0.10\n")
     expect run_command(". --table --by section").stdout
       .contains("Section: Hot\u{fffd}\nNothing sold: Tea\u{fffd}.\n")
+  })
+}
+
+// Returns how far right of its panel's profit line the only arrow begins and ends.
+fn arrow_from_line(part: Str, dish: Str) -> (F64, F64) {
+  [arrow] = groups(part, "arrow") else panic("there's one arrow")
+  expect arrow.contains("<title>{dish}<")
+  line = number(between(part, "<line class='divide'", ">"), "x1")
+  tip = between(arrow, "points='", ",").to_float() else panic("that's not a point")
+  (number(arrow, "x1") - line, tip - line)
+}
+
+test "each section has a panel, with its own lines, arrows, total and notes" with scenarios {
+  with_sections(() => {
+    picture = run_command(". --by section --new-prices new.csv --currency £").stdout
+    [grill, drinks, rest] = parts_of(picture) else panic("there are two sections")
+    for words in [
+      "Grill",
+      "profitable from £5.27",
+      "Per open day: £158.00 profit, 90.0 grill minutes, £126.00 profit at the new prices.",
+      "Shish would go from Puzzle to Dog: £6.60 to £5.00 a plate",
+    ] {
+      expect grill.contains(">{words}<") and picture.count(">{words}<") == 1
+    }
+
+    expect drinks.contains(">Drinks<") and drinks.contains(">profitable from £1.10<")
+    (from, to) = arrow_from_line(grill, "Shish")
+    expect to < 0.0 < from
+    expect arrow_from_line(drinks, "Cola").1 == 0.0
+    for drink in ["Cola", "Ayran"] {
+      expect bubble_of(drinks, drink).count("class='mark'") == 4
+        and drinks.contains(">{drink}</text>")
+    }
+
+    expect rest.contains(">Whole menu per open day: £246.00 profit, 90.0 grill minutes, £220.00")
+    expect picture.count("Whole menu") == 1 and picture.count("Area is grill time") == 1
+  })
+}
+
+test "a dish that's alone in its panel is drawn to the whole page's scale" with scenarios {
+  with_sections(() => {
+    add_meal_deal()
+    picture = run_command(". --by category").stdout
+    (deal, wrap) =
+      (number(bubble_of(picture, "Meal deal"), "r"), number(bubble_of(picture, "Wrap"), "r"))
+    expect ((deal / wrap).powi(2) - 0.5).abs() < 1e-12
+    expect parts_of(picture).map(part => part.contains(">Only one dish, so"))
+      == [false, false, true, false]
+  })
+}
+
+test "a section that sold nothing has words in place of a panel" with scenarios {
+  with_sections(() => {
+    add_sweets_and_sides()
+    picture = run_command(". --by section").stdout
+    [_, _, sweets, _, rest] = parts_of(picture) else panic("there are four sections")
+    expect sweets.contains(">Sweets<") and sweets.contains(">Nothing sold: Baklava, Sutlac.<")
+    expect sweets.count("<text") == 2 and picture.count("class='panel'") == 3
+    expect rest.contains(">Sutlac<")
+      and rest.contains(">Rice<")
+      and picture.count("Not judged") == 1
   })
 }

@@ -73,6 +73,17 @@ pub fn groups(picture: Str, class: Str) -> List<Text> {
   picture.split_text("<g class='{class}").list()[1..].map(rest => Text(rest.cut_text("</g>").0))
 }
 
+// Returns each section's part of the page, from its name to its notes, and then the rest of the
+// page.
+pub fn parts_of(picture: Str) -> List<Text> {
+  picture.split_text("<line class='rule'").list()[1..].map(part => Text(part))
+}
+
+pub fn bubble_of(picture: Str, name: Str) -> Text {
+  groups(picture, "dish").first_where(group => group.contains("<title>{name}:"))
+    else panic("that dish isn't drawn")
+}
+
 // Returns each line of a label, and the area that it's likely to cover.
 pub fn rows_of(label: Str) -> List<(Text, Area)> {
   label.split_text("<text class=").list()[1..].map(row => {

@@ -4,6 +4,9 @@ svg { font-family: Helvetica, Arial, sans-serif; font-size: 13px; fill: #2b2622 
 .middle { text-anchor: middle }
 .end { text-anchor: end }
 .heading { font-size: 26px; font-weight: bold }
+.section { font-size: 21px; font-weight: bold }
+.total { font-weight: bold }
+.rule { stroke: #b9b2ab }
 .axis { font-size: 14px; font-weight: bold }
 .tick, .caption, .note { fill: #5f5852 }
 .caption, .advice { font-size: 12px }

@@ -25,3 +25,7 @@ pub fn circle(class: Str, center: Spot, radius: F64) -> Html {
 pub fn text(class: Str, at: Spot, words: Str) -> Html {
   "<text class='{class}' x='{px(at.x)}' y='{px(at.y)}'>{words}</text>\n"
 }
+
+pub fn lowered(class: Str, down: F64, parts: Html) -> Html {
+  "<g class='{class}' transform='translate(0 {px(down)})'>\n{parts}</g>\n"
+}
