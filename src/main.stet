@@ -14,16 +14,18 @@ data Options {
   folder: cli.File,
   new_prices: cli.File?,  // show what these ingredient prices would do
   by: Text?,              // judge each section apart, by this column of the menu
+  only: Text?,            // show just this section
   table: Bool,            // give the figures as text instead of the SVG chart
   out: cli.File?,         // save to this file instead of printing
   currency: Text = "",    // the symbol to put before amounts
   coin: Coin = 0.01,      // the smallest coin
-}
+} where only is none or by is not none, "--only needs --by"
 
 Options is cli.Cli {
   folder as "FOLDER",
   new_prices as "--new-prices FILE",
   by as "--by COLUMN",
+  only as "--only NAME",
   out as "-o --out FILE",
   currency as "--currency SYMBOL",
   coin as "--coin AMOUNT"
@@ -70,7 +72,19 @@ fn main() -> u8 {
   }
 
   currency = Currency { symbol: options.currency, coin: options.coin }
-  found = review.of(sheets, currency, options.by) catch mistake { return stop(1, mistake.message) }
+  var found = review.of(sheets, currency, options.by) catch mistake {
+    return stop(1, mistake.message)
+  }
+
+  if options.only is some(name) {
+    found.keep_only(name) catch e {
+      return stop(
+        2,
+        "--only: there's no section called {name}. The sections are: {e.sections.join(", ")}",
+      )
+    }
+  }
+
   output = if options.table { figures.as_text(found) } else { chart.as_svg(found) }
   io.save_or_print(options.out?.path(), add => add(output)) catch e { return stop(3, "{e}") }
 

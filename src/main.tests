@@ -657,3 +657,64 @@ test "a section that sold nothing has words in place of a panel" with scenarios 
       and picture.count("Not judged") == 1
   })
 }
+
+test "--only keeps the whole menu's total and notes" with scenarios {
+  expected = """
+    2 open days, 2027-01-04 to 2027-01-05.
+
+    Section: Drinks
+    Dish   Quarter    Price  Cost   Profit  Days  Sales  Profit  Grill min   Profit a
+                                   a plate        a day   a day      a day  grill min
+    Cola   Workhorse   1.50  0.50     1.00     2  90.00   90.00        0.0          -
+    Ayran  Puzzle      2.00  0.60     1.40     2  30.00   42.00        0.0          -
+    Popular from 42.00 a day, and profitable from 1.10 a plate.
+    Per open day: 132.00 profit, 0.0 grill minutes.
+
+    Whole menu per open day: 369.00 profit, 135.0 grill minutes.
+    Sales that may be entered twice: 2027-01-05.
+
+    """
+  with_sections(() => {
+    add_rows("sales.csv", sales_on("2027-01-05"))
+    expect run_command(". --table --by section --only DRINKS") == CommandResult { stdout: expected }
+    [drinks, rest] =
+      parts_of(run_command(". --by section --only DRINKS").stdout) else panic("there's one section")
+    expect drinks.contains(">Drinks<") and rest.contains(">Sales that may be entered twice<")
+    expect rest.contains(">Whole menu per open day: 369.00 profit, 135.0 grill minutes.<")
+  })
+}
+
+test "--only changes no bubble's size" with scenarios {
+  with_sections(() => {
+    add_meal_deal()
+    picture = run_command(". --by category --only deals").stdout
+    expect groups(picture, "dish")
+      == [bubble_of(run_command(". --by category").stdout, "Meal deal")]
+  })
+}
+
+test "--only may name a section that sold nothing" with scenarios {
+  with_sections(() => {
+    add_sweets_and_sides()
+    picture = run_command(". --by section --only sweets").stdout
+    expect picture.contains(">Nothing sold: Baklava, Sutlac.<") and not picture.contains("<circle")
+    expect picture.contains(">Whole menu per open day: 276.00 profit, 90.0 grill minutes.<")
+  })
+}
+
+test "--only needs --by, and a name that's a section" with scenarios {
+  with_sections(() => {
+    ran = run_command(". --table --only Drinks")
+    expect ran.exit_code == 2 and ran.stdout.is_empty() and ran.stderr.contains("--only needs --by")
+    expect run_command(". --table --by section --only Sweets")
+      == stopped(2, "--only: there's no section called Sweets. The sections are: Grill, Drinks")
+  })
+}
+
+test "--only hides no mistake in another section" with scenarios {
+  with_sections(() => {
+    write_file("menu.csv", sections_menu.replace("GRILL", ""))
+    expect run_command(". --table --by section --only Drinks")
+      == stopped(1, "menu.csv, line 4: section is blank")
+  })
+}

@@ -6,7 +6,7 @@ import ./menu { Dish, Menu }
 import ./money { Currency }
 import ./quarters { Lines, Point, Quarter }
 import ./sales { Tally }
-import ./sheet { Name, Sheet }
+import ./sheet { Name, Sheet, key_of }
 
 pub data Sheets {
   menu: Sheet,
@@ -120,6 +120,26 @@ pub fn Comparison.describe(self, plate: Plate) -> Text {
 
 pub fn Review.period(self) -> Text {
   "{@open_days.size.with_noun("open day", "open days")}, {@open_days[0]} to {@open_days[@open_days.size - 1]}"
+}
+
+pub data NoSuchSection { sections: List<Text> }
+
+// Leaves out all but one section. The whole menu's plates stay, for its total and the bubbles'
+// scale.
+pub fn Review.keep_only(edit self, name: Str) {
+  claim identical(self, Review { ..old self, judging: @judging })
+  claim if succeeds {
+    old @judging is :by_section(all)
+      and @judging is :by_section([kept])
+      and all.has(kept)
+      and kept.name.key == key_of(name)
+  }
+
+  :by_section(sections) = @judging else fail NoSuchSection { sections: [] }
+  key = key_of(name)
+  at = sections.find_where(section => section.name.key == key)
+    else fail NoSuchSection { sections: sections.map(section => section.name.text) }
+  @judging = :by_section([copy sections[at]])
 }
 
 const most_dates = 7
