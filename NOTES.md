@@ -72,8 +72,9 @@
 - Of names on one page that read alike even when whole, such as `Lamb shish` with one space and with two,
   the largest bubble gets the label, and the others are listed with their figures.
 - A label's line is drawn over the bubbles, and ends on its own bubble's outline or at its marks, clear of
-  any other outline. Unless the bubble is very small, it ends in a dot, and the outline is darkened there.
-  Outlines that are within 4 pixels all the way round count as one for this.
+  any other outline. Unless the bubble is very small, it ends in a dot, and if another covers the outline
+  there, a piece of that is drawn again. Outlines that are within 4 pixels all the way round count as
+  one for this.
 - No bubble touches a quarter's name.
 - A dish with no room for a label is listed under the chart. The notes there give names in full.
 - Curves are drawn at round amounts of daily profit, and not for losses. At most one lies above the plot's

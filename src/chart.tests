@@ -280,7 +280,7 @@ test "bubbles inside each other are all labeled, over all but the tiny one" {
   samples.expect_plain_leaders(picture)
   order = picture.split_text("<g class='").list()[1..].map(group => Text(group.first_bytes(5)))
   expect order.last_items(6) == ["dish ", "label", "label", "label", "label", "dish "]
-  expect picture.count("class='arc'") == 3
+  expect picture.count("class='arc'") == 0
 }
 
 test "the key's bubbles are to the same scale as the dishes'" {

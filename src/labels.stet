@@ -32,11 +32,18 @@ const dot_radius = 2.2
 const dot_clearance = 3.0
 const same_outline = 4.0
 
-// The outline is drawn again this far to each side of the dot, since other bubbles may cover it.
+// Where another bubble covers the outline, it's drawn again this far to each side of the dot.
 const arc_radians = 0.45
 
 // The leader is the thin line from the edge of the disc to the label.
-pub data Label { rows: List<Text>, area: Area, disc: Disc, leader: Segment, has_dot: Bool = true }
+pub data Label {
+  rows: List<Text>,
+  area: Area,
+  disc: Disc,
+  leader: Segment,
+  has_dot: Bool = true,
+  is_covered: Bool = false,
+}
 
 // What's in the picture so far. `specks` are the tiny bubbles, whose marks are among the `discs`.
 pub data Board {
@@ -186,19 +193,26 @@ fn Board.add_rows(edit self, rows: [Text], disc: Disc, has_dot: Bool) -> Bool {
     }
   }
 
-  @labels.push(Label { ..(best else return false), has_dot })
+  label = best else return false
+  is_covered = @discs.any(
+    other => other != disc and other.radius <= disc.radius and other.contains(label.leader.from)
+  )
+  @labels.push(Label { ..label, has_dot, is_covered })
   true
 }
 
 fn Label.draw_dot(self) -> Html {
   (center, dot) = (@disc.center, @leader.from)
+  circle = svg.circle("dot", dot, dot_radius)
+  if not @is_covered { return circle }
+
   angle = (dot.y - center.y).atan2(dot.x - center.x)
   arc = List.filled_by(9, step => {
     turned = angle + arc_radians * F64(step - 4) / 4.0
     center.moved(turned.cos(), turned.sin(), @disc.radius)
   })
 
-  "<polyline class='arc' points='{svg.points(arc)}'/>{svg.circle("dot", dot, dot_radius)}"
+  "<polyline class='arc' points='{svg.points(arc)}'/>{circle}"
 }
 
 // The words keep to the leader's side of their area, since the area is only an estimate.

@@ -55,3 +55,18 @@ test "a leader doesn't begin where another bubble's outline or a tiny bubble is"
   var speckled = Board { ..board_with([disc]), specks: [disc_at(220.0, 200.0, 1.0)] }
   expect speckled.add_label("Wrap", disc) and speckled.labels[0].area.right == 172.0
 }
+
+test "an outline is drawn again at the dot, if a smaller bubble covers it there" {
+  disc = disc_at(200.0, 200.0, 30.0)
+  var board = Board {
+    ..board_with([disc, disc_at(230.0, 200.0, 20.0)]),
+    reserved: [
+      Area { ..page, right: 240.0 },
+      Area { ..page, bottom: 190.0 },
+      Area { ..page, top: 210.0 },
+    ],
+  }
+
+  expect board.add_label("Wrap", disc)
+  expect board.labels[0].draw().xml().contains("<polyline class='arc' points='227.01,186.95 ")
+}
