@@ -12,6 +12,7 @@ SHOP = {
     "available.csv": "dish,from,to,weekdays\nShish,,,Sat Sun\nWrap,2026-11-06,,\nCola,,2026-11-07,\n",
     "sales.csv": "date,dish,plates\n2026-11-06,Wrap,25\n2026-11-07,Shish,20\n2026-11-07,Cola,3\n2026-11-08,Wrap,0\n",
 }
+DIVIDED_MENU = "dish,price,grill_seconds,section\nShish,9.50,300,Grill\nWrap,6,90,grill\nCola,2,0,Bar\n"
 KEYS = '07gX,."/- \n'
 
 
@@ -41,11 +42,11 @@ def slips(text):
         yield "".join(line + (',"\n' if at in marked else ",\n") for at, line in enumerate(lines))
 
 
-def is_charted(name, text):
+def is_charted(name, text, by=None):
     with tempfile.TemporaryDirectory(dir=TOP) as folder:
         os.chdir(folder)
         try:
-            return plain.check(SHOP | {name: text}) is not None
+            return plain.check(SHOP | {name: text}, by=by) is not None
         except Exception as failure:
             raise AssertionError(f"{name} was {text!r}") from failure
 
@@ -67,7 +68,7 @@ if __name__ == "__main__":
     assert plain.check(SHOP)
     check_link_is_refused()
     with multiprocessing.Pool(4) as pool:
-        for name, text in SHOP.items():
-            charted = pool.starmap(is_charted, [(name, damaged) for damaged in sorted(set(slips(text)))])
+        for name, text, by in [(*file, None) for file in SHOP.items()] + [("menu.csv", DIVIDED_MENU, "section")]:
+            charted = pool.starmap(is_charted, [(name, damaged, by) for damaged in sorted(set(slips(text)))])
             print(f"{name}: {sum(charted)} charted, {charted.count(False)} refused")
             assert any(charted) and not all(charted)

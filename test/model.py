@@ -105,7 +105,13 @@ def with_days_twice(sales):
     return sheet("date dish plates", rows + again), {plain.date(day) for day, _, plates in again if int(plates)}
 
 
-seen = set()
+# Returns the menu with a column of sections.
+def with_sections(menu, most):
+    names = [f"Part {n}" for n in range(pick(1, most))]
+    return sheet("dish price grill_seconds course", [(*row, typed(choice(names))) for row in plain.rows(menu, "dish price grill_seconds")])
+
+
+seen, section_sizes = set(), set()
 for seed in range(300):
     print("seed", seed, flush=True)
     random.seed(seed)
@@ -115,14 +121,22 @@ for seed in range(300):
     assert verdict, "the shop has no mistakes"
     seen |= {(coin, plain.move(verdict, dish)) for dish in verdict.dishes}
 
+    divided = {"menu.csv": with_sections(files["menu.csv"], 6)}
+    sections = plain.check(files | divided, coin, by="Course").sections
+    section_sizes |= {len(section.verdict.dishes) if section.verdict else 0 for section in sections}
+
     del files["new.csv"]
     assert plain.check(files, coin)
+    assert len(plain.check(files | divided, coin, by="course", only=typed(choice(sections).name)).sections) == 1
 
     files["sales.csv"], doubled = with_days_twice(files["sales.csv"])
     assert doubled <= set(plain.check(files, coin).suspect)
 
 # The shops are varied enough that with each coin, dishes stay put and move to every quarter.
 assert len(seen) == len(COINS) * 5, seen
+assert {0, 1, 2} <= section_sizes
 
 # Ten years of a menu that's far longer than any real one.
-assert plain.check(random_shop(dish_count=500, sauce_count=300, day_count=3650, coin=Fraction("0.01")))
+files = random_shop(dish_count=500, sauce_count=300, day_count=3650, coin=Fraction("0.01"))
+assert plain.check(files)
+assert plain.check(files | {"menu.csv": with_sections(files["menu.csv"], 40)}, by="course")

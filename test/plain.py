@@ -1,6 +1,6 @@
 # A slow, plain model of README.md and NOTES.md, which reads the owner's files for itself, and a
 # comparison of all that the built program says with it. It shares nothing with the program.
-import datetime, functools, math, os, re, subprocess
+import datetime, functools, itertools, math, os, re, subprocess
 import xml.etree.ElementTree as xml
 from collections import Counter, namedtuple
 from fractions import Fraction
@@ -15,8 +15,11 @@ UNITS = {
 }
 
 # Money is in coins, and `rate` is plates per day.
-Dish = namedtuple("Dish", "name price cost profit new_profit days rate seconds minutes")
-Verdict = namedtuple("Verdict", "dishes unjudged unused open_days suspect popular_from average_profit")
+Dish = namedtuple("Dish", "name price cost profit new_profit days sold rate seconds minutes")
+Verdict = namedtuple("Verdict", "dishes unjudged unused open_days suspect popular_from average_profit sections")
+
+# `verdict` has just the section's dishes and lines, or is none if it sold nothing.
+Section = namedtuple("Section", "name dish_names verdict")
 
 
 class Mistake(Exception):
@@ -111,7 +114,7 @@ def nearest(exact):
 
 
 # `files` has each file's text by its name. The new prices, if there are any, are in new.csv.
-def judge(files, coin):
+def judge(files, coin, by=None):
     prices = read_prices(files["prices.csv"])
     changes = need(read_prices(files["new.csv"])) if "new.csv" in files else {}
     need(all(key in prices and prices[key][1] == measure for key, (_, measure) in changes.items()))
@@ -146,23 +149,34 @@ def judge(files, coin):
     for key, (name, price, seconds) in menu.items():
         if days[key]:
             cost, new_cost, rate = nearest(now[key][0] / coin), nearest(later[key][0] / coin), Fraction(sold[key], len(days[key]))
-            dishes.append(Dish(name, price, cost, price - cost, price - new_cost, len(days[key]), rate, seconds, rate * seconds / 60))
+            dishes.append(Dish(name, price, cost, price - cost, price - new_cost, len(days[key]), sold[key], rate, seconds, rate * seconds / 60))
 
     used, unused = set(menu) | {part.lower() for _, _, part, _ in recipe_rows}, {}
     for name, *_ in recipe_rows:
         if name.lower() not in used:
             unused.setdefault(name.lower(), name)
 
+    unjudged = [menu[key][0] for key in menu if not days[key]]
+    whole = Verdict(dishes, unjudged, list(unused.values()), open_days, suspect, *lines(dishes), sections=None)
+    if not by:
+        return whole
+
+    members = {}
+    for name, section in rows(files["menu.csv"], f"dish {by.lower()}"):
+        members.setdefault(need(section).lower(), (section, []))[1].append(name)
+
+    def alone(names):
+        own = [dish for dish in dishes if dish.name in names]
+        if any(dish.sold for dish in own):
+            popular_from, average_profit = lines(own)
+            return whole._replace(dishes=own, popular_from=popular_from, average_profit=average_profit)
+
+    return whole._replace(sections=[Section(name, names, alone(names)) for name, names in members.values()])
+
+
+def lines(dishes):
     all_sales = sum(dish.rate for dish in dishes)
-    return Verdict(
-        dishes,
-        unjudged=[menu[key][0] for key in menu if not days[key]],
-        unused=list(unused.values()),
-        open_days=open_days,
-        suspect=suspect,
-        popular_from=all_sales / len(dishes) * Fraction(7, 10),
-        average_profit=sum(dish.rate * dish.profit for dish in dishes) / all_sales,
-    )
+    return all_sales / len(dishes) * Fraction(7, 10), sum(dish.rate * dish.profit for dish in dishes) / all_sales
 
 
 def quarter(verdict, dish, profit):
@@ -192,7 +206,20 @@ def first_seven(days):
     return ", ".join(map(str, days[:7])) + f" and {len(days) - 7} more" * (len(days) > 7)
 
 
-def check_table(text, verdict, coin, has_new_prices):
+def total(verdict, coin, has_new_prices):
+    per_day = lambda each: Fraction(sum(dish.sold * each(dish) for dish in verdict.dishes), len(verdict.open_days))
+    later = f", {money(per_day(lambda dish: dish.new_profit), coin)} profit at the new prices" * has_new_prices
+    return f"{money(per_day(lambda dish: dish.profit), coin)} profit, {fixed(per_day(lambda dish: dish.seconds) / 60, 1)} grill minutes{later}."
+
+
+def section_ending(section, coin, has_new_prices):
+    if not section.verdict:
+        return [f"Nothing sold: {', '.join(section.dish_names)}."]
+    alone = ["Only one dish, so there's nothing to compare it with."] * (len(section.verdict.dishes) == 1)
+    return alone + [f"Per open day: {total(section.verdict, coin, has_new_prices)}"]
+
+
+def check_rows(table, verdict, coin, has_new_prices):
     expected = []
     for dish in sorted(verdict.dishes, key=lambda dish: -dish.rate * dish.profit):
         expected.append([
@@ -208,12 +235,32 @@ def check_table(text, verdict, coin, has_new_prices):
             *filter(None, [move(verdict, dish)]),
         ])
 
-    table, notes = text.split("\n\n")
-    assert [line.split() for line in table.splitlines()[2:]] == expected, expected
+    assert [line.split() for line in table[2:]] == expected, expected
+
+
+def lines_sentence(verdict, coin):
+    return f"Popular from {fixed(verdict.popular_from, 2)} a day, and profitable from {money(profitable_from(verdict), coin)} a plate."
+
+
+def check_table(text, verdict, coin, has_new_prices):
+    first, *parts, notes = [part.splitlines() for part in text.split("\n\n")]
     days = verdict.open_days
-    assert notes.splitlines() == [
-        f"{len(days):,} open day{'s' * (len(days) > 1)}, {days[0]} to {days[-1]}. Popular from {fixed(verdict.popular_from, 2)} a day, "
-        f"and profitable from {money(profitable_from(verdict), coin)} a plate.",
+    period = f"{len(days):,} open day{'s' * (len(days) > 1)}, {days[0]} to {days[-1]}."
+    if verdict.sections:
+        assert first == [period] and notes[0] == f"Whole menu per open day: {total(verdict, coin, has_new_prices)}", notes
+    else:
+        check_rows(first, verdict, coin, has_new_prices)
+        assert notes[0] == f"{period} {lines_sentence(verdict, coin)}", notes
+
+    for (heading, *rest), section in zip(parts, verdict.sections or [], strict=True):
+        ending = section_ending(section, coin, has_new_prices)
+        if section.verdict:
+            size = 2 + len(section.verdict.dishes)
+            check_rows(rest[:size], section.verdict, coin, has_new_prices)
+            ending = rest[:size] + [lines_sentence(section.verdict, coin)] + ending
+        assert heading == f"Section: {section.name}" and rest == ending, ending
+
+    assert notes[1:] == [
         *[f"Not on the menu on any of those days: {', '.join(verdict.unjudged)}."] * bool(verdict.unjudged),
         *[f"Recipes that nothing uses: {', '.join(verdict.unused)}. If one is misspelled, a dish costs more than is shown."] * bool(verdict.unused),
         *[f"Sales that may be entered twice: {first_seven(verdict.suspect)}."] * bool(verdict.suspect),
@@ -234,9 +281,13 @@ def is_near(written, pixel):
     return abs(float(written) - pixel) <= 0.03
 
 
-def check_chart(text, verdict, coin):
-    root = xml.fromstring(text)
-    of_class = lambda name: [part for part in root if part.get("class", "").startswith(name)]
+def children(parent, name):
+    return [part for part in parent if part.get("class", "").startswith(name)]
+
+
+# Returns the area and the grill time of each bubble.
+def check_plot(plot, verdict, coin):
+    of_class = functools.partial(children, plot)
     across, up = scale(of_class("tick middle"), "x", 0), scale(of_class("tick end"), "y", 4)
     upright, level = of_class("divide")
     assert is_near(upright.get("x1"), across(profitable_from(verdict) * coin))
@@ -251,8 +302,6 @@ def check_chart(text, verdict, coin):
         assert group.get("class") == "dish " + quarter(verdict, dish, dish.profit).lower(), dish
         assert is_near(circle.get("cx"), across(dish.profit * coin)) and is_near(circle.get("cy"), up(dish.rate)), dish
         areas.append((float(circle.get("r")) ** 2, dish.minutes))
-    for area, minutes in areas:
-        assert math.isclose(area * areas[0][1], areas[0][0] * minutes) and (area > 0) == (minutes > 0)
 
     assert sorted(dish for dish, _ in titled("arrow")) == sorted(dish for dish in verdict.dishes if move(verdict, dish))
     for dish, group in titled("arrow"):
@@ -260,7 +309,48 @@ def check_chart(text, verdict, coin):
         assert is_near(group.find(SVG + "line").get("x1"), across(dish.profit * coin)), dish
         assert is_near(x, across(dish.new_profit * coin)) and is_near(y, up(dish.rate)), dish
 
-    notes = [note.text for note in of_class("note")]
+    best = max(dish.rate * dish.profit * coin for dish in verdict.dishes)
+    assert sum(Fraction(curve.findtext(SVG + "text")) > best for curve in of_class("curve")) <= 1
+    return areas
+
+
+def lowered_by(group):
+    return float(re.fullmatch(r"translate\(0 (.*)\)", group.get("transform"))[1])
+
+
+# Returns how far down the page each line of writing is, and each edge of a plot, in the order drawn.
+def depths(parent, top=0):
+    for part in parent:
+        if part.get("class") == "part":
+            yield from depths(part, top + lowered_by(part))
+        elif part.get("class") == "panel":
+            ys = [float(text.get("y")) for text in part.findall(SVG + "text")]
+            yield from [top + lowered_by(part) + min(ys), top + lowered_by(part) + max(ys)]
+        elif part.tag == SVG + "text" and part.get("x") == "84.00":
+            yield top + float(part.get("y"))
+
+
+def check_chart(text, verdict, coin, has_new_prices):
+    root = xml.fromstring(text)
+    words = lambda parent, name: " ".join(row.text for row in children(parent, name))
+    areas = [] if verdict.sections else check_plot(root, verdict, coin)
+    for part, section in zip(children(root, "part"), verdict.sections or [], strict=True):
+        assert words(part, "section") == section.name
+        assert words(part, "total") == " ".join(section_ending(section, coin, has_new_prices))
+        assert len(children(part, "panel")) == bool(section.verdict)
+        for panel in children(part, "panel"):
+            areas += check_plot(panel, section.verdict, coin)
+
+    if verdict.sections:
+        assert words(root, "total") == f"Whole menu per open day: {total(verdict, coin, has_new_prices)}"
+        assert all(above + 13 < below for above, below in itertools.pairwise([*depths(root), float(root.get("height"))]))
+
+    # The dish with the most grill time has a radius of 52, even if it isn't shown.
+    most = max(dish.minutes for dish in verdict.dishes)
+    for area, minutes in areas:
+        assert math.isclose(area * most, 52**2 * minutes) and (area > 0) == (minutes > 0)
+
+    notes = [note.text for note in children(root, "note")]
     assert all(name in notes for name in verdict.unjudged + verdict.unused)
     assert ("Recipes that nothing uses" in text) == bool(verdict.unused)
     assert ("Sales that may be entered twice" in text) == (first_seven(verdict.suspect) in notes) == bool(verdict.suspect)
@@ -268,25 +358,29 @@ def check_chart(text, verdict, coin):
 
 # Runs the program on these files, in the current folder. It has to refuse them if the model does,
 # and otherwise agree with it. Returns the model's verdict, or none.
-def check(files, coin="0.01"):
+def check(files, coin="0.01", by=None, only=None):
     for name, text in files.items():
         with open(name, "w", newline="", encoding="utf-8") as file:
             file.write(text)
 
     def run(*options):
         new_prices = ["--new-prices", "new.csv"] * ("new.csv" in files)
-        return subprocess.run([os.environ["PROGRAM"], ".", "--coin", coin, *new_prices, *options], capture_output=True, text=True)
+        sections = ["--by", by] * bool(by) + ["--only", only] * bool(only)
+        return subprocess.run([os.environ["PROGRAM"], ".", "--coin", coin, *new_prices, *sections, *options], capture_output=True, text=True)
 
     chart = run()
     try:
-        verdict = judge(files, Fraction(coin))
+        verdict = judge(files, Fraction(coin), by)
     except Mistake:
         assert (chart.returncode, chart.stdout) == (1, ""), "a mistake got through"
         assert re.fullmatch(r"menu-bubbles: \w+\.csv(, line \d+)?: .+\n", chart.stderr), chart.stderr
         return None
 
+    if only:
+        verdict = verdict._replace(sections=[section for section in verdict.sections if section.name.lower() == only.strip().lower()])
+
     table = run("--table")
     assert (chart.returncode, chart.stderr, table.returncode, table.stderr) == (0, "", 0, ""), chart.stderr
-    check_chart(chart.stdout, verdict, Fraction(coin))
+    check_chart(chart.stdout, verdict, Fraction(coin), "new.csv" in files)
     check_table(table.stdout, verdict, Fraction(coin), "new.csv" in files)
     return verdict
