@@ -718,3 +718,21 @@ test "--only hides no mistake in another section" with scenarios {
       == stopped(1, "menu.csv, line 4: section is blank")
   })
 }
+
+test "a drink's price and sales change nothing in the grill's table or panel" (
+  price: u16,
+  first: u16,
+  second: u16,
+) with scenarios {
+  with_sections(() => {
+    command = ". --by section --new-prices new.csv"
+    (rows, picture) = (run_command("{command} --table").stdout, run_command(command).stdout)
+    write_file("menu.csv", sections_menu.replace("1.50", "{price}/100"))
+    write_sales(
+      sales_on("2027-01-04").replace("Cola,60", "Cola,{first}")
+        + sales_on("2027-01-05").replace("Cola,60", "Cola,{second}")
+    )
+    expect run_command("{command} --table").stdout.starts_with(rows.cut_text("Section: Drinks").0)
+    expect parts_of(run_command(command).stdout)[0] == parts_of(picture)[0]
+  })
+}

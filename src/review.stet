@@ -251,6 +251,37 @@ pub fn compare_section(plates: [Plate], position: Size, currency: Currency) -> C
   if own.all(plate => plate.tally.plates == 0) { none } else { compare(own, currency) }
 }
 
+// Whether the two menus differ only in dishes that are outside this section.
+pub spec fn differ_outside(before: [Plate], after: [Plate], section: Int) -> Bool {
+  before.size == after.size and every at, plate in before {
+    plate == after[at] or (plate.section != section and after[at].section != section)
+  }
+}
+
+// Whatever happens to the prices and sales of other dishes, a section has the same dishes and
+// lines, and so the same quarters and arrows.
+pub proof fn a_section_ignores_the_others(
+  before: [Plate],
+  after: [Plate],
+  section: Size,
+  currency: Currency,
+) {
+  require differ_outside(before, after, section)
+  claim compare_section(before, section, currency) == compare_section(after, section, currency)
+
+  same_plates_in(before, after, section)
+}
+
+proof fn same_plates_in(before: [Plate], after: [Plate], section: Int) {
+  require differ_outside(before, after, section)
+  claim before.filter(plate => plate.section == section)
+    == after.filter(plate => plate.section == section)
+
+  if before.size > 0 {
+    same_plates_in(before[..before.size - 1], after[..after.size - 1], section)
+  }
+}
+
 fn sections_of(offered: Menu, plates: [Plate], currency: Currency) -> List<Section> {
   claim result.size == offered.sections.size
   claim every at, section in result {

@@ -1,6 +1,7 @@
 // What some dishes earn, and how long they keep the grill busy, on the average open day.
 import big { Integer }
 import ./fraction { Fraction, Ratio, is_same }
+import ./money { Currency }
 import ./review { Plate, Review, Section }
 
 // The profits are in coins.
@@ -46,6 +47,77 @@ pub fn of(plates: [Plate], open_days: Size) -> Total {
     new_profit: share(plates, open_days, plate => plate.new_profit()),
     grill_minutes: share(plates, 60 * open_days, plate => plate.grill_seconds),
   }
+}
+
+// The plates that a section's total counts.
+spec fn counted_in(section: Section) -> [Plate] {
+  if section.comparison is some(compared) { compared.plates } else { [] }
+}
+
+// Every total is such a sum over the same open days, so the sections' add up to the whole menu's.
+pub proof fn sections_add_up(
+  sections: [Section],
+  plates: [Plate],
+  currency: Currency,
+  amount: fn(Plate) -> Int,
+) {
+  require review.are_sections_of(sections, plates, currency)
+  claim sections.sum(
+    section => counted_in(section).sum(plate => plate.tally.plates * amount(plate))
+  ) == plates.sum(plate => plate.tally.plates * amount(plate))
+
+  first_sections_add_up(sections, sections.size, plates, currency, amount)
+  sum_same(
+    plates,
+    plate => if plate.section < sections.size { plate.tally.plates * amount(plate) } else { 0 },
+    plate => plate.tally.plates * amount(plate),
+  )
+}
+
+proof fn first_sections_add_up(
+  sections: [Section],
+  count: Int,
+  plates: [Plate],
+  currency: Currency,
+  amount: fn(Plate) -> Int,
+) {
+  require review.are_sections_of(sections, plates, currency), 0 <= count <= sections.size
+  claim sections[..count].sum(
+    section => counted_in(section).sum(plate => plate.tally.plates * amount(plate))
+  )
+    == plates.sum(plate => if plate.section < count {
+      plate.tally.plates * amount(plate)
+    } else {
+      0
+    })
+
+  if count > 0 {
+    last = count - 1
+    first_sections_add_up(sections, last, plates, currency, amount)
+    prove counted_in(sections[last]).sum(plate => plate.tally.plates * amount(plate))
+      == plates
+        .filter(plate => plate.section == last)
+        .sum(plate => plate.tally.plates * amount(plate))
+    one_more_section(plates, last, amount)
+  }
+}
+
+proof fn one_more_section(plates: [Plate], last: Int, amount: fn(Plate) -> Int) {
+  claim plates.sum(plate => if plate.section < last + 1 {
+    plate.tally.plates * amount(plate)
+  } else {
+    0
+  })
+    == plates.sum(plate => if plate.section < last {
+      plate.tally.plates * amount(plate)
+    } else {
+      0
+    })
+      + plates
+        .filter(plate => plate.section == last)
+        .sum(plate => plate.tally.plates * amount(plate))
+
+  if plates.size > 0 { one_more_section(plates[..plates.size - 1], last, amount) }
 }
 
 // Gives the total of some of a review's plates, as the end of a sentence.
