@@ -67,11 +67,6 @@ pub proof fn sections_add_up(
   ) == plates.sum(plate => plate.tally.plates * amount(plate))
 
   first_sections_add_up(sections, sections.size, plates, currency, amount)
-  sum_same(
-    plates,
-    plate => if plate.section < sections.size { plate.tally.plates * amount(plate) } else { 0 },
-    plate => plate.tally.plates * amount(plate),
-  )
 }
 
 proof fn first_sections_add_up(
@@ -98,26 +93,7 @@ proof fn first_sections_add_up(
       == plates
         .filter(plate => plate.section == last)
         .sum(plate => plate.tally.plates * amount(plate))
-    one_more_section(plates, last, amount)
   }
-}
-
-proof fn one_more_section(plates: [Plate], last: Int, amount: fn(Plate) -> Int) {
-  claim plates.sum(plate => if plate.section < last + 1 {
-    plate.tally.plates * amount(plate)
-  } else {
-    0
-  })
-    == plates.sum(plate => if plate.section < last {
-      plate.tally.plates * amount(plate)
-    } else {
-      0
-    })
-      + plates
-        .filter(plate => plate.section == last)
-        .sum(plate => plate.tally.plates * amount(plate))
-
-  if plates.size > 0 { one_more_section(plates[..plates.size - 1], last, amount) }
 }
 
 // Gives the total of some of a review's plates, as the end of a sentence.
