@@ -8,6 +8,8 @@ move to another quarter.
     stet build
     tmp/main example --currency £ --new-prices example/new-prices.csv -o tmp/chart.svg
     tmp/main example --currency £ --table
+    tmp/main example --currency £ --by section -o tmp/sections.svg
+    tmp/main example --currency £ --by section --only wraps --table
 
 Without `-o` the output is printed. `--table` gives the figures as text, with each dish's profit per
 minute on the grill. The smallest coin is 0.01, unless you give another, as in `--coin 0.05`. The exit
@@ -21,7 +23,7 @@ commas and doubled quotes, but no cell may hold a line break, so don't use `"` a
 
 | File | Headings | A row is |
 |-|-|-|
-| menu.csv | `dish,price,grill_seconds` | A dish, what you keep of its price after tax, and its grill time per plate. |
+| menu.csv | `dish,price,grill_seconds` | A dish, what you keep of its price after tax, and its grill time per plate. For `--by`, add a column for its section. |
 | recipes.csv | `recipe,makes,ingredient,amount` | One line of a dish or a sauce. The ingredient may be another recipe. Give `makes` on any one line, or leave it blank for one plate. Different amounts of one ingredient add up, but the same amount twice is a mistake. |
 | prices.csv, and the new prices | `ingredient,pack,price` | What a pack costs. The new prices need only list what changes. |
 | sales.csv | `date,dish,plates` | Plates sold on one day, such as `2026-11-03`. Rows for the same day add up. You're warned of a day that looks entered twice. |
@@ -43,12 +45,25 @@ a plate makes at least as much as the average plate on a day with every dish on,
 | **Popular** | Workhorse | Star |
 | **Not popular** | Dog | Puzzle |
 
+## Sections
+`--by COLUMN` names the column of menu.csv that gives each dish's section, so that kebabs are compared
+with kebabs. Each section gets its own two lines, its own table or panel, and a total of profit and grill
+time per open day. The whole menu's total comes last. Open days are still the whole shop's, a recipe may
+use another section's dish, and all the panels have one scale for bubbles.
+
+`--only NAME` shows just one section, with the same figures and bubble sizes, and the whole menu's total
+and notes.
+
 ## Limits
 - Arrows cross today's profit line. Once new prices are adopted the line is redrawn, so a dish may not
   end where its arrow pointed.
 - Sales must be by the day. A weekly total would be charted as one day's.
 - A wrong year shows only in the printed period.
 - Sales that are repeated for only part of a day, or entered three times, get no warning.
+- A misspelled section is a section of its own, though with one dish it says that it has nothing to compare.
+- A total is per open day, but a dish's figures are per day on the menu, so a column needn't add up to it.
+- Where bubbles are heaped up, a dish whose line can't be told from its neighbors' is listed under the plot.
+- The marks of more than twenty tiny bubbles in one corner could reach a quarter's name.
 
 ## How far you can trust it
 The proofs cover the working out, whenever the command gives a result. They begin after the files are
@@ -63,27 +78,36 @@ read, and end before the table is written or the chart is drawn.
   dates in the sales that its spells cover, so each counts once and a day off never does.
 - The dates that are found suspect are exactly those that have rows of more than 0 plates, each of which
   appears an even number of times. So a whole day's sales entered twice are always among them.
-- Each dish that had a day on the menu is judged once, on its own price, costs, sales and grill time. The
+- Each dish that had a day on the menu is counted once, with its own price, costs, sales and grill time. The
   rest sold nothing, and are set aside by name.
-- The two lines fall as described above, and a dish's quarter is its side of them. The best seller is
-  always popular, and a dish that sold nothing never is. The plate that makes the most is profitable
-  if it makes anything, and one that makes no money is never a Star or a Puzzle.
-- Each judged dish is given one bubble, and an arrow exactly when its new cost takes its profit across
+- With `--by`, each dish that's counted is in exactly one section, and a section's lines come from its own
+  dishes alone. It has none just if it sold nothing. So long as its own dishes' figures stay the same, no
+  change to the others moves its lines, quarters or arrows.
+- The two lines fall as described above, and a dish's quarter is its side of them. Among the dishes that are
+  compared, the best seller is always popular, and a dish that sold nothing never is. The plate that makes
+  the most is profitable if it makes anything, and one that makes no money is never a Star or a Puzzle.
+- A total is the exact sum over every plate that its dishes sold, divided by the number of days that it's
+  given. The sections' sums add up to the whole menu's.
+- `--only` keeps a section of that name as it is, and changes nothing but the list of sections.
+- Each dish in a plot is given one bubble, and an arrow exactly when its new cost takes its profit across
   today's line.
 - Once a mistake is found, no chart or table is printed or saved, and the exit code is 1.
 
 **Only tested:**
-- Reading the files: that every row is read and goes to the right dish or recipe, its numbers, units and
-  dates, finding the mistakes, and accepting files that have none. That includes refusing a line break in
+- Reading the files: that every row is read and goes to the right dish, recipe or section, its numbers,
+  units and dates, finding the mistakes, and accepting files that have none. That includes refusing a line break in
   a cell, and knowing `0.2 kg` for a repeat of `200 g`.
-- The figures, quarters and warnings as they're printed. test/model.py compares the table and the chart
-  with a separate model, on 300 random shops with every unit and six coins, and on one with 500 dishes and
+- The figures, quarters, totals and warnings as they're printed, and that each total is given the right
+  dishes and the shop's open days. test/model.py compares the table and the chart with a separate model, with
+  and without sections, on 300 random shops with every unit and six coins, and on one with 500 dishes and
   ten years of sales.
-- Damaged files. test/damaged.py makes some 12,000 slips, and each has to be refused or charted just
+- Damaged files. test/damaged.py makes over 12,000 slips, and each has to be refused or charted just
   as the model says. Another test asks that a wrong letter in any name or heading be pointed out.
-- The picture. Tests read the SVG to check that areas are proportional, that no bubble is drawn over
-  a smaller one, that each tiny one has its own marks, that no two labels read alike, and that bubbles,
-  labels, lines, curves and arrows are in place.
+- The picture. Tests read the SVG to check that areas are proportional across all panels, that no bubble
+  is drawn over a smaller one or touches a quarter's name, that each tiny one has its own marks, that no two
+  labels on the page read alike, that a label's line ends on its own bubble and clear of the others, that at
+  most one curve is above the best dish, and that panels, bubbles, labels, lines, curves and arrows are in
+  place.
 - That dishes and arrows can be seen. test/visible.py has Chromium paint awkward menus with and without
   each, and is skipped if there's no Chromium. No other viewer is tried.
 
