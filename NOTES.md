@@ -14,6 +14,7 @@
 4. A dish has an arrow exactly when the new prices would put it in another quarter.
 5. A bubble's area is proportional to its grill time.
 6. No small bubble is hidden: every dish that was on the menu can be seen, however little grill it uses.
+   In a section that sold nothing it's named instead, and `--only` leaves out the other sections' dishes.
 7. A mistake in my files is pointed out, and never turns into a chart that looks right.
 8. No row of my files is lost without a word.
 9. A recipe, or a whole day's sales, entered twice is always pointed out.
