@@ -1,9 +1,10 @@
 # Notes
 
 ## Open questions
-- **Is a sale on a new date a change of "plates sold"?** Open days are the whole shop's, so adding a date's
-  first row, or deleting its last, changes the sales per day in every section, and may change a quarter.
-  Rule 11 is taken to be about the same open days. A row of 0 plates keeps its day open.
+- **Does `--rise` start from a plate's exact cost, or from the rounded one in the table?** The exact one,
+  since rule 1 allows only one rounding. So it gives the same figures as a retyped price list, but they may
+  differ from a sum on the printed cost. A plate that costs 0.845 shows as 0.85, and `--rise 10` makes it
+  0.93 (from 0.9295), not 0.94 (from 0.935).
 
 ## Rules that must always hold
 1. A plate's cost is the exact cost of all that's in it, through every sauce within a sauce, rounded
@@ -19,9 +20,12 @@
 8. No row of my files is lost without a word.
 9. A recipe, or a whole day's sales, entered twice is always pointed out.
 10. No two dishes on a page have the same label, even in different panels.
-11. Changing a dish's menu price or plates sold never changes a quarter or an arrow in another section.
+11. Changing a dish's menu price or plates sold never changes a quarter or an arrow in another section,
+    so long as the shop's open days stay the same.
 12. Each dish is in exactly one section, and the sections' exact totals add up to the whole menu's.
 13. Equal grill time has equal area in every panel.
+14. `--rise 0` changes no cost and gives no arrow.
+15. A rise never makes a plate cheaper, and a fall never makes one dearer.
 
 ## Other rules
 - The lines are at 70% of the average dish's sales per day, and at the profit of the average plate.
@@ -36,6 +40,12 @@
   without `--by`, or if it names no section, but a mistake in a file is reported before an unknown name.
 - Under a panel are its total, what the new prices would do to its dishes, and those with no label. The
   key, and the whole menu's total and notes, come once at the end.
+- `--rise` takes a decimal from -100 to 1000, with or without a `%` straight after it. `+8`, `.5` and `8.`
+  are numbers, but `1/2`, `7,5` and `1e2` aren't. Anything else is a wrong option, and so is `--rise` with
+  `--new-prices`. Each of those messages names `--rise`.
+- With `--rise`, the table's notes begin with `New prices: every cost up 7.5%.`, and the chart says so once,
+  after the period at the top. A fall reads `down 20%`, and both `0` and `-0` read `up 0%`. The number is
+  never rounded, and has no needless zeros.
 - Arrows cross today's lines, so a dish whose cost doesn't change never gets one.
 - Only a line between quarters is a boundary. Crossing a curve, or falling into a loss within one quarter,
   gets no arrow, though a note under the chart reports the loss.
