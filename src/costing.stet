@@ -81,12 +81,19 @@ fn unit_costs(items: [Item]) -> List<Fraction> {
   costs
 }
 
-// Returns the cost of one unit of each item, in coins. This is the only place where a cost is
-// rounded, and no rounded cost goes into another.
-pub fn costs_in_coins(items: [Item], coin: Fraction) -> List<Integer> {
+// Returns `factor` times the cost of one unit of each item, in coins. This is the only place where
+// a cost is rounded, and no rounded cost goes into another.
+pub fn costs_in_coins(
+  items: [Item],
+  coin: Fraction,
+  factor: Fraction = fraction.whole(1),
+) -> List<Integer> {
   claim result.size == items.size
   claim every at in 0..items.size {
-    is_nearest(result[at].value(), quotient_of(exact_cost(items, at), coin.ratio()))
+    is_nearest(
+      result[at].value(),
+      product_of(quotient_of(exact_cost(items, at), coin.ratio()), factor.ratio()),
+    )
   }
 
   costs = unit_costs(items)
@@ -95,7 +102,8 @@ pub fn costs_in_coins(items: [Item], coin: Fraction) -> List<Integer> {
     invariant rounded.size == at
 
     in_coins = cost.divided_by(coin) else panic("a coin is worth something")
-    coins = in_coins.nearest()
+    scaled = in_coins.times(factor)
+    coins = scaled.nearest()
     spec exact = quotient_of(exact_cost(items, at), coin.ratio())
     proof fraction.quotients_are_same(
       cost.ratio(),
@@ -103,7 +111,8 @@ pub fn costs_in_coins(items: [Item], coin: Fraction) -> List<Integer> {
       exact_cost(items, at),
       coin.ratio(),
     )
-    proof fraction.nearest_is_same(coins.value(), in_coins.ratio(), exact)
+    proof fraction.products_are_same(in_coins.ratio(), factor.ratio(), exact, factor.ratio())
+    proof fraction.nearest_is_same(coins.value(), scaled.ratio(), product_of(exact, factor.ratio()))
     rounded.push(coins)
   }
 

@@ -1,5 +1,5 @@
-fn pennies(items: [Item]) -> List<Text> {
-  costs_in_coins(items, fraction.of(1, 100)).map(cost => cost.decimal())
+fn pennies(items: [Item], factor: Fraction = fraction.whole(1)) -> List<Text> {
+  costs_in_coins(items, fraction.of(1, 100), factor).map(cost => cost.decimal())
 }
 
 fn bought(price_in_pennies: Int, pack: Int) -> Item {
@@ -30,4 +30,14 @@ test "exactly half a penny goes up, even when it's made of thirds" {
 test "the smallest coin needn't be a penny" {
   costs = costs_in_coins([bought(112, 1), bought(113, 1)], fraction.of(5, 100))
   expect costs.map(cost => cost.decimal()) == ["22", "23"]
+}
+
+test "a factor applies to the exact cost, so that it's still rounded once" {
+  // These are 84.5 and 4.49 pennies. From 85 and 4, a tenth more would make 94 and 4.
+  expect pennies([bought(845, 10), bought(449, 100)], fraction.of(11, 10)) == ["93", "5"]
+}
+
+test "a factor applies once, however deep an ingredient is" {
+  items = [bought(100, 1), made(1, [(0, 1)]), made(1, [(1, 1)])]
+  expect pennies(items, fraction.of(201, 200)) == ["101", "101", "101"]
 }

@@ -1,7 +1,7 @@
 // The dishes on the menu, with what each sells for and costs.
 import big
 import ./costing
-import ./fraction { Fraction }
+import ./fraction { Fraction, Ratio }
 import ./kitchen { Kitchen }
 import ./money { Currency }
 import ./sheet { Name, Place, Row, Sheet, key_of }
@@ -76,22 +76,34 @@ fn read_price(row: Row, currency: Currency) -> Size {
 
 fn to_size(number: big.Integer) -> Size? { Size.of(try number.to_int()) }
 
-// Whether `coins` is the exact cost of a plate of this dish, rounded once.
-pub spec fn Dish.costs(self, coins: Int, stock: Kitchen, coin: Fraction) -> Bool {
-  fraction.is_nearest(
-    coins,
-    fraction.quotient_of(costing.exact_cost(stock.items, @item), coin.ratio()),
-  )
+// The exact cost of a plate of this dish, in coins.
+pub spec fn Dish.exact_cost(self, stock: Kitchen, coin: Fraction) -> Ratio {
+  fraction.quotient_of(costing.exact_cost(stock.items, @item), coin.ratio())
 }
 
-// Returns what a plate of each dish costs, in coins.
-pub fn Menu.plate_costs(self, stock: Kitchen, currency: Currency) -> List<Size> {
+// Whether `coins` is that cost, rounded once.
+pub spec fn Dish.costs(self, coins: Int, stock: Kitchen, coin: Fraction) -> Bool {
+  fraction.is_nearest(coins, @exact_cost(stock, coin))
+}
+
+// Returns `factor` times what a plate of each dish costs, in coins.
+pub fn Menu.plate_costs(
+  self,
+  stock: Kitchen,
+  currency: Currency,
+  factor: Fraction = fraction.whole(1),
+) -> List<Size> {
   claim if succeeds { result.size == @dishes.size }
   claim if succeeds {
-    every at, dish in @dishes { dish.costs(result[at], stock, currency.coin_value()) }
+    every at, dish in @dishes {
+      fraction.is_nearest(
+        result[at],
+        fraction.product_of(dish.exact_cost(stock, currency.coin_value()), factor.ratio()),
+      )
+    }
   }
 
-  costs = costing.costs_in_coins(stock.items, currency.coin_value())
+  costs = costing.costs_in_coins(stock.items, currency.coin_value(), factor)
   @dishes.map(
     dish => to_size(costs[dish.item])
       else fail dish.place.mistake("{dish.name} costs too much to count")

@@ -21,6 +21,11 @@ pub fn parse(text: Str) -> Rise? {
   Rise { percent, digits: size.to_fixed(places).without_trailing_zeros() }
 }
 
+// What every cost is multiplied by.
+pub fn Rise.factor(self) -> Fraction {
+  fraction.whole(100).plus(@percent).times(fraction.of(1, 100))
+}
+
 fn Rise.is_fall(self) -> Bool { not @percent.is_at_least(fraction.whole(0)) }
 
 pub fn Rise.describe(self) -> Text {

@@ -4,6 +4,9 @@ expect parse("-.5")?.percent == fraction.of(-1, 2)
 expect parse("-100")?.percent == fraction.whole(-100)
 expect parse("+1000.0%")?.percent == fraction.whole(1000)
 
+expect parse("7.5")?.factor() == fraction.of(1075, 1000)
+expect parse("-100")?.factor() == fraction.whole(0)
+
 test "a percentage may not be the least bit outside its range" {
   tiny = "{"0".repeat(30)}1"
   expect parse(each("-101", "1001", "-100.{tiny}", "1000.{tiny}", "9".repeat(30))) is none
