@@ -59,6 +59,8 @@ fn lines_of(found: Comparison) -> Text {
 
 fn notes_on(found: Review) -> Text {
   var text = ""
+  if found.rise is some(tried) { text.add("{tried.describe()}\n") }
+
   if not found.unjudged.is_empty() {
     names = printf.replace_control_chars(found.unjudged.join(", "))
     text.add("Not on the menu on any of those days: {names}.\n")

@@ -6,6 +6,7 @@ import ./chart
 import ./figures
 import ./money { Coin, Currency }
 import ./review { Sheets }
+import ./rise { Rise }
 import ./sheet { Sheet }
 
 // Shows which dishes earn their place on the grill. FOLDER holds menu.csv, recipes.csv, prices.csv,
@@ -13,17 +14,21 @@ import ./sheet { Sheet }
 data Options {
   folder: cli.File,
   new_prices: cli.File?,  // show what these ingredient prices would do
+  rise: Rise?,            // show what a rise in every cost would do, or a fall if it's negative
   by: Text?,              // judge each section apart, by this column of the menu
   only: Text?,            // show just this section
   table: Bool,            // give the figures as text instead of the SVG chart
   out: cli.File?,         // save to this file instead of printing
   currency: Text = "",    // the symbol to put before amounts
   coin: Coin = 0.01,      // the smallest coin
-} where only is none or by is not none, "--only needs --by"
+}
+  where only is none or by is not none, "--only needs --by",
+    rise is none or new_prices is none, "--rise can't be given with --new-prices"
 
 Options is cli.Cli {
   folder as "FOLDER",
   new_prices as "--new-prices FILE",
+  rise as "--rise PERCENT",
   by as "--by COLUMN",
   only as "--only NAME",
   out as "-o --out FILE",
@@ -72,7 +77,7 @@ fn main() -> u8 {
   }
 
   currency = Currency { symbol: options.currency, coin: options.coin }
-  var found = review.of(sheets, currency, options.by) catch mistake {
+  var found = review.of(sheets, currency, options.by, options.rise) catch mistake {
     return stop(1, mistake.message)
   }
 

@@ -5,6 +5,7 @@ import ./kitchen
 import ./menu { Dish, Menu }
 import ./money { Currency }
 import ./quarters { Lines, Point, Quarter }
+import ./rise { Rise }
 import ./sales { Tally }
 import ./sheet { Name, Sheet, key_of }
 
@@ -47,6 +48,7 @@ pub data Review {
   suspect_days: List<Date> = [],  // Their sales may have been entered twice.
   judging: Judging,
   has_new_prices: Bool,
+  rise: Rise? = none,  // If the new prices are a percentage, and not a file.
 }
 
 pub fn Plate.sales_per_day(self) -> Fraction {
@@ -300,8 +302,11 @@ fn sections_of(offered: Menu, plates: [Plate], currency: Currency) -> List<Secti
   sections
 }
 
-// `by` is the menu's column of sections, if each is to be judged apart.
-pub fn of(sheets: Sheets, currency: Currency, by: Str?) -> Review {
+// `by` is the menu's column of sections, if each is to be judged apart. `rise` takes the place of a
+// sheet of new prices.
+pub fn of(sheets: Sheets, currency: Currency, by: Str?, rise: Rise?) -> Review {
+  require rise is none or sheets.new_prices is none
+
   // Each dish that had a day on the menu has one plate, with its own figures. The rest are named.
   claim if succeeds {
     kitchen.load(sheets.prices, sheets.recipes) returns stock
@@ -321,7 +326,7 @@ pub fn of(sheets: Sheets, currency: Currency, by: Str?) -> Review {
           and match sheets.new_prices {
             some(changes) => stock.repriced(changes) returns new_stock
               and dish.costs(plate.new_cost, new_stock, currency.coin_value())
-            none => plate.new_cost == plate.cost
+            none => rise is not none or plate.new_cost == plate.cost
           }
       }
   }
@@ -341,6 +346,8 @@ pub fn of(sheets: Sheets, currency: Currency, by: Str?) -> Review {
   costs = offered.plate_costs(stock, currency)
   new_costs = if sheets.new_prices is some(changes) {
     offered.plate_costs(stock.repriced(changes), currency)
+  } else if rise is some(tried) {
+    offered.plate_costs(stock, currency, tried.factor())
   } else {
     copy costs
   }
@@ -361,6 +368,7 @@ pub fn of(sheets: Sheets, currency: Currency, by: Str?) -> Review {
     unused_recipes: offered.unused_recipes(stock),
     suspect_days: sold.suspect_days,
     judging,
-    has_new_prices: sheets.new_prices is not none,
+    has_new_prices: sheets.new_prices is not none or rise is not none,
+    rise,
   }
 }
