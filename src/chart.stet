@@ -90,10 +90,16 @@ pub fn as_svg(found: Review) -> Text {
     :by_section(sections) => draw_by_section(found, sections)
   }
 
+  subheading = if found.rise is some(tried) {
+    "{found.period()}. {tried.describe()}"
+  } else {
+    found.period()
+  }
+
   parts = [
     svg.rectangle("page", Area { left: 0.0, top: 0.0, right: width, bottom: height }),
     svg.text("heading", Spot { x: frame.left, y: 42.0 }, heading),
-    svg.text("note", Spot { x: frame.left, y: 64.0 }, found.period()),
+    svg.text("note", Spot { x: frame.left, y: 64.0 }, subheading),
     body,
   ]
 

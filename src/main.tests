@@ -906,3 +906,45 @@ test "a rise that makes a cost too large to count is pointed out" with scenarios
       == stopped(1, "menu.csv, line 6: Gold costs too much to count")
   })
 }
+
+test "a rise has its arrows and notes, and is named once, above the first panel" with scenarios {
+  with_sections(() => {
+    picture = run_command(". --rise 60% --currency £ --by section").stdout
+    [grill, drinks, _] = parts_of(picture) else panic("there are two sections")
+    for (from, to) in [arrow_from_line(grill, "Shish"), arrow_from_line(drinks, "Ayran")] {
+      expect to < 0.0 < from
+    }
+
+    expect grill.contains(">Shish would go from Puzzle to Dog: £6.60 to £5.16 a plate<")
+    expect picture.cut_text("<line class='rule'").0
+      .contains(">2 open days, 2027-01-04 to 2027-01-05. New prices: every cost up 60%.<")
+    expect picture.count("every cost") == 1
+  })
+}
+
+test "a rise of 0 gives no arrow, even to a dish that's on the line" with scenarios {
+  with_sections(() => {
+    add_meal_deal()
+    picture = run_command(". --rise 0 --by category").stdout
+    expect groups(picture, "arrow").is_empty()
+      and picture.count(">No dish would change quarter<") == 3
+  })
+}
+
+test "a rise draws the same chart as a retyped price list, but for its words" with scenarios {
+  with_sections(() => {
+    write_file(
+      "prices.csv",
+      "ingredient,pack,price\nLamb,1 kg,4.225\nBread,3,1\nCola,7,1\nAyran,9,5",
+    )
+    write_file(
+      "new.csv",
+      "ingredient,pack,price\nLamb,1 kg,46.475\nBread,3,11\nCola,7,11\nAyran,9,55",
+    )
+    options = each("", "--by section", "--by section --only grill", "--coin 0.05")
+    retyped = run_command(". --new-prices new.csv {options}").stdout
+    expect not groups(retyped, "arrow").is_empty() and not retyped.contains("every cost")
+    expect run_command(". --rise 1000 {options}").stdout
+      == retyped.replace("2027-01-05<", "2027-01-05. New prices: every cost up 1000%.<")
+  })
+}
