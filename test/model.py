@@ -111,7 +111,11 @@ def with_sections(menu, most):
     return sheet("dish price grill_seconds course", [(*row, typed(choice(names))) for row in plain.rows(menu, "dish price grill_seconds")])
 
 
-seen, section_sizes = set(), set()
+def percentage():
+    return choice(["0", "-100", "1000", str(pick(-100, 100)), plain.fixed(Fraction(pick(-9000, 9000), 100), pick(1, 3))]) + choice(["", "%"])
+
+
+seen, section_sizes, moved_by_rise = set(), set(), set()
 for seed in range(300):
     print("seed", seed, flush=True)
     random.seed(seed)
@@ -132,11 +136,17 @@ for seed in range(300):
     files["sales.csv"], doubled = with_days_twice(files["sales.csv"])
     assert doubled <= set(plain.check(files, coin).suspect)
 
+    verdict = plain.check(files | divided, coin, by=choice([None, "course"]), rise=percentage())
+    moved_by_rise |= {plain.move(verdict, dish) for dish in verdict.dishes if not verdict.sections}
+
 # The shops are varied enough that with each coin, dishes stay put and move to every quarter.
 assert len(seen) == len(COINS) * 5, seen
+assert len(moved_by_rise) == 5, moved_by_rise
 assert {0, 1, 2} <= section_sizes
 
 # Ten years of a menu that's far longer than any real one.
 files = random_shop(dish_count=500, sauce_count=300, day_count=3650, coin=Fraction("0.01"))
 assert plain.check(files)
 assert plain.check(files | {"menu.csv": with_sections(files["menu.csv"], 40)}, by="course")
+del files["new.csv"]
+assert plain.check(files, rise="7.5")

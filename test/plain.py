@@ -1,6 +1,6 @@
 # A slow, plain model of README.md and NOTES.md, which reads the owner's files for itself, and a
 # comparison of all that the built program says with it. It shares nothing with the program.
-import datetime, functools, itertools, math, os, re, subprocess
+import datetime, decimal, functools, itertools, math, os, re, subprocess
 import xml.etree.ElementTree as xml
 from collections import Counter, namedtuple
 from fractions import Fraction
@@ -16,7 +16,7 @@ UNITS = {
 
 # Money is in coins, and `rate` is plates per day.
 Dish = namedtuple("Dish", "name price cost profit new_profit days sold rate seconds minutes")
-Verdict = namedtuple("Verdict", "dishes unjudged unused open_days suspect popular_from average_profit sections")
+Verdict = namedtuple("Verdict", "dishes unjudged unused open_days suspect popular_from average_profit sections tried")
 
 # `verdict` has just the section's dishes and lines, or is none if it sold nothing.
 Section = namedtuple("Section", "name dish_names verdict")
@@ -113,10 +113,16 @@ def nearest(exact):
     return math.floor(exact + Fraction(1, 2))
 
 
-# `files` has each file's text by its name. The new prices, if there are any, are in new.csv.
-def judge(files, coin, by=None):
+# `files` has each file's text by its name. The new prices, if there are any, are in new.csv. A rise
+# is the whole price list, retyped.
+def judge(files, coin, by=None, rise=None):
     prices = read_prices(files["prices.csv"])
     changes = need(read_prices(files["new.csv"])) if "new.csv" in files else {}
+    tried = []
+    if rise:
+        percent = decimal.Decimal(rise.removesuffix("%"))
+        changes = {key: (price + price * Fraction(percent) / 100, measure) for key, (price, measure) in prices.items()}
+        tried = [f"New prices: every cost {'down' if percent < 0 else 'up'} {abs(percent).normalize():f}%."]
     need(all(key in prices and prices[key][1] == measure for key, (_, measure) in changes.items()))
     recipe_rows = rows(files["recipes.csv"], "recipe makes ingredient amount")
     need(len({(name.lower(), part.lower(), amount(size)) for name, _, part, size in recipe_rows}) == len(recipe_rows))
@@ -157,7 +163,7 @@ def judge(files, coin, by=None):
             unused.setdefault(name.lower(), name)
 
     unjudged = [menu[key][0] for key in menu if not days[key]]
-    whole = Verdict(dishes, unjudged, list(unused.values()), open_days, suspect, *lines(dishes), sections=None)
+    whole = Verdict(dishes, unjudged, list(unused.values()), open_days, suspect, *lines(dishes), sections=None, tried=tried)
     if not by:
         return whole
 
@@ -242,10 +248,14 @@ def lines_sentence(verdict, coin):
     return f"Popular from {fixed(verdict.popular_from, 2)} a day, and profitable from {money(profitable_from(verdict), coin)} a plate."
 
 
+def period_of(verdict):
+    days = verdict.open_days
+    return f"{len(days):,} open day{'s' * (len(days) > 1)}, {days[0]} to {days[-1]}"
+
+
 def check_table(text, verdict, coin, has_new_prices):
     first, *parts, notes = [part.splitlines() for part in text.split("\n\n")]
-    days = verdict.open_days
-    period = f"{len(days):,} open day{'s' * (len(days) > 1)}, {days[0]} to {days[-1]}."
+    period = f"{period_of(verdict)}."
     if verdict.sections:
         assert first == [period] and notes[0] == f"Whole menu per open day: {total(verdict, coin, has_new_prices)}", notes
     else:
@@ -261,6 +271,7 @@ def check_table(text, verdict, coin, has_new_prices):
         assert heading == f"Section: {section.name}" and rest == ending, ending
 
     assert notes[1:] == [
+        *verdict.tried,
         *[f"Not on the menu on any of those days: {', '.join(verdict.unjudged)}."] * bool(verdict.unjudged),
         *[f"Recipes that nothing uses: {', '.join(verdict.unused)}. If one is misspelled, a dish costs more than is shown."] * bool(verdict.unused),
         *[f"Sales that may be entered twice: {first_seven(verdict.suspect)}."] * bool(verdict.suspect),
@@ -351,6 +362,7 @@ def check_chart(text, verdict, coin, has_new_prices):
         assert math.isclose(area * most, 52**2 * minutes) and (area > 0) == (minutes > 0)
 
     notes = [note.text for note in children(root, "note")]
+    assert notes[0] == ". ".join([period_of(verdict), *verdict.tried]) and text.count("every cost") == len(verdict.tried)
     assert all(name in notes for name in verdict.unjudged + verdict.unused)
     assert ("Recipes that nothing uses" in text) == bool(verdict.unused)
     assert ("Sales that may be entered twice" in text) == (first_seven(verdict.suspect) in notes) == bool(verdict.suspect)
@@ -358,19 +370,19 @@ def check_chart(text, verdict, coin, has_new_prices):
 
 # Runs the program on these files, in the current folder. It has to refuse them if the model does,
 # and otherwise agree with it. Returns the model's verdict, or none.
-def check(files, coin="0.01", by=None, only=None):
+def check(files, coin="0.01", by=None, only=None, rise=None):
     for name, text in files.items():
         with open(name, "w", newline="", encoding="utf-8") as file:
             file.write(text)
 
     def run(*options):
-        new_prices = ["--new-prices", "new.csv"] * ("new.csv" in files)
+        new_prices = ["--new-prices", "new.csv"] * ("new.csv" in files) + ["--rise", rise] * bool(rise)
         sections = ["--by", by] * bool(by) + ["--only", only] * bool(only)
         return subprocess.run([os.environ["PROGRAM"], ".", "--coin", coin, *new_prices, *sections, *options], capture_output=True, text=True)
 
     chart = run()
     try:
-        verdict = judge(files, Fraction(coin), by)
+        verdict = judge(files, Fraction(coin), by, rise)
     except Mistake:
         assert (chart.returncode, chart.stdout) == (1, ""), "a mistake got through"
         assert re.fullmatch(r"menu-bubbles: \w+\.csv(, line \d+)?: .+\n", chart.stderr), chart.stderr
@@ -381,6 +393,7 @@ def check(files, coin="0.01", by=None, only=None):
 
     table = run("--table")
     assert (chart.returncode, chart.stderr, table.returncode, table.stderr) == (0, "", 0, ""), chart.stderr
-    check_chart(chart.stdout, verdict, Fraction(coin), "new.csv" in files)
-    check_table(table.stdout, verdict, Fraction(coin), "new.csv" in files)
+    has_new_prices = "new.csv" in files or bool(rise)
+    check_chart(chart.stdout, verdict, Fraction(coin), has_new_prices)
+    check_table(table.stdout, verdict, Fraction(coin), has_new_prices)
     return verdict
