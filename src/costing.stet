@@ -100,6 +100,12 @@ pub fn costs_in_coins(
   var rounded = List<Integer>()
   for at, cost in costs {
     invariant rounded.size == at
+    invariant every done in 0..at {
+      is_nearest(
+        rounded[done].value(),
+        product_of(quotient_of(exact_cost(items, done), coin.ratio()), factor.ratio()),
+      )
+    }
 
     in_coins = cost.divided_by(coin) else panic("a coin is worth something")
     scaled = in_coins.times(factor)

@@ -53,6 +53,15 @@ pub proof fn nearest_is_same(number: Int, a: Ratio, b: Ratio) {
   claim if is_same(a, b) and is_nearest(number, a) { is_nearest(number, b) }
 }
 
+pub proof fn nearest_product_is_same(number: Int, exact: Ratio, a: Ratio, b: Ratio) {
+  claim if is_same(a, b) and is_nearest(number, product_of(exact, a)) {
+    is_nearest(number, product_of(exact, b))
+  }
+
+  products_are_same(exact, a, exact, b)
+  nearest_is_same(number, product_of(exact, a), product_of(exact, b))
+}
+
 pub spec fn Fraction.ratio(self) -> Ratio {
   claim result.bottom > 0
 

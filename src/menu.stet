@@ -4,6 +4,7 @@ import ./costing
 import ./fraction { Fraction, Ratio }
 import ./kitchen { Kitchen }
 import ./money { Currency }
+import ./rise { Rise }
 import ./sheet { Name, Place, Row, Sheet, key_of }
 
 pub data Dish {
@@ -84,6 +85,17 @@ pub spec fn Dish.exact_cost(self, stock: Kitchen, coin: Fraction) -> Ratio {
 // Whether `coins` is that cost, rounded once.
 pub spec fn Dish.costs(self, coins: Int, stock: Kitchen, coin: Fraction) -> Bool {
   fraction.is_nearest(coins, @exact_cost(stock, coin))
+}
+
+// Whether `coins` is that cost plus a percentage of it, rounded once.
+pub spec fn Dish.costs_after(
+  self,
+  tried: Rise,
+  coins: Int,
+  stock: Kitchen,
+  coin: Fraction,
+) -> Bool {
+  fraction.is_nearest(coins, fraction.product_of(@exact_cost(stock, coin), tried.exact_factor()))
 }
 
 // Returns `factor` times what a plate of each dish costs, in coins.

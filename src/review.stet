@@ -108,6 +108,8 @@ pub fn Comparison.move_of(self, plate: Plate) -> Quarter? {
       and to.is_profitable == (plate.new_cost < plate.cost)
   }
 
+  claim if plate.new_cost == plate.cost { result is none }
+
   to = @lines.quarter_of(Point { ..plate.point(), profit: plate.new_profit() })
   if to == @quarter_of(plate) { none } else { to }
 }
@@ -326,9 +328,17 @@ pub fn of(sheets: Sheets, currency: Currency, by: Str?, rise: Rise?) -> Review {
           and match sheets.new_prices {
             some(changes) => stock.repriced(changes) returns new_stock
               and dish.costs(plate.new_cost, new_stock, currency.coin_value())
-            none => rise is not none or plate.new_cost == plate.cost
+            none => match rise {
+              some(tried) => dish.costs_after(tried, plate.new_cost, stock, currency.coin_value())
+              none => plate.new_cost == plate.cost
+            }
           }
       }
+  }
+
+  // A rise never makes a plate cheaper, a fall never makes one dearer, and 0 changes no cost.
+  claim if succeeds and rise is some(tried) {
+    every plate in result.plates { tried.goes_the_right_way(plate.cost, plate.new_cost) }
   }
 
   // Each plate is compared with the whole menu, or else is in one section and compared with that.
@@ -339,7 +349,7 @@ pub fn of(sheets: Sheets, currency: Currency, by: Str?, rise: Rise?) -> Review {
     }
   }
 
-  claim if succeeds { result.currency == currency }
+  claim if succeeds { result.currency == currency and result.rise == rise }
 
   stock = kitchen.load(sheets.prices, sheets.recipes)
   offered = menu.load(sheets.menu, stock, currency, by)
@@ -347,7 +357,18 @@ pub fn of(sheets: Sheets, currency: Currency, by: Str?, rise: Rise?) -> Review {
   new_costs = if sheets.new_prices is some(changes) {
     offered.plate_costs(stock.repriced(changes), currency)
   } else if rise is some(tried) {
-    offered.plate_costs(stock, currency, tried.factor())
+    factor = tried.factor()
+    risen = offered.plate_costs(stock, currency, factor)
+    prove every at, dish in offered.dishes {
+      dish.costs_after(tried, risen[at], stock, currency.coin_value())
+        and tried.goes_the_right_way(costs[at], risen[at])
+    } by {
+      spec exact = dish.exact_cost(stock, currency.coin_value())
+      fraction.nearest_product_is_same(risen[at], exact, factor.ratio(), tried.exact_factor())
+      tried.rounding_keeps_the_direction(exact, costs[at], risen[at])
+    }
+
+    risen
   } else {
     copy costs
   }

@@ -1,8 +1,9 @@
 // A change in every cost by the same percentage. A negative one is a fall.
-import ./fraction { Fraction }
+import ./fraction { Fraction, Ratio, is_nearest, is_same, product_of }
 
 // `digits` is the percentage as it's shown, with no sign and no needless zeros.
 pub type Rise { pub readonly percent: Fraction, digits: Text }
+  claim -100 * @percent.ratio().bottom <= @percent.ratio().top <= 1000 * @percent.ratio().bottom
 
 // Reads 8, 7.5% or -20.
 pub fn parse(text: Str) -> Rise? {
@@ -21,9 +22,31 @@ pub fn parse(text: Str) -> Rise? {
   Rise { percent, digits: size.to_fixed(places).without_trailing_zeros() }
 }
 
-// What every cost is multiplied by.
+// What every cost is multiplied by: 1 + percent / 100.
+pub spec fn Rise.exact_factor(self) -> Ratio {
+  Ratio {
+    top: 100 * @percent.ratio().bottom + @percent.ratio().top,
+    bottom: 100 * @percent.ratio().bottom,
+  }
+}
+
 pub fn Rise.factor(self) -> Fraction {
+  claim is_same(result.ratio(), @exact_factor())
+
   fraction.whole(100).plus(@percent).times(fraction.of(1, 100))
+}
+
+// Whether a rise hasn't made a plate cheaper, nor a fall dearer. A rise of 0 is both.
+pub spec fn Rise.goes_the_right_way(self, cost: Int, new_cost: Int) -> Bool {
+  (if @percent.ratio().top >= 0 { new_cost >= cost })
+    and (if @percent.ratio().top <= 0 { new_cost <= cost })
+}
+
+// Rounding the two costs apart never turns a change around.
+pub proof fn Rise.rounding_keeps_the_direction(self, exact: Ratio, cost: Size, new_cost: Size) {
+  claim if is_nearest(cost, exact) and is_nearest(new_cost, product_of(exact, @exact_factor())) {
+    @goes_the_right_way(cost, new_cost)
+  }
 }
 
 fn Rise.is_fall(self) -> Bool { not @percent.is_at_least(fraction.whole(0)) }
