@@ -58,7 +58,6 @@ pub proof fn nearest_product_is_same(number: Int, exact: Ratio, a: Ratio, b: Rat
     is_nearest(number, product_of(exact, b))
   }
 
-  products_are_same(exact, a, exact, b)
   nearest_is_same(number, product_of(exact, a), product_of(exact, b))
 }
 
