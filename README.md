@@ -8,6 +8,7 @@ move to another quarter.
     stet build
     tmp/main example --currency £ --new-prices example/new-prices.csv -o tmp/chart.svg
     tmp/main example --currency £ --table
+    tmp/main example --currency £ --rise 8 --table
     tmp/main example --currency £ --by section -o tmp/sections.svg
     tmp/main example --currency £ --by section --only wraps --table
 
@@ -54,6 +55,14 @@ use another section's dish, and all the panels have one scale for bubbles.
 `--only NAME` shows just one section, with the same figures and bubble sizes, and the whole menu's total
 and notes.
 
+## A rise in every cost
+`--rise PERCENT` takes the place of a file of new prices, and brings the same columns, totals, arrows and
+notes. Give a number from -100 to 1000, such as `8`, `7.5%` or `-20` for a fall. The table and the chart
+both say what you tried.
+
+The percentage is added to a plate's exact cost, which is then rounded once, just as if you had retyped
+every price. The table's cost is already rounded, so a sum on that may come out a little differently.
+
 ## Limits
 - Arrows cross today's profit line. Once new prices are adopted the line is redrawn, so a dish may not
   end where its arrow pointed.
@@ -74,6 +83,9 @@ read, and end before the table is written or the chart is drawn.
   to the nearest coin. Each name in it leads to its own price or recipe.
 - No recipe that's costed has two lines that were read as the same amount of the same ingredient.
 - New prices replace just the ingredients that they list, and the new cost is as exact as the old.
+- With `--rise`, a plate's new cost is its exact cost plus that percentage, rounded once to the nearest
+  coin. A rise never makes a plate cheaper, a fall never makes one dearer, and 0 changes no cost, and so
+  gives no arrow.
 - A dish's plates are the sum of the sales that were read for it. They're divided by the number of
   dates in the sales that its spells cover, so each counts once and a day off never does.
 - The dates that are found suspect are exactly those that have rows of more than 0 plates, each of which
@@ -97,10 +109,11 @@ read, and end before the table is written or the chart is drawn.
 - Reading the files: that every row is read and goes to the right dish, recipe or section, its numbers,
   units and dates, finding the mistakes, and accepting files that have none. That includes refusing a line break in
   a cell, and knowing `0.2 kg` for a repeat of `200 g`.
+- Reading `--rise`, and the words that say what was tried.
 - The figures, quarters, totals and warnings as they're printed, and that each total is given the right
   dishes and the shop's open days. test/model.py compares the table and the chart with a separate model, with
-  and without sections, on 300 random shops with every unit and six coins, and on one with 500 dishes and
-  ten years of sales.
+  and without sections, new prices or a rise, on 300 random shops with every unit and six coins, and on one
+  with 500 dishes and ten years of sales.
 - Damaged files. test/damaged.py makes over 12,000 slips, and each has to be refused or charted just
   as the model says. Another test asks that a wrong letter in any name or heading be pointed out.
 - The picture. Tests read the SVG to check that areas are proportional across all panels, that no bubble
