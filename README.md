@@ -75,45 +75,49 @@ every price. The table's cost is already rounded, so a sum on that may come out 
 - The marks of more than twenty tiny bubbles in one corner could reach a quarter's name.
 
 ## How far you can trust it
-The proofs cover the working out, whenever the command gives a result. They begin after the files are
-read, and end before the table is written or the chart is drawn.
+The proofs cover the working out, whenever the command gives a result. They take your files and options as
+they were read, and stop short of what's printed or drawn. Reading, printing and drawing are only tested.
 
 **Proved:**
 - A plate's cost is the exact cost of the dish's own recipe, through any depth of sauces, rounded once
-  to the nearest coin. Each name in it leads to its own price or recipe.
-- No recipe that's costed has two lines that were read as the same amount of the same ingredient.
+  to the nearest coin. Each ingredient is costed from its own price or recipe.
+- A recipe with the same amount of the same ingredient on two lines is never costed.
 - New prices replace just the ingredients that they list, and the new cost is as exact as the old.
 - With `--rise`, a plate's new cost is its exact cost plus that percentage, rounded once to the nearest
   coin. A rise never makes a plate cheaper, a fall never makes one dearer, and 0 changes no cost, and so
   gives no arrow.
-- A dish's plates are the sum of the sales that were read for it. They're divided by the number of
-  dates in the sales that its spells cover, so each counts once and a day off never does.
-- The dates that are found suspect are exactly those that have rows of more than 0 plates, each of which
-  appears an even number of times. So a whole day's sales entered twice are always among them.
-- Each dish that had a day on the menu is counted once, with its own price, costs, sales and grill time. The
-  rest sold nothing, and are set aside by name.
-- With `--by`, each dish that's counted is in exactly one section, and a section's lines come from its own
-  dishes alone. It has none just if it sold nothing. So long as its own dishes' figures stay the same, no
-  change to the others moves its lines, quarters or arrows.
-- The two lines fall as described above, and a dish's quarter is its side of them. Among the dishes that are
-  compared, the best seller is always popular, and a dish that sold nothing never is. The plate that makes
-  the most is profitable if it makes anything, and one that makes no money is never a Star or a Puzzle.
-- A total is the exact sum over every plate that its dishes sold, divided by the number of days that it's
-  given. The sections' sums add up to the whole menu's.
-- `--only` keeps a section of that name as it is, and changes nothing but the list of sections.
+- A dish's sales per day are all its plates, divided by the open days when it was on the menu. Each of
+  those days counts once, and a day off never does.
+- A day is flagged as entered twice exactly when it sold something, and each of its sales appears an even
+  number of times. Rows of 0 plates don't count. So a day that's pasted twice is caught, but not if you
+  then add or correct one sale.
+- Each dish that was on the menu on an open day is counted once, with its own price, costs, sales and grill
+  time. The rest sold nothing, and are set aside by name.
+- The two lines fall as described above, and a dish's quarter is its side of them.
+- Of the dishes that are compared, the one that sells most per day on the menu is always popular, though
+  the one that sold most in all may not be. A dish that sold nothing never is.
+- The plate that makes the most is profitable if it makes anything. One that makes no money is never a Star
+  or a Puzzle.
+- With `--by`, each dish that's counted is in exactly one section. A section has lines unless it sold
+  nothing, and they come from its own dishes alone.
+- Changing a dish's menu price or plates sold never moves another section's lines, quarters or arrows, so
+  long as the shop's open days stay the same.
+- A total adds up the profit or grill time of every plate sold, with no rounding beyond the plate's cost.
+  Until they're rounded for printing, the sections' totals add up to the whole menu's. That each total
+  covers the right dishes, and is divided by the shop's open days, is only tested.
+- `--only` keeps the section that you name, and changes no figure.
 - Each dish in a plot is given one bubble, and an arrow exactly when its new cost takes its profit across
-  today's line.
+  today's line. Their sizes and places, and that they're drawn, are only tested.
 - Once a mistake is found, no chart or table is printed or saved, and the exit code is 1.
 
 **Only tested:**
 - Reading the files: that every row is read and goes to the right dish, recipe or section, its numbers,
   units and dates, finding the mistakes, and accepting files that have none. That includes refusing a line break in
   a cell, and knowing `0.2 kg` for a repeat of `200 g`.
-- Reading `--rise`, and the words that say what was tried.
-- The figures, quarters, totals and warnings as they're printed, and that each total is given the right
-  dishes and the shop's open days. test/model.py compares the table and the chart with a separate model, with
-  and without sections, new prices or a rise, on 300 random shops with every unit and six coins, and on one
-  with 500 dishes and ten years of sales.
+- Reading the options, such as `--rise` and `--coin`, and the words that say what rise was tried.
+- The figures, quarters, totals and warnings as they're printed. test/model.py compares the table and the
+  chart with a separate model, with and without sections, new prices or a rise, on 300 random shops with
+  every unit and six coins, and on one with 500 dishes and ten years of sales.
 - Damaged files. test/damaged.py makes over 12,000 slips, and each has to be refused or charted just
   as the model says. Another test asks that a wrong letter in any name or heading be pointed out.
 - The picture. Tests read the SVG to check that areas are proportional across all panels, that no bubble
