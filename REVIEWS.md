@@ -60,3 +60,48 @@ These follow README.md and NOTES.md, but could mislead. The figures are from exa
 - **Is `--rise` right to start from the exact cost?** This is the open question in NOTES.md. With `--rise 8`,
   Lamb shish goes from 4.07 to 4.39, where a sum on the printed cost gives 4.40. It agrees with SPEC.md's
   single rounding, so I'd keep it.
+
+## 2027-01-09, a second look
+I found one more bug, in how the table is shown. The three above are still open, as no code has changed.
+
+**Tried:** currencies other than £, each with its own coin; ties among arrows and at the popular line; the
+gaps that README.md names for recipes, sections and marks; and amounts such as `1 1/2` and `1½`, which are
+refused. The example's table stayed the same through 200 shuffles of its rows and columns. In 400 random
+charts, in seven currencies, Chromium measured no text that overlapped other text or left the page. 1,500
+shops with invisible, control and markup characters in their names gave no panic and no broken SVG. A save
+that fails partway keeps the old chart, and two runs that save to one file leave one whole chart. 2,000 dishes
+with staggered start dates over ten years, and 200 nested sauces at 16-digit prices, take under 8 s.
+
+### Bug
+**4. With a currency symbol in Arabic script, the table's figures appear under the wrong headings.**
+- Input: `tmp/main example --currency ر.س --table -o table.txt`, and open table.txt in Chromium. The symbol
+  is the Saudi riyal's.
+- Right: each figure under its own heading, as with `--currency £`. README.md puts no limit on the symbol.
+  Chicken shish has a price of 9.50, a cost of 2.37 and a profit of 7.13 a plate, which is 1.02 a grill minute.
+- Got: exit 0, with each row's figures running backward under headings that don't. Chicken shish shows a
+  price of 1.02, a cost of 231.0, a profit of 235.29 a plate, and 9.50 a grill minute. With `--new-prices`,
+  "New profit" shows the menu price, so Sea bass seems to rise to 14.50 where it falls to 4.63.
+- The file has the right figures in the right order, so this shows only in a viewer that lays out
+  right-to-left text. I tried only Chromium. The chart is right with the same symbol.
+
+### For the owner to decide
+None of these is plainly against README.md or NOTES.md, but each could mislead. The figures are from example/
+unless others are given.
+- **Should a recipe that's entered again with new amounts get a warning?** Add `Lamb skewer,,Lamb leg,130 g`
+  and `Lamb skewer,,Marinade,25 g`, and forget to delete the old two lines. They add up, so Lamb shish costs
+  7.69 instead of 4.37, and goes from Star to Workhorse. Nothing is said, though rule 9 says "always".
+- **Should a doubled space inside a name count?** Type two spaces before `drinks` in the sections of Ayran
+  and Hummus & bread. The chart gets two panels that are both headed "Sides and drinks", with no warning, and
+  Grilled aubergine goes from Puzzle to Star. The same slip in the first line of Lamb shish's recipe cuts its
+  cost to 0.75. That gets a note, but on the chart it names "Lamb shish" as unused, which looks rightly spelled.
+- **Should a dish with no row at all in sales.csv get a note?** Delete the rows of Chicken wrap, as if the
+  export had missed it. The best seller is then a Dog at 0.00 a day, and Halloumi wrap becomes a Workhorse.
+- **Should arrows at the same height be kept apart?** Lamb shish and Chicken wrap each sell 20 a day, and new
+  prices take one from 8.00 to 4.00 a plate and the other from 5.00 to 6.50. They're drawn as one line with two
+  heads, and both seem to be Chicken wrap's. Only the notes tell them apart. Of 1,500 random menus at
+  `--rise 40`, 33 had two arrows within 2 pixels of one height.
+- **Should figures have more places where rounding hides the answer?** In 30 days, a Shish sells 1,003 and a
+  Wrap 540. The table says "Popular from 18.00 a day", and calls the Wrap a Dog at 18.00, since the line is
+  really at 18.002. And with `--coin 1`, profits of 1.14 and 1.43 a grill minute both read 1, and 0.36 reads 0.
+- **Must a price after tax be a whole number of coins?** README.md asks for what you keep after tax. For 9.50
+  with 20% tax that's 7.92, which `--coin 0.05` refuses, so the owner has to round it to 7.90.
