@@ -948,3 +948,48 @@ test "a rise draws the same chart as a retyped price list, but for its words" wi
       == retyped.replace("2027-01-05<", "2027-01-05. New prices: every cost up 1000%.<")
   })
 }
+
+test "a second file of new prices isn't taken in place of the first" with scenarios {
+  with_sections(() => {
+    write_file("meat.csv", "ingredient,pack,price\nLamb,1 kg,20.00\n")
+    write_file("drinks.csv", "ingredient,pack,price\nCola,24,9.60\n")
+    ran = run_command(". --table --new-prices meat.csv --new-prices drinks.csv")
+    expect ran.exit_code == 2 and ran.stdout.is_empty()
+    expect ran.stderr.contains("--new-prices was given twice")
+  })
+}
+
+test "an option with a value is refused if it's given twice, even with the same value"
+    with scenarios {
+  (option, first, other) = each(
+    ("--new-prices", "new.csv", "prices.csv"),
+    ("--rise", "5", "8"),
+    ("--by", "section", "dish"),
+    ("--only", "Grill", "Drinks"),
+    ("--out", "saved", "other"),
+    ("--currency", "£", "$"),
+    ("--coin", "0.01", "0.05"),
+  )
+  again = each("{option} {first}", "{option} {other}", "{option}={other}")
+  with_sections(() => {
+    command = if option == "--only" { ". --by section" } else { "." }
+    ran = run_command("{command} {option} {first} --table {again}")
+    expect ran.exit_code == 2 and ran.stdout.is_empty()
+    expect ran.stderr.contains("{option} was given twice")
+    expect read_file("saved") is none and read_file("other") is none
+    expect run_command("{command} {option} {first}").exit_code == 0
+  })
+}
+
+test "-o repeats --out, and a second folder is refused, but --table may be repeated"
+    with scenarios {
+  with_sections(() => {
+    for rest in ["-o saved --out other", "--out saved -o other", "-o saved -o other"] {
+      ran = run_command(". {rest}")
+      expect ran.exit_code == 2 and ran.stderr.contains("--out was given twice")
+    }
+
+    expect run_command(". .").exit_code == 2
+    expect run_command(". --table --table") == run_command(". --table")
+  })
+}
