@@ -26,6 +26,7 @@
 13. Equal grill time has equal area in every panel.
 14. `--rise 0` changes no cost and gives no arrow.
 15. A rise never makes a plate cheaper, and a fall never makes one dearer.
+16. No file or value that I give the command is ignored without a word.
 
 ## Other rules
 - The lines are at 70% of the average dish's sales per day, and at the profit of the average plate.
@@ -40,6 +41,8 @@
   without `--by`, or if it names no section, but a mistake in a file is reported before an unknown name.
 - Under a panel are its total, what the new prices would do to its dishes, and those with no label. The
   key, and the whole menu's total and notes, come once at the end.
+- An option with a value is a wrong option if it's given twice, even with the same value, and the message
+  names it. `-o` and `--out` are one option. `--table` may be repeated.
 - `--rise` takes a decimal from -100 to 1000, with or without a `%` straight after it. `+8`, `.5` and `8.`
   are numbers, but `1/2`, `7,5` and `1e2` aren't. Anything else is a wrong option, and so is `--rise` with
   `--new-prices`. Each of those messages names `--rise`.

@@ -15,7 +15,8 @@ move to another quarter.
 Without `-o` the output is printed. `--table` gives the figures as text, with each dish's profit per
 minute on the grill. The smallest coin is 0.01, unless you give another, as in `--coin 0.05`. The exit
 code is 1 for a mistake in a file, 2 for a wrong option or a file that can't be read, and 3 if the
-output can't be written.
+output can't be written. An option with a value can be given only once, so put all your new prices in
+one file.
 
 ## The files
 example/ has a week at a kebab house. The files are UTF-8, with commas between cells and a decimal

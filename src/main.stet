@@ -68,7 +68,7 @@ fn main() -> u8 {
   claim never uses Stdout except [cli.read, cli.report, io.save_or_print]
   claim if review.of failed _ { result == 1 }
 
-  options = cli.read<Options>("menu-bubbles") catch e { return cli.report(e) }
+  options = cli.read<Options>("menu-bubbles", reject_repeats: true) catch e { return cli.report(e) }
   sheets = read_sheets(options) catch e {
     return match e {
       io.Error(reason) => stop(2, "{reason}")
