@@ -993,3 +993,92 @@ test "-o repeats --out, and a second folder is refused, but --table may be repea
     expect run_command(". --table --table") == run_command(". --table")
   })
 }
+
+const two_word_names: [(Str, [u8])] = [
+  (
+    "menu.csv",
+    "dish,price,grill_seconds,Menu part\nLamb shish,9.00,300,Hot grill\nWrap,6.00,120,Hot grill\nCola,1.50,0,Cold drinks\nAyran,2.00,0,Cold drinks\n",
+  ),
+  (
+    "prices.csv",
+    "ingredient,pack,price\nLamb leg,1 kg,12.00\nBread,10,2.00\nCola,24,12.00\nAyran,10,6.00\n",
+  ),
+  (
+    "recipes.csv",
+    "recipe,makes,ingredient,amount\nLamb shish,,Lamb leg,200 g\nLamb shish,,Bread,1\nWrap,,Lamb leg,100 g\nWrap,,Bread,1\n",
+  ),
+  ("available.csv", "dish,from,to,weekdays\nLamb shish,,,\nWrap,,,\nCola,,,\nAyran,,,\n"),
+  (
+    "sales.csv",
+    "date,dish,plates\n2027-01-04,Lamb shish,10\n2027-01-04,Wrap,20\n2027-01-04,Cola,60\n2027-01-04,Ayran,20\n2027-01-05,Lamb shish,10\n2027-01-05,Wrap,20\n2027-01-05,Cola,60\n2027-01-05,Ayran,20\n",
+  ),
+  ("new.csv", "ingredient,pack,price\nLamb leg,1 kg,20.00\n"),
+]
+
+fn with_two_word_names(scene: fn()) {
+  scenarios.run(main, autostart: false, files: two_word_names, scene)
+}
+
+// Changes the first place where a file has these words.
+fn retype(path: Str, words: Str, typed: Str) {
+  text = read_file(path) else panic("the shop has that file")
+  (before, some(after)) = text.cut_text(words) else panic("the file has those words")
+  write_file(path, "{before}{typed}{after}")
+}
+
+test "a doubled space makes no new section, and doesn't matter to --by or --only" with scenarios {
+  expected = """
+    2 open days, 2027-01-04 to 2027-01-05.
+
+    Section: Cold drinks
+    Dish   Quarter    Price  Cost   Profit  Days  Sales  Profit  Grill min   Profit a
+                                   a plate        a day   a day      a day  grill min
+    Cola   Workhorse   1.50  0.50     1.00     2  60.00   60.00        0.0          -
+    Ayran  Puzzle      2.00  0.60     1.40     2  20.00   28.00        0.0          -
+    Popular from 28.00 a day, and profitable from 1.10 a plate.
+    Per open day: 88.00 profit, 0.0 grill minutes.
+
+    Whole menu per open day: 244.00 profit, 90.0 grill minutes.
+
+    """
+  with_two_word_names(() => {
+    command = ". --table --by 'menu  part' --only 'cold   drinks'"
+    retype("menu.csv", "2.00,0,Cold drinks", "2.00,0,Cold  drinks")
+    expect run_command(command) == CommandResult { stdout: expected }
+
+    // A section is spelled as its first row has it.
+    retype("menu.csv", "Cold drinks", "Cold    drinks")
+    expect run_command(command).stdout == expected.replace("Cold drinks", "Cold    drinks")
+  })
+}
+
+test "doubled spaces, tabs and no-break spaces lose no cost, sale or new price" with scenarios {
+  expected = """
+    Dish        Quarter    Price  Cost   Profit  Days  Sales  Profit  Grill min   Profit a  New profit  Moves to
+                                        a plate        a day   a day      a day  grill min     a plate
+    Wrap        Star        6.00  1.40     4.60     2  20.00   92.00       40.0       2.30        3.80
+    Lamb shish  Puzzle      9.00  2.60     6.40     2  10.00   64.00       50.0       1.28        4.80
+    Cola        Workhorse   1.50  0.50     1.00     2  60.00   60.00        0.0          -        1.00
+    Ayran       Workhorse   2.00  0.60     1.40     2  20.00   28.00        0.0          -        1.40
+
+    2 open days, 2027-01-04 to 2027-01-05. Popular from 19.25 a day, and profitable from 2.22 a plate.
+
+    """
+  with_two_word_names(() => {
+    retype("recipes.csv", "Lamb shish", "Lamb  shish")
+    retype("recipes.csv", "Wrap,,Lamb leg", "Wrap,,Lamb\u{a0}leg")
+    retype("sales.csv", "05,Lamb shish", "05,Lamb\tshish")
+    retype("available.csv", "Lamb shish", "LAMB   SHISH")
+    retype("new.csv", "Lamb leg", "Lamb  leg")
+    expect run_command(". --table --new-prices new.csv") == CommandResult { stdout: expected }
+  })
+}
+
+test "two menu rows that differ only in their spaces are one dish listed twice" with scenarios {
+  with_two_word_names(() => {
+    retype("menu.csv", "Wrap", "Lamb  shish,8.00,300,Hot grill\nWrap")
+    add_rows("recipes.csv", "Lamb  shish,,Lamb leg,150 g\n")
+    expect run_command(". --table")
+      == stopped(1, "menu.csv, line 3: Lamb  shish is already on the menu")
+  })
+}
