@@ -1,6 +1,8 @@
 // These tests run the real main on a simulated machine.
+import shlex
+import unicode
 import server/scenarios { CommandResult, read_file, run_command, write_file }
-import ./samples { between, bubble_of, groups, number, parts_of }
+import ./samples { Spaces, between, bubble_of, groups, number, parts_of }
 
 const small_shop: [(Str, [u8])] = [
   ("dear.csv", "ingredient,pack,price\nLamb,1 kg,15"),
@@ -1080,5 +1082,48 @@ test "two menu rows that differ only in their spaces are one dish listed twice" 
     add_rows("recipes.csv", "Lamb  shish,,Lamb leg,150 g\n")
     expect run_command(". --table")
       == stopped(1, "menu.csv, line 3: Lamb  shish is already on the menu")
+  })
+}
+
+// Types a cell or an option with other spaces around it, and between its words if it's a name.
+fn respaced(cell: Str, edit spaces: Spaces) -> Text {
+  var typed = spaces.next_run()
+  for letter in cell.chars {
+    run = if letter == ' ' and not cell[0].is_digit() { spaces.next_run() } else { "" }
+    if run.is_empty() { typed.push_char(letter) } else { typed.add(run) }
+  }
+
+  typed + spaces.next_run()
+}
+
+// Returns the words of the table, and where each bubble and arrow is. A tab is printed as U+FFFD.
+fn verdict_of(options: [Text]) -> List<Text> {
+  command = ". --new-prices new.csv {shlex.join(options)}"
+  (table, picture) = (run_command("{command} --table"), run_command(command).stdout)
+  expect table.exit_code == 0
+  shapes = groups(picture, "dish") + groups(picture, "arrow")
+  unicode.words("{table.stdout} {shapes.join(" ")}".replace("\u{fffd}", " "))
+    .map(word => Text(word))
+}
+
+test "spaces between a name's words, or around a cell, change no figure or quarter" (drawn: Spaces)
+    with scenarios {
+  with_two_word_names(() => {
+    var spaces = drawn
+    whole = verdict_of([])
+    divided = verdict_of(["--by", "Menu part"])
+    alone = verdict_of(["--by", "Menu part", "--only", "Hot grill"])
+    for (path, contents) in two_word_names {
+      rows = contents.utf8_lossy().lines().map(row => {
+        row.split(',').map(cell => respaced(cell, edit spaces)).join(",")
+      })
+
+      write_file(path, rows.join("\n"))
+    }
+
+    (by, only) = (respaced("Menu part", edit spaces), respaced("Hot grill", edit spaces))
+    expect verdict_of([]) == whole
+    expect verdict_of(["--by", by]) == divided
+    expect verdict_of(["--by", by, "--only", only]) == alone
   })
 }

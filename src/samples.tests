@@ -57,6 +57,25 @@ pub fn review_of(found: Comparison) -> Review {
   }
 }
 
+pub table Space | text: Str {
+  ordinary      | " "
+  tab           | "\t"
+  no_break      | "\u{a0}"
+  narrow        | "\u{202f}"
+  figure        | "\u{2007}"
+  ideographic   | "\u{3000}"
+}
+
+// Hands out runs of spaces in turn, and then begins again.
+pub data Spaces { runs: List<List<Space>> }
+
+pub fn Spaces.next_run(edit self) -> Text {
+  run = @runs.pop() else return ""
+  text = run.map(space => space.text).join("")
+  @runs.insert(0, run)
+  text
+}
+
 // Returns the text between the first `before` and the next `after`.
 pub fn between(text: Str, before: Str, after: Str) -> Text {
   rest = text.cut_text(before).1 else panic("the picture lacks something")

@@ -89,6 +89,11 @@ test "a name is the same whichever of its letters are capitals" (picks: List<(u8
   expect key_as_read(unicode.nfd(mixed)) == key_as_read(small)
 }
 
+test "a space between words still counts" {
+  expect key_as_read("Sea bass") != key_as_read("Seabass")
+  expect key_as_read("Sea bass") != key_as_read("Se abass")
+}
+
 test "names with different accents stay different" {
   names = ["sis", "şis", "şiş", "sîs", "sís", "sus", "süs", "sos", "sös"]
   expect Set.of(names.map(name => key_as_read(name))).size == names.size

@@ -28,6 +28,11 @@ def typed(name):
     return choice([name, name.upper(), f" {name} ", f"{name}\N{NO-BREAK SPACE}"])
 
 
+# The spaces inside a name may be typed in other ways too.
+def spelled(name):
+    return typed(name.replace(" ", choice([" ", " ", "  ", "\N{NO-BREAK SPACE}"])))
+
+
 # Returns about this many grams, milliliters or pieces, in any unit and any form of number.
 def amount(measure, about):
     unit, size = choice(list(UNITS[measure].items()))
@@ -41,20 +46,20 @@ def helping(measure):
 
 
 def random_shop(dish_count, sauce_count, day_count, coin):
-    dishes = [f"d{n}" for n in range(dish_count)]
+    dishes = [f"d {n}" for n in range(dish_count)]
     ready_made = [dish for dish in dishes if pick(0, 7) == 0]
-    measures = {f"i{n}": choice(list(UNITS)) for n in range(20)} | dict.fromkeys(ready_made, "pieces")
+    measures = {f"i {n}": choice(list(UNITS)) for n in range(20)} | dict.fromkeys(ready_made, "pieces")
 
     def price(name):
         pack = choice(PACKS[measures[name]])
-        return typed(name), pack, plain.fixed(coin * pick(0, 150 if pack == "1" else 2500) * Fraction(pick(90, 100), 100), 5)
+        return spelled(name), pack, plain.fixed(coin * pick(0, 150 if pack == "1" else 2500) * Fraction(pick(90, 100), 100), 5)
 
     prices = [price(name) for name in measures]
     new_prices = [price(name) for name in random.sample(list(measures), pick(1, 20))]
 
     # A recipe may use any earlier one, even a dish. A dish may make several plates.
     recipes = []
-    for name in [f"s{n}" for n in range(sauce_count)] + [dish for dish in dishes if dish not in ready_made]:
+    for name in [f"s {n}" for n in range(sauce_count)] + [dish for dish in dishes if dish not in ready_made]:
         parts = random.choices(list(measures), k=pick(1, 5))
         measures[name] = "pieces" if name in dishes else choice(list(UNITS))
         if measures[name] == "pieces":
@@ -65,7 +70,7 @@ def random_shop(dish_count, sauce_count, day_count, coin):
         # An ingredient may be used twice, but not in the same amount.
         helpings = [(part, helping(measures[part])) for part in parts]
         for at, (part, size) in enumerate({(part, plain.amount(size)): (part, size) for part, size in helpings}.values()):
-            recipes.append((typed(name), choice([makes, ""]) if at else makes, typed(part), size))
+            recipes.append((spelled(name), choice([makes, ""]) if at else makes, spelled(part), size))
 
     calendar = [datetime.date(2020, 1, 1) + datetime.timedelta(n) for n in range(day_count)]
     open_days = calendar[:1] + [day for day in calendar[1:] if pick(0, 6)]
@@ -75,10 +80,10 @@ def random_shop(dish_count, sauce_count, day_count, coin):
         return *ends, random.sample(WEEKDAYS, pick(0, 7))
 
     spells = {dish: [spell() for _ in range(pick(0, 4))] for dish in dishes}
-    spells["d0"] = [("", "", [])]
+    spells["d 0"] = [("", "", [])]
 
     # A till may split a day's sales in two, and may list a dish that sold none or wasn't on.
-    sales = [(open_days[0], "d0", 1)]
+    sales = [(open_days[0], "d 0", 1)]
     for dish in dishes:
         most = pick(1, 80)
         for day in open_days:
@@ -91,7 +96,7 @@ def random_shop(dish_count, sauce_count, day_count, coin):
         "new.csv": sheet("ingredient pack price", new_prices),
         "recipes.csv": sheet("recipe makes ingredient amount", recipes),
         "menu.csv": sheet("dish price grill_seconds", [(dish, plain.money(pick(0, 1500), coin), choice([0, 1, pick(30, 900)])) for dish in dishes]),
-        "available.csv": sheet("dish from to weekdays", [(typed(dish), a, b, typed(" ".join(names))) for dish in dishes for a, b, names in spells[dish]]),
+        "available.csv": sheet("dish from to weekdays", [(spelled(dish), a, b, typed(" ".join(names))) for dish in dishes for a, b, names in spells[dish]]),
         "sales.csv": sheet("date dish plates", sales),
     }
 
@@ -101,14 +106,14 @@ def with_days_twice(sales):
     rows = plain.rows(sales, "date dish plates")
     days = sorted({day for day, _, _ in rows})
     pasted = random.sample(days, pick(1, len(days)))
-    again = [(day, typed(dish), plates) for day, dish, plates in rows if day in pasted]
+    again = [(day, spelled(dish), plates) for day, dish, plates in rows if day in pasted]
     return sheet("date dish plates", rows + again), {plain.date(day) for day, _, plates in again if int(plates)}
 
 
 # Returns the menu with a column of sections.
 def with_sections(menu, most):
     names = [f"Part {n}" for n in range(pick(1, most))]
-    return sheet("dish price grill_seconds course", [(*row, typed(choice(names))) for row in plain.rows(menu, "dish price grill_seconds")])
+    return sheet("dish price grill_seconds course", [(*row, spelled(choice(names))) for row in plain.rows(menu, "dish price grill_seconds")])
 
 
 def percentage():
@@ -131,7 +136,7 @@ for seed in range(300):
 
     del files["new.csv"]
     assert plain.check(files, coin)
-    assert len(plain.check(files | divided, coin, by="course", only=typed(choice(sections).name)).sections) == 1
+    assert len(plain.check(files | divided, coin, by="course", only=spelled(choice(sections).name)).sections) == 1
 
     files["sales.csv"], doubled = with_days_twice(files["sales.csv"])
     assert doubled <= set(plain.check(files, coin).suspect)

@@ -32,6 +32,11 @@ def need(condition):
     return condition
 
 
+# Names match whatever their case, and however many spaces are between their words.
+def key_of(name):
+    return " ".join(name.lower().split())
+
+
 def rows(text, headings):
     cell = re.compile(r'(?:"((?:[^"\r\n]|"")*)"|([^",\r\n]*))(,|\r?\n|\Z)')
     table, row, at = [], [], 0
@@ -45,7 +50,7 @@ def rows(text, headings):
             table.append(row)
             row = []
 
-    names = [name.lower() for name in need(table)[0]]
+    names = [key_of(name) for name in need(table)[0]]
     need(all(names.count(name) == 1 for name in headings.split()))
     need(all(len(row) == len(names) for row in table))
     columns = [names.index(name) for name in headings.split()]
@@ -79,8 +84,8 @@ def read_prices(text):
     prices = {}
     for name, pack, price in rows(text, "ingredient pack price"):
         size, measure = amount(pack)
-        need(name and name.lower() not in prices and size > 0)
-        prices[name.lower()] = (number(price) / size, measure)
+        need(name and key_of(name) not in prices and size > 0)
+        prices[key_of(name)] = (number(price) / size, measure)
     return prices
 
 
@@ -90,22 +95,22 @@ def unit_costs(prices, recipe_rows):
 
     def cost(key, inside=()):
         if key not in costs:
-            lines = need([row for row in recipe_rows if row[0].lower() == key])
+            lines = need([row for row in recipe_rows if key_of(row[0]) == key])
             need(key not in inside)
             batches = {amount(makes) for _, makes, _, _ in lines if makes} or {(1, "pieces")}
             need(len(batches) == 1)
             [(batch, measure)] = batches
             total = 0
             for _, _, part, how_much in lines:
-                (each, bought_by), (size, used_by) = cost(need(part).lower(), (*inside, key)), amount(how_much)
+                (each, bought_by), (size, used_by) = cost(key_of(need(part)), (*inside, key)), amount(how_much)
                 need(bought_by == used_by)
                 total += each * size
             costs[key] = (total / need(batch), measure)
         return costs[key]
 
     for name, *_ in recipe_rows:
-        need(name and name.lower() not in prices)
-        cost(name.lower())
+        need(name and key_of(name) not in prices)
+        cost(key_of(name))
     return costs
 
 
@@ -125,22 +130,22 @@ def judge(files, coin, by=None, rise=None):
         tried = [f"New prices: every cost {'down' if percent < 0 else 'up'} {abs(percent).normalize():f}%."]
     need(all(key in prices and prices[key][1] == measure for key, (_, measure) in changes.items()))
     recipe_rows = rows(files["recipes.csv"], "recipe makes ingredient amount")
-    need(len({(name.lower(), part.lower(), amount(size)) for name, _, part, size in recipe_rows}) == len(recipe_rows))
+    need(len({(key_of(name), key_of(part), amount(size)) for name, _, part, size in recipe_rows}) == len(recipe_rows))
     now, later = unit_costs(prices, recipe_rows), unit_costs(prices | changes, recipe_rows)
 
     menu = {}
     for name, price, seconds in rows(files["menu.csv"], "dish price grill_seconds"):
-        key, coins = name.lower(), number(price) / coin
+        key, coins = key_of(name), number(price) / coin
         need(key not in menu and key in now and now[key][1] == "pieces" and coins.denominator == 1)
         menu[key] = (name, coins, count(seconds))
 
     spells = {key: [] for key in menu}
     for name, first, last, weekdays in rows(files["available.csv"], "dish from to weekdays"):
         first, last, weekdays = date(first or "0001-01-01"), date(last or "9999-12-31"), weekdays.lower().split() or WEEKDAYS
-        need(name.lower() in menu and first <= last and set(weekdays) <= set(WEEKDAYS))
-        spells[name.lower()].append((first, last, weekdays))
+        need(key_of(name) in menu and first <= last and set(weekdays) <= set(WEEKDAYS))
+        spells[key_of(name)].append((first, last, weekdays))
 
-    sales = [(date(day), name.lower(), count(plates)) for day, name, plates in rows(files["sales.csv"], "date dish plates")]
+    sales = [(date(day), key_of(name), count(plates)) for day, name, plates in rows(files["sales.csv"], "date dish plates")]
     open_days = sorted({day for day, _, _ in sales})
     days = {key: {day for a, b, names in spells[key] for day in open_days if a <= day <= b and WEEKDAYS[day.weekday()] in names} for key in menu}
     sold = dict.fromkeys(menu, 0)
@@ -157,10 +162,10 @@ def judge(files, coin, by=None, rise=None):
             cost, new_cost, rate = nearest(now[key][0] / coin), nearest(later[key][0] / coin), Fraction(sold[key], len(days[key]))
             dishes.append(Dish(name, price, cost, price - cost, price - new_cost, len(days[key]), sold[key], rate, seconds, rate * seconds / 60))
 
-    used, unused = set(menu) | {part.lower() for _, _, part, _ in recipe_rows}, {}
+    used, unused = set(menu) | {key_of(part) for _, _, part, _ in recipe_rows}, {}
     for name, *_ in recipe_rows:
-        if name.lower() not in used:
-            unused.setdefault(name.lower(), name)
+        if key_of(name) not in used:
+            unused.setdefault(key_of(name), name)
 
     unjudged = [menu[key][0] for key in menu if not days[key]]
     whole = Verdict(dishes, unjudged, list(unused.values()), open_days, suspect, *lines(dishes), sections=None, tried=tried)
@@ -168,8 +173,8 @@ def judge(files, coin, by=None, rise=None):
         return whole
 
     members = {}
-    for name, section in rows(files["menu.csv"], f"dish {by.lower()}"):
-        members.setdefault(need(section).lower(), (section, []))[1].append(name)
+    for name, section in rows(files["menu.csv"], f"dish {key_of(by)}"):
+        members.setdefault(key_of(need(section)), (section, []))[1].append(name)
 
     def alone(names):
         own = [dish for dish in dishes if dish.name in names]
@@ -346,7 +351,7 @@ def check_chart(text, verdict, coin, has_new_prices):
     words = lambda parent, name: " ".join(row.text for row in children(parent, name))
     areas = [] if verdict.sections else check_plot(root, verdict, coin)
     for part, section in zip(children(root, "part"), verdict.sections or [], strict=True):
-        assert words(part, "section") == section.name
+        assert words(part, "section") == " ".join(section.name.split())
         assert words(part, "total") == " ".join(section_ending(section, coin, has_new_prices))
         assert len(children(part, "panel")) == bool(section.verdict)
         for panel in children(part, "panel"):
@@ -389,7 +394,7 @@ def check(files, coin="0.01", by=None, only=None, rise=None):
         return None
 
     if only:
-        verdict = verdict._replace(sections=[section for section in verdict.sections if section.name.lower() == only.strip().lower()])
+        verdict = verdict._replace(sections=[section for section in verdict.sections if key_of(section.name) == key_of(only)])
 
     table = run("--table")
     assert (chart.returncode, chart.stderr, table.returncode, table.stderr) == (0, "", 0, ""), chart.stderr
