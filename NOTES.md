@@ -27,6 +27,7 @@
 14. `--rise 0` changes no cost and gives no arrow.
 15. A rise never makes a plate cheaper, and a fall never makes one dearer.
 16. No file or value that I give the command is ignored without a word.
+17. Extra spaces between the words of a name, or around a cell, never change a figure or a quarter.
 
 ## Other rules
 - The lines are at 70% of the average dish's sales per day, and at the profit of the average plate.
@@ -61,6 +62,9 @@
 - A menu price has to be a whole number of coins. An ingredient's price may have any number of places.
 - Names match whatever their case, and spaces around a cell are ignored. Accents count, but i, ı, I and
   İ are all one letter, so that Turkish names match their capitals.
+- Any run of spaces inside a name counts as one space, in dishes, recipes, ingredients, sections, headings,
+  `--by` and `--only`. Tabs, no-break spaces and Unicode's other spaces are spaces too. A name keeps the
+  spelling of its first row, and two menu rows that differ only in their spaces are one dish listed twice.
 - A sale on a day when the dish was off the menu is a mistake, unless it's of 0 plates. So are negative
   numbers, a period in which nothing was sold, a new price for something that had no old one, and a
   file of new prices that lists none.
@@ -83,7 +87,7 @@
 - A label is cut to 32 columns, and the bubble's tooltip has the whole name. But where cutting would make
   two labels read alike, both names are given whole, on more than one line if need be. Capitals, extra
   spaces and invisible characters don't tell labels apart.
-- Of names on one page that read alike even when whole, such as `Lamb shish` with one space and with two,
+- Of names on one page that read alike even when whole, as when one has an invisible character,
   the largest bubble gets the label, and the others are listed with their figures.
 - A label's line is drawn over the bubbles, and ends on its own bubble's outline or at its marks, clear of
   any other outline. Unless the bubble is very small, it ends in a dot, and if another covers the outline

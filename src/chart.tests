@@ -447,7 +447,7 @@ test "other long names are still cut" {
 
 test "of two names that read alike even when whole, one is listed under the chart" {
   stem = each("Lamb", "Köfte with rice, salad and garlic sauce, and a loaf of bread,")
-  space = each("  ", "\u{a0}", " \u{200b}")
+  space = each(" \u{200b}", " \u{200b} ", "\u{2060}\u{a0}")
   picture = chart_of(compared_with(["{stem} to share", "{stem} to{space}share"]))
   expect labels_in(picture) == ["{stem} to share"]
   expect picture.count("sold a day, 11.0 grill minutes a day</text>") == 1
@@ -501,11 +501,11 @@ test "no two labels read alike, even in different panels" (
 }
 
 test "of two names that read alike in different panels, the larger bubble has the label" {
-  var found = compared_with(["Lamb shish", "Lamb  shish"])
+  var found = compared_with(["Lamb shish", "Lamb \u{200b}shish"])
   found.plates[1].grill_seconds = 600
   parts = samples.parts_of(as_svg(in_sections(found, [0, 1])))
   expect labels_in(parts[0]).is_empty() and parts[0].contains("'>Lamb shish: 6.00 a plate")
-  expect labels_in(parts[1]) == ["Lamb shish"]
+  expect labels_in(parts[1]) == ["Lamb \u{200b}shish"]
 }
 
 test "a section's long name is given whole, and stays on the page" {

@@ -100,7 +100,8 @@ pub fn with_breaks(name: Str) -> Text {
 }
 
 // Returns each dish's name cut short, or whole if another's would read like that. Even whole names
-// may read alike, as they do if one has a doubled space, and then all but the first get none.
+// may read alike, as they do if one has an invisible character, and then all but the first get
+// none.
 pub fn words_for(names: [Text]) -> List<Text?> {
   cut = names.map(name => unicode.truncate(name, most_columns))
   alike = cut.group_by(words => reading_of(words))

@@ -18,10 +18,16 @@ pub fn Place.mistake(self, message: Str) -> Mistake {
 // A name as it was typed, and the key by which it's compared.
 pub data Name { text: Text, key: Text }
 
-// Case is ignored. Turkish pairs I with ı and İ with i, and English pairs I with i, so all four are
-// one letter here. name_key leaves İ as an i with a dot to go over it.
+// Any run of spaces counts as one, and case is ignored. Turkish pairs I with ı and İ with i, and
+// English pairs I with i, so all four are one letter here. name_key leaves İ as an i with a dot to
+// go over it.
 pub fn key_of(name: Str) -> Text {
-  unicode.name_key(name).replace("ı", "i").replace("i\u{307}", "i")
+  // Each row of the sales needs a key, so there's a quick way for plain names.
+  if name.bytes.all(byte => byte is ' '..='~') and not name.contains("  ") {
+    return name.trim().lower_ascii()
+  }
+
+  unicode.name_key(unicode.words(name).join(" ")).replace("ı", "i").replace("i\u{307}", "i")
 }
 
 const line_break =

@@ -89,6 +89,13 @@ test "a name is the same whichever of its letters are capitals" (picks: List<(u8
   expect key_as_read(unicode.nfd(mixed)) == key_as_read(small)
 }
 
+test "a plain name has the same key by the quick way as by the slow one" {
+  letter = Char(u8(each(0..128)))
+  for name in ["{letter}", "A{letter}b", "{letter}a {letter} B{letter}"] {
+    expect key_of(name) == key_of("{name}\u{a0}")
+  }
+}
+
 test "a space between words still counts" {
   expect key_as_read("Sea bass") != key_as_read("Seabass")
   expect key_as_read("Sea bass") != key_as_read("Se abass")

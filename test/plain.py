@@ -33,6 +33,7 @@ def need(condition):
 
 
 # Names match whatever their case, and however many spaces are between their words.
+@functools.cache
 def key_of(name):
     return " ".join(name.lower().split())
 
@@ -368,7 +369,7 @@ def check_chart(text, verdict, coin, has_new_prices):
 
     notes = [note.text for note in children(root, "note")]
     assert notes[0] == ". ".join([period_of(verdict), *verdict.tried]) and text.count("every cost") == len(verdict.tried)
-    assert all(name in notes for name in verdict.unjudged + verdict.unused)
+    assert all(re.sub(" +", " ", name) in notes for name in verdict.unjudged + verdict.unused)
     assert ("Recipes that nothing uses" in text) == bool(verdict.unused)
     assert ("Sales that may be entered twice" in text) == (first_seven(verdict.suspect) in notes) == bool(verdict.suspect)
 
