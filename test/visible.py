@@ -2,10 +2,11 @@
 # Has Chromium paint the charts of some awkward menus, with and without a dish or an arrow, and checks
 # that each makes a difference that the eye would notice. The other tests read the SVG's text, so
 # they can't tell what its style or a neighbor hides.
-import base64, json, math, os, random, re, shutil, subprocess, sys
+import base64, math, os, random, subprocess, sys
 import xml.etree.ElementTree as xml
 from collections import namedtuple
 from decimal import Decimal
+import browser
 
 SVG = "{http://www.w3.org/2000/svg}"
 xml.register_namespace("", SVG[1:-1])
@@ -131,12 +132,7 @@ onload = () => {
 };
 """
 
-browser = next(filter(None, map(shutil.which, ["chromium", "chromium-browser", "google-chrome"])), None)
-if not browser:
-    with open(os.environ["SKIP_FILE"], "w") as file:
-        file.write("it needs Chromium to paint the chart")
-    sys.exit()
-
+browser.find_or_skip()
 titles, images, contrasts, least_areas = [], [], [], []
 for title, dishes, sought, contrast in cases():
     chart = chart_of(dishes)
@@ -153,15 +149,7 @@ for title, dishes, dish in nested_cases():
     contrasts.append(FAINT)
     least_areas.append(math.pi * dish.radius**2 / 4)
 
-with open("page.html", "w") as file:
-    file.write(f"<script>const contrasts = {contrasts};{MEASURE}</script><body>{''.join(images)}</body>")
-
-# Chromium's sandbox can't start in most CI containers, and this page is all our own.
-options = ["--headless", "--no-sandbox", "--disable-gpu", "--disable-background-networking", "--user-data-dir=profile"]
-page = subprocess.run([browser, *options, "--dump-dom", "page.html"], capture_output=True, text=True, timeout=120)
-painted = re.search(r"<body>(\[.*\])</body>", page.stdout)
-assert painted, page.stderr
-
-areas = zip(titles, json.loads(painted[1]), least_areas, strict=True)
+painted = browser.measure(f"<script>const contrasts = {contrasts};{MEASURE}</script><body>{''.join(images)}</body>")
+areas = zip(titles, painted, least_areas, strict=True)
 hidden = [f"{title} shows as only {area:.0f} square pixels" for title, area, least in areas if area < least]
 sys.exit("\n".join(hidden) or None)
