@@ -50,6 +50,8 @@
 - With `--rise`, the table's notes begin with `New prices: every cost up 7.5%.`, and the chart says so once,
   after the period at the top. A fall reads `down 20%`, and both `0` and `-0` read `up 0%`. The number is
   never rounded, and has no needless zeros.
+- Each figure in the table appears under its own heading, whatever script the symbol or a name is in. For
+  that, a cell with right-to-left text has an invisible mark, U+200E, on both sides. No other cell has one.
 - Arrows cross today's lines, so a dish whose cost doesn't change never gets one.
 - Only a line between quarters is a boundary. Crossing a curve, or falling into a loss within one quarter,
   gets no arrow, though a note under the chart reports the loss.

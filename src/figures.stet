@@ -49,7 +49,35 @@ fn table_of(found: Comparison, has_new_prices: Bool) -> Text {
   best_first.sort_with((a, b) => not b.point().daily_profit().is_at_least(a.point().daily_profit()))
   for plate in best_first { rows.push(row_for(found, plate, has_new_prices)) }
 
-  unicode.format_table(rows, [unicode.Align.left, :left] + List.filled(9, unicode.Align.right))
+  in_columns(rows, [unicode.Align.left, :left] + List.filled(9, unicode.Align.right))
+}
+
+// These are the blocks that Unicode sets aside for such scripts, less two invisible marks.
+fn is_right_to_left(letter: Char) -> Bool {
+  letter is '\u{590}'..='\u{61b}' | '\u{61d}'..='\u{8ff}' | '\u{fb1d}'..='\u{fdff}'
+    | '\u{fe70}'..='\u{fefe}' | '\u{10800}'..='\u{10fff}' | '\u{1e800}'..='\u{1efff}'
+}
+
+const left_to_right_mark = "\u{200e}"
+
+// A viewer would run neighboring cells of right-to-left text together, and lay them out backward.
+// So each gets an invisible mark on both sides. format_table leaves such marks out, so they're
+// added after it.
+fn in_columns(rows: [List<Text>], alignments: [unicode.Align]) -> Text {
+  table = unicode.format_table(rows, alignments)
+  var text = "", rest = table[..]
+  for row in rows {
+    for cell in row {
+      if not cell.chars.any(letter => is_right_to_left(letter)) { continue }
+      alone = unicode.format_table([[cell]], [])
+      shown = alone.trim()
+      (before, some(after)) = rest.cut_text(shown) else panic("the table has each cell in turn")
+      text.add("{before}{left_to_right_mark}{shown}{left_to_right_mark}")
+      rest = after
+    }
+  }
+
+  text + rest
 }
 
 fn lines_of(found: Comparison) -> Text {
