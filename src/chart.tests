@@ -6,8 +6,8 @@ import ./quarters { Quarter }
 import ./plot
 import ./review { Plate }
 import ./samples {
-  compared, Sample, between, discs_in, expect_clear_labels, groups, number, plain, review_of,
-  rows_of,
+  compared, Sample, between, discs_in, expect_clear_labels, groups, marks_in, number, plain,
+  review_of, rows_of,
 }
 import ./sheet
 
@@ -96,13 +96,6 @@ test "a tiny bubble's marks are long enough to see, and slant toward it from fou
   }
 
   expect sides.size == 4
-}
-
-fn marks_in(group: Str) -> List<Segment> {
-  group.split_text("<line class='mark'").list()[1..].map(mark => Segment {
-    from: Spot { x: number(mark, "x1"), y: number(mark, "y1") },
-    to: Spot { x: number(mark, "x2"), y: number(mark, "y2") },
-  })
 }
 
 // A mark is 1.5 pixels wide, so its middle is clear of any that keeps that far away.

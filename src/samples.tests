@@ -1,6 +1,6 @@
 // Makes dishes and reviews for the tests of the picture, and reads the picture back.
 import time { Date }
-import ./geometry { Area, Disc, Spot }
+import ./geometry { Area, Disc, Segment, Spot }
 import ./labels
 import ./money { Currency }
 import ./plot { frame }
@@ -124,6 +124,49 @@ pub fn discs_in(picture: Str) -> List<Disc> {
     center: Spot { x: number(group, "cx"), y: number(group, "cy") },
     radius: number(group, "r"),
   })
+}
+
+pub fn marks_in(group: Str) -> List<Segment> {
+  group.split_text("<line class='mark'").list()[1..].map(mark => Segment {
+    from: Spot { x: number(mark, "x1"), y: number(mark, "y1") },
+    to: Spot { x: number(mark, "x2"), y: number(mark, "y2") },
+  })
+}
+
+// Returns how far a spot is from the nearest of some lines, or infinity if there are none.
+fn distance_from(spot: Spot, lines: [Segment]) -> F64 {
+  distances = lines.map(line => {
+    (across, down) = (line.to.x - line.from.x, line.to.y - line.from.y)
+    along = (spot.x - line.from.x) * across + (spot.y - line.from.y) * down
+    share = (along / (across * across + down * down)).clamp(0.0, 1.0)
+    spot.distance_to(line.from.moved(across, down, share))
+  })
+
+  distances.min() else F64.infinity()
+}
+
+// Returns the group of the dish that a label names. The label mustn't be cut or wrapped.
+fn dish_named_by(label: Str, dishes: [Text]) -> Text {
+  dishes.first_where(dish => dish.contains("<title>{rows_of(label)[0].0}:"))
+    else panic("a label is a dish's name")
+}
+
+// The leader of a dish that has marks has to begin inside its quarter, within 3 pixels of those
+// marks, and nearer to them than to any other's.
+pub fn expect_leaders_at_own_marks(picture: Str) {
+  dishes = groups(picture, "dish")
+  for label in groups(picture, "label") {
+    own = dish_named_by(label, dishes)
+    if marks_in(own).is_empty() { continue }
+    start = Spot { x: number(label, "x1"), y: number(label, "y1") }
+    quarter = between(picture, "<rect class='quarter{own.cut('\'').0}'", ">")
+    expect 0.0 < start.x - number(quarter, "x") < number(quarter, "width")
+    expect 0.0 < start.y - number(quarter, "y") < number(quarter, "height")
+
+    reach = distance_from(start, marks_in(own))
+    expect reach < 3.02
+    expect dishes.all(dish => dish == own or distance_from(start, marks_in(dish)) > reach)
+  }
 }
 
 // Each leader has to begin at its own marks, or on its own bubble and clear of every outline that
