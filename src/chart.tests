@@ -267,6 +267,35 @@ test "a leader begins on its own bubble, clear of the others" (crowd: List<(Nudg
   samples.expect_plain_leaders(chart_of(compared(largest, heap)))
 }
 
+// A coin and a plate are each about a pixel. The crowd is where the lines between the quarters
+// cross, and has dishes with no grill time, tiny bubbles and small ones.
+fn crowd_at_the_crossing(crowd: [(Nudge, Nudge, Nudge)], spread: Int) -> Text {
+  ends = [
+    Sample { ..plain, price: 308, plates: 499 },
+    Sample { ..plain, price: 1192, plates: 499, grill_seconds: 900 },
+  ]
+  sides = crowd.map(((across, up, size)) => Sample {
+    ..plain,
+    price: u16(750 + (across - 8) * spread / 2),
+    plates: u16(7000 / (3 * crowd.size + 20) + (up - 8) * spread / 2),
+    grill_seconds: u16(max(size - 8, 0).pow(2)),
+  })
+
+  chart_of(compared(ends[0], ends[1..] + sides))
+}
+
+type Crowd = List<(Nudge, Nudge, Nudge)> where it.size <= 24
+type Spread = Int where 0 <= it <= 6
+
+test "a leader leads to its own marks, in its own quarter, and never to another dish's" (
+  crowd: Crowd,
+  spread: Spread,
+) {
+  picture = crowd_at_the_crossing(crowd, spread)
+  samples.expect_leaders_clear_of_other_marks(picture)
+  samples.expect_leaders_at_own_marks(picture)
+}
+
 test "bubbles inside each other are all labeled, over all but the tiny one" {
   inside = [150, 20, 0].map(seconds => Sample { ..plain, plates: 11, grill_seconds: u16(seconds) })
   picture = chart_of(compared(Sample { ..plain, grill_seconds: 600 }, inside))

@@ -126,11 +126,16 @@ pub fn discs_in(picture: Str) -> List<Disc> {
   })
 }
 
+// Returns the first line in some markup.
+fn ends_of(markup: Str) -> Segment {
+  Segment {
+    from: Spot { x: number(markup, "x1"), y: number(markup, "y1") },
+    to: Spot { x: number(markup, "x2"), y: number(markup, "y2") },
+  }
+}
+
 pub fn marks_in(group: Str) -> List<Segment> {
-  group.split_text("<line class='mark'").list()[1..].map(mark => Segment {
-    from: Spot { x: number(mark, "x1"), y: number(mark, "y1") },
-    to: Spot { x: number(mark, "x2"), y: number(mark, "y2") },
-  })
+  group.split_text("<line class='mark'").list()[1..].map(mark => ends_of(mark))
 }
 
 // Returns how far a spot is from the nearest of some lines, or infinity if there are none.
@@ -158,7 +163,7 @@ pub fn expect_leaders_at_own_marks(picture: Str) {
   for label in groups(picture, "label") {
     own = dish_named_by(label, dishes)
     if marks_in(own).is_empty() { continue }
-    start = Spot { x: number(label, "x1"), y: number(label, "y1") }
+    start = ends_of(label).from
     quarter = between(picture, "<rect class='quarter{own.cut('\'').0}'", ">")
     expect 0.0 < start.x - number(quarter, "x") < number(quarter, "width")
     expect 0.0 < start.y - number(quarter, "y") < number(quarter, "height")
@@ -166,6 +171,18 @@ pub fn expect_leaders_at_own_marks(picture: Str) {
     reach = distance_from(start, marks_in(own))
     expect reach < 3.02
     expect dishes.all(dish => dish == own or distance_from(start, marks_in(dish)) > reach)
+  }
+}
+
+// No leader may begin at another dish's marks, or touch one on its way and seem to end there.
+pub fn expect_leaders_clear_of_other_marks(picture: Str) {
+  dishes = groups(picture, "dish")
+  for label in groups(picture, "label") {
+    (own, leader) = (dish_named_by(label, dishes), ends_of(label))
+    for mark in dishes.filter(dish => dish != own).flat_map(dish => marks_in(dish)) {
+      expect distance_from(leader.from, [mark]) > 3.98
+      expect distance_from(mark.from, [leader]) > 3.98 and distance_from(mark.to, [leader]) > 3.98
+    }
   }
 }
 

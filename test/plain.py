@@ -302,6 +302,31 @@ def children(parent, name):
     return [part for part in parent if part.get("class", "").startswith(name)]
 
 
+def ends(line):
+    return [complex(float(line.get(f"x{end}")), float(line.get(f"y{end}"))) for end in "12"]
+
+
+def distance(spot, line):
+    start, end = line
+    return abs(spot - start - (end - start) * min(max(((spot - start) / (end - start)).real, 0), 1))
+
+
+# No label's line comes within 4 pixels of another dish's marks. If its own dish has marks, it ends within
+# 3 of them, in its own quarter. The names mustn't be long enough to be cut.
+def check_leaders(plot, verdict):
+    marks = {g.findtext(SVG + "title").split(":")[0]: [*map(ends, children(g, "mark"))] for g in children(plot, "dish")}
+    upright, level = map(ends, children(plot, "divide"))
+    for label in children(plot, "label"):
+        [dish] = [dish for dish in verdict.dishes if dish.name == label.findtext(SVG + "text")]
+        leader = end, _ = ends(label.find(SVG + "line"))
+        for mark in (mark for name in marks if name != dish.name for mark in marks[name]):
+            assert min(distance(end, mark), *(distance(tip, leader) for tip in mark)) > 3.98, dish
+        if marks[dish.name]:
+            assert min(distance(end, mark) for mark in marks[dish.name]) < 3.02, dish
+            assert end.real != upright[0].real and end.imag != level[0].imag, dish
+            assert QUARTERS[end.imag < level[0].imag, end.real > upright[0].real] == quarter(verdict, dish, dish.profit), dish
+
+
 # Returns the area and the grill time of each bubble.
 def check_plot(plot, verdict, coin):
     of_class = functools.partial(children, plot)
@@ -326,6 +351,7 @@ def check_plot(plot, verdict, coin):
         assert is_near(group.find(SVG + "line").get("x1"), across(dish.profit * coin)), dish
         assert is_near(x, across(dish.new_profit * coin)) and is_near(y, up(dish.rate)), dish
 
+    check_leaders(plot, verdict)
     best = max(dish.rate * dish.profit * coin for dish in verdict.dishes)
     assert sum(Fraction(curve.findtext(SVG + "text")) > best for curve in of_class("curve")) <= 1
     return areas
