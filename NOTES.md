@@ -28,6 +28,7 @@
 15. A rise never makes a plate cheaper, and a fall never makes one dearer.
 16. No file or value that I give the command is ignored without a word.
 17. Extra spaces between the words of a name, or around a cell, never change a figure or a quarter.
+18. A label's line never points at another dish's marks.
 
 ## Other rules
 - The lines are at 70% of the average dish's sales per day, and at the profit of the average plate.
@@ -95,7 +96,10 @@
   any other outline. Unless the bubble is very small, it ends in a dot, and if another covers the outline
   there, a piece of that is drawn again. Outlines that are within 4 pixels all the way round count as
   one for this.
+- For a dish that's shown by marks, the line ends within 3 pixels of them and inside its own quarter. The
+  whole of every label's line keeps 4 pixels from other dishes' marks. So of many tiny dishes in one place,
+  only the three with the outermost marks can have labels.
 - No bubble touches a quarter's name.
-- A dish with no room for a label is listed under the chart. The notes there give names in full.
+- A dish with no room for a label, or for such a line, is listed under the chart. The notes there give names in full.
 - Curves are drawn at round amounts of daily profit, and not for losses. At most one lies above the plot's
   best daily profit at today's prices. There are at least three, or just one if no dish makes anything.

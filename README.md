@@ -72,7 +72,7 @@ every price. The table's cost is already rounded, so a sum on that may come out 
 - Sales that are repeated for only part of a day, or entered three times, get no warning.
 - A misspelled section is a section of its own, though with one dish it says that it has nothing to compare.
 - A total is per open day, but a dish's figures are per day on the menu, so a column needn't add up to it.
-- Where bubbles are heaped up, a dish whose line can't be told from its neighbors' is listed under the plot.
+- Where bubbles or marks are heaped up, a dish whose line can't be told from its neighbors' is listed under the plot.
 - The table's columns are padded for a fixed-width font. Letters that a viewer joins, or takes from another
   font, may push the rest of their row a little to one side.
 - The marks of more than twenty tiny bubbles in one corner could reach a quarter's name.

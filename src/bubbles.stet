@@ -1,6 +1,7 @@
 // A bubble for each dish, whose area is its grill time.
 import markup
-import ./geometry { Disc, Spot }
+import ./geometry { Disc, Segment, Spot }
+import ./labels { Speck }
 import ./plot { Plot }
 import ./review { Comparison, Plate }
 import ./svg { px }
@@ -50,6 +51,14 @@ fn marks_start(pattern: Size) -> F64 {
   tiny_radius + ring_spacing * F64(pattern.ceil_div(mark_degrees.size))
 }
 
+fn marks_around(center: Spot, pattern: Size) -> List<Segment> {
+  List.filled_by(4, side => {
+    angle = (mark_degrees[pattern % mark_degrees.size] + 90.0 * F64(side)).to_radians()
+    inner = center.moved(angle.cos(), angle.sin(), marks_start(pattern))
+    Segment { from: inner, to: inner.moved(angle.cos(), angle.sin(), mark_length) }
+  })
+}
+
 // Returns the largest first, so that drawing them in order never puts one over a smaller one.
 pub fn of(found: Comparison, scales: Plot, most_minutes: F64) -> List<Bubble> {
   claim is_permutation(result.map(bubble => bubble.plate), found.plates)
@@ -80,18 +89,23 @@ pub fn Bubble.extent(self) -> Disc {
   }
 }
 
+// Returns none if the bubble isn't tiny.
+pub fn Bubble.speck(self, found: Comparison, scales: Plot) -> Speck? {
+  if not @is_tiny() { return none }
+  Speck {
+    disc: Disc { center: @center, radius: @radius },
+    marks: marks_around(@center, @pattern),
+    quarter: scales.area_of(found.quarter_of(@plate)),
+  }
+}
+
 // The radius is written in full, since rounding it would distort the smallest areas. So would an
 // outline of full width, so a tiny bubble's shrinks with it.
 pub fn draw_shape(center: Spot, radius: F64, pattern: Size = 0) -> Html {
   (x, y, r, outline) = (px(center.x), px(center.y), "{radius}", px(min(radius / tiny_radius, 1.0)))
   var shape: Html = "<circle class='bubble' cx='{x}' cy='{y}' r='{r}' stroke-width='{outline}'/>"
   if radius < tiny_radius {
-    start = marks_start(pattern)
-    for side in 0..4 {
-      angle = (mark_degrees[pattern % mark_degrees.size] + 90.0 * F64(side)).to_radians()
-      inner = center.moved(angle.cos(), angle.sin(), start)
-      shape.add(svg.line("mark", inner, inner.moved(angle.cos(), angle.sin(), mark_length)))
-    }
+    for mark in marks_around(center, pattern) { shape.add(svg.segment("mark", mark)) }
   }
 
   shape

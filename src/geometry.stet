@@ -80,3 +80,9 @@ pub fn Segment.enters(self, disc: Disc) -> Bool {
     @from.moved(across, down, (along / (across * across + down * down)).clamp(0.0, 1.0))
   )
 }
+
+// Whether an end of either segment is within this distance of the other.
+pub fn Segment.is_near(self, other: Segment, distance: F64) -> Bool {
+  [other.from, other.to].any(end => @enters(Disc { center: end, radius: distance }))
+    or [@from, @to].any(end => other.enters(Disc { center: end, radius: distance }))
+}

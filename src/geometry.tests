@@ -24,3 +24,7 @@ expect not segment(8.0, 14.0, 14.0, 8.0).crosses(square)
 
 expect segment(-9.0, 1.0, 9.0, 1.0).enters(disc(0.0, 0.0, 2.0))
 expect not segment(3.0, 1.0, 9.0, 1.0).enters(disc(0.0, 0.0, 2.0))
+
+expect segment(0.0, 0.0, 9.0, 0.0).is_near(segment(4.0, 7.0, 4.0, 2.0), 2.1)
+expect segment(4.0, 7.0, 4.0, 2.0).is_near(segment(0.0, 0.0, 9.0, 0.0), 2.1)
+expect not segment(0.0, 0.0, 9.0, 0.0).is_near(segment(4.0, 7.0, 4.0, 2.0), 1.9)

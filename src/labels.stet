@@ -23,7 +23,7 @@ const directions = [
 ]
 
 // A label would rather be this much further away than have its leader run through another bubble,
-// or lie across a line between quarters.
+// or lie across a line between quarters, or have a tiny bubble's leader leave its quarter.
 const detour = 40.0
 
 // A leader begins at a dot, which keeps this far from other outlines and leaders. That can't be
@@ -32,10 +32,17 @@ const dot_radius = 2.2
 const dot_clearance = 3.0
 const same_outline = 4.0
 
+// A tiny bubble's leader begins within `mark_reach` of its marks, and this far inside its quarter.
+// All of every leader keeps `mark_clearance` from other dishes' marks. That's more than the reach,
+// so a leader's own marks are the nearest, and over half a mark's length, so it can't cross one.
+const mark_reach = 3.0
+const quarter_margin = 1.0
+const mark_clearance = 4.0
+
 // Where another bubble covers the outline, it's drawn again this far to each side of the dot.
 const arc_radians = 0.45
 
-// The leader is the thin line from the edge of the disc to the label.
+// The leader is the thin line from the edge of the disc, or from the marks in it, to the label.
 pub data Label {
   rows: List<Text>,
   area: Area,
@@ -45,11 +52,14 @@ pub data Label {
   is_covered: Bool = false,
 }
 
-// What's in the picture so far. `specks` are the tiny bubbles, whose marks are among the `discs`.
+// A tiny bubble. Each of its marks runs outward.
+pub data Speck { disc: Disc, marks: List<Segment>, quarter: Area }
+
+// What's in the picture so far. Among the `discs` is one around the marks of each speck.
 pub data Board {
   frame: Area,
   discs: List<Disc>,
-  specks: List<Disc> = [],
+  specks: List<Speck> = [],
   reserved: List<Area>,
   divides: List<Segment>,
   labels: List<Label> = [],
@@ -116,14 +126,29 @@ pub fn words_for(names: [Text]) -> List<Text?> {
 
 fn angle_of(direction: Int) -> F64 { tau * F64(direction) / 32.0 }
 
-fn candidate(rows: [Text], width: F64, disc: Disc, gap: F64, direction: Int) -> Label {
+fn Speck.is_reached_at(self, start: Spot) -> Bool {
+  @quarter.grown(-quarter_margin).contains(Segment { from: start, to: start }.bounds())
+    and @marks.any(mark => mark.enters(Disc { center: start, radius: mark_reach }))
+}
+
+// Returns where a leader that leaves the disc this way would begin, or none if it can't. If a
+// speck's doesn't reach the marks' tips, it goes in until it's level with their inner ends.
+fn leader_start(disc: Disc, speck: Speck?, direction: Int) -> Spot? {
+  (center, angle) = (disc.center, angle_of(direction))
+  (across, down) = (angle.cos(), angle.sin())
+  edge = center.moved(across, down, disc.radius)
+  own = speck else return edge
+  levels =
+    own.marks.map(mark => (mark.from.x - center.x) * across + (mark.from.y - center.y) * down)
+  inside = center.moved(across, down, levels.max() else panic("a speck has marks"))
+  [edge, inside].first_where(start => own.is_reached_at(start))
+}
+
+fn candidate(rows: [Text], width: F64, disc: Disc, gap: F64, direction: Int, start: Spot) -> Label {
   height = row_height * F64(rows.size)
   angle = angle_of(direction)
   (across, down) = (angle.cos(), angle.sin())
-  leader = Segment {
-    from: disc.center.moved(across, down, disc.radius),
-    to: disc.center.moved(across, down, disc.radius + gap),
-  }
+  leader = Segment { from: start, to: disc.center.moved(across, down, disc.radius + gap) }
 
   // The leader ends on the side or the corner of the label that faces the bubble.
   middle = leader.to.moved(across * width, down * height, 0.5 / max(across.abs(), down.abs()))
@@ -148,49 +173,71 @@ fn Board.has_room_for(self, label: Label) -> Bool {
     })
 }
 
-// Whether a leader that leaves the disc this way couldn't be taken for another bubble's.
-fn Board.is_plain(self, own: Disc, direction: Int) -> Bool {
-  angle = angle_of(direction)
-  dot = Disc {
-    center: own.center.moved(angle.cos(), angle.sin(), own.radius),
-    radius: dot_clearance,
-  }
-
-  @discs.all(disc => {
+// Whether a leader that begins here couldn't be taken for another outline's. Outlines only count as
+// one if it begins on its own, and not further in among its marks.
+fn is_plain(start: Spot, own: Disc, neighbors: [Disc]) -> Bool {
+  dot = Disc { center: start, radius: dot_clearance }
+  neighbors.all(disc => {
     not dot.crosses(disc)
-      or own.center.distance_to(disc.center) + (own.radius - disc.radius).abs() < same_outline
+      or (dot.crosses(own)
+        and own.center.distance_to(disc.center) + (own.radius - disc.radius).abs() < same_outline)
   })
-    and not @specks.any(speck => dot.touches(speck))
-    and not @labels.any(other => other.leader.enters(dot))
 }
 
-fn Board.detours(self, label: Label) -> Size {
+// Whether a leader begins clear of other leaders and tiny bubbles, and keeps off others' marks.
+fn Board.is_clear(self, leader: Segment, speck: Speck?) -> Bool {
+  dot = Disc { center: leader.from, radius: dot_clearance }
+  not @labels.any(other => other.leader.enters(dot)) and not @specks.any(other => {
+    other != speck
+      and (dot.touches(other.disc) or other.marks.any(mark => leader.is_near(mark, mark_clearance)))
+  })
+}
+
+fn Board.detours(self, label: Label, speck: Speck?) -> Size {
+  leaves_quarter = speck is some(own) and not own.quarter.contains(label.leader.bounds())
   @discs.count(disc => disc != label.disc and label.leader.enters(disc))
     + @divides.count(divide => divide.crosses(label.area))
+    + if leaves_quarter { 1 } else { 0 }
 }
 
-// Labels the disc in the best free place, or returns false if there's none. Only words that are
-// longer than a cut name are wrapped.
-pub fn Board.add_label(edit self, words: Str, disc: Disc, has_dot: Bool = true) -> Bool {
-  if unicode.display_width(words) <= most_columns { return @add_rows([words], disc, has_dot) }
+// Labels the disc in the best free place, or returns false if there's none. `speck` is the tiny
+// bubble, if the disc is the one around its marks. Only words that are longer than a cut name are
+// wrapped.
+pub fn Board.add_label(
+  edit self,
+  words: Str,
+  disc: Disc,
+  has_dot: Bool = true,
+  speck: Speck? = none,
+) -> Bool {
+  if unicode.display_width(words) <= most_columns {
+    return @add_rows([words], disc, has_dot, speck)
+  }
+
   for width in row_widths {
-    if @add_rows(wrapping.at_spaces(words, width, width_of), disc, has_dot) { return true }
+    if @add_rows(wrapping.at_spaces(words, width, width_of), disc, has_dot, speck) { return true }
   }
 
   false
 }
 
-fn Board.add_rows(edit self, rows: [Text], disc: Disc, has_dot: Bool) -> Bool {
+fn Board.add_rows(edit self, rows: [Text], disc: Disc, has_dot: Bool, speck: Speck?) -> Bool {
   width = (rows.map(row => width_of(row)).max() else panic("a name isn't blank")) + 4.0
-  plain_directions = directions.filter(direction => @is_plain(disc, direction))
+  neighbors =
+    @discs.filter(other => other.touches(Disc { ..disc, radius: disc.radius + dot_clearance }))
+  ways_out = directions.filter_map(direction => {
+    start = try leader_start(disc, speck, direction)
+    if is_plain(start, disc, neighbors) { (direction, start) } else { none }
+  })
+
   var best: Label? = none, best_cost = F64.infinity()
   for gap in gaps {
-    for direction in plain_directions {
+    for (direction, start) in ways_out {
       if gap >= best_cost { break }
-      label = candidate(rows, width, disc, gap, direction)
+      label = candidate(rows, width, disc, gap, direction, start)
       if not @has_room_for(label) { continue }
-      cost = gap + detour * F64(@detours(label))
-      if cost < best_cost { (best, best_cost) = (label, cost) }
+      cost = gap + detour * F64(@detours(label, speck))
+      if cost < best_cost and @is_clear(label.leader, speck) { (best, best_cost) = (label, cost) }
     }
   }
 

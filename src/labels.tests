@@ -52,7 +52,8 @@ test "a leader doesn't begin where another bubble's outline or a tiny bubble is"
   var touching = board_with([disc, disc_at(210.0, 200.0, 10.0)])
   expect touching.add_label("Wrap", disc) and touching.labels[0].area.right == 172.0
 
-  var speckled = Board { ..board_with([disc]), specks: [disc_at(220.0, 200.0, 1.0)] }
+  speck = Speck { disc: disc_at(220.0, 200.0, 1.0), marks: [], quarter: page }
+  var speckled = Board { ..board_with([disc]), specks: [speck] }
   expect speckled.add_label("Wrap", disc) and speckled.labels[0].area.right == 172.0
 }
 

@@ -1158,7 +1158,10 @@ test "each of many cans has a line to its own marks, among the Dogs, or is liste
   with_two_dishes(() => {
     write_day(cans + grilled)
     picture = run_command(".").stdout
-    samples.expect_leaders_at_own_marks(picture)
+    samples.expect_plain_leaders(picture)
+
+    // The last three have the outermost marks, which a line can reach.
+    expect cans.last_items(3).all(can => picture.contains(">{can.name}</text>"))
     for can in cans {
       expect bubble_of(picture, can.name).starts_with(" dog'")
       expect picture.count(">{can.name}</text>") + picture.count("'>{can.name}: 1.05 a plate") == 1
@@ -1179,6 +1182,12 @@ test "drinks on each side of the profit line have lines that end on their own si
     expect bubble_of(picture, "Cola").starts_with(" star'")
     expect bubble_of(picture, "Lemonade").starts_with(" workhorse'")
     samples.expect_leaders_at_own_marks(picture)
+
+    // There's room, so the label's end of each line is on that side too.
+    line = number(between(picture, "<line class='divide'", ">"), "x1")
+    for label in groups(picture, "label") {
+      expect (number(label, "x2") > line) == (label.contains(">Cola<") or label.contains(">Ayran<"))
+    }
   })
 }
 

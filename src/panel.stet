@@ -3,7 +3,6 @@ import markup
 import ./arrows
 import ./bubbles
 import ./curves
-import ./geometry { Disc }
 import ./labels
 import ./plot
 import ./review { Comparison, Plate }
@@ -39,14 +38,19 @@ pub fn draw(found: Comparison, page: Shared) -> (Html, List<Plate>) {
 
   var board = scales.board(found)
   board.discs = dishes.map(bubble => bubble.extent())
-  board.specks = dishes[first_tiny..].map(tiny => Disc { center: tiny.center, radius: tiny.radius })
+  board.specks = dishes.filter_map(bubble => bubble.speck(found, scales))
   board.reserved += moves.map(arrow => arrow.extent())
 
   // The smallest bubbles are the easiest to overlook, so they choose first.
   var unlabeled = List<Plate>()
   for bubble in reverse dishes {
     is_labeled = page.wordings[bubble.plate.name] is some(words)
-      and board.add_label(words, bubble.extent(), has_dot: bubble.radius >= dotted_radius)
+      and board.add_label(
+        words,
+        bubble.extent(),
+        has_dot: bubble.radius >= dotted_radius,
+        speck: bubble.speck(found, scales),
+      )
     if not is_labeled { unlabeled.push(bubble.plate) }
   }
 

@@ -57,7 +57,7 @@ pub fn Plot.spot(self, profit: F64, sales_per_day: F64) -> Spot {
   Spot { x: @across.pixel(profit), y: @up.pixel(sales_per_day) }
 }
 
-fn Plot.area_of(self, quarter: Quarter) -> Area {
+pub fn Plot.area_of(self, quarter: Quarter) -> Area {
   (left, right) = if quarter.is_profitable {
     (@crossing.x, frame.right)
   } else {

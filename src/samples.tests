@@ -189,6 +189,8 @@ pub fn expect_leaders_clear_of_other_marks(picture: Str) {
 // Each leader has to begin at its own marks, or on its own bubble and clear of every outline that
 // isn't much the same. The labels mustn't be cut or wrapped.
 pub fn expect_plain_leaders(picture: Str) {
+  expect_leaders_at_own_marks(picture)
+  expect_leaders_clear_of_other_marks(picture)
   (dishes, discs) = (groups(picture, "dish"), discs_in(picture))
   for label in groups(picture, "label") {
     at = dishes.find_where(dish => dish.contains("<title>{rows_of(label)[0].0}:"))
@@ -197,10 +199,7 @@ pub fn expect_plain_leaders(picture: Str) {
     reach = start.distance_to(own.center)
     expect label.contains("'dot'") == (own.radius >= 7.0)
     expect own.radius < 7.0 or start == Spot { x: number(label, "cx"), y: number(label, "cy") }
-    if own.radius < 4.0 {
-      mark_end = Spot { x: number(dishes[at], "x2"), y: number(dishes[at], "y2") }
-      expect (reach - mark_end.distance_to(own.center)).abs() < 0.03
-    } else {
+    if own.radius >= 4.0 {
       expect (reach - own.radius).abs() < 0.02
       for other in discs {
         is_same = own.center.distance_to(other.center) + (own.radius - other.radius).abs() < 4.02
