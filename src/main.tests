@@ -1200,3 +1200,59 @@ test "every dish in the example has a label" with scenarios {
     expect groups(run_command(". --currency £ {options}").stdout, "label").size == 15
   })
 }
+
+test "spaces beside a quoted cell are ignored, in headings too" with scenarios {
+  menu = [
+    ` "dish" , "price",grill_seconds,section`,
+    `Lamb shish, 9.00, 300, "Grill, hot"`,
+    `"Wrap" ,6.00,120,"Grill, hot"  `,
+    "Cola,1.50,0,Cold drinks",
+    "Ayran,2.00,0,Cold drinks",
+  ]
+  expected = """
+    2 open days, 2027-01-04 to 2027-01-05.
+
+    Section: Grill, hot
+    Dish        Quarter    Price  Cost   Profit  Days  Sales  Profit  Grill min   Profit a
+                                        a plate        a day   a day      a day  grill min
+    Wrap        Workhorse   6.00  1.40     4.60     2  20.00   92.00       40.0       2.30
+    Lamb shish  Puzzle      9.00  2.60     6.40     2  10.00   64.00       50.0       1.28
+    Popular from 10.50 a day, and profitable from 5.20 a plate.
+    Per open day: 156.00 profit, 90.0 grill minutes.
+
+    Section: Cold drinks
+    Dish   Quarter    Price  Cost   Profit  Days  Sales  Profit  Grill min   Profit a
+                                   a plate        a day   a day      a day  grill min
+    Cola   Workhorse   1.50  0.50     1.00     2  60.00   60.00        0.0          -
+    Ayran  Puzzle      2.00  0.60     1.40     2  20.00   28.00        0.0          -
+    Popular from 28.00 a day, and profitable from 1.10 a plate.
+    Per open day: 88.00 profit, 0.0 grill minutes.
+
+    Whole menu per open day: 244.00 profit, 90.0 grill minutes.
+
+    """
+  with_two_word_names(() => {
+    write_file("menu.csv", menu.join("\n"))
+    retype("recipes.csv", "Bread,1", `  "Bread" , "1"`)
+    retype("sales.csv", "2027-01-05,Cola,60", ` "2027-01-05", "Cola", "60" `)
+    expect run_command(". --table --by section") == CommandResult { stdout: expected }
+  })
+}
+
+test "after a space, a quote still has to close on its line, and end its cell" with scenarios {
+  recipes = [
+    "recipe,makes,ingredient,amount,note",
+    "Lamb shish,,Lamb leg,200 g, weigh raw",
+    "Lamb shish,,Bread,1,",
+    `Wrap,,Lamb leg,100 g, " `,
+    `Wrap,,Bread,1, " `,
+  ]
+  with_two_word_names(() => {
+    retype("menu.csv", "120,Hot grill", `120, "Hot" grill`)
+    expect run_command(". --table")
+      == stopped(1, "menu.csv, line 3: there's text after a cell's closing quote")
+
+    write_file("recipes.csv", recipes.join("\n"))
+    expect run_command(". --table") == stopped(1, "recipes.csv, line 4: {line_break}")
+  })
+}
