@@ -1,3 +1,5 @@
+import ./samples { Spaces }
+
 fn read_counts(text: Str) -> Text {
   var found = List<Text>()
   Sheet { file: "a.csv", text }.each_row(["dish", "plates"], row => {
@@ -68,6 +70,49 @@ test "every row is read, or else the first with a line break in a cell is named"
     expect outcome.starts_with("a.csv, line {line}: ") and outcome.contains(`A stray " may be`)
   } else {
     expect outcome == read.join(" ")
+  }
+}
+
+// Returns the cells of a file's one row, which is under the headings a, b and c.
+fn cells_in(text: Str) -> List<Text> {
+  var cells = List<Text>()
+  Sheet { file: "a.csv", text }.each_row(["a", "b", "c"], row => {
+    for column in ["a", "b", "c"] { cells.push(row.cell(column)) }
+  })
+
+  cells
+}
+
+// Those with no `read` are mistakes.
+table Cell     | typed: Str        | read: Str? {
+  bare         | "Sea  bass"       | "Sea  bass"
+  empty        | ""                | ""
+  quoted       | `"Grill, hot"`    | "Grill, hot"
+  quoted_empty | `""`              | ""
+  quoted_list  | `"""a"" , ""b"""` | `"a" , "b"`
+  quoted_space | `"12"" ""x"`      | `12" "x`
+  text_before  | `Hot "grill"`     | none
+  text_after   | `"Hot" grill`     | none
+  two_quoted   | `"Hot" "grill"`   | none
+  inches       | `12" round`       | none
+  unclosed     | `"Hot`            | none
+}
+
+test "spaces around a cell, quoted or not, change nothing that's read or refused" (
+  cells: (Cell, Cell),
+  drawn: Spaces,
+  has_byte_order_mark: Bool,
+) {
+  var spaces = drawn
+  rows = [[`"a"`, "b", `"c"`], [cells.0.typed, "x", cells.1.typed]].map(row => {
+    row.map(cell => "{spaces.next_run()}{cell}{spaces.next_run()}").join(",")
+  })
+
+  text = "{if has_byte_order_mark { "\u{feff}" } else { "" }}{rows.join("\r\n")}"
+  if cells.0.read is some(first) and cells.1.read is some(last) {
+    expect cells_in(text) == [first, "x", last]
+  } else {
+    expect cells_in(text) fails Mistake { .. }
   }
 }
 

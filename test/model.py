@@ -21,7 +21,14 @@ def sheet(header, rows):
     others = random.choices(["note", "Note", "", " ", "2026"], k=pick(0, 3))
     table = [[*map(typed, header.split()), *others]] + [[*row, *others] for row in rows]
     columns = random.sample(range(len(table[0])), len(table[0]))
-    return "".join(",".join(str(row[at]) for at in columns) + "\n" for row in table)
+    return "".join(",".join(perhaps_quoted(row[at]) for at in columns) + "\n" for row in table)
+
+
+def perhaps_quoted(cell):
+    if random.random() < 0.9:
+        return str(cell)
+    before, after = random.choices(["", " ", "  ", "\t", "\N{NO-BREAK SPACE}"], k=2)
+    return f'{before}"{cell}"{after}'
 
 
 def typed(name):

@@ -39,7 +39,7 @@ def key_of(name):
 
 
 def rows(text, headings):
-    cell = re.compile(r'(?:"((?:[^"\r\n]|"")*)"|([^",\r\n]*))(,|\r?\n|\Z)')
+    cell = re.compile(r'(?:[^\S\r\n]*"((?:[^"\r\n]|"")*)"[^\S\r\n]*|([^",\r\n]*))(,|\r?\n|\Z)')
     table, row, at = [], [], 0
     while at < len(text) or row:
         found = need(cell.match(text, at))
