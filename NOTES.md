@@ -71,6 +71,8 @@
 - A sale on a day when the dish was off the menu is a mistake, unless it's of 0 plates. So are negative
   numbers, a period in which nothing was sold, a new price for something that had no old one, and a
   file of new prices that lists none.
+- Spaces of any kind before an opening quote or after a closing one are ignored, in headings too. Any other
+  text there is a mistake.
 - A line break in a cell is a mistake in any file and column, even a heading or an ignored one. So is a
   quote that's never closed. The message gives the line where the row begins, and says that a stray `"`
   may be the cause.

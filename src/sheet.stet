@@ -43,11 +43,33 @@ fn Sheet.reader(self) -> Reader {
   Reader { file: @file, lines: @text.lines(), parser }
 }
 
+// Drops the spaces before an opening quote and after a closing one. csv's own trim_around_quotes
+// would leave a no-break space.
+fn trim_beside_quotes(line: Str) -> Text {
+  var pieces = line.split('"').list()
+
+  // Every other piece is outside the quotes. If that's between two and has no comma, it's a
+  // mistake, and trimming it could make them one doubled quote.
+  for at in 0..pieces.size by 2 {
+    if at == 0 or at == pieces.size - 1 or pieces[at].has(',') {
+      pieces[at] = unicode.trim(pieces[at])
+    }
+  }
+
+  pieces.join(`"`)
+}
+
 // Reads the next line that isn't empty, or returns false if there's none.
 fn Reader.next(edit self) -> Bool {
   while @lines.get(@line) is some(text) {
     @line += 1
-    match @parser.add_line(text) {
+    parsed = if text.has('"') {
+      @parser.add_line(trim_beside_quotes(text))
+    } else {
+      @parser.add_line(text)
+    }
+
+    match parsed {
       :invalid(kind) => fail @mistake("{kind.message()}")
       :need_input => if @parser.is_mid_row() { fail @mistake(line_break) }
       :row => {
