@@ -38,6 +38,7 @@ def key_of(name):
     return " ".join(name.lower().split())
 
 
+@functools.lru_cache(16)
 def rows(text, headings):
     cell = re.compile(r'(?:[^\S\r\n]*"((?:[^"\r\n]|"")*)"[^\S\r\n]*|([^",\r\n]*))(,|\r?\n|\Z)')
     table, row, at = [], [], 0
