@@ -1,10 +1,7 @@
 # Notes
 
 ## Open questions
-- **Does `--rise` start from a plate's exact cost, or from the rounded one in the table?** The exact one,
-  since rule 1 allows only one rounding. So it gives the same figures as a retyped price list, but they may
-  differ from a sum on the printed cost. A plate that costs 0.845 shows as 0.85, and `--rise 10` makes it
-  0.93 (from 0.9295), not 0.94 (from 0.935).
+None.
 
 ## Rules that must always hold
 1. A plate's cost is the exact cost of all that's in it, through every sauce within a sauce, rounded
@@ -18,7 +15,8 @@
    In a section that sold nothing it's named instead, and `--only` leaves out the other sections' dishes.
 7. A mistake in my files is pointed out, and never turns into a chart that looks right.
 8. No row of my files is lost without a word.
-9. A recipe, or a whole day's sales, entered twice is always pointed out.
+9. An exact repeat is always pointed out: a recipe's line with the same ingredient and amount as another,
+   or a day's sales entered exactly twice, with no sale added or changed.
 10. No two dishes on a page have the same label, even in different panels.
 11. Changing a dish's menu price or plates sold never changes a quarter or an arrow in another section,
     so long as the shop's open days stay the same.
@@ -102,6 +100,7 @@
   whole of every label's line keeps 4 pixels from other dishes' marks. So of many tiny dishes in one place,
   only the three with the outermost marks can have labels.
 - No bubble touches a quarter's name.
-- A dish with no room for a label, or for such a line, is listed under the chart. The notes there give names in full.
+- A dish with no room for a label, or for such a line, is listed under the chart. The notes there give
+  names in full.
 - Curves are drawn at round amounts of daily profit, and not for losses. At most one lies above the plot's
   best daily profit at today's prices. There are at least three, or just one if no dish makes anything.

@@ -68,6 +68,12 @@ every price. The table's cost is already rounded, so a sum on that may come out 
 - Arrows cross today's profit line. Once new prices are adopted the line is redrawn, so a dish may not
   end where its arrow pointed.
 - Sales must be by the day. A weekly total would be charted as one day's.
+- A one-day special counts fully in the averages.
+- A recipe entered again with new amounts adds to the old one.
+- A dish on the menu with no rows of sales is taken to have sold nothing.
+- `5.000 g` is five grams.
+- Arrows at one height can merge, and the notes tell them apart.
+- Quarters go by exact figures, so a dish can print as level with the popular line and be below it.
 - A wrong year shows only in the printed period.
 - Sales that are repeated for only part of a day, or entered three times, get no warning.
 - A misspelled section is a section of its own, though with one dish it says that it has nothing to compare.

@@ -1,4 +1,6 @@
 # Reviews
+The four bugs below have been fixed, and the owner has settled the questions. NOTES.md and README.md say
+what holds today.
 
 ## 2027-01-09, after `--rise`
 I found three bugs. None is in the costs, days, lines or totals of the files that the command reads.
