@@ -21,7 +21,9 @@ one file.
 ## The files
 example/ has a week at a kebab house. The files are UTF-8, with commas between cells and a decimal
 point. Each needs all the headings below, and any other columns are ignored. A cell in quotes may hold
-commas and doubled quotes, but no cell may hold a line break, so don't use `"` as a ditto mark.
+commas and doubled quotes, but no cell may hold a line break, so don't use `"` as a ditto mark. Spaces
+around a cell or its quotes are ignored. Names match whatever their case, and however many spaces or tabs
+are between their words.
 
 | File | Headings | A row is |
 |-|-|-|
@@ -122,18 +124,23 @@ they were read, and stop short of what's printed or drawn. Reading, printing and
 **Only tested:**
 - Reading the files: that every row is read and goes to the right dish, recipe or section, its numbers,
   units and dates, finding the mistakes, and accepting files that have none. That includes refusing a line break in
-  a cell, and knowing `0.2 kg` for a repeat of `200 g`.
-- Reading the options, such as `--rise` and `--coin`, and the words that say what rise was tried.
+  a cell, knowing `0.2 kg` for a repeat of `200 g`, and that extra spaces in a name or around a cell change
+  no figure or quarter.
+- Reading the options, such as `--rise` and `--coin`, refusing one that's given twice, and the words that
+  say what rise was tried.
 - The figures, quarters, totals and warnings as they're printed. test/model.py compares the table and the
   chart with a separate model, with and without sections, new prices or a rise, on 300 random shops with
   every unit and six coins, and on one with 500 dishes and ten years of sales.
+- That a figure appears under its own heading. test/columns.py has Chromium lay out tables with Arabic and
+  Hebrew, and checks just the order of the cells for other right-to-left scripts. It's skipped if there's no
+  Chromium.
 - Damaged files. test/damaged.py makes over 12,000 slips, and each has to be refused or charted just
   as the model says. Another test asks that a wrong letter in any name or heading be pointed out.
 - The picture. Tests read the SVG to check that areas are proportional across all panels, that no bubble
   is drawn over a smaller one or touches a quarter's name, that each tiny one has its own marks, that no two
-  labels on the page read alike, that a label's line ends on its own bubble and clear of the others, that at
-  most one curve is above the best dish, and that panels, bubbles, labels, lines, curves and arrows are in
-  place.
+  labels on the page read alike, that a label's line ends on its own bubble and clear of the others, or at
+  its own marks and in its own quarter, that no line comes near another dish's marks, that at most one curve
+  is above the best dish, and that panels, bubbles, labels, lines, curves and arrows are in place.
 - That dishes and arrows can be seen. test/visible.py has Chromium paint awkward menus with and without
   each, and is skipped if there's no Chromium. No other viewer is tried.
 
