@@ -1,9 +1,8 @@
 // Lays out the page, from top to bottom.
 import markup
-import unicode/wrapping
 import ./geometry { Area, Spot }
-import ./labels
 import ./legend { line_height }
+import ./lettering
 import ./panel { Shared }
 import ./plot { frame }
 import ./review { Comparison, Review, Section }
@@ -41,11 +40,7 @@ fn draw_rule(y: F64) -> Html {
 // Draws a section from 0 downward, and returns how far down it ends.
 fn draw_section(found: Review, section: Section, page: Shared) -> (Html, F64) {
   var parts: List<Html> = [draw_rule(0.0)], y = 8.0
-  for row in wrapping.at_spaces(
-    labels.with_breaks(section.name.text),
-    name_width,
-    labels.width_of,
-  ) {
+  for row in lettering.wrap(lettering.with_breaks(section.name.text), name_width) {
     y += name_height
     parts.push(svg.text("section", Spot { x: frame.left, y }, row))
   }

@@ -1,7 +1,6 @@
 // These tests read the finished SVG, since that's what the owner sees.
 import unicode
 import ./geometry { Disc, Segment }
-import ./labels
 import ./quarters { Quarter }
 import ./plot
 import ./review { Plate }
@@ -342,7 +341,7 @@ fn note_lines(picture: Str) -> List<(Text, F64)> {
     .filter(line => number(line, "y") > 960.0)
     .map(line => {
       words = between(line, ">", "<")
-      (words, number(line, "x") + labels.width_of(words))
+      (words, number(line, "x") + lettering.width_of(words))
     })
 }
 
@@ -535,8 +534,5 @@ test "a section's long name is given whole, and stays on the page" {
   part = samples.parts_of(as_svg(in_sections(compared(plain, []), [], name)))[0]
   rows = part.split_text("<text class='section'").list()[1..].map(row => between(row, ">", "<"))
   expect as_read(rows.join("")) == as_read("{name} 0")
-  expect rows.all(row => frame.left + labels.width_of(row) * 1.8 <= frame.right)
+  expect rows.all(row => frame.left + lettering.width_of(row) * 1.8 <= frame.right)
 }
-
-// A control character is drawn as U+FFFD.
-expect labels.width_of("\u{1}") == labels.width_of("\u{fffd}")

@@ -2,17 +2,16 @@
 import markup
 import math { tau }
 import unicode
-import unicode/wrapping
 import ./geometry { Area, Disc, Segment, Spot }
-import ./sheet
+import ./label_words
+import ./lettering
 import ./svg
 
 const row_height = 15.0
-const most_columns = 32
 const clearance = 2.0
 
 // A name that's given whole is wrapped to the first of these widths for which there's room.
-const row_widths = [400.0, 220.0, 120.0]
+const row_widths = [lettering.widest_word, 220.0, 120.0]
 
 // A label is tried this far from its bubble, in 32nds of a turn clockwise from the right.
 const gaps = [8.0, 20.0, 36.0, 56.0, 84.0, 120.0]
@@ -63,65 +62,6 @@ pub data Board {
   reserved: List<Area>,
   divides: List<Segment>,
   labels: List<Label> = [],
-}
-
-// The viewer chooses the font, so this is a generous estimate for one like Arial at 13 pixels.
-pub fn width_of(words: Str) -> F64 {
-  var width = 0.0
-  for letter in words.chars {
-    width += match letter {
-      ' ' | '\'' | ',' | '.' | 'f' | 'i' | 'j' | 'l' | 't' | 'I' => 4.0
-      'm' | 'w' | 'M' | 'W' | '%' | '@' | '…' => 13.0
-      'a'..='z' | '0'..='9' => 7.4
-      '\u{0}'..='\u{1f}' => 10.0  // These are drawn as U+FFFD.
-      else => if unicode.is_lower(letter) { 8.0 } else { 10.0 * F64(unicode.char_width(letter)) }
-    }
-  }
-
-  width
-}
-
-// Labels read alike if they differ only as a name may, or in ways that the picture doesn't show.
-fn reading_of(words: Str) -> Text {
-  written: Html = "{words}"
-  var visible = ""
-  for letter in written.xml().chars {
-    if not unicode.is_default_ignorable(letter) { visible.push_char(letter) }
-  }
-
-  sheet.key_of(unicode.words(visible).join(" ").replace(" …", "…"))
-}
-
-// Puts a plain space wherever a row may end: between words, and inside any that's too wide for one.
-pub fn with_breaks(name: Str) -> Text {
-  spaced = unicode.words(name).join(" ")
-  var words = "", width = 0.0
-  for letter in unicode.graphemes(spaced) {
-    width = if letter == " " { 0.0 } else { width + width_of(letter) }
-    if width > row_widths[0] {
-      words.push(' ')
-      width = width_of(letter)
-    }
-
-    words.add(letter)
-  }
-
-  words
-}
-
-// Returns each dish's name cut short, or whole if another's would read like that. Even whole names
-// may read alike, as they do if one has an invisible character, and then all but the first get
-// none.
-pub fn words_for(names: [Text]) -> List<Text?> {
-  cut = names.map(name => unicode.truncate(name, most_columns))
-  alike = cut.group_by(words => reading_of(words))
-  var chosen = List<Text?>(), taken = Set<Text>()
-  for at, name in names {
-    words = if alike[reading_of(cut[at])].size > 1 { with_breaks(name) } else { cut[at] }
-    chosen.push(if taken.add(reading_of(words)) { words } else { none })
-  }
-
-  chosen
 }
 
 fn angle_of(direction: Int) -> F64 { tau * F64(direction) / 32.0 }
@@ -210,19 +150,19 @@ pub fn Board.add_label(
   has_dot: Bool = true,
   speck: Speck? = none,
 ) -> Bool {
-  if unicode.display_width(words) <= most_columns {
+  if unicode.display_width(words) <= label_words.most_columns {
     return @add_rows([words], disc, has_dot, speck)
   }
 
   for width in row_widths {
-    if @add_rows(wrapping.at_spaces(words, width, width_of), disc, has_dot, speck) { return true }
+    if @add_rows(lettering.wrap(words, width), disc, has_dot, speck) { return true }
   }
 
   false
 }
 
 fn Board.add_rows(edit self, rows: [Text], disc: Disc, has_dot: Bool, speck: Speck?) -> Bool {
-  width = (rows.map(row => width_of(row)).max() else panic("a name isn't blank")) + 4.0
+  width = (rows.map(row => lettering.width_of(row)).max() else panic("a name isn't blank")) + 4.0
   neighbors =
     @discs.filter(other => other.touches(Disc { ..disc, radius: disc.radius + dot_clearance }))
   ways_out = directions.filter_map(direction => {

@@ -1,11 +1,10 @@
 // The key and the notes under the chart.
 import markup
-import unicode/wrapping
 import ./arrows { Arrow }
 import ./axis
 import ./bubbles
 import ./geometry { Spot }
-import ./labels
+import ./lettering
 import ./plot { frame }
 import ./review { Comparison, Plate, Review }
 import ./svg
@@ -26,7 +25,7 @@ fn draw_sizes(most_minutes: F64, key_middle: F64) -> Html {
     parts.push(
       "<g class='size'>{bubbles.draw_shape(Spot { x: x + radius, y: key_middle }, radius)}{caption}</g>\n"
     )
-    x += 2.0 * radius + labels.width_of(words) + 28.0
+    x += 2.0 * radius + lettering.width_of(words) + 28.0
     size = size.smaller().smaller()
   }
 
@@ -117,7 +116,7 @@ pub fn notes(found: Review, others: [Note]) -> List<Note> {
 pub fn draw_lines(class: Str, lines: [Text], top: F64) -> (Html, F64) {
   var parts = List<Html>(), y = top
   for line in lines {
-    for at, row in wrapping.at_spaces(line, frame.right - frame.left, labels.width_of) {
+    for at, row in lettering.wrap(line, frame.right - frame.left) {
       y += line_height
       x = if at == 0 { frame.left } else { frame.left + indent }
       parts.push(svg.text(class, Spot { x, y }, row))

@@ -3,6 +3,7 @@ import markup
 import ./arrows
 import ./bubbles
 import ./curves
+import ./label_words
 import ./labels
 import ./plot
 import ./review { Comparison, Plate }
@@ -24,7 +25,7 @@ pub fn shared_by(shown: [Plate], whole_menu: [Plate]) -> Shared {
   names =
     shown.sorted_by(plate => -plate.grill_minutes_per_day().to_float()).map(plate => plate.name)
   var wordings = Map<Text, Text?>()
-  for at, words in labels.words_for(names) { wordings[names[at]] = words }
+  for at, words in label_words.choose(names) { wordings[names[at]] = words }
   Shared { most_minutes: bubbles.most_grill_minutes(whole_menu), wordings }
 }
 

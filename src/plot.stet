@@ -3,6 +3,7 @@ import markup
 import ./axis { Axis }
 import ./geometry { Area, Segment, Spot }
 import ./labels { Board }
+import ./lettering
 import ./quarters { Quarter }
 import ./review { Comparison }
 import ./svg
@@ -146,7 +147,7 @@ fn Plot.caption_spot(self) -> Spot { Spot { x: frame.left + 8.0, y: @crossing.y 
 
 // Returns the background, as the dishes' labels have to find it.
 pub fn Plot.board(self, found: Comparison) -> Board {
-  caption_end = @caption_spot().moved(labels.width_of(popular_caption(found)), -12.0)
+  caption_end = @caption_spot().moved(lettering.width_of(popular_caption(found)), -12.0)
   caption = Segment { from: @caption_spot(), to: caption_end }.bounds()
   Board {
     frame,

@@ -1,7 +1,7 @@
 // Makes dishes and reviews for the tests of the picture, and reads the picture back.
 import time { Date }
 import ./geometry { Area, Disc, Segment, Spot }
-import ./labels
+import ./lettering
 import ./money { Currency }
 import ./plot { frame }
 import ./review { Comparison, Plate, Review }
@@ -107,7 +107,7 @@ pub fn bubble_of(picture: Str, name: Str) -> Text {
 pub fn rows_of(label: Str) -> List<(Text, Area)> {
   label.split_text("<text class=").list()[1..].map(row => {
     words = between(row, ">", "<")
-    (size, y) = (labels.width_of(words), number(row, "y"))
+    (size, y) = (lettering.width_of(words), number(row, "y"))
     before = match between(row, "'", "'")[..] {
       "start" => 0.0
       "middle" => 0.5
