@@ -1,7 +1,7 @@
 // A bubble for each dish, whose area is its grill time.
 import markup
 import ./geometry { Disc, Segment, Spot }
-import ./labels { Speck }
+import ./labels { Target }
 import ./plot { Plot }
 import ./review { Comparison, Plate }
 import ./svg { px }
@@ -81,21 +81,16 @@ pub fn of(found: Comparison, scales: Plot, most_minutes: F64) -> List<Bubble> {
 
 pub fn Bubble.is_tiny(self) -> Bool { @radius < tiny_radius }
 
-// The bubble together with its marks, if it has any.
-pub fn Bubble.extent(self) -> Disc {
-  Disc {
-    center: @center,
-    radius: if @is_tiny() { marks_start(@pattern) + mark_length } else { @radius },
-  }
-}
-
-// Returns none if the bubble isn't tiny.
-pub fn Bubble.speck(self, found: Comparison, scales: Plot) -> Speck? {
-  if not @is_tiny() { return none }
-  Speck {
-    disc: Disc { center: @center, radius: @radius },
+// Returns what a label needs to know of the bubble.
+pub fn Bubble.target(self, found: Comparison, scales: Plot) -> Target {
+  bubble = Disc { center: @center, radius: @radius }
+  quarter = scales.area_of(found.quarter_of(@plate))
+  if not @is_tiny() { return Target { bubble, marks: [], extent: bubble, quarter } }
+  Target {
+    bubble,
     marks: marks_around(@center, @pattern),
-    quarter: scales.area_of(found.quarter_of(@plate)),
+    extent: Disc { center: @center, radius: marks_start(@pattern) + mark_length },
+    quarter,
   }
 }
 

@@ -31,6 +31,10 @@ const dot_radius = 2.2
 const dot_clearance = 3.0
 const same_outline = 4.0
 
+// The dot is left out below this radius, where it would hide too much of the bubble, or look like
+// another dish beside a tiny one's marks.
+const dotted_radius = 7.0
+
 // A tiny bubble's leader begins within `mark_reach` of its marks, and this far inside its quarter.
 // All of every leader keeps `mark_clearance` from other dishes' marks. That's more than the reach,
 // so a leader's own marks are the nearest, and over half a mark's length, so it can't cross one.
@@ -41,24 +45,19 @@ const mark_clearance = 4.0
 // Where another bubble covers the outline, it's drawn again this far to each side of the dot.
 const arc_radians = 0.45
 
-// The leader is the thin line from the edge of the disc, or from the marks in it, to the label.
-pub data Label {
-  rows: List<Text>,
-  area: Area,
-  disc: Disc,
-  leader: Segment,
-  has_dot: Bool = true,
-  is_covered: Bool = false,
-}
+// The leader is the thin line from the edge of the bubble, or from its marks, to the label.
+// `is_covered` says that its dot is under a bubble that's drawn later.
+pub data Label { rows: List<Text>, area: Area, bubble: Disc, leader: Segment, is_covered: Bool }
 
-// A tiny bubble. Each of its marks runs outward.
-pub data Speck { disc: Disc, marks: List<Segment>, quarter: Area }
+// A dish as the labels have to find it. Only a tiny bubble has `marks`, each of which runs outward.
+// `extent` is the bubble together with any marks.
+pub data Target { bubble: Disc, marks: List<Segment>, extent: Disc, quarter: Area }
 
-// What's in the picture so far. Among the `discs` is one around the marks of each speck.
+// What's in the picture so far. `reserved` has the other writing and the arrows, and `divides` are
+// the lines between the quarters.
 pub data Board {
   frame: Area,
-  discs: List<Disc>,
-  specks: List<Speck> = [],
+  targets: List<Target>,
   reserved: List<Area>,
   divides: List<Segment>,
   labels: List<Label> = [],
@@ -66,56 +65,30 @@ pub data Board {
 
 fn angle_of(direction: Int) -> F64 { tau * F64(direction) / 32.0 }
 
-fn Speck.is_reached_at(self, start: Spot) -> Bool {
+fn has_dot(bubble: Disc) -> Bool { bubble.radius >= dotted_radius }
+
+fn Target.has_marks(self) -> Bool { not @marks.is_empty() }
+
+fn Target.is_at_marks(self, start: Spot) -> Bool {
   @quarter.grown(-quarter_margin).contains(Segment { from: start, to: start }.bounds())
     and @marks.any(mark => mark.enters(Disc { center: start, radius: mark_reach }))
 }
 
-// Returns where a leader that leaves the disc this way would begin, or none if it can't. If a
-// speck's doesn't reach the marks' tips, it goes in until it's level with their inner ends.
-fn leader_start(disc: Disc, speck: Speck?, direction: Int) -> Spot? {
-  (center, angle) = (disc.center, angle_of(direction))
+// Returns where a leader that leaves this way would begin, or none if it can't. One that doesn't
+// reach the tips of a tiny bubble's marks goes in until it's level with their inner ends.
+fn Target.leader_start(self, direction: Int) -> Spot? {
+  (center, angle) = (@extent.center, angle_of(direction))
   (across, down) = (angle.cos(), angle.sin())
-  edge = center.moved(across, down, disc.radius)
-  own = speck else return edge
-  levels =
-    own.marks.map(mark => (mark.from.x - center.x) * across + (mark.from.y - center.y) * down)
-  inside = center.moved(across, down, levels.max() else panic("a speck has marks"))
-  [edge, inside].first_where(start => own.is_reached_at(start))
-}
-
-fn candidate(rows: [Text], width: F64, disc: Disc, gap: F64, direction: Int, start: Spot) -> Label {
-  height = row_height * F64(rows.size)
-  angle = angle_of(direction)
-  (across, down) = (angle.cos(), angle.sin())
-  leader = Segment { from: start, to: disc.center.moved(across, down, disc.radius + gap) }
-
-  // The leader ends on the side or the corner of the label that faces the bubble.
-  middle = leader.to.moved(across * width, down * height, 0.5 / max(across.abs(), down.abs()))
-  corners = Segment {
-    from: middle.moved(width, height, -0.5),
-    to: middle.moved(width, height, 0.5),
-  }
-
-  Label { rows, area: corners.bounds(), disc, leader }
-}
-
-fn Board.has_room_for(self, label: Label) -> Bool {
-  area = label.area.grown(clearance)
-  @frame.contains(area)
-    and not @discs.any(disc => disc.overlaps(area))
-    and not @reserved.any(other => other.overlaps(area))
-    and not @labels.any(other => {
-      other.area.overlaps(area)
-        or other.leader.crosses(area)
-        or label.leader.crosses(other.area)
-        or label.leader.enters(Disc { center: other.leader.from, radius: dot_clearance })
-    })
+  edge = center.moved(across, down, @extent.radius)
+  if not @has_marks() { return edge }
+  levels = @marks.map(mark => (mark.from.x - center.x) * across + (mark.from.y - center.y) * down)
+  inside = center.moved(across, down, levels.max() else panic("it has marks"))
+  [edge, inside].first_where(start => @is_at_marks(start))
 }
 
 // Whether a leader that begins here couldn't be taken for another outline's. Outlines only count as
 // one if it begins on its own, and not further in among its marks.
-fn is_plain(start: Spot, own: Disc, neighbors: [Disc]) -> Bool {
+fn start_avoids_other_outlines(start: Spot, own: Disc, neighbors: [Disc]) -> Bool {
   dot = Disc { center: start, radius: dot_clearance }
   neighbors.all(disc => {
     not dot.crosses(disc)
@@ -124,80 +97,139 @@ fn is_plain(start: Spot, own: Disc, neighbors: [Disc]) -> Bool {
   })
 }
 
-// Whether a leader begins clear of other leaders and tiny bubbles, and keeps off others' marks.
-fn Board.is_clear(self, leader: Segment, speck: Speck?) -> Bool {
-  dot = Disc { center: leader.from, radius: dot_clearance }
-  not @labels.any(other => other.leader.enters(dot)) and not @specks.any(other => {
-    other != speck
-      and (dot.touches(other.disc) or other.marks.any(mark => leader.is_near(mark, mark_clearance)))
+// Returns each direction in which a leader can leave, and where it would begin.
+fn Board.ways_out(self, own: Target) -> List<(Int, Spot)> {
+  reach = Disc { ..own.extent, radius: own.extent.radius + dot_clearance }
+  neighbors =
+    @targets.filter_map(other => if other.extent.touches(reach) { other.extent } else { none })
+  directions.filter_map(direction => {
+    start = try own.leader_start(direction)
+    if start_avoids_other_outlines(start, own.extent, neighbors) {
+      (direction, start)
+    } else {
+      none
+    }
   })
 }
 
-fn Board.detours(self, label: Label, speck: Speck?) -> Size {
-  leaves_quarter = speck is some(own) and not own.quarter.contains(label.leader.bounds())
-  @discs.count(disc => disc != label.disc and label.leader.enters(disc))
-    + @divides.count(divide => divide.crosses(label.area))
+// Returns the area that words of this size would cover, and their leader.
+fn Target.place(
+  self,
+  width: F64,
+  height: F64,
+  gap: F64,
+  direction: Int,
+  start: Spot,
+) -> (Area, Segment) {
+  angle = angle_of(direction)
+  (across, down) = (angle.cos(), angle.sin())
+  leader = Segment { from: start, to: @extent.center.moved(across, down, @extent.radius + gap) }
+
+  // The leader ends on the side or the corner of the label that faces the bubble.
+  middle = leader.to.moved(across * width, down * height, 0.5 / max(across.abs(), down.abs()))
+  corners = Segment {
+    from: middle.moved(width, height, -0.5),
+    to: middle.moved(width, height, 0.5),
+  }
+
+  (corners.bounds(), leader)
+}
+
+// Whether words in this area would be in the frame, and clear of all that's drawn in it.
+fn Board.words_cover_nothing(self, words: Area) -> Bool {
+  area = words.grown(clearance)
+  @frame.contains(area)
+    and not @targets.any(target => target.extent.overlaps(area))
+    and not @reserved.any(other => other.overlaps(area))
+    and not @labels.any(other => other.area.overlaps(area) or other.leader.crosses(area))
+}
+
+// Whether a leader crosses no label's words, and neither it nor another runs past the other's
+// start.
+fn Board.leader_avoids_other_labels(self, leader: Segment) -> Bool {
+  not @labels.any(other => {
+    leader.crosses(other.area)
+      or leader.enters(Disc { center: other.leader.from, radius: dot_clearance })
+      or other.leader.enters(Disc { center: leader.from, radius: dot_clearance })
+  })
+}
+
+// Whether a leader begins clear of the other tiny bubbles, and keeps off their marks.
+fn Board.leader_avoids_other_tiny_bubbles(self, leader: Segment, own: Target) -> Bool {
+  dot = Disc { center: leader.from, radius: dot_clearance }
+  not @targets.any(other => {
+    other.has_marks()
+      and other != own
+      and (dot.touches(other.bubble)
+        or other.marks.any(mark => leader.is_near(mark, mark_clearance)))
+  })
+}
+
+fn Board.detours(self, words: Area, leader: Segment, own: Target) -> Size {
+  leaves_quarter = own.has_marks() and not own.quarter.contains(leader.bounds())
+  @targets.count(other => leader.enters(other.extent) and other.extent != own.extent)
+    + @divides.count(divide => divide.crosses(words))
     + if leaves_quarter { 1 } else { 0 }
 }
 
-// Labels the disc in the best free place, or returns false if there's none. `speck` is the tiny
-// bubble, if the disc is the one around its marks. Only words that are longer than a cut name are
-// wrapped.
-pub fn Board.add_label(
-  edit self,
-  words: Str,
-  disc: Disc,
-  has_dot: Bool = true,
-  speck: Speck? = none,
-) -> Bool {
-  if unicode.display_width(words) <= label_words.most_columns {
-    return @add_rows([words], disc, has_dot, speck)
+// Whether a leader begins under a bubble that's drawn over its own.
+fn Board.is_covered(self, start: Spot, own: Target) -> Bool {
+  @targets.any(other => {
+    other.extent.contains(start)
+      and other.extent != own.extent
+      and other.extent.radius <= own.extent.radius
+  })
+}
+
+// Returns a label in the best free place, or none if there's no such place.
+fn Board.best_label(self, rows: [Text], own: Target) -> Label? {
+  width = (rows.map(row => lettering.width_of(row)).max() else panic("a name isn't blank")) + 4.0
+  height = row_height * F64(rows.size)
+  ways_out = @ways_out(own)
+  var best: (Area, Segment)? = none, best_cost = F64.infinity()
+  for gap in gaps {
+    for (direction, start) in ways_out {
+      if gap >= best_cost { break }
+      (area, leader) = own.place(width, height, gap, direction, start)
+      if not (@words_cover_nothing(area) and @leader_avoids_other_labels(leader)) { continue }
+      cost = gap + detour * F64(@detours(area, leader, own))
+      if cost < best_cost and @leader_avoids_other_tiny_bubbles(leader, own) {
+        (best, best_cost) = ((area, leader), cost)
+      }
+    }
   }
 
+  (area, leader) = try best
+  is_covered = has_dot(own.bubble) and @is_covered(leader.from, own)
+  Label { rows, area, bubble: own.bubble, leader, is_covered }
+}
+
+// Labels the target at this position, or returns false if there's no room. Only words that are
+// longer than a cut name are wrapped.
+pub fn Board.add_label(edit self, words: Str, at: Size) -> Bool {
+  if unicode.display_width(words) <= label_words.most_columns { return @add_rows([words], at) }
   for width in row_widths {
-    if @add_rows(lettering.wrap(words, width), disc, has_dot, speck) { return true }
+    if @add_rows(lettering.wrap(words, width), at) { return true }
   }
 
   false
 }
 
-fn Board.add_rows(edit self, rows: [Text], disc: Disc, has_dot: Bool, speck: Speck?) -> Bool {
-  width = (rows.map(row => lettering.width_of(row)).max() else panic("a name isn't blank")) + 4.0
-  neighbors =
-    @discs.filter(other => other.touches(Disc { ..disc, radius: disc.radius + dot_clearance }))
-  ways_out = directions.filter_map(direction => {
-    start = try leader_start(disc, speck, direction)
-    if is_plain(start, disc, neighbors) { (direction, start) } else { none }
-  })
-
-  var best: Label? = none, best_cost = F64.infinity()
-  for gap in gaps {
-    for (direction, start) in ways_out {
-      if gap >= best_cost { break }
-      label = candidate(rows, width, disc, gap, direction, start)
-      if not @has_room_for(label) { continue }
-      cost = gap + detour * F64(@detours(label, speck))
-      if cost < best_cost and @is_clear(label.leader, speck) { (best, best_cost) = (label, cost) }
-    }
-  }
-
-  label = best else return false
-  is_covered = @discs.any(
-    other => other != disc and other.radius <= disc.radius and other.contains(label.leader.from)
-  )
-  @labels.push(Label { ..label, has_dot, is_covered })
+fn Board.add_rows(edit self, rows: [Text], at: Size) -> Bool {
+  label = @best_label(rows, @targets[at]) else return false
+  @labels.push(label)
   true
 }
 
 fn Label.draw_dot(self) -> Html {
-  (center, dot) = (@disc.center, @leader.from)
+  (center, dot) = (@bubble.center, @leader.from)
   circle = svg.circle("dot", dot, dot_radius)
   if not @is_covered { return circle }
 
   angle = (dot.y - center.y).atan2(dot.x - center.x)
   arc = List.filled_by(9, step => {
     turned = angle + arc_radians * F64(step - 4) / 4.0
-    center.moved(turned.cos(), turned.sin(), @disc.radius)
+    center.moved(turned.cos(), turned.sin(), @bubble.radius)
   })
 
   "<polyline class='arc' points='{svg.points(arc)}'/>{circle}"
@@ -218,6 +250,6 @@ pub fn Label.draw(self) -> Html {
     svg.text(side, last.moved(0.0, -row_height, F64(@rows.size - 1 - at)), @rows[at])
   })
 
-  dot: Html = if @has_dot { @draw_dot() } else { "" }
+  dot: Html = if has_dot(@bubble) { @draw_dot() } else { "" }
   "<g class='label'>{svg.segment("leader", @leader)}{dot}{Html.join(rows)}</g>\n"
 }

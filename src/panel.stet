@@ -4,17 +4,13 @@ import ./arrows
 import ./bubbles
 import ./curves
 import ./label_words
-import ./labels
+import ./labels { Board }
 import ./plot
 import ./review { Comparison, Plate }
 
 // An arrow could hide a bubble below this radius, so those are drawn after the arrows. A leader
 // could hide a tiny one, so those are drawn last of all.
 const small_radius = 14.0
-
-// A leader's dot would hide too much of a bubble below this radius, or look like another dish
-// beside a tiny one's marks.
-const dotted_radius = 7.0
 
 // What all the panels on a page have in common: the grill time that gets the largest radius, and
 // the words for each dish's label, by its name.
@@ -37,21 +33,17 @@ pub fn draw(found: Comparison, page: Shared) -> (Html, List<Plate>) {
   first_small = dishes.partition_point(bubble => bubble.radius >= small_radius)
   first_tiny = dishes.partition_point(bubble => not bubble.is_tiny())
 
-  var board = scales.board(found)
-  board.discs = dishes.map(bubble => bubble.extent())
-  board.specks = dishes.filter_map(bubble => bubble.speck(found, scales))
-  board.reserved += moves.map(arrow => arrow.extent())
+  var board = Board {
+    frame: plot.frame,
+    targets: dishes.map(bubble => bubble.target(found, scales)),
+    reserved: scales.written_areas(found) + moves.map(arrow => arrow.extent()),
+    divides: scales.divides(),
+  }
 
   // The smallest bubbles are the easiest to overlook, so they choose first.
   var unlabeled = List<Plate>()
-  for bubble in reverse dishes {
-    is_labeled = page.wordings[bubble.plate.name] is some(words)
-      and board.add_label(
-        words,
-        bubble.extent(),
-        has_dot: bubble.radius >= dotted_radius,
-        speck: bubble.speck(found, scales),
-      )
+  for at, bubble in reverse dishes {
+    is_labeled = page.wordings[bubble.plate.name] is some(words) and board.add_label(words, at)
     if not is_labeled { unlabeled.push(bubble.plate) }
   }
 

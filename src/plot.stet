@@ -2,7 +2,6 @@
 import markup
 import ./axis { Axis }
 import ./geometry { Area, Segment, Spot }
-import ./labels { Board }
 import ./lettering
 import ./quarters { Quarter }
 import ./review { Comparison }
@@ -145,17 +144,15 @@ fn popular_caption(found: Comparison) -> Text {
 
 fn Plot.caption_spot(self) -> Spot { Spot { x: frame.left + 8.0, y: @crossing.y - 7.0 } }
 
-// Returns the background, as the dishes' labels have to find it.
-pub fn Plot.board(self, found: Comparison) -> Board {
+// Returns where there's writing inside the frame.
+pub fn Plot.written_areas(self, found: Comparison) -> List<Area> {
   caption_end = @caption_spot().moved(lettering.width_of(popular_caption(found)), -12.0)
   caption = Segment { from: @caption_spot(), to: caption_end }.bounds()
-  Board {
-    frame,
-    discs: [],
-    reserved: Quarter.all.map(quarter => name_area(quarter)) + [caption],
-    divides: [upright(@crossing.x), level(@crossing.y)],
-  }
+  Quarter.all.map(quarter => name_area(quarter)) + [caption]
 }
+
+// Returns the lines between the quarters.
+pub fn Plot.divides(self) -> List<Segment> { [upright(@crossing.x), level(@crossing.y)] }
 
 pub fn Plot.draw(self, found: Comparison) -> Html {
   profitable = "profitable from {found.currency.show(found.lines.profitable_from)}"
@@ -164,8 +161,7 @@ pub fn Plot.draw(self, found: Comparison) -> Html {
       Quarter.all.map(quarter => svg.rectangle("quarter {quarter.name}", @area_of(quarter)))
     ),
     @draw_scales(found),
-    svg.segment("divide", upright(@crossing.x)),
-    svg.segment("divide", level(@crossing.y)),
+    Html.join(@divides().map(divide => svg.segment("divide", divide))),
     svg.text("caption middle", Spot { x: @crossing.x, y: frame.top - 7.0 }, profitable),
     svg.text("caption", @caption_spot(), popular_caption(found)),
     Html.join(Quarter.all.map(quarter => draw_name(quarter))),
