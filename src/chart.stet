@@ -85,7 +85,7 @@ pub fn as_svg(found: Review) -> Text {
     :by_section(sections) => draw_by_section(found, sections)
   }
 
-  subheading = if found.rise is some(tried) {
+  subheading = if found.new_prices is :risen(tried) {
     "{found.period()}. {tried.describe()}"
   } else {
     found.period()

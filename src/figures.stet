@@ -7,7 +7,7 @@ import ./totals
 pub fn as_text(found: Review) -> Text {
   parts: List<Text> = match found.judging {
     :together(compared) => [
-      table_of(compared, found.has_new_prices),
+      table_of(compared, found.has_new_prices()),
       "{found.period()}. {lines_of(compared)}\n",
     ]
     :by_section(sections) => ["{found.period()}.\n"]
@@ -21,7 +21,7 @@ pub fn as_text(found: Review) -> Text {
 fn part_for(found: Review, section: Section) -> Text {
   var text = "Section: {printf.replace_control_chars(section.name.text)}\n"
   if section.comparison is some(compared) {
-    text.add("{table_of(compared, found.has_new_prices)}{lines_of(compared)}\n")
+    text.add("{table_of(compared, found.has_new_prices())}{lines_of(compared)}\n")
   }
 
   for sentence in totals.of_section(found, section) {
@@ -87,7 +87,7 @@ fn lines_of(found: Comparison) -> Text {
 
 fn notes_on(found: Review) -> Text {
   var text = ""
-  if found.rise is some(tried) { text.add("{tried.describe()}\n") }
+  if found.new_prices is :risen(tried) { text.add("{tried.describe()}\n") }
 
   if not found.unjudged.is_empty() {
     names = printf.replace_control_chars(found.unjudged.join(", "))

@@ -43,7 +43,7 @@ pub fn draw_key(found: Review, most_minutes: F64, top: F64) -> Html {
     svg.text("note", second.moved(28.0, 4.0), "Dishes on one curve make the same profit per day"),
   ]
 
-  if found.has_new_prices {
+  if found.has_new_prices() {
     parts.push(
       Arrow {
         dish: "",
@@ -81,7 +81,7 @@ fn price_news(found: Comparison, plate: Plate) -> Text? {
 // The notes about the dishes in one plot.
 pub fn plot_notes(found: Review, compared: Comparison, unlabeled: [Plate]) -> List<Note> {
   var news = compared.plates.filter_map(plate => price_news(compared, plate))
-  if found.has_new_prices and news.is_empty() { news.push("No dish would change quarter") }
+  if found.has_new_prices() and news.is_empty() { news.push("No dish would change quarter") }
   [
     Note { heading: "At the new prices", lines: news },
     Note {

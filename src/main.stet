@@ -5,7 +5,7 @@ import system
 import ./chart
 import ./figures
 import ./money { Coin, Currency }
-import ./review { Sheets }
+import ./review { NewPrices, Sheets }
 import ./rise { Rise }
 import ./sheet { Sheet }
 
@@ -53,8 +53,15 @@ fn read_sheets(options: Options) -> Sheets {
     prices: read_sheet("{folder}/prices.csv", "prices.csv", out),
     sales: read_sheet("{folder}/sales.csv", "sales.csv", out),
     available: read_sheet("{folder}/available.csv", "available.csv", out),
-    new_prices: options.new_prices.map(file => read_sheet(file.path(), file.text(), out)),
   }
+}
+
+fn read_new_prices(options: Options) -> NewPrices {
+  if options.new_prices is some(file) {
+    return :listed(read_sheet(file.path(), file.text(), options.out?.path()))
+  }
+
+  if options.rise is some(tried) { :risen(tried) } else { :unchanged }
 }
 
 fn stop(exit_code: u8, message: Str) -> u8 {
@@ -69,7 +76,7 @@ fn main() -> u8 {
   claim if review.of failed _ { result == 1 }
 
   options = cli.read<Options>("menu-bubbles", reject_repeats: true) catch e { return cli.report(e) }
-  sheets = read_sheets(options) catch e {
+  (sheets, new_prices) = (read_sheets(options), read_new_prices(options)) catch e {
     return match e {
       io.Error(reason) => stop(2, "{reason}")
       OutIsInput(clash) => stop(2, "--out would overwrite {clash.file}")
@@ -77,7 +84,7 @@ fn main() -> u8 {
   }
 
   currency = Currency { symbol: options.currency, coin: options.coin }
-  var found = review.of(sheets, currency, options.by, options.rise) catch mistake {
+  var found = review.of(sheets, currency, options.by, new_prices) catch mistake {
     return stop(1, mistake.message)
   }
 

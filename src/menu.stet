@@ -122,6 +122,41 @@ pub fn Menu.plate_costs(
   )
 }
 
+// Returns what a plate of each dish would cost after a rise, in coins.
+pub fn Menu.plate_costs_after(self, tried: Rise, stock: Kitchen, currency: Currency) -> List<Size> {
+  spec coin = currency.coin_value()
+  claim if succeeds { result.size == @dishes.size }
+  claim if succeeds {
+    every at, dish in @dishes { dish.costs_after(tried, result[at], stock, coin) }
+  }
+
+  // A rise never makes a plate cheaper than it is today, nor a fall dearer.
+  claim if succeeds {
+    every at, dish in @dishes {
+      every cost: Size {
+        if dish.costs(cost, stock, coin) { tried.goes_the_right_way(cost, result[at]) }
+      }
+    }
+  }
+
+  factor = tried.factor()
+  risen = @plate_costs(stock, currency, factor)
+  prove every at, dish in @dishes { dish.costs_after(tried, risen[at], stock, coin) } by {
+    spec exact = dish.exact_cost(stock, coin)
+    fraction.nearest_product_is_same(risen[at], exact, factor.ratio(), tried.exact_factor())
+  }
+
+  prove every at, dish in @dishes {
+    every cost: Size {
+      if dish.costs(cost, stock, coin) { tried.goes_the_right_way(cost, risen[at]) }
+    }
+  } by {
+    tried.rounding_keeps_the_direction(dish.exact_cost(stock, coin), cost, risen[at])
+  }
+
+  risen
+}
+
 // Returns the recipes that are neither on the menu nor in another recipe. A line whose recipe is
 // misspelled makes one of these, and its cost is missing from the dish that it was meant for.
 pub fn Menu.unused_recipes(self, stock: Kitchen) -> List<Text> {

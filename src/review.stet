@@ -9,14 +9,10 @@ import ./rise { Rise }
 import ./sales { Tally }
 import ./sheet { Name, Sheet, key_of }
 
-pub data Sheets {
-  menu: Sheet,
-  recipes: Sheet,
-  prices: Sheet,
-  sales: Sheet,
-  available: Sheet,
-  new_prices: Sheet?,
-}
+pub data Sheets { menu: Sheet, recipes: Sheet, prices: Sheet, sales: Sheet, available: Sheet }
+
+// The prices to try: no others, a file of those that change, or a percentage on every cost.
+pub type NewPrices = unchanged | listed(Sheet) | risen(Rise)
 
 // A dish that was on the menu for at least a day. Money is in coins, and `new_cost` is `cost` if
 // there are no new prices.
@@ -47,9 +43,10 @@ pub data Review {
   unused_recipes: List<Text> = [],
   suspect_days: List<Date> = [],  // Their sales may have been entered twice.
   judging: Judging,
-  has_new_prices: Bool,
-  rise: Rise? = none,  // If the new prices are a percentage, and not a file.
+  new_prices: NewPrices,
 }
+
+pub fn Review.has_new_prices(self) -> Bool { @new_prices is not :unchanged }
 
 pub fn Plate.sales_per_day(self) -> Fraction {
   claim fraction.is_same(result.ratio(), Ratio { top: @tally.plates, bottom: @tally.days })
@@ -304,11 +301,8 @@ fn sections_of(offered: Menu, plates: [Plate], currency: Currency) -> List<Secti
   sections
 }
 
-// `by` is the menu's column of sections, if each is to be judged apart. `rise` takes the place of a
-// sheet of new prices.
-pub fn of(sheets: Sheets, currency: Currency, by: Str?, rise: Rise?) -> Review {
-  require rise is none or sheets.new_prices is none
-
+// `by` is the menu's column of sections, if each is to be judged apart.
+pub fn of(sheets: Sheets, currency: Currency, by: Str?, new_prices: NewPrices) -> Review {
   // Each dish that had a day on the menu has one plate, with its own figures. The rest are named.
   claim if succeeds {
     kitchen.load(sheets.prices, sheets.recipes) returns stock
@@ -325,19 +319,17 @@ pub fn of(sheets: Sheets, currency: Currency, by: Str?, rise: Rise?) -> Review {
         (plate, dish) = (result.plates[nth], offered.dishes[at])
         plate.is_of(dish, sold.tallies[at])
           and dish.costs(plate.cost, stock, currency.coin_value())
-          and match sheets.new_prices {
-            some(changes) => stock.repriced(changes) returns new_stock
+          and match new_prices {
+            :unchanged => plate.new_cost == plate.cost
+            :listed(changes) => stock.repriced(changes) returns new_stock
               and dish.costs(plate.new_cost, new_stock, currency.coin_value())
-            none => match rise {
-              some(tried) => dish.costs_after(tried, plate.new_cost, stock, currency.coin_value())
-              none => plate.new_cost == plate.cost
-            }
+            :risen(tried) => dish.costs_after(tried, plate.new_cost, stock, currency.coin_value())
           }
       }
   }
 
   // A rise never makes a plate cheaper, a fall never makes one dearer, and 0 changes no cost.
-  claim if succeeds and rise is some(tried) {
+  claim if succeeds and new_prices is :risen(tried) {
     every plate in result.plates { tried.goes_the_right_way(plate.cost, plate.new_cost) }
   }
 
@@ -349,28 +341,17 @@ pub fn of(sheets: Sheets, currency: Currency, by: Str?, rise: Rise?) -> Review {
     }
   }
 
-  claim if succeeds { result.currency == currency and result.rise == rise }
+  claim if succeeds {
+    result.currency == currency and result.new_prices == new_prices
+  }
 
   stock = kitchen.load(sheets.prices, sheets.recipes)
   offered = menu.load(sheets.menu, stock, currency, by)
   costs = offered.plate_costs(stock, currency)
-  new_costs = if sheets.new_prices is some(changes) {
-    offered.plate_costs(stock.repriced(changes), currency)
-  } else if rise is some(tried) {
-    factor = tried.factor()
-    risen = offered.plate_costs(stock, currency, factor)
-    prove every at, dish in offered.dishes {
-      dish.costs_after(tried, risen[at], stock, currency.coin_value())
-        and tried.goes_the_right_way(costs[at], risen[at])
-    } by {
-      spec exact = dish.exact_cost(stock, currency.coin_value())
-      fraction.nearest_product_is_same(risen[at], exact, factor.ratio(), tried.exact_factor())
-      tried.rounding_keeps_the_direction(exact, costs[at], risen[at])
-    }
-
-    risen
-  } else {
-    copy costs
+  new_costs = match new_prices {
+    :unchanged => copy costs
+    :listed(changes) => offered.plate_costs(stock.repriced(changes), currency)
+    :risen(tried) => offered.plate_costs_after(tried, stock, currency)
   }
 
   sold = sales.load(sheets.sales, sheets.available, offered)
@@ -389,7 +370,6 @@ pub fn of(sheets: Sheets, currency: Currency, by: Str?, rise: Rise?) -> Review {
     unused_recipes: offered.unused_recipes(stock),
     suspect_days: sold.suspect_days,
     judging,
-    has_new_prices: sheets.new_prices is not none or rise is not none,
-    rise,
+    new_prices,
   }
 }

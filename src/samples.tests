@@ -6,6 +6,7 @@ import ./money { Currency }
 import ./plot { frame }
 import ./review { Comparison, Plate, Review }
 import ./sales { Tally }
+import ./sheet { Sheet }
 
 pub type Days = Int where 1 <= it <= 400
 
@@ -45,6 +46,7 @@ pub fn compared(first: Sample, others: [Sample]) -> Comparison {
   review.compare(plates, Currency {})
 }
 
+// The plates already have their new costs, so the file of new prices is never read.
 pub fn review_of(found: Comparison) -> Review {
   open_days: List<Date> = [Date { year: 2026, month: 11, day: 6 }]
   Review {
@@ -53,7 +55,7 @@ pub fn review_of(found: Comparison) -> Review {
     plates: found.plates,
     unjudged: [],
     judging: :together(found),
-    has_new_prices: true,
+    new_prices: :listed(Sheet { file: "new.csv", text: "" }),
   }
 }
 

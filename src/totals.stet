@@ -104,7 +104,7 @@ fn describe(found: Review, plates: [Plate]) -> Text {
     "{total.grill_minutes.to_fixed(1)} grill minutes",
   ]
 
-  if found.has_new_prices {
+  if found.has_new_prices() {
     parts.push("{found.currency.show_fraction(total.new_profit)} profit at the new prices")
   }
 

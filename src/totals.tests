@@ -14,7 +14,7 @@ test "a total is rounded once, and not for each dish" {
   found = review_of(compared(Sample { ..brief, plates: 0 }, [brief]))
   expect describe(found, found.plates)
     == "12.00 profit, 0.1 grill minutes, -2.00 profit at the new prices."
-  expect describe(Review { ..found, has_new_prices: false }, found.plates[..1])
+  expect describe(Review { ..found, new_prices: :unchanged }, found.plates[..1])
     == "6.00 profit, 0.0 grill minutes."
 }
 
