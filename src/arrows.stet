@@ -13,8 +13,8 @@ const head_half_width = 5.0
 // It runs from the middle of the dish's bubble to where that would be.
 pub data Arrow { dish: Text, tail: Spot, tip: Spot, is_gain: Bool }
 
-pub fn of(found: Comparison, scales: Plot, dishes: [Bubble]) -> List<Arrow> {
-  spec line = found.lines.profitable_from
+pub fn of(compared: Comparison, scales: Plot, dishes: [Bubble]) -> List<Arrow> {
+  spec line = compared.lines.profitable_from
   spec crossing = dishes.filter(bubble => {
     plate = bubble.plate
     plate.price - max(plate.cost, plate.new_cost)
@@ -29,12 +29,12 @@ pub fn of(found: Comparison, scales: Plot, dishes: [Bubble]) -> List<Arrow> {
       and result[at].is_gain == (bubble.plate.new_cost < bubble.plate.cost)
   }
 
-  dishes.filter(bubble => found.move_of(bubble.plate) is not none).map(bubble => Arrow {
+  dishes.filter(bubble => compared.move_of(bubble.plate) is not none).map(bubble => Arrow {
     dish: bubble.plate.name,
     tail: bubble.center,
     tip: Spot {
       ..bubble.center,
-      x: scales.across.pixel(found.currency.amount(bubble.plate.new_profit())),
+      x: scales.across.pixel(compared.currency.amount(bubble.plate.new_profit())),
     },
     is_gain: bubble.plate.new_profit() > bubble.plate.profit(),
   })

@@ -60,14 +60,14 @@ fn marks_around(center: Spot, pattern: Size) -> List<Segment> {
 }
 
 // Returns the largest first, so that drawing them in order never puts one over a smaller one.
-pub fn of(found: Comparison, scales: Plot, most_minutes: F64) -> List<Bubble> {
-  claim is_permutation(result.map(bubble => bubble.plate), found.plates)
+pub fn of(compared: Comparison, scales: Plot, most_minutes: F64) -> List<Bubble> {
+  claim is_permutation(result.map(bubble => bubble.plate), compared.plates)
 
   var bubbles = List<Bubble>()
-  for at, plate in found.plates {
-    invariant bubbles.map(bubble => bubble.plate) == found.plates[..at]
+  for at, plate in compared.plates {
+    invariant bubbles.map(bubble => bubble.plate) == compared.plates[..at]
 
-    center = scales.spot(found.currency.amount(plate.profit()), plate.sales_per_day().to_float())
+    center = scales.spot(compared.currency.amount(plate.profit()), plate.sales_per_day().to_float())
     bubbles.push(Bubble {
       plate,
       center,
@@ -82,9 +82,9 @@ pub fn of(found: Comparison, scales: Plot, most_minutes: F64) -> List<Bubble> {
 pub fn Bubble.is_tiny(self) -> Bool { @radius < tiny_radius }
 
 // Returns what a label needs to know of the bubble.
-pub fn Bubble.target(self, found: Comparison, scales: Plot) -> Target {
+pub fn Bubble.target(self, compared: Comparison, scales: Plot) -> Target {
   bubble = Disc { center: @center, radius: @radius }
-  quarter = scales.area_of(found.quarter_of(@plate))
+  quarter = scales.area_of(compared.quarter_of(@plate))
   if not @is_tiny() { return Target { bubble, marks: [], extent: bubble, quarter } }
   Target {
     bubble,
@@ -106,8 +106,8 @@ pub fn draw_shape(center: Spot, radius: F64, pattern: Size = 0) -> Html {
   shape
 }
 
-pub fn Bubble.draw(self, found: Comparison) -> Html {
-  quarter = found.quarter_of(@plate)
-  tooltip = "{@plate.name}: {found.describe(@plate)}"
+pub fn Bubble.draw(self, compared: Comparison) -> Html {
+  quarter = compared.quarter_of(@plate)
+  tooltip = "{@plate.name}: {compared.describe(@plate)}"
   "<g class='dish {quarter.name}'><title>{tooltip}</title>{draw_shape(@center, @radius, @pattern)}</g>\n"
 }

@@ -24,11 +24,11 @@ const above_plot = frame.top - 24.0
 const below_plot = frame.bottom + 52.0
 
 // Returns all that's under the page's heading, and how far down it ends.
-fn draw_together(found: Review, compared: Comparison) -> (Html, F64) {
-  page = panel.shared_by(compared.plates, found.plates)
+fn draw_together(reviewed: Review, compared: Comparison) -> (Html, F64) {
+  page = panel.shared_by(compared.plates, reviewed.plates)
   (drawn, unlabeled) = panel.draw(compared, page)
-  key = legend.draw_key(found, page.most_minutes, below_plot)
-  all = legend.notes(found, legend.plot_notes(found, compared, unlabeled))
+  key = legend.draw_key(reviewed, page.most_minutes, below_plot)
+  all = legend.notes(reviewed, legend.plot_notes(reviewed, compared, unlabeled))
   (notes, bottom) = legend.draw_notes(all, below_plot + legend.key_height)
   (Html.join([key, notes, drawn]), bottom)
 }
@@ -38,7 +38,7 @@ fn draw_rule(y: F64) -> Html {
 }
 
 // Draws a section from 0 downward, and returns how far down it ends.
-fn draw_section(found: Review, section: Section, page: Shared) -> (Html, F64) {
+fn draw_section(reviewed: Review, section: Section, page: Shared) -> (Html, F64) {
   var parts: List<Html> = [draw_rule(0.0)], y = 8.0
   for row in lettering.wrap(lettering.with_breaks(section.name.text), name_width) {
     y += name_height
@@ -50,45 +50,45 @@ fn draw_section(found: Review, section: Section, page: Shared) -> (Html, F64) {
     (drawn, unlabeled) = panel.draw(compared, page)
     parts.push(svg.lowered("panel", y - above_plot + 4.0, drawn))
     y += below_plot - above_plot + 4.0
-    notes = legend.plot_notes(found, compared, unlabeled)
+    notes = legend.plot_notes(reviewed, compared, unlabeled)
   }
 
-  (total, below_total) = legend.draw_lines("total", totals.of_section(found, section), y + 4.0)
+  (total, below_total) = legend.draw_lines("total", totals.of_section(reviewed, section), y + 4.0)
   (under, bottom) = legend.draw_notes(notes, below_total + line_height)
   (Html.join(parts + [total, under]), bottom)
 }
 
-fn draw_by_section(found: Review, sections: [Section]) -> (Html, F64) {
+fn draw_by_section(reviewed: Review, sections: [Section]) -> (Html, F64) {
   shown = sections.filter_map(section => section.comparison).flat_map(compared => compared.plates)
-  page = panel.shared_by(shown, found.plates)
+  page = panel.shared_by(shown, reviewed.plates)
   var parts = List<Html>(), y = below_heading
   for section in sections {
-    (drawn, height) = draw_section(found, section, page)
+    (drawn, height) = draw_section(reviewed, section, page)
     parts.push(svg.lowered("part", y, drawn))
     y += height + 8.0
   }
 
   parts.push(draw_rule(y))
   if not shown.is_empty() {
-    parts.push(legend.draw_key(found, page.most_minutes, y + 12.0))
+    parts.push(legend.draw_key(reviewed, page.most_minutes, y + 12.0))
     y += legend.key_height
   }
 
-  (total, below_total) = legend.draw_lines("total", [totals.of_menu(found)], y + 8.0)
-  (notes, bottom) = legend.draw_notes(legend.notes(found, []), below_total + line_height)
+  (total, below_total) = legend.draw_lines("total", [totals.of_menu(reviewed)], y + 8.0)
+  (notes, bottom) = legend.draw_notes(legend.notes(reviewed, []), below_total + line_height)
   (Html.join(parts + [total, notes]), bottom)
 }
 
-pub fn as_svg(found: Review) -> Text {
-  (body, height) = match found.judging {
-    :together(compared) => draw_together(found, compared)
-    :by_section(sections) => draw_by_section(found, sections)
+pub fn as_svg(reviewed: Review) -> Text {
+  (body, height) = match reviewed.judging {
+    :together(compared) => draw_together(reviewed, compared)
+    :by_section(sections) => draw_by_section(reviewed, sections)
   }
 
-  subheading = if found.new_prices is :risen(tried) {
-    "{found.period()}. {tried.describe()}"
+  subheading = if reviewed.new_prices is :risen(tried) {
+    "{reviewed.period()}. {tried.describe()}"
   } else {
-    found.period()
+    reviewed.period()
   }
 
   parts = [

@@ -5,16 +5,16 @@ import ./quarters { Quarter }
 import ./plot
 import ./review { Plate }
 import ./samples {
-  compared, Sample, between, discs_in, expect_clear_labels, groups, marks_in, number, plain,
+  comparison_of, Sample, between, discs_in, expect_clear_labels, groups, marks_in, number, plain,
   review_of, rows_of,
 }
 import ./sheet
 
-fn chart_of(found: Comparison) -> Text { as_svg(review_of(found)) }
+fn chart_of(compared: Comparison) -> Text { as_svg(review_of(compared)) }
 
-fn plate_in(group: Str, found: Comparison) -> Plate {
+fn plate_in(group: Str, compared: Comparison) -> Plate {
   name = between(group, "<title>", ":")
-  found.plates.first_where(plate => plate.name == name) else panic("there's no such dish")
+  compared.plates.first_where(plate => plate.name == name) else panic("there's no such dish")
 }
 
 fn grill_time(plate: Plate) -> F64 {
@@ -28,12 +28,12 @@ fn crossing_in(picture: Str) -> Spot {
 }
 
 test "a bubble's area is proportional to its grill time" (first: Sample, others: List<Sample>) {
-  found = compared(first, others)
-  drawn = groups(chart_of(found), "dish")
-  (most_time, most_area) = (grill_time(plate_in(drawn[0], found)), number(drawn[0], "r").powi(2))
-  expect (most_area > 0.0) == found.plates.any(plate => grill_time(plate) > 0.0)
+  compared = comparison_of(first, others)
+  drawn = groups(chart_of(compared), "dish")
+  (most_time, most_area) = (grill_time(plate_in(drawn[0], compared)), number(drawn[0], "r").powi(2))
+  expect (most_area > 0.0) == compared.plates.any(plate => grill_time(plate) > 0.0)
   for group in drawn {
-    expected = grill_time(plate_in(group, found)) * most_area
+    expected = grill_time(plate_in(group, compared)) * most_area
     expect (number(group, "r").powi(2) * most_time - expected).abs() <= expected * 1e-12
   }
 }
@@ -42,10 +42,10 @@ test "every dish is drawn whole, over any larger one, and marked if it's tiny" (
   first: Sample,
   others: List<Sample>,
 ) {
-  found = compared(first, others)
-  drawn = groups(chart_of(found), "dish")
-  expect drawn.map(group => plate_in(group, found).name).sorted()
-    == found.plates.map(plate => plate.name).sorted()
+  compared = comparison_of(first, others)
+  drawn = groups(chart_of(compared), "dish")
+  expect drawn.map(group => plate_in(group, compared).name).sorted()
+    == compared.plates.map(plate => plate.name).sorted()
   expect drawn.map(group => -number(group, "r")).is_sorted()
   for group in drawn {
     (x, y, radius) = (number(group, "cx"), number(group, "cy"), number(group, "r"))
@@ -69,19 +69,19 @@ fn expect_clear_names(picture: Str) {
 }
 
 test "no bubble touches a quarter's name" (first: Sample, others: List<Sample>) {
-  expect_clear_names(chart_of(compared(first, others)))
+  expect_clear_names(chart_of(comparison_of(first, others)))
 }
 
 test "a platter that's seldom sold, and fills the grill, stays clear of the names" {
   platter = Sample { ..plain, price: each(4000, 100), plates: 1, days: 30, grill_seconds: 3600 }
-  expect_clear_names(chart_of(compared(Sample { ..plain, plates: 90, grill_seconds: 0 }, [
+  expect_clear_names(chart_of(comparison_of(Sample { ..plain, plates: 90, grill_seconds: 0 }, [
     platter,
   ])))
 }
 
 test "a tiny bubble's marks are long enough to see, and slant toward it from four sides" {
   tiny = Sample { ..plain, grill_seconds: each(0, 1, 5) }
-  group = groups(chart_of(compared(Sample { ..plain, grill_seconds: 900 }, [tiny])), "dish")[1]
+  group = groups(chart_of(comparison_of(Sample { ..plain, grill_seconds: 900 }, [tiny])), "dish")[1]
   (x, y) = (number(group, "cx"), number(group, "cy"))
   var sides = Set<(Bool, Bool)>()
   for mark in group.split_text("<line class='mark'").list()[1..] {
@@ -115,7 +115,7 @@ test "no tiny dish's marks hide another's" (crowd: List<(Nudge, Nudge, Nudge)>) 
     grill_seconds: u16(seconds),
   })
 
-  marks = groups(chart_of(compared(largest, sides)), "dish")[1..].map(group => marks_in(group))
+  marks = groups(chart_of(comparison_of(largest, sides)), "dish")[1..].map(group => marks_in(group))
   for at, own in marks {
     for other_at, others in marks {
       expect at == other_at or own.count(mark => is_clear_of(mark, others)) >= 2
@@ -125,17 +125,17 @@ test "no tiny dish's marks hide another's" (crowd: List<(Nudge, Nudge, Nudge)>) 
 
 // test/visible.py judges the style by painting it, but is skipped where there's no browser.
 test "the style draws marks and outlines, and lets one bubble show through another" {
-  picture = chart_of(compared(plain, []))
+  picture = chart_of(comparison_of(plain, []))
   expect between(picture, "\n.mark \{ ", " }") == "stroke: #2b2622; stroke-width: 1.5"
   expect between(picture, "\n.bubble \{ ", " }") == "fill-opacity: 0.45; stroke: currentColor"
 }
 
 test "a bubble is on its quarter's side of both lines" (first: Sample, others: List<Sample>) {
-  found = compared(first, others)
-  picture = chart_of(found)
+  compared = comparison_of(first, others)
+  picture = chart_of(compared)
   crossing = crossing_in(picture)
   for group in groups(picture, "dish") {
-    quarter = found.quarter_of(plate_in(group, found))
+    quarter = compared.quarter_of(plate_in(group, compared))
     (x, y) = (number(group, "cx"), number(group, "cy"))
     expect group.starts_with(" {quarter.name}'")
     expect if quarter.is_profitable { x >= crossing.x } else { x <= crossing.x }
@@ -144,7 +144,7 @@ test "a bubble is on its quarter's side of both lines" (first: Sample, others: L
 }
 
 test "a bubble lines up with the scales" {
-  picture = chart_of(compared(Sample { ..plain, plates: 39 }, [
+  picture = chart_of(comparison_of(Sample { ..plain, plates: 39 }, [
     Sample { ..plain, price: 700, plates: 60, days: 3 },
   ]))
   second = groups(picture, "dish")[1]
@@ -155,9 +155,9 @@ test "a bubble lines up with the scales" {
 }
 
 test "a dish's name can't break the picture" {
-  var found = compared(plain, [])
-  found.plates[0].name = "</title><b> & \u{1}"
-  picture = chart_of(found)
+  var compared = comparison_of(plain, [])
+  compared.plates[0].name = "</title><b> & \u{1}"
+  picture = chart_of(compared)
   expect picture.contains("&lt;b&gt; &amp; \u{fffd}") and not picture.contains("<b>")
 }
 
@@ -169,9 +169,9 @@ test "at most one curve is above the best daily profit, and their labels keep ap
   first: Sample,
   others: List<Sample>,
 ) {
-  found = compared(first, others)
-  drawn = groups(chart_of(found), "curve")
-  above = drawn.count(curve => found.plates.all(plate => {
+  compared = comparison_of(first, others)
+  drawn = groups(chart_of(compared), "curve")
+  above = drawn.count(curve => compared.plates.all(plate => {
     F64(plate.profit() * plate.tally.plates) / F64(100 * plate.tally.days) < level_of(curve)
   }))
 
@@ -186,7 +186,7 @@ test "a dear platter and a cheap drink don't lift the curves above every dish" {
   tea = Sample { ..plain, price: 400, plates: 99 }
   platter = Sample { ..plain, price: 3300, plates: 1 }
   kebab = Sample { ..plain, price: 1330, plates: 20 }
-  drawn = groups(chart_of(compared(tea, [platter, kebab])), "curve")
+  drawn = groups(chart_of(comparison_of(tea, [platter, kebab])), "curve")
   expect drawn.map(curve => level_of(curve)) == [500.0, 200.0, 100.0]
 }
 
@@ -194,19 +194,22 @@ test "every point of a curve earns the daily profit on its label" (
   first: Sample,
   others: List<Sample>,
 ) {
-  expect_true_curves(compared(first, others))
+  expect_true_curves(comparison_of(first, others))
 }
 
 test "curves are true even if they're within a pixel of both axes" {
   unsold = Sample { ..plain, price: 65_535, plates: 0 }
   given_away = Sample { ..plain, price: 300, plates: 65_535 }
-  expect_true_curves(compared(Sample { ..unsold, price: 301, days: 400 }, [unsold, given_away]))
+  expect_true_curves(comparison_of(Sample { ..unsold, price: 301, days: 400 }, [
+    unsold,
+    given_away,
+  ]))
 }
 
-fn expect_true_curves(found: Comparison) {
-  scales = plot.of(found)
-  drawn = groups(chart_of(found), "curve")
-  is_earning = found.plates.any(plate => plate.profit() > 0 and plate.tally.plates > 0)
+fn expect_true_curves(compared: Comparison) {
+  scales = plot.of(compared)
+  drawn = groups(chart_of(compared), "curve")
+  is_earning = compared.plates.any(plate => plate.profit() > 0 and plate.tally.plates > 0)
   expect if is_earning { drawn.size >= 3 } else { drawn.size == 1 }
   for curve in drawn {
     level = level_of(curve)
@@ -226,11 +229,12 @@ test "a dish has an arrow exactly when it would cross the line" (
   first: Sample,
   others: List<Sample>,
 ) {
-  found = compared(first, others)
-  picture = chart_of(found)
-  (drawn, scales, line) = (groups(picture, "arrow"), plot.of(found), found.lines.profitable_from)
+  compared = comparison_of(first, others)
+  picture = chart_of(compared)
+  (drawn, scales, line) =
+    (groups(picture, "arrow"), plot.of(compared), compared.lines.profitable_from)
   for bubble in groups(picture, "dish") {
-    plate = plate_in(bubble, found)
+    plate = plate_in(bubble, compared)
     (before, after) = (plate.price - plate.cost, plate.price - plate.new_cost)
     own = drawn.filter(arrow => arrow.contains("<title>{plate.name}<"))
     expect own.size == if min(before, after) < line <= max(before, after) { 1 } else { 0 }
@@ -249,7 +253,7 @@ test "a dish has an arrow exactly when it would cross the line" (
 
 test "an arrow goes over a large bubble, and under a small one" {
   small = Sample { ..plain, grill_seconds: 1 }
-  picture = chart_of(compared(Sample { ..plain, new_cost: 301 }, [small]))
+  picture = chart_of(comparison_of(Sample { ..plain, new_cost: 301 }, [small]))
   order = picture.split_text("<g class='").list()[1..].map(group => Text(group.first_bytes(5)))
   expect order.last_items(5) == ["dish ", "arrow", "dish ", "label", "label"]
 }
@@ -263,7 +267,7 @@ test "a leader begins on its own bubble, clear of the others" (crowd: List<(Nudg
     grill_seconds: seconds,
   })
 
-  samples.expect_plain_leaders(chart_of(compared(largest, heap)))
+  samples.expect_plain_leaders(chart_of(comparison_of(largest, heap)))
 }
 
 // A coin and a plate are each about a pixel. The crowd is where the lines between the quarters
@@ -280,7 +284,7 @@ fn crowd_at_the_crossing(crowd: [(Nudge, Nudge, Nudge)], spread: Int) -> Text {
     grill_seconds: u16(max(size - 8, 0).pow(2)),
   })
 
-  chart_of(compared(ends[0], ends[1..] + sides))
+  chart_of(comparison_of(ends[0], ends[1..] + sides))
 }
 
 type Crowd = List<(Nudge, Nudge, Nudge)> where it.size <= 24
@@ -297,7 +301,7 @@ test "a leader leads to its own marks, in its own quarter, and never to another 
 
 test "bubbles inside each other are all labeled, over all but the tiny one" {
   inside = [150, 20, 0].map(seconds => Sample { ..plain, plates: 11, grill_seconds: u16(seconds) })
-  picture = chart_of(compared(Sample { ..plain, grill_seconds: 600 }, inside))
+  picture = chart_of(comparison_of(Sample { ..plain, grill_seconds: 600 }, inside))
   samples.expect_plain_leaders(picture)
   order = picture.split_text("<g class='").list()[1..].map(group => Text(group.first_bytes(5)))
   expect order.last_items(6) == ["dish ", "label", "label", "label", "label", "dish "]
@@ -305,7 +309,7 @@ test "bubbles inside each other are all labeled, over all but the tiny one" {
 }
 
 test "the key's bubbles are to the same scale as the dishes'" {
-  picture = chart_of(compared(Sample { ..plain, plates: 99, grill_seconds: 120 }, []))
+  picture = chart_of(comparison_of(Sample { ..plain, plates: 99, grill_seconds: 120 }, []))
   dish_area = number(groups(picture, "dish")[0], "r").powi(2)
   sizes = groups(picture, "size")
   expect sizes.size == 3
@@ -316,20 +320,20 @@ test "the key's bubbles are to the same scale as the dishes'" {
 }
 
 test "in a crowd, each dish is named once, by a label or in the notes" {
-  found = compared(plain, List.filled(60, plain))
-  picture = chart_of(found)
+  compared = comparison_of(plain, List.filled(60, plain))
+  picture = chart_of(compared)
   expect picture.contains("no room for a label")
-  for plate in found.plates {
+  for plate in compared.plates {
     expect picture.count(">{plate.name}</text>") + picture.count("'>{plate.name}: 6.00 a plate")
       == 1
   }
 }
 
 test "the notes say what the new prices would do" {
-  expect chart_of(compared(plain, [])).contains(">No dish would change quarter<")
+  expect chart_of(comparison_of(plain, [])).contains(">No dish would change quarter<")
 
   sinking = Sample { ..plain, cost: 800, new_cost: 901 }
-  picture = chart_of(compared(Sample { ..plain, new_cost: 700 }, [sinking]))
+  picture = chart_of(comparison_of(Sample { ..plain, new_cost: 700 }, [sinking]))
   expect picture.contains(">d0 would go from Star to Workhorse: 6.00 to 2.00 a plate<")
   expect picture.contains(">d1 would begin to lose money: 1.00 to -0.01 a plate<")
 }
@@ -353,10 +357,10 @@ test "each note has the whole name, however long, and stays on the page" (
 
   // The last dish is the largest of a crowd, so it gets no label.
   last = Sample { ..plain, new_cost: 700, grill_seconds: 61 }
-  var found = compared(plain, List.filled(30, plain) + [last])
-  found.plates[31].name = "{name} dish"
+  var compared = comparison_of(plain, List.filled(30, plain) + [last])
+  compared.plates[31].name = "{name} dish"
   picture = as_svg(Review {
-    ..review_of(found),
+    ..review_of(compared),
     unjudged: ["{name} special"],
     unused_recipes: ["{name} sauce"],
   })
@@ -402,7 +406,7 @@ fn Name.typed(self) -> Text {
 
 // The dishes are spread along a diagonal. A name that the menu would refuse as a repeat is left
 // out.
-fn compared_with(names: [Text]) -> Comparison {
+fn comparison_named(names: [Text]) -> Comparison {
   distinct = names.group_by(name => sheet.key_of(name)).map((_, same) => same[0])
   samples = List.filled_by(distinct.size, at => Sample {
     ..plain,
@@ -410,9 +414,9 @@ fn compared_with(names: [Text]) -> Comparison {
     plates: u16(10 + at),
   })
 
-  var found = compared(samples[0], samples[1..])
-  for at, name in distinct { found.plates[at].name = name }
-  found
+  var compared = comparison_of(samples[0], samples[1..])
+  for at, name in distinct { compared.plates[at].name = name }
+  compared
 }
 
 // Returns what a reader would make of some words, on however many lines.
@@ -430,17 +434,18 @@ test "no two labels read alike, and a name is whole just where cutting would do 
   first: Name,
   others: List<Name>,
 ) {
-  found = compared_with(([first] + others).map(name => name.typed()))
-  picture = chart_of(found)
+  compared = comparison_named(([first] + others).map(name => name.typed()))
+  picture = chart_of(compared)
   drawn = labels_in(picture).map(label => as_read(label))
   expect Set.of(drawn).size == drawn.size
 
   notes = as_read(note_lines(picture).map(((words, _)) => words).join(""))
-  expect drawn.size + notes.count("soldaday") == found.plates.size
-  cut = found.plates.map(plate => as_read(unicode.truncate(plate.name, 32)))
-  for at, plate in found.plates {
+  expect drawn.size + notes.count("soldaday") == compared.plates.size
+  cut = compared.plates.map(plate => as_read(unicode.truncate(plate.name, 32)))
+  for at, plate in compared.plates {
     expected = if cut.count(other => other == cut[at]) > 1 { as_read(plate.name) } else { cut[at] }
-    expect drawn.has(expected) or notes.contains(as_read("{plate.name}: {found.describe(plate)}"))
+    expect drawn.has(expected)
+      or notes.contains(as_read("{plate.name}: {compared.describe(plate)}"))
   }
 }
 
@@ -448,28 +453,28 @@ test "every line of a label is in the frame, and covers no bubble and no other l
   first: Name,
   others: List<Name>,
 ) {
-  picture = chart_of(compared_with(([first] + others).map(name => name.typed())))
+  picture = chart_of(comparison_named(([first] + others).map(name => name.typed())))
   expect_clear_labels(picture)
 }
 
 test "where there's room, whole names are labels, even if they're wider than the page" {
   stem = each(Beginning.all).text.repeat(each(3, 8))
   names: List<Text> = ["{stem} (large)", "{stem} (small)"]
-  expect labels_in(chart_of(compared_with(names))).map(label => as_read(label)).sorted()
+  expect labels_in(chart_of(comparison_named(names))).map(label => as_read(label)).sorted()
     == names.map(name => as_read(name))
 }
 
 test "other long names are still cut" {
   large = "Chicken shish with rice and salad (large)"
   small = "CHICKEN SHISH with rice and salad (small)"
-  picture = chart_of(compared_with([large, small, "Lamb shish with rice and salad (large)"]))
+  picture = chart_of(comparison_named([large, small, "Lamb shish with rice and salad (large)"]))
   expect labels_in(picture).sorted() == [small, large, "Lamb shish with rice and salad …"]
 }
 
 test "of two names that read alike even when whole, one is listed under the chart" {
   stem = each("Lamb", "Köfte with rice, salad and garlic sauce, and a loaf of bread,")
   space = each(" \u{200b}", " \u{200b} ", "\u{2060}\u{a0}")
-  picture = chart_of(compared_with(["{stem} to share", "{stem} to{space}share"]))
+  picture = chart_of(comparison_named(["{stem} to share", "{stem} to{space}share"]))
   expect labels_in(picture) == ["{stem} to share"]
   expect picture.count("sold a day, 11.0 grill minutes a day</text>") == 1
 }
@@ -477,21 +482,21 @@ test "of two names that read alike even when whole, one is listed under the char
 test "a whole name is wrapped between its words, even at no-break spaces" {
   stem = "Köfte with rice, salad and garlic sauce, and a loaf of bread, to share"
   names: List<Text> = ["{stem} (large)", "{stem} (small)"]
-  picture = chart_of(compared_with(names.map(name => name.replace(" ", "\u{a0}"))))
+  picture = chart_of(comparison_named(names.map(name => name.replace(" ", "\u{a0}"))))
   expect labels_in(picture).sorted() == names
 }
 
 // Each dish is put in one of three sections, as its position in `places` says.
-fn in_sections(found: Comparison, places: [u8], name: Str = "Section") -> Review {
-  var plates = found.plates
+fn in_sections(compared: Comparison, places: [u8], name: Str = "Section") -> Review {
+  var plates = compared.plates
   for at, place in places.first_items(plates.size) { plates[at].section = place % 3 }
   sections = List.filled_by(3, at => Section {
     name: sheet.Name { text: "{name} {at}", key: "{at}" },
     dish_names: plates.filter(plate => plate.section == at).map(plate => plate.name),
-    comparison: review.compare_section(plates, at, found.currency),
+    comparison: review.compare_section(plates, at, compared.currency),
   })
 
-  Review { ..review_of(found), plates, judging: :by_section(sections) }
+  Review { ..review_of(compared), plates, judging: :by_section(sections) }
 }
 
 test "equal grill time has equal area in every panel" (
@@ -499,11 +504,11 @@ test "equal grill time has equal area in every panel" (
   others: List<Sample>,
   places: List<u8>,
 ) {
-  found = compared(first, others)
-  together = chart_of(found)
-  for group in groups(as_svg(in_sections(found, places)), "dish") {
+  compared = comparison_of(first, others)
+  together = chart_of(compared)
+  for group in groups(as_svg(in_sections(compared, places)), "dish") {
     expect number(group, "r")
-      == number(samples.bubble_of(together, plate_in(group, found).name), "r")
+      == number(samples.bubble_of(together, plate_in(group, compared).name), "r")
   }
 }
 
@@ -512,26 +517,26 @@ test "no two labels read alike, even in different panels" (
   others: List<Name>,
   places: List<u8>,
 ) {
-  found = compared_with(([first] + others).map(name => name.typed()))
-  picture = as_svg(in_sections(found, places))
+  compared = comparison_named(([first] + others).map(name => name.typed()))
+  picture = as_svg(in_sections(compared, places))
   drawn = labels_in(picture).map(label => as_read(label))
   expect Set.of(drawn).size == drawn.size
 
   notes = picture.split_text("<text class='note'").list()[1..].map(line => between(line, ">", "<"))
-  expect drawn.size + as_read(notes.join("")).count("soldaday") == found.plates.size
+  expect drawn.size + as_read(notes.join("")).count("soldaday") == compared.plates.size
 }
 
 test "of two names that read alike in different panels, the larger bubble has the label" {
-  var found = compared_with(["Lamb shish", "Lamb \u{200b}shish"])
-  found.plates[1].grill_seconds = 600
-  parts = samples.parts_of(as_svg(in_sections(found, [0, 1])))
+  var compared = comparison_named(["Lamb shish", "Lamb \u{200b}shish"])
+  compared.plates[1].grill_seconds = 600
+  parts = samples.parts_of(as_svg(in_sections(compared, [0, 1])))
   expect labels_in(parts[0]).is_empty() and parts[0].contains("'>Lamb shish: 6.00 a plate")
   expect labels_in(parts[1]) == ["Lamb \u{200b}shish"]
 }
 
 test "a section's long name is given whole, and stays on the page" {
   name = each(Beginning.all).text.repeat(12)
-  part = samples.parts_of(as_svg(in_sections(compared(plain, []), [], name)))[0]
+  part = samples.parts_of(as_svg(in_sections(comparison_of(plain, []), [], name)))[0]
   rows = part.split_text("<text class='section'").list()[1..].map(row => between(row, ">", "<"))
   expect as_read(rows.join("")) == as_read("{name} 0")
   expect rows.all(row => frame.left + lettering.width_of(row) * 1.8 <= frame.right)

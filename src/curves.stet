@@ -18,9 +18,9 @@ fn right_end(level: RoundNumber, scales: Plot) -> Spot {
   Spot { x: frame.right, y: scales.up.pixel(level.value() / scales.across.value(frame.right)) }
 }
 
-fn best_daily_profit(found: Comparison) -> F64 {
-  coin = found.currency.coin_value()
-  found.plates.map(plate => plate.point().daily_profit().times(coin).to_float()).max()
+fn best_daily_profit(compared: Comparison) -> F64 {
+  coin = compared.currency.coin_value()
+  compared.plates.map(plate => plate.point().daily_profit().times(coin).to_float()).max()
     else panic("something was sold")
 }
 
@@ -51,9 +51,9 @@ fn spots_along(level: RoundNumber, scales: Plot) -> List<Spot> {
   })
 }
 
-pub fn draw(found: Comparison, scales: Plot) -> Html {
+pub fn draw(compared: Comparison, scales: Plot) -> Html {
   var parts = List<Html>(), free_from = frame.top
-  for at, level in levels(scales, best_daily_profit(found)) {
+  for at, level in levels(scales, best_daily_profit(compared)) {
     points = svg.points(spots_along(level, scales))
 
     // A label that has to move down is joined to its curve.
@@ -63,7 +63,7 @@ pub fn draw(found: Comparison, scales: Plot) -> Html {
     joint: Html = if middle.y > end.y { svg.line("joint", end, middle) } else { "" }
 
     beside = middle.moved(1.0, 4.0)
-    label = svg.text("level", beside, found.currency.show_round(level.value(), level.places()))
+    label = svg.text("level", beside, compared.currency.show_round(level.value(), level.places()))
     parts.push("<g class='curve'><polyline points='{points}'/>{joint}{label}</g>\n")
     if at == 0 {
       parts.push(svg.text("level lead", beside.moved(0.0, -16.0), "Daily profit"))

@@ -4,34 +4,34 @@ import unicode
 import ./review { Comparison, Plate, Review, Section }
 import ./totals
 
-pub fn as_text(found: Review) -> Text {
-  parts: List<Text> = match found.judging {
+pub fn as_text(reviewed: Review) -> Text {
+  parts: List<Text> = match reviewed.judging {
     :together(compared) => [
-      table_of(compared, found.has_new_prices()),
-      "{found.period()}. {lines_of(compared)}\n",
+      table_of(compared, reviewed.has_new_prices()),
+      "{reviewed.period()}. {lines_of(compared)}\n",
     ]
-    :by_section(sections) => ["{found.period()}.\n"]
-      + sections.map(section => part_for(found, section))
-      + ["{totals.of_menu(found)}\n"]
+    :by_section(sections) => ["{reviewed.period()}.\n"]
+      + sections.map(section => part_for(reviewed, section))
+      + ["{totals.of_menu(reviewed)}\n"]
   }
 
-  parts.join("\n") + notes_on(found)
+  parts.join("\n") + notes_on(reviewed)
 }
 
-fn part_for(found: Review, section: Section) -> Text {
+fn part_for(reviewed: Review, section: Section) -> Text {
   var text = "Section: {printf.replace_control_chars(section.name.text)}\n"
   if section.comparison is some(compared) {
-    text.add("{table_of(compared, found.has_new_prices())}{lines_of(compared)}\n")
+    text.add("{table_of(compared, reviewed.has_new_prices())}{lines_of(compared)}\n")
   }
 
-  for sentence in totals.of_section(found, section) {
+  for sentence in totals.of_section(reviewed, section) {
     text.add("{printf.replace_control_chars(sentence)}\n")
   }
 
   text
 }
 
-fn table_of(found: Comparison, has_new_prices: Bool) -> Text {
+fn table_of(compared: Comparison, has_new_prices: Bool) -> Text {
   var rows: List<List<Text>> = [
     [
       "Dish", "Quarter", "Price", "Cost", "Profit", "Days", "Sales", "Profit", "Grill min",
@@ -45,9 +45,9 @@ fn table_of(found: Comparison, has_new_prices: Bool) -> Text {
     rows[1] += ["a plate"]
   }
 
-  var best_first = found.plates
+  var best_first = compared.plates
   best_first.sort_with((a, b) => not b.point().daily_profit().is_at_least(a.point().daily_profit()))
-  for plate in best_first { rows.push(row_for(found, plate, has_new_prices)) }
+  for plate in best_first { rows.push(row_for(compared, plate, has_new_prices)) }
 
   in_columns(rows, [unicode.Align.left, :left] + List.filled(9, unicode.Align.right))
 }
@@ -80,38 +80,38 @@ fn in_columns(rows: [List<Text>], alignments: [unicode.Align]) -> Text {
   text + rest
 }
 
-fn lines_of(found: Comparison) -> Text {
-  profit = found.currency.show(found.lines.profitable_from)
-  "Popular from {found.lines.popular_from.to_fixed(2)} a day, and profitable from {profit} a plate."
+fn lines_of(compared: Comparison) -> Text {
+  profit = compared.currency.show(compared.lines.profitable_from)
+  "Popular from {compared.lines.popular_from.to_fixed(2)} a day, and profitable from {profit} a plate."
 }
 
-fn notes_on(found: Review) -> Text {
+fn notes_on(reviewed: Review) -> Text {
   var text = ""
-  if found.new_prices is :risen(tried) { text.add("{tried.describe()}\n") }
+  if reviewed.new_prices is :risen(tried) { text.add("{tried.describe()}\n") }
 
-  if not found.unjudged.is_empty() {
-    names = printf.replace_control_chars(found.unjudged.join(", "))
+  if not reviewed.unjudged.is_empty() {
+    names = printf.replace_control_chars(reviewed.unjudged.join(", "))
     text.add("Not on the menu on any of those days: {names}.\n")
   }
 
-  if not found.unused_recipes.is_empty() {
-    names = printf.replace_control_chars(found.unused_recipes.join(", "))
+  if not reviewed.unused_recipes.is_empty() {
+    names = printf.replace_control_chars(reviewed.unused_recipes.join(", "))
     text.add("Recipes that nothing uses: {names}. ")
     text.add("If one is misspelled, a dish costs more than is shown.\n")
   }
 
-  if found.suspect_dates() is some(dates) {
+  if reviewed.suspect_dates() is some(dates) {
     text.add("Sales that may be entered twice: {dates}.\n")
   }
 
   text
 }
 
-fn row_for(found: Comparison, plate: Plate, has_new_prices: Bool) -> List<Text> {
-  currency = found.currency
+fn row_for(compared: Comparison, plate: Plate, has_new_prices: Bool) -> List<Text> {
+  currency = compared.currency
   var row: List<Text> = [
     plate.name,
-    found.quarter_of(plate).title,
+    compared.quarter_of(plate).title,
     currency.show(plate.price),
     currency.show(plate.cost),
     currency.show(plate.profit()),
@@ -123,6 +123,6 @@ fn row_for(found: Comparison, plate: Plate, has_new_prices: Bool) -> List<Text> 
   ]
 
   if has_new_prices { row.push(currency.show(plate.new_profit())) }
-  if found.move_of(plate) is some(to) { row.push(to.title) }
+  if compared.move_of(plate) is some(to) { row.push(to.title) }
   row
 }

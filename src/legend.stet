@@ -32,7 +32,7 @@ fn draw_sizes(most_minutes: F64, key_middle: F64) -> Html {
   Html.join(parts)
 }
 
-pub fn draw_key(found: Review, most_minutes: F64, top: F64) -> Html {
+pub fn draw_key(reviewed: Review, most_minutes: F64, top: F64) -> Html {
   key_middle = top + 64.0
   first = Spot { x: 720.0, y: key_middle - 24.0 }
   (second, third) = (first.moved(0.0, 24.0), first.moved(0.0, 48.0))
@@ -43,7 +43,7 @@ pub fn draw_key(found: Review, most_minutes: F64, top: F64) -> Html {
     svg.text("note", second.moved(28.0, 4.0), "Dishes on one curve make the same profit per day"),
   ]
 
-  if found.has_new_prices() {
+  if reviewed.has_new_prices() {
     parts.push(
       Arrow {
         dish: "",
@@ -64,11 +64,10 @@ pub fn draw_key(found: Review, most_minutes: F64, top: F64) -> Html {
 pub data Note { heading: Text, lines: List<Text> }
 
 // Says what the new prices would do to a dish, if it would change quarter or begin to lose money.
-fn price_news(found: Comparison, plate: Plate) -> Text? {
-  change =
-    "{found.currency.show(plate.profit())} to {found.currency.show(plate.new_profit())} a plate"
-  outcome = if found.move_of(plate) is some(to) {
-    "would go from {found.quarter_of(plate).title} to {to.title}"
+fn price_news(compared: Comparison, plate: Plate) -> Text? {
+  change = "{compared.currency.show(plate.profit())} to {compared.currency.show(plate.new_profit())} a plate"
+  outcome = if compared.move_of(plate) is some(to) {
+    "would go from {compared.quarter_of(plate).title} to {to.title}"
   } else if plate.new_profit() < 0 <= plate.profit() {
     "would begin to lose money"
   } else {
@@ -79,9 +78,9 @@ fn price_news(found: Comparison, plate: Plate) -> Text? {
 }
 
 // The notes about the dishes in one plot.
-pub fn plot_notes(found: Review, compared: Comparison, unlabeled: [Plate]) -> List<Note> {
+pub fn plot_notes(reviewed: Review, compared: Comparison, unlabeled: [Plate]) -> List<Note> {
   var news = compared.plates.filter_map(plate => price_news(compared, plate))
-  if found.has_new_prices() and news.is_empty() { news.push("No dish would change quarter") }
+  if reviewed.has_new_prices() and news.is_empty() { news.push("No dish would change quarter") }
   [
     Note { heading: "At the new prices", lines: news },
     Note {
@@ -92,21 +91,21 @@ pub fn plot_notes(found: Review, compared: Comparison, unlabeled: [Plate]) -> Li
 }
 
 // The notes about the whole menu, with `others` after the warnings.
-pub fn notes(found: Review, others: [Note]) -> List<Note> {
+pub fn notes(reviewed: Review, others: [Note]) -> List<Note> {
   warnings: List<Note> = [
     Note {
       heading: "Recipes that nothing uses. If one is misspelled, a dish costs more than is shown",
-      lines: found.unused_recipes,
+      lines: reviewed.unused_recipes,
     },
     Note {
       heading: "Sales that may be entered twice",
-      lines: if found.suspect_dates() is some(dates) { [dates] } else { [] },
+      lines: if reviewed.suspect_dates() is some(dates) { [dates] } else { [] },
     },
   ]
 
   unjudged = Note {
     heading: "Not judged, since not on the menu on any open day",
-    lines: found.unjudged,
+    lines: reviewed.unjudged,
   }
 
   warnings + others + [unjudged]

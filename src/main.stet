@@ -84,12 +84,12 @@ fn main() -> u8 {
   }
 
   currency = Currency { symbol: options.currency, coin: options.coin }
-  var found = review.of(sheets, currency, options.by, new_prices) catch mistake {
+  var reviewed = review.of(sheets, currency, options.by, new_prices) catch mistake {
     return stop(1, mistake.message)
   }
 
   if options.only is some(name) {
-    found.keep_only(name) catch e {
+    reviewed.keep_only(name) catch e {
       return stop(
         2,
         "--only: there's no section called {name}. The sections are: {e.sections.join(", ")}",
@@ -97,7 +97,7 @@ fn main() -> u8 {
     }
   }
 
-  output = if options.table { figures.as_text(found) } else { chart.as_svg(found) }
+  output = if options.table { figures.as_text(reviewed) } else { chart.as_svg(reviewed) }
   io.save_or_print(options.out?.path(), add => add(output)) catch e { return stop(3, "{e}") }
 
   0

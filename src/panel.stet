@@ -26,17 +26,17 @@ pub fn shared_by(shown: [Plate], whole_menu: [Plate]) -> Shared {
 }
 
 // Returns the plot, and the dishes that have no label in it.
-pub fn draw(found: Comparison, page: Shared) -> (Html, List<Plate>) {
-  scales = plot.of(found)
-  dishes = bubbles.of(found, scales, page.most_minutes)
-  moves = arrows.of(found, scales, dishes)
+pub fn draw(compared: Comparison, page: Shared) -> (Html, List<Plate>) {
+  scales = plot.of(compared)
+  dishes = bubbles.of(compared, scales, page.most_minutes)
+  moves = arrows.of(compared, scales, dishes)
   first_small = dishes.partition_point(bubble => bubble.radius >= small_radius)
   first_tiny = dishes.partition_point(bubble => not bubble.is_tiny())
 
   var board = Board {
     frame: plot.frame,
-    targets: dishes.map(bubble => bubble.target(found, scales)),
-    reserved: scales.written_areas(found) + moves.map(arrow => arrow.extent()),
+    targets: dishes.map(bubble => bubble.target(compared, scales)),
+    reserved: scales.written_areas(compared) + moves.map(arrow => arrow.extent()),
     divides: scales.divides(),
   }
 
@@ -48,13 +48,13 @@ pub fn draw(found: Comparison, page: Shared) -> (Html, List<Plate>) {
   }
 
   parts = [
-    scales.draw(found),
-    curves.draw(found, scales),
-    Html.join(dishes[..first_small].map(bubble => bubble.draw(found))),
+    scales.draw(compared),
+    curves.draw(compared, scales),
+    Html.join(dishes[..first_small].map(bubble => bubble.draw(compared))),
     Html.join(moves.map(arrow => arrow.draw())),
-    Html.join(dishes[first_small..first_tiny].map(bubble => bubble.draw(found))),
+    Html.join(dishes[first_small..first_tiny].map(bubble => bubble.draw(compared))),
     Html.join(board.labels.map(label => label.draw())),
-    Html.join(dishes[first_tiny..].map(bubble => bubble.draw(found))),
+    Html.join(dishes[first_tiny..].map(bubble => bubble.draw(compared))),
   ]
 
   (Html.join(parts), unlabeled)

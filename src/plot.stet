@@ -19,16 +19,16 @@ pub const below_names = frame.top + 52.0
 // `crossing` is where the lines between the quarters meet.
 pub data Plot { across: Axis, up: Axis, crossing: Spot }
 
-pub fn of(found: Comparison) -> Plot {
-  line = found.currency.amount(found.lines.profitable_from)
+pub fn of(compared: Comparison) -> Plot {
+  line = compared.currency.amount(compared.lines.profitable_from)
   var least = 0.0, most = line, best_sales = 0.0
-  for plate in found.plates {
+  for plate in compared.plates {
     for profit in [
       plate.profit(),
-      if found.move_of(plate) is none { 0 } else { plate.new_profit() },
+      if compared.move_of(plate) is none { 0 } else { plate.new_profit() },
     ] {
-      least = min(least, found.currency.amount(profit))
-      most = max(most, found.currency.amount(profit))
+      least = min(least, compared.currency.amount(profit))
+      most = max(most, compared.currency.amount(profit))
     }
 
     best_sales = max(best_sales, plate.sales_per_day().to_float())
@@ -49,7 +49,7 @@ pub fn of(found: Comparison) -> Plot {
     end: frame.top + end_margin,
   }
 
-  crossing = Spot { x: across.pixel(line), y: up.pixel(found.lines.popular_from.to_float()) }
+  crossing = Spot { x: across.pixel(line), y: up.pixel(compared.lines.popular_from.to_float()) }
   Plot { across, up, crossing }
 }
 
@@ -104,7 +104,7 @@ fn level(y: F64) -> Segment {
   Segment { from: Spot { x: frame.left, y }, to: Spot { x: frame.right, y } }
 }
 
-fn Plot.draw_scales(self, found: Comparison) -> Html {
+fn Plot.draw_scales(self, compared: Comparison) -> Html {
   var parts = List<Html>()
   profits = @across.ticks(frame.right)
   for profit in profits.values {
@@ -116,7 +116,7 @@ fn Plot.draw_scales(self, found: Comparison) -> Html {
         svg.segment("grid", upright(x))
       }
     )
-    words = found.currency.show_round(profit, profits.places)
+    words = compared.currency.show_round(profit, profits.places)
     parts.push(svg.text("tick middle", Spot { x, y: frame.bottom + 20.0 }, words))
   }
 
@@ -138,15 +138,15 @@ fn Plot.draw_scales(self, found: Comparison) -> Html {
   Html.join(parts)
 }
 
-fn popular_caption(found: Comparison) -> Text {
-  "popular from {found.lines.popular_from.to_fixed(2)} a day"
+fn popular_caption(compared: Comparison) -> Text {
+  "popular from {compared.lines.popular_from.to_fixed(2)} a day"
 }
 
 fn Plot.caption_spot(self) -> Spot { Spot { x: frame.left + 8.0, y: @crossing.y - 7.0 } }
 
 // Returns where there's writing inside the frame.
-pub fn Plot.written_areas(self, found: Comparison) -> List<Area> {
-  caption_end = @caption_spot().moved(lettering.width_of(popular_caption(found)), -12.0)
+pub fn Plot.written_areas(self, compared: Comparison) -> List<Area> {
+  caption_end = @caption_spot().moved(lettering.width_of(popular_caption(compared)), -12.0)
   caption = Segment { from: @caption_spot(), to: caption_end }.bounds()
   Quarter.all.map(quarter => name_area(quarter)) + [caption]
 }
@@ -154,16 +154,16 @@ pub fn Plot.written_areas(self, found: Comparison) -> List<Area> {
 // Returns the lines between the quarters.
 pub fn Plot.divides(self) -> List<Segment> { [upright(@crossing.x), level(@crossing.y)] }
 
-pub fn Plot.draw(self, found: Comparison) -> Html {
-  profitable = "profitable from {found.currency.show(found.lines.profitable_from)}"
+pub fn Plot.draw(self, compared: Comparison) -> Html {
+  profitable = "profitable from {compared.currency.show(compared.lines.profitable_from)}"
   Html.join([
     Html.join(
       Quarter.all.map(quarter => svg.rectangle("quarter {quarter.name}", @area_of(quarter)))
     ),
-    @draw_scales(found),
+    @draw_scales(compared),
     Html.join(@divides().map(divide => svg.segment("divide", divide))),
     svg.text("caption middle", Spot { x: @crossing.x, y: frame.top - 7.0 }, profitable),
-    svg.text("caption", @caption_spot(), popular_caption(found)),
+    svg.text("caption", @caption_spot(), popular_caption(compared)),
     Html.join(Quarter.all.map(quarter => draw_name(quarter))),
   ])
 }

@@ -158,7 +158,7 @@ spec fn judged(tallies: [Tally], count: Int) -> [Int] {
   range_list(0, count).filter(at => tallies.get(at) is some(tally) and tally.days > 0)
 }
 
-spec fn Plate.is_of(self, dish: Dish, tally: Tally) -> Bool {
+spec fn Plate.has_figures_of(self, dish: Dish, tally: Tally) -> Bool {
   @name == dish.name
     and @price == dish.price
     and @grill_seconds == dish.grill_seconds
@@ -176,7 +176,7 @@ fn sort_out(
   require costs.size == dishes.size, new_costs.size == dishes.size, tallies.size == dishes.size
   claim result.0.size == judged(tallies, dishes.size).size
   claim every nth, at in judged(tallies, dishes.size) {
-    result.0[nth].is_of(dishes[at], tallies[at])
+    result.0[nth].has_figures_of(dishes[at], tallies[at])
       and result.0[nth].cost == costs[at]
       and result.0[nth].new_cost == new_costs[at]
   }
@@ -188,7 +188,7 @@ fn sort_out(
   for at, dish in dishes {
     invariant plates.size == judged(tallies, at).size
     invariant every nth, done in judged(tallies, at) {
-      plates[nth].is_of(dishes[done], tallies[done])
+      plates[nth].has_figures_of(dishes[done], tallies[done])
         and plates[nth].cost == costs[done]
         and plates[nth].new_cost == new_costs[done]
     }
@@ -223,28 +223,33 @@ fn points_of(plates: [Plate]) -> List<Point> {
 }
 
 // Whether these are the dishes that are compared, and the lines come from them alone.
-spec fn Comparison.is_of(self, plates: [Plate], currency: Currency) -> Bool {
+spec fn Comparison.compares_just(self, plates: [Plate], currency: Currency) -> Bool {
   @currency == currency and @plates == plates and quarters.are_lines_for(@lines, points_of(@plates))
 }
 
 pub fn compare(plates: [Plate], currency: Currency) -> Comparison {
-  claim result.is_of(plates, currency)
+  claim result.compares_just(plates, currency)
 
   Comparison { currency, plates, lines: quarters.lines_for(points_of(plates)) }
 }
 
 // Whether this section compares just the plates that have its position, unless none of them sold.
-pub spec fn Section.is_of(self, plates: [Plate], position: Int, currency: Currency) -> Bool {
+pub spec fn Section.has_own_plates(
+  self,
+  plates: [Plate],
+  position: Int,
+  currency: Currency,
+) -> Bool {
   own = plates.filter(plate => plate.section == position)
   match @comparison {
-    some(compared) => compared.is_of(own, currency)
+    some(compared) => compared.compares_just(own, currency)
     none => every plate in own { plate.tally.plates == 0 }
   }
 }
 
 pub spec fn are_sections_of(sections: [Section], plates: [Plate], currency: Currency) -> Bool {
   (every plate in plates { plate.section < sections.size })
-    and every at, section in sections { section.is_of(plates, at, currency) }
+    and every at, section in sections { section.has_own_plates(plates, at, currency) }
 }
 
 pub fn compare_section(plates: [Plate], position: Size, currency: Currency) -> Comparison? {
@@ -286,7 +291,7 @@ proof fn same_plates_in(before: [Plate], after: [Plate], section: Int) {
 fn sections_of(offered: Menu, plates: [Plate], currency: Currency) -> List<Section> {
   claim result.size == offered.sections.size
   claim every at, section in result {
-    section.name == offered.sections[at] and section.is_of(plates, at, currency)
+    section.name == offered.sections[at] and section.has_own_plates(plates, at, currency)
   }
 
   var sections = List<Section>()
@@ -317,7 +322,7 @@ pub fn of(sheets: Sheets, currency: Currency, by: Str?, new_prices: NewPrices) -
       and result.plates.size == judged(sold.tallies, offered.dishes.size).size
       and every nth, at in judged(sold.tallies, offered.dishes.size) {
         (plate, dish) = (result.plates[nth], offered.dishes[at])
-        plate.is_of(dish, sold.tallies[at])
+        plate.has_figures_of(dish, sold.tallies[at])
           and dish.costs(plate.cost, stock, currency.coin_value())
           and match new_prices {
             :unchanged => plate.new_cost == plate.cost
@@ -336,7 +341,7 @@ pub fn of(sheets: Sheets, currency: Currency, by: Str?, new_prices: NewPrices) -
   // Each plate is compared with the whole menu, or else is in one section and compared with that.
   claim if succeeds {
     match result.judging {
-      :together(compared) => by is none and compared.is_of(result.plates, currency)
+      :together(compared) => by is none and compared.compares_just(result.plates, currency)
       :by_section(sections) => by is not none and are_sections_of(sections, result.plates, currency)
     }
   }

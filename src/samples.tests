@@ -30,7 +30,7 @@ pub const plain = Sample {
 
 // The dishes are called d0, d1 and so on. The first sells one plate more than its sample says,
 // since a period in which nothing was sold is refused before there's a review.
-pub fn compared(first: Sample, others: [Sample]) -> Comparison {
+pub fn comparison_of(first: Sample, others: [Sample]) -> Comparison {
   var plates = List<Plate>()
   for at, sample in [first] + others {
     plates.push(Plate {
@@ -47,14 +47,14 @@ pub fn compared(first: Sample, others: [Sample]) -> Comparison {
 }
 
 // The plates already have their new costs, so the file of new prices is never read.
-pub fn review_of(found: Comparison) -> Review {
+pub fn review_of(compared: Comparison) -> Review {
   open_days: List<Date> = [Date { year: 2026, month: 11, day: 6 }]
   Review {
-    currency: found.currency,
+    currency: compared.currency,
     open_days,
-    plates: found.plates,
+    plates: compared.plates,
     unjudged: [],
-    judging: :together(found),
+    judging: :together(compared),
     new_prices: :listed(Sheet { file: "new.csv", text: "" }),
   }
 }

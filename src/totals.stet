@@ -97,26 +97,28 @@ proof fn first_sections_add_up(
 }
 
 // Gives the total of some of a review's plates, as the end of a sentence.
-fn describe(found: Review, plates: [Plate]) -> Text {
-  total = of(plates, found.open_days.size)
+fn describe(reviewed: Review, plates: [Plate]) -> Text {
+  total = of(plates, reviewed.open_days.size)
   var parts: List<Text> = [
-    "{found.currency.show_fraction(total.profit)} profit",
+    "{reviewed.currency.show_fraction(total.profit)} profit",
     "{total.grill_minutes.to_fixed(1)} grill minutes",
   ]
 
-  if found.has_new_prices() {
-    parts.push("{found.currency.show_fraction(total.new_profit)} profit at the new prices")
+  if reviewed.has_new_prices() {
+    parts.push("{reviewed.currency.show_fraction(total.new_profit)} profit at the new prices")
   }
 
   "{parts.join(", ")}."
 }
 
-pub fn of_menu(found: Review) -> Text { "Whole menu per open day: {describe(found, found.plates)}" }
+pub fn of_menu(reviewed: Review) -> Text {
+  "Whole menu per open day: {describe(reviewed, reviewed.plates)}"
+}
 
 // Returns the sentences that end a section, in the table and in the chart.
-pub fn of_section(found: Review, section: Section) -> List<Text> {
+pub fn of_section(reviewed: Review, section: Section) -> List<Text> {
   compared = section.comparison else return ["Nothing sold: {section.dish_names.join(", ")}."]
-  total = "Per open day: {describe(found, compared.plates)}"
+  total = "Per open day: {describe(reviewed, compared.plates)}"
   if compared.plates.size > 1 { return [total] }
   ["Only one dish, so there's nothing to compare it with.", total]
 }

@@ -1,8 +1,8 @@
-import ./samples { Sample, compared, plain, review_of }
+import ./samples { Sample, comparison_of, plain, review_of }
 
 test "a total is divided by the shop's open days, whatever days a dish was on the menu" {
   special = Sample { ..plain, price: 400, new_cost: 450, grill_seconds: 7, days: 3 }
-  expect of(compared(plain, [special]).plates, 7) == Total {
+  expect of(comparison_of(plain, [special]).plates, 7) == Total {
     profit: fraction.of(11 * 600 + 10 * 100, 7),
     new_profit: fraction.of(11 * 600 - 10 * 50, 7),
     grill_minutes: fraction.of(11 * 60 + 10 * 7, 7 * 60),
@@ -11,16 +11,16 @@ test "a total is divided by the shop's open days, whatever days a dish was on th
 
 test "a total is rounded once, and not for each dish" {
   brief = Sample { ..plain, plates: 1, grill_seconds: 2, new_cost: 1000 }
-  found = review_of(compared(Sample { ..brief, plates: 0 }, [brief]))
-  expect describe(found, found.plates)
+  reviewed = review_of(comparison_of(Sample { ..brief, plates: 0 }, [brief]))
+  expect describe(reviewed, reviewed.plates)
     == "12.00 profit, 0.1 grill minutes, -2.00 profit at the new prices."
-  expect describe(Review { ..found, new_prices: :unchanged }, found.plates[..1])
+  expect describe(Review { ..reviewed, new_prices: :unchanged }, reviewed.plates[..1])
     == "6.00 profit, 0.0 grill minutes."
 }
 
 test "a total may be too large for an Int" {
-  var found = review_of(compared(plain, []))
-  found.plates[0].price = 1_000_000_000_300
-  found.plates[0].tally.plates = 1_000_000_000_000
-  expect describe(found, found.plates).starts_with("1{"0".repeat(22)}.00 profit")
+  var reviewed = review_of(comparison_of(plain, []))
+  reviewed.plates[0].price = 1_000_000_000_300
+  reviewed.plates[0].tally.plates = 1_000_000_000_000
+  expect describe(reviewed, reviewed.plates).starts_with("1{"0".repeat(22)}.00 profit")
 }
