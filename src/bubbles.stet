@@ -4,6 +4,7 @@ import ./geometry { Disc, Segment, Spot }
 import ./labels { Target }
 import ./plot { Plot }
 import ./review { Comparison, Plate }
+import ./sentences
 import ./svg { px }
 
 pub const largest_radius = 52.0
@@ -108,6 +109,6 @@ pub fn draw_shape(center: Spot, radius: F64, pattern: Size = 0) -> Html {
 
 pub fn Bubble.draw(self, compared: Comparison) -> Html {
   quarter = compared.quarter_of(@plate)
-  tooltip = "{@plate.name}: {compared.describe(@plate)}"
+  tooltip = sentences.dish_figures(compared, @plate)
   "<g class='dish {quarter.name}'><title>{tooltip}</title>{draw_shape(@center, @radius, @pattern)}</g>\n"
 }

@@ -6,8 +6,8 @@ import ./lettering
 import ./panel { Shared }
 import ./plot { frame }
 import ./review { Comparison, Review, Section }
+import ./sentences
 import ./svg
-import ./totals
 
 const style: Html = embed "style.html"
 const heading = "Which dishes earn their place on the grill?"
@@ -53,7 +53,8 @@ fn draw_section(reviewed: Review, section: Section, page: Shared) -> (Html, F64)
     notes = legend.plot_notes(reviewed, compared, unlabeled)
   }
 
-  (total, below_total) = legend.draw_lines("total", totals.of_section(reviewed, section), y + 4.0)
+  (total, below_total) =
+    legend.draw_lines("total", sentences.section_ending(reviewed, section), y + 4.0)
   (under, bottom) = legend.draw_notes(notes, below_total + line_height)
   (Html.join(parts + [total, under]), bottom)
 }
@@ -74,7 +75,7 @@ fn draw_by_section(reviewed: Review, sections: [Section]) -> (Html, F64) {
     y += legend.key_height
   }
 
-  (total, below_total) = legend.draw_lines("total", [totals.of_menu(reviewed)], y + 8.0)
+  (total, below_total) = legend.draw_lines("total", [sentences.menu_total(reviewed)], y + 8.0)
   (notes, bottom) = legend.draw_notes(legend.notes(reviewed, []), below_total + line_height)
   (Html.join(parts + [total, notes]), bottom)
 }
@@ -86,9 +87,9 @@ pub fn as_svg(reviewed: Review) -> Text {
   }
 
   subheading = if reviewed.new_prices is :risen(tried) {
-    "{reviewed.period()}. {tried.describe()}"
+    "{sentences.period(reviewed)}. {tried.describe()}"
   } else {
-    reviewed.period()
+    sentences.period(reviewed)
   }
 
   parts = [

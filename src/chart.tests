@@ -444,8 +444,9 @@ test "no two labels read alike, and a name is whole just where cutting would do 
   cut = compared.plates.map(plate => as_read(unicode.truncate(plate.name, 32)))
   for at, plate in compared.plates {
     expected = if cut.count(other => other == cut[at]) > 1 { as_read(plate.name) } else { cut[at] }
-    expect drawn.has(expected)
-      or notes.contains(as_read("{plate.name}: {compared.describe(plate)}"))
+    listed = sentences.dish_figures(compared, plate)
+    expect listed.starts_with("{plate.name}: ")
+    expect drawn.has(expected) or notes.contains(as_read(listed))
   }
 }
 

@@ -2,17 +2,17 @@
 import printf
 import unicode
 import ./review { Comparison, Plate, Review, Section }
-import ./totals
+import ./sentences
 
 pub fn as_text(reviewed: Review) -> Text {
   parts: List<Text> = match reviewed.judging {
     :together(compared) => [
       table_of(compared, reviewed.has_new_prices()),
-      "{reviewed.period()}. {lines_of(compared)}\n",
+      "{sentences.period(reviewed)}. {lines_of(compared)}\n",
     ]
-    :by_section(sections) => ["{reviewed.period()}.\n"]
+    :by_section(sections) => ["{sentences.period(reviewed)}.\n"]
       + sections.map(section => part_for(reviewed, section))
-      + ["{totals.of_menu(reviewed)}\n"]
+      + ["{sentences.menu_total(reviewed)}\n"]
   }
 
   parts.join("\n") + notes_on(reviewed)
@@ -24,7 +24,7 @@ fn part_for(reviewed: Review, section: Section) -> Text {
     text.add("{table_of(compared, reviewed.has_new_prices())}{lines_of(compared)}\n")
   }
 
-  for sentence in totals.of_section(reviewed, section) {
+  for sentence in sentences.section_ending(reviewed, section) {
     text.add("{printf.replace_control_chars(sentence)}\n")
   }
 
@@ -100,7 +100,7 @@ fn notes_on(reviewed: Review) -> Text {
     text.add("If one is misspelled, a dish costs more than is shown.\n")
   }
 
-  if reviewed.suspect_dates() is some(dates) {
+  if sentences.suspect_dates(reviewed) is some(dates) {
     text.add("Sales that may be entered twice: {dates}.\n")
   }
 

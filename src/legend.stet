@@ -7,6 +7,7 @@ import ./geometry { Spot }
 import ./lettering
 import ./plot { frame }
 import ./review { Comparison, Plate, Review }
+import ./sentences
 import ./svg
 
 pub const key_height = 122.0
@@ -85,7 +86,7 @@ pub fn plot_notes(reviewed: Review, compared: Comparison, unlabeled: [Plate]) ->
     Note { heading: "At the new prices", lines: news },
     Note {
       heading: "On the chart, with no room for a label",
-      lines: unlabeled.map(plate => "{plate.name}: {compared.describe(plate)}"),
+      lines: unlabeled.map(plate => sentences.dish_figures(compared, plate)),
     },
   ]
 }
@@ -99,7 +100,7 @@ pub fn notes(reviewed: Review, others: [Note]) -> List<Note> {
     },
     Note {
       heading: "Sales that may be entered twice",
-      lines: if reviewed.suspect_dates() is some(dates) { [dates] } else { [] },
+      lines: if sentences.suspect_dates(reviewed) is some(dates) { [dates] } else { [] },
     },
   ]
 

@@ -111,18 +111,6 @@ pub fn Comparison.move_of(self, plate: Plate) -> Quarter? {
   if to == @quarter_of(plate) { none } else { to }
 }
 
-pub fn Comparison.describe(self, plate: Plate) -> Text {
-  [
-    "{@currency.show(plate.profit())} a plate",
-    "{plate.sales_per_day().to_fixed(2)} sold a day",
-    "{plate.grill_minutes_per_day().to_fixed(1)} grill minutes a day",
-  ].join(", ")
-}
-
-pub fn Review.period(self) -> Text {
-  "{@open_days.size.with_noun("open day", "open days")}, {@open_days[0]} to {@open_days[@open_days.size - 1]}"
-}
-
 pub data NoSuchSection { sections: List<Text> }
 
 // Leaves out all but one section. The whole menu's plates stay, for its total and the bubbles'
@@ -141,16 +129,6 @@ pub fn Review.keep_only(edit self, name: Str) {
   at = sections.find_where(section => section.name.key == key)
     else fail NoSuchSection { sections: sections.map(section => section.name.text) }
   @judging = :by_section([copy sections[at]])
-}
-
-const most_dates = 7
-
-// Lists the earliest of the suspect days, or returns none if there aren't any.
-pub fn Review.suspect_dates(self) -> Text? {
-  if @suspect_days.is_empty() { return none }
-  dates = @suspect_days.first_items(most_dates).map(day => "{day}").join(", ")
-  left_out = @suspect_days.size - most_dates
-  if left_out > 0 { "{dates} and {left_out} more" } else { dates }
 }
 
 // The positions, among the first `count` dishes, of those that had a day on the menu.

@@ -2,7 +2,7 @@
 import big { Integer }
 import ./fraction { Fraction, Ratio, is_same }
 import ./money { Currency }
-import ./review { Plate, Review, Section }
+import ./review { Plate, Section }
 
 // The profits are in coins.
 pub data Total { profit: Fraction, new_profit: Fraction, grill_minutes: Fraction }
@@ -94,31 +94,4 @@ proof fn first_sections_add_up(
         .filter(plate => plate.section == last)
         .sum(plate => plate.tally.plates * amount(plate))
   }
-}
-
-// Gives the total of some of a review's plates, as the end of a sentence.
-fn describe(reviewed: Review, plates: [Plate]) -> Text {
-  total = of(plates, reviewed.open_days.size)
-  var parts: List<Text> = [
-    "{reviewed.currency.show_fraction(total.profit)} profit",
-    "{total.grill_minutes.to_fixed(1)} grill minutes",
-  ]
-
-  if reviewed.has_new_prices() {
-    parts.push("{reviewed.currency.show_fraction(total.new_profit)} profit at the new prices")
-  }
-
-  "{parts.join(", ")}."
-}
-
-pub fn of_menu(reviewed: Review) -> Text {
-  "Whole menu per open day: {describe(reviewed, reviewed.plates)}"
-}
-
-// Returns the sentences that end a section, in the table and in the chart.
-pub fn of_section(reviewed: Review, section: Section) -> List<Text> {
-  compared = section.comparison else return ["Nothing sold: {section.dish_names.join(", ")}."]
-  total = "Per open day: {describe(reviewed, compared.plates)}"
-  if compared.plates.size > 1 { return [total] }
-  ["Only one dish, so there's nothing to compare it with.", total]
 }

@@ -1,4 +1,4 @@
-import ./samples { Sample, comparison_of, plain, review_of }
+import ./samples { Sample, comparison_of, plain }
 
 test "a total is divided by the shop's open days, whatever days a dish was on the menu" {
   special = Sample { ..plain, price: 400, new_cost: 450, grill_seconds: 7, days: 3 }
@@ -7,20 +7,4 @@ test "a total is divided by the shop's open days, whatever days a dish was on th
     new_profit: fraction.of(11 * 600 - 10 * 50, 7),
     grill_minutes: fraction.of(11 * 60 + 10 * 7, 7 * 60),
   }
-}
-
-test "a total is rounded once, and not for each dish" {
-  brief = Sample { ..plain, plates: 1, grill_seconds: 2, new_cost: 1000 }
-  reviewed = review_of(comparison_of(Sample { ..brief, plates: 0 }, [brief]))
-  expect describe(reviewed, reviewed.plates)
-    == "12.00 profit, 0.1 grill minutes, -2.00 profit at the new prices."
-  expect describe(Review { ..reviewed, new_prices: :unchanged }, reviewed.plates[..1])
-    == "6.00 profit, 0.0 grill minutes."
-}
-
-test "a total may be too large for an Int" {
-  var reviewed = review_of(comparison_of(plain, []))
-  reviewed.plates[0].price = 1_000_000_000_300
-  reviewed.plates[0].tally.plates = 1_000_000_000_000
-  expect describe(reviewed, reviewed.plates).starts_with("1{"0".repeat(22)}.00 profit")
 }
