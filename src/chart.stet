@@ -3,6 +3,7 @@ import markup
 import ./geometry { Area, Spot }
 import ./legend { line_height }
 import ./lettering
+import ./notes { Note }
 import ./panel { Shared }
 import ./plot { frame }
 import ./review { Comparison, Review, Section }
@@ -23,14 +24,16 @@ const name_height = 27.0
 const above_plot = frame.top - 24.0
 const below_plot = frame.bottom + 52.0
 
+fn menu_notes(reviewed: Review) -> List<Note> { notes.of_menu(reviewed).map(note => note.in_chart) }
+
 // Returns all that's under the page's heading, and how far down it ends.
 fn draw_together(reviewed: Review, compared: Comparison) -> (Html, F64) {
   page = panel.shared_by(compared.plates, reviewed.plates)
   (drawn, unlabeled) = panel.draw(compared, page)
   key = legend.draw_key(reviewed, page.most_minutes, below_plot)
-  all = legend.notes(reviewed, legend.plot_notes(reviewed, compared, unlabeled))
-  (notes, bottom) = legend.draw_notes(all, below_plot + legend.key_height)
-  (Html.join([key, notes, drawn]), bottom)
+  all = menu_notes(reviewed) + notes.of_plot(reviewed, compared, unlabeled)
+  (under, bottom) = legend.draw_notes(all, below_plot + legend.key_height)
+  (Html.join([key, under, drawn]), bottom)
 }
 
 fn draw_rule(y: F64) -> Html {
@@ -45,17 +48,17 @@ fn draw_section(reviewed: Review, section: Section, page: Shared) -> (Html, F64)
     parts.push(svg.text("section", Spot { x: frame.left, y }, row))
   }
 
-  var notes = List<legend.Note>()
+  var plot_notes = List<Note>()
   if section.comparison is some(compared) {
     (drawn, unlabeled) = panel.draw(compared, page)
     parts.push(svg.lowered("panel", y - above_plot + 4.0, drawn))
     y += below_plot - above_plot + 4.0
-    notes = legend.plot_notes(reviewed, compared, unlabeled)
+    plot_notes = notes.of_plot(reviewed, compared, unlabeled)
   }
 
   (total, below_total) =
     legend.draw_lines("total", sentences.section_ending(reviewed, section), y + 4.0)
-  (under, bottom) = legend.draw_notes(notes, below_total + line_height)
+  (under, bottom) = legend.draw_notes(plot_notes, below_total + line_height)
   (Html.join(parts + [total, under]), bottom)
 }
 
@@ -76,8 +79,8 @@ fn draw_by_section(reviewed: Review, sections: [Section]) -> (Html, F64) {
   }
 
   (total, below_total) = legend.draw_lines("total", [sentences.menu_total(reviewed)], y + 8.0)
-  (notes, bottom) = legend.draw_notes(legend.notes(reviewed, []), below_total + line_height)
-  (Html.join(parts + [total, notes]), bottom)
+  (under, bottom) = legend.draw_notes(menu_notes(reviewed), below_total + line_height)
+  (Html.join(parts + [total, under]), bottom)
 }
 
 pub fn as_svg(reviewed: Review) -> Text {

@@ -338,6 +338,26 @@ test "the notes say what the new prices would do" {
   expect picture.contains(">d1 would begin to lose money: 1.00 to -0.01 a plate<")
 }
 
+test "the warnings come first, then the plot's notes, and last the dishes that aren't judged" {
+  reviewed = review_of(comparison_of(plain, List.filled(60, plain)))
+  picture = as_svg(Review {
+    ..reviewed,
+    unjudged: ["Quail"],
+    unused_recipes: ["Toast"],
+    suspect_days: reviewed.open_days,
+  })
+
+  headings = picture.split_text("<text class='lead'").list()[1..].map(row => between(row, ">", "<"))
+  expect headings == [
+    "Area is grill time per day",
+    "Recipes that nothing uses. If one is misspelled, a dish costs more than is shown",
+    "Sales that may be entered twice",
+    "At the new prices",
+    "On the chart, with no room for a label",
+    "Not judged, since not on the menu on any open day",
+  ]
+}
+
 // Returns each line of writing under the key, and how far to the right it's likely to end.
 fn note_lines(picture: Str) -> List<(Text, F64)> {
   picture.split_text("<text class='note'")

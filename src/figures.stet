@@ -1,6 +1,7 @@
 // The review as a table of text.
 import printf
 import unicode
+import ./notes
 import ./review { Comparison, Plate, Review, Section }
 import ./sentences
 
@@ -88,20 +89,8 @@ fn lines_of(compared: Comparison) -> Text {
 fn notes_on(reviewed: Review) -> Text {
   var text = ""
   if reviewed.new_prices is :risen(tried) { text.add("{tried.describe()}\n") }
-
-  if not reviewed.unjudged.is_empty() {
-    names = printf.replace_control_chars(reviewed.unjudged.join(", "))
-    text.add("Not on the menu on any of those days: {names}.\n")
-  }
-
-  if not reviewed.unused_recipes.is_empty() {
-    names = printf.replace_control_chars(reviewed.unused_recipes.join(", "))
-    text.add("Recipes that nothing uses: {names}. ")
-    text.add("If one is misspelled, a dish costs more than is shown.\n")
-  }
-
-  if sentences.suspect_dates(reviewed) is some(dates) {
-    text.add("Sales that may be entered twice: {dates}.\n")
+  for note in notes.of_menu(reviewed) {
+    text.add("{printf.replace_control_chars(note.in_table)}\n")
   }
 
   text

@@ -1,13 +1,13 @@
-// The key and the notes under the chart.
+// Draws the key and the notes under the chart.
 import markup
 import ./arrows { Arrow }
 import ./axis
 import ./bubbles
 import ./geometry { Spot }
 import ./lettering
+import ./notes { Note }
 import ./plot { frame }
-import ./review { Comparison, Plate, Review }
-import ./sentences
+import ./review { Review }
 import ./svg
 
 pub const key_height = 122.0
@@ -62,56 +62,6 @@ pub fn draw_key(reviewed: Review, most_minutes: F64, top: F64) -> Html {
   Html.join(parts)
 }
 
-pub data Note { heading: Text, lines: List<Text> }
-
-// Says what the new prices would do to a dish, if it would change quarter or begin to lose money.
-fn price_news(compared: Comparison, plate: Plate) -> Text? {
-  change = "{compared.currency.show(plate.profit())} to {compared.currency.show(plate.new_profit())} a plate"
-  outcome = if compared.move_of(plate) is some(to) {
-    "would go from {compared.quarter_of(plate).title} to {to.title}"
-  } else if plate.new_profit() < 0 <= plate.profit() {
-    "would begin to lose money"
-  } else {
-    return none
-  }
-
-  "{plate.name} {outcome}: {change}"
-}
-
-// The notes about the dishes in one plot.
-pub fn plot_notes(reviewed: Review, compared: Comparison, unlabeled: [Plate]) -> List<Note> {
-  var news = compared.plates.filter_map(plate => price_news(compared, plate))
-  if reviewed.has_new_prices() and news.is_empty() { news.push("No dish would change quarter") }
-  [
-    Note { heading: "At the new prices", lines: news },
-    Note {
-      heading: "On the chart, with no room for a label",
-      lines: unlabeled.map(plate => sentences.dish_figures(compared, plate)),
-    },
-  ]
-}
-
-// The notes about the whole menu, with `others` after the warnings.
-pub fn notes(reviewed: Review, others: [Note]) -> List<Note> {
-  warnings: List<Note> = [
-    Note {
-      heading: "Recipes that nothing uses. If one is misspelled, a dish costs more than is shown",
-      lines: reviewed.unused_recipes,
-    },
-    Note {
-      heading: "Sales that may be entered twice",
-      lines: if sentences.suspect_dates(reviewed) is some(dates) { [dates] } else { [] },
-    },
-  ]
-
-  unjudged = Note {
-    heading: "Not judged, since not on the menu on any open day",
-    lines: reviewed.unjudged,
-  }
-
-  warnings + others + [unjudged]
-}
-
 // Returns the lines, wrapped to the frame's width, and how far down the picture they end.
 pub fn draw_lines(class: Str, lines: [Text], top: F64) -> (Html, F64) {
   var parts = List<Html>(), y = top
@@ -126,8 +76,9 @@ pub fn draw_lines(class: Str, lines: [Text], top: F64) -> (Html, F64) {
   (Html.join(parts), y)
 }
 
-// Returns the notes that have any lines, and how far down the picture they end.
-pub fn draw_notes(all: [Note], top: F64) -> (Html, F64) {
+// Returns the notes that have any lines, kind by kind, and how far down the picture they end.
+pub fn draw_notes(take all: List<Note>, top: F64) -> (Html, F64) {
+  all.sort_by(note => Int(note.kind))
   var parts = List<Html>(), y = top
   for note in all {
     if note.lines.is_empty() { continue }

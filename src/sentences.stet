@@ -15,16 +15,6 @@ pub fn dish_figures(compared: Comparison, plate: Plate) -> Text {
   "{plate.name}: {profit} a plate, {sales} sold a day, {minutes} grill minutes a day"
 }
 
-const most_dates = 7
-
-// Lists the earliest of the suspect days, or returns none if there aren't any.
-pub fn suspect_dates(reviewed: Review) -> Text? {
-  if reviewed.suspect_days.is_empty() { return none }
-  dates = reviewed.suspect_days.first_items(most_dates).map(day => "{day}").join(", ")
-  left_out = reviewed.suspect_days.size - most_dates
-  if left_out > 0 { "{dates} and {left_out} more" } else { dates }
-}
-
 // Gives the total of some of a review's plates, as the end of a sentence.
 fn total_of(reviewed: Review, plates: [Plate]) -> Text {
   total = totals.of(plates, reviewed.open_days.size)
