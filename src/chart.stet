@@ -24,6 +24,9 @@ const name_height = 27.0
 const above_plot = frame.top - 24.0
 const below_plot = frame.bottom + 52.0
 
+// On a page with no sections, the notes begin here.
+const below_key = below_plot + legend.key_height
+
 fn menu_notes(reviewed: Review) -> List<Note> { notes.of_menu(reviewed).map(note => note.in_chart) }
 
 // Returns all that's under the page's heading, and how far down it ends.
@@ -32,7 +35,7 @@ fn draw_together(reviewed: Review, compared: Comparison) -> (Html, F64) {
   (drawn, unlabeled) = panel.draw(compared, page)
   key = legend.draw_key(reviewed, page.most_minutes, below_plot)
   all = menu_notes(reviewed) + notes.of_plot(reviewed, compared, unlabeled)
-  (under, bottom) = legend.draw_notes(all, below_plot + legend.key_height)
+  (under, bottom) = legend.draw_notes(all, below_key)
   (Html.join([key, under, drawn]), bottom)
 }
 

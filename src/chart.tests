@@ -6,7 +6,7 @@ import ./plot
 import ./review { Plate }
 import ./samples {
   comparison_of, Sample, between, discs_in, expect_clear_labels, groups, marks_in, number, plain,
-  review_of, rows_of,
+  review_of, rounding, rows_of,
 }
 import ./sheet
 
@@ -89,7 +89,7 @@ test "a tiny bubble's marks are long enough to see, and slant toward it from fou
     outer = Spot { x: number(mark, "x2") - x, y: number(mark, "y2") - y }
     expect number(group, "r") <= inner.x.hypot(inner.y) <= 5.0
     expect (outer.x - inner.x).hypot(outer.y - inner.y) >= 4.5
-    expect (outer.x.abs() - outer.y.abs()).abs() <= 0.02
+    expect (outer.x.abs() - outer.y.abs()).abs() <= rounding
     expect inner.x * outer.x > 0.0 and inner.y * outer.y > 0.0
     _ = sides.add((outer.x > 0.0, outer.y > 0.0))
   }
@@ -177,7 +177,7 @@ test "at most one curve is above the best daily profit, and their labels keep ap
 
   expect above <= 1
   for at in 1..drawn.size {
-    expect number(drawn[at], "y") - number(drawn[at - 1], "y") >= 13.98
+    expect number(drawn[at], "y") - number(drawn[at - 1], "y") >= 14.0 - rounding
     expect number(drawn[at], "y") < frame.bottom
   }
 }
@@ -362,7 +362,7 @@ test "the warnings come first, then the plot's notes, and last the dishes that a
 fn note_lines(picture: Str) -> List<(Text, F64)> {
   picture.split_text("<text class='note'")
     .list()[1..]
-    .filter(line => number(line, "y") > 960.0)
+    .filter(line => number(line, "y") > below_key)
     .map(line => {
       words = between(line, ">", "<")
       (words, number(line, "x") + lettering.width_of(words))

@@ -32,25 +32,40 @@ fn part_for(reviewed: Review, section: Section) -> Text {
   text
 }
 
-fn table_of(compared: Comparison, has_new_prices: Bool) -> Text {
-  var rows: List<List<Text>> = [
-    [
-      "Dish", "Quarter", "Price", "Cost", "Profit", "Days", "Sales", "Profit", "Grill min",
-      "Profit a",
-    ],
-    ["", "", "", "", "a plate", "", "a day", "a day", "a day", "grill min"],
-  ]
+// A heading has two rows.
+data Column { top: Text, bottom: Text = "", alignment: unicode.Align = :right }
 
-  if has_new_prices {
-    rows[0] += ["New profit", "Moves to"]
-    rows[1] += ["a plate"]
-  }
+const usual_columns: List<Column> = [
+  Column { top: "Dish", alignment: :left },
+  Column { top: "Quarter", alignment: :left },
+  Column { top: "Price" },
+  Column { top: "Cost" },
+  Column { top: "Profit", bottom: "a plate" },
+  Column { top: "Days" },
+  Column { top: "Sales", bottom: "a day" },
+  Column { top: "Profit", bottom: "a day" },
+  Column { top: "Grill min", bottom: "a day" },
+  Column { top: "Profit a", bottom: "grill min" },
+]
+
+const new_price_columns: List<Column> = [
+  Column { top: "New profit", bottom: "a plate" },
+  Column { top: "Moves to", alignment: :left },
+]
+
+fn table_of(compared: Comparison, has_new_prices: Bool) -> Text {
+  var columns = usual_columns
+  if has_new_prices { columns += new_price_columns }
+  var rows: List<List<Text>> = [
+    columns.map(column => column.top),
+    columns.map(column => column.bottom),
+  ]
 
   var best_first = compared.plates
   best_first.sort_with((a, b) => not b.point().daily_profit().is_at_least(a.point().daily_profit()))
   for plate in best_first { rows.push(row_for(compared, plate, has_new_prices)) }
 
-  in_columns(rows, [unicode.Align.left, :left] + List.filled(9, unicode.Align.right))
+  in_columns(rows, columns.map(column => column.alignment))
 }
 
 // These are the blocks that Unicode sets aside for such scripts, less two invisible marks.

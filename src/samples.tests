@@ -78,6 +78,9 @@ pub fn Spaces.next_run(edit self) -> Text {
   text
 }
 
+// Positions are written to a hundredth of a pixel, so a distance may read as up to this much off.
+pub const rounding = 0.02
+
 // Returns the text between the first `before` and the next `after`.
 pub fn between(text: Str, before: Str, after: Str) -> Text {
   rest = text.cut_text(before).1 else panic("the picture lacks something")
@@ -152,13 +155,22 @@ fn distance_from(spot: Spot, lines: [Segment]) -> F64 {
   distances.min() else F64.infinity()
 }
 
+// The rules for leaders, in pixels. They're stated again here, so that a slip in labels.stet can't
+// change what it's checked against.
+const own_marks_reach = 3.0
+const other_marks_clearance = 4.0
+const other_outline_clearance = 3.0
+const same_outline = 4.0
+const tiny_radius = 4.0
+const dotted_radius = 7.0
+
 // Returns the group of the dish that a label names. The label mustn't be cut or wrapped.
 fn dish_named_by(label: Str, dishes: [Text]) -> Text {
   dishes.first_where(dish => dish.contains("<title>{rows_of(label)[0].0}:"))
     else panic("a label is a dish's name")
 }
 
-// The leader of a dish that has marks has to begin inside its quarter, within 3 pixels of those
+// The leader of a dish that has marks has to begin inside its quarter, within reach of those
 // marks, and nearer to them than to any other's.
 pub fn expect_leaders_at_own_marks(picture: Str) {
   dishes = groups(picture, "dish")
@@ -171,19 +183,20 @@ pub fn expect_leaders_at_own_marks(picture: Str) {
     expect 0.0 < start.y - number(quarter, "y") < number(quarter, "height")
 
     reach = distance_from(start, marks_in(own))
-    expect reach < 3.02
+    expect reach < own_marks_reach + rounding
     expect dishes.all(dish => dish == own or distance_from(start, marks_in(dish)) > reach)
   }
 }
 
 // No leader may begin at another dish's marks, or touch one on its way and seem to end there.
 pub fn expect_leaders_clear_of_other_marks(picture: Str) {
+  least = other_marks_clearance - rounding
   dishes = groups(picture, "dish")
   for label in groups(picture, "label") {
     (own, leader) = (dish_named_by(label, dishes), ends_of(label))
     for mark in dishes.filter(dish => dish != own).flat_map(dish => marks_in(dish)) {
-      expect distance_from(leader.from, [mark]) > 3.98
-      expect distance_from(mark.from, [leader]) > 3.98 and distance_from(mark.to, [leader]) > 3.98
+      expect distance_from(leader.from, [mark]) > least
+      expect distance_from(mark.from, [leader]) > least and distance_from(mark.to, [leader]) > least
     }
   }
 }
@@ -199,13 +212,15 @@ pub fn expect_plain_leaders(picture: Str) {
       else panic("a label is a dish's name")
     (own, start) = (discs[at], Spot { x: number(label, "x1"), y: number(label, "y1") })
     reach = start.distance_to(own.center)
-    expect label.contains("'dot'") == (own.radius >= 7.0)
-    expect own.radius < 7.0 or start == Spot { x: number(label, "cx"), y: number(label, "cy") }
-    if own.radius >= 4.0 {
-      expect (reach - own.radius).abs() < 0.02
+    expect label.contains("'dot'") == (own.radius >= dotted_radius)
+    expect own.radius < dotted_radius
+      or start == Spot { x: number(label, "cx"), y: number(label, "cy") }
+    if own.radius >= tiny_radius {
+      expect (reach - own.radius).abs() < rounding
       for other in discs {
-        is_same = own.center.distance_to(other.center) + (own.radius - other.radius).abs() < 4.02
-        expect is_same or (start.distance_to(other.center) - other.radius).abs() >= 2.98
+        apart = own.center.distance_to(other.center) + (own.radius - other.radius).abs()
+        clearance = (start.distance_to(other.center) - other.radius).abs()
+        expect apart < same_outline + rounding or clearance >= other_outline_clearance - rounding
       }
     }
   }

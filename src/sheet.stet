@@ -63,6 +63,9 @@ fn trim_beside_quotes(line: Str) -> Text {
 fn Reader.next(edit self) -> Bool {
   while @lines.get(@line) is some(text) {
     @line += 1
+
+    // The two calls are for speed. With one, and the `if` as its argument, a run on a long file of
+    // sales with no quotes took about 1.4% more instructions.
     parsed = if text.has('"') {
       @parser.add_line(trim_beside_quotes(text))
     } else {

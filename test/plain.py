@@ -312,8 +312,12 @@ def distance(spot, line):
     return abs(spot - start - (end - start) * min(max(((spot - start) / (end - start)).real, 0), 1))
 
 
-# No label's line comes within 4 pixels of another dish's marks. If its own dish has marks, it ends within
-# 3 of them, in its own quarter. The names mustn't be long enough to be cut.
+# In pixels. Positions are written to a hundredth, so a distance may read as up to ROUNDING off.
+OWN_MARKS_REACH, OTHER_MARKS_CLEARANCE, ROUNDING = 3, 4, 0.02
+
+
+# Every label's line keeps clear of other dishes' marks. If its own dish has marks, it ends within reach
+# of them, in its own quarter. The names mustn't be long enough to be cut.
 def check_leaders(plot, verdict):
     marks = {g.findtext(SVG + "title").split(":")[0]: [*map(ends, children(g, "mark"))] for g in children(plot, "dish")}
     upright, level = map(ends, children(plot, "divide"))
@@ -321,9 +325,9 @@ def check_leaders(plot, verdict):
         [dish] = [dish for dish in verdict.dishes if dish.name == label.findtext(SVG + "text")]
         leader = end, _ = ends(label.find(SVG + "line"))
         for mark in (mark for name in marks if name != dish.name for mark in marks[name]):
-            assert min(distance(end, mark), *(distance(tip, leader) for tip in mark)) > 3.98, dish
+            assert min(distance(end, mark), *(distance(tip, leader) for tip in mark)) > OTHER_MARKS_CLEARANCE - ROUNDING, dish
         if marks[dish.name]:
-            assert min(distance(end, mark) for mark in marks[dish.name]) < 3.02, dish
+            assert min(distance(end, mark) for mark in marks[dish.name]) < OWN_MARKS_REACH + ROUNDING, dish
             assert end.real != upright[0].real and end.imag != level[0].imag, dish
             assert QUARTERS[end.imag < level[0].imag, end.real > upright[0].real] == quarter(verdict, dish, dish.profit), dish
 
