@@ -1,13 +1,14 @@
 // These tests read the finished SVG, since that's what the owner sees.
 import unicode
 import ./geometry { Disc, Segment }
+import ./helpers/label_checks
+import ./helpers/reading {
+  between, bubble_of, crossing_in, discs_in, groups, marks_in, number, parts_of, rounding, rows_of,
+}
+import ./helpers/samples { Sample, comparison_of, plain, review_of }
 import ./quarters { Quarter }
 import ./plot
 import ./review { Plate }
-import ./samples {
-  comparison_of, Sample, between, discs_in, expect_clear_labels, groups, marks_in, number, plain,
-  review_of, rounding, rows_of,
-}
 import ./sheet
 
 fn chart_of(compared: Comparison) -> Text { as_svg(review_of(compared)) }
@@ -19,12 +20,6 @@ fn plate_in(group: Str, compared: Comparison) -> Plate {
 
 fn grill_time(plate: Plate) -> F64 {
   F64(plate.grill_seconds * plate.tally.plates) / F64(plate.tally.days)
-}
-
-// Returns where the lines between the quarters meet.
-fn crossing_in(picture: Str) -> Spot {
-  lines = picture.split_text("<line class='divide'").list()
-  Spot { x: number(lines[1], "x1"), y: number(lines[2], "y1") }
 }
 
 test "a bubble's area is proportional to its grill time" (first: Sample, others: List<Sample>) {
@@ -267,7 +262,7 @@ test "a leader begins on its own bubble, clear of the others" (crowd: List<(Nudg
     grill_seconds: seconds,
   })
 
-  samples.expect_plain_leaders(chart_of(comparison_of(largest, heap)))
+  label_checks.expect_plain_leaders(chart_of(comparison_of(largest, heap)))
 }
 
 // A coin and a plate are each about a pixel. The crowd is where the lines between the quarters
@@ -295,14 +290,14 @@ test "a leader leads to its own marks, in its own quarter, and never to another 
   spread: Spread,
 ) {
   picture = crowd_at_the_crossing(crowd, spread)
-  samples.expect_leaders_clear_of_other_marks(picture)
-  samples.expect_leaders_at_own_marks(picture)
+  label_checks.expect_leaders_clear_of_other_marks(picture)
+  label_checks.expect_leaders_at_own_marks(picture)
 }
 
 test "bubbles inside each other are all labeled, over all but the tiny one" {
   inside = [150, 20, 0].map(seconds => Sample { ..plain, plates: 11, grill_seconds: u16(seconds) })
   picture = chart_of(comparison_of(Sample { ..plain, grill_seconds: 600 }, inside))
-  samples.expect_plain_leaders(picture)
+  label_checks.expect_plain_leaders(picture)
   order = picture.split_text("<g class='").list()[1..].map(group => Text(group.first_bytes(5)))
   expect order.last_items(6) == ["dish ", "label", "label", "label", "label", "dish "]
   expect picture.count("class='arc'") == 0
@@ -475,7 +470,7 @@ test "every line of a label is in the frame, and covers no bubble and no other l
   others: List<Name>,
 ) {
   picture = chart_of(comparison_named(([first] + others).map(name => name.typed())))
-  expect_clear_labels(picture)
+  label_checks.expect_clear_labels(picture)
 }
 
 test "where there's room, whole names are labels, even if they're wider than the page" {
@@ -528,8 +523,7 @@ test "equal grill time has equal area in every panel" (
   compared = comparison_of(first, others)
   together = chart_of(compared)
   for group in groups(as_svg(in_sections(compared, places)), "dish") {
-    expect number(group, "r")
-      == number(samples.bubble_of(together, plate_in(group, compared).name), "r")
+    expect number(group, "r") == number(bubble_of(together, plate_in(group, compared).name), "r")
   }
 }
 
@@ -550,14 +544,14 @@ test "no two labels read alike, even in different panels" (
 test "of two names that read alike in different panels, the larger bubble has the label" {
   var compared = comparison_named(["Lamb shish", "Lamb \u{200b}shish"])
   compared.plates[1].grill_seconds = 600
-  parts = samples.parts_of(as_svg(in_sections(compared, [0, 1])))
+  parts = parts_of(as_svg(in_sections(compared, [0, 1])))
   expect labels_in(parts[0]).is_empty() and parts[0].contains("'>Lamb shish: 6.00 a plate")
   expect labels_in(parts[1]) == ["Lamb \u{200b}shish"]
 }
 
 test "a section's long name is given whole, and stays on the page" {
   name = each(Beginning.all).text.repeat(12)
-  part = samples.parts_of(as_svg(in_sections(comparison_of(plain, []), [], name)))[0]
+  part = parts_of(as_svg(in_sections(comparison_of(plain, []), [], name)))[0]
   rows = part.split_text("<text class='section'").list()[1..].map(row => between(row, ">", "<"))
   expect as_read(rows.join("")) == as_read("{name} 0")
   expect rows.all(row => frame.left + lettering.width_of(row) * 1.8 <= frame.right)

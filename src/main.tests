@@ -2,7 +2,9 @@
 import shlex
 import unicode
 import server/scenarios { CommandResult, read_file, run_command, write_file }
-import ./samples { Spaces, between, bubble_of, groups, number, parts_of }
+import ./helpers/label_checks
+import ./helpers/reading { between, bubble_of, crossing_in, groups, number, parts_of }
+import ./helpers/spacing { Spaces }
 
 const small_shop: [(Str, [u8])] = [
   ("dear.csv", "ingredient,pack,price\nLamb,1 kg,15"),
@@ -390,7 +392,7 @@ test "two long names that begin alike are labeled whole" with scenarios {
 
     picture = run_command(".").stdout
     expect picture.contains(">{large}</text>") and picture.contains(">{small}</text>")
-    samples.expect_clear_labels(picture)
+    label_checks.expect_clear_labels(picture)
   })
 }
 
@@ -603,7 +605,7 @@ test "a section's name, or an unsold dish's, can't send codes to the terminal" w
 fn arrow_from_line(part: Str, dish: Str) -> (F64, F64) {
   [arrow] = groups(part, "arrow") else panic("there's one arrow")
   expect arrow.contains("<title>{dish}<")
-  line = number(between(part, "<line class='divide'", ">"), "x1")
+  line = crossing_in(part).x
   tip = between(arrow, "points='", ",").to_float() else panic("that's not a point")
   (number(arrow, "x1") - line, tip - line)
 }
@@ -1158,7 +1160,7 @@ test "each of many cans has a line to its own marks, among the Dogs, or is liste
   with_two_dishes(() => {
     write_day(cans + grilled)
     picture = run_command(".").stdout
-    samples.expect_plain_leaders(picture)
+    label_checks.expect_plain_leaders(picture)
 
     // The last three have the outermost marks, which a line can reach.
     expect cans.last_items(3).all(can => picture.contains(">{can.name}</text>"))
@@ -1181,10 +1183,10 @@ test "drinks on each side of the profit line have lines that end on their own si
     expect picture.contains(">profitable from 1.05<") and groups(picture, "label").size == 4
     expect bubble_of(picture, "Cola").starts_with(" star'")
     expect bubble_of(picture, "Lemonade").starts_with(" workhorse'")
-    samples.expect_leaders_at_own_marks(picture)
+    label_checks.expect_leaders_at_own_marks(picture)
 
     // There's room, so the label's end of each line is on that side too.
-    line = number(between(picture, "<line class='divide'", ">"), "x1")
+    line = crossing_in(picture).x
     for label in groups(picture, "label") {
       expect (number(label, "x2") > line) == (label.contains(">Cola<") or label.contains(">Ayran<"))
     }

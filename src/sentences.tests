@@ -1,4 +1,4 @@
-import ./samples { Sample, comparison_of, plain, review_of }
+import ./helpers/samples { Sample, comparison_of, plain, review_of }
 
 test "a total is rounded once, and not for each dish" {
   brief = Sample { ..plain, plates: 1, grill_seconds: 2, new_cost: 1000 }

@@ -1,4 +1,4 @@
-import ./samples { Spaces }
+import ./helpers/spacing { Spaces }
 
 fn read_counts(text: Str) -> Text {
   var found = List<Text>()

@@ -1,4 +1,4 @@
-import ./samples { Sample, comparison_of, plain }
+import ./helpers/samples { Sample, comparison_of, plain }
 
 test "a total is divided by the shop's open days, whatever days a dish was on the menu" {
   special = Sample { ..plain, price: 400, new_cost: 450, grill_seconds: 7, days: 3 }
