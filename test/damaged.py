@@ -2,7 +2,7 @@
 # Makes each small slip in each file of a shop. The built program has to refuse the files if the model
 # in plain.py does, and otherwise give the table and the chart of what they now say.
 import itertools, multiprocessing, os, re, subprocess, tempfile
-import plain
+import runner
 
 SHOP = {
     "menu.csv": "dish,price,grill_seconds\nShish,9.50,300\nWrap,6,90\nCola,2,0\n",
@@ -46,7 +46,7 @@ def is_charted(name, text, by=None):
     with tempfile.TemporaryDirectory(dir=TOP) as folder:
         os.chdir(folder)
         try:
-            return plain.check(SHOP | {name: text}, by=by) is not None
+            return runner.check(SHOP | {name: text}, by=by) is not None
         except Exception as failure:
             raise AssertionError(f"{name} was {text!r}") from failure
 
@@ -65,7 +65,7 @@ def check_link_is_refused():
 
 TOP = os.getcwd()
 if __name__ == "__main__":
-    assert plain.check(SHOP)
+    assert runner.check(SHOP)
     check_link_is_refused()
     with multiprocessing.Pool(4) as pool:
         for name, text, by in [(*file, None) for file in SHOP.items()] + [("menu.csv", DIVIDED_MENU, "section")]:

@@ -4,7 +4,7 @@
 import datetime, random
 from fractions import Fraction
 from random import choice, randint as pick
-import plain
+import plain, runner
 from plain import UNITS, WEEKDAYS
 
 COINS = ["0.01", "0.05", "0.25", "0.005", "1", "10"]
@@ -133,22 +133,22 @@ for seed in range(300):
     random.seed(seed)
     coin = COINS[seed % len(COINS)]
     files = random_shop(dish_count=pick(1, 30), sauce_count=pick(0, 12), day_count=pick(1, 40), coin=Fraction(coin))
-    verdict = plain.check(files, coin)
+    verdict = runner.check(files, coin)
     assert verdict, "the shop has no mistakes"
     seen |= {(coin, plain.move(verdict, dish)) for dish in verdict.dishes}
 
     divided = {"menu.csv": with_sections(files["menu.csv"], 6)}
-    sections = plain.check(files | divided, coin, by="Course").sections
+    sections = runner.check(files | divided, coin, by="Course").sections
     section_sizes |= {len(section.verdict.dishes) if section.verdict else 0 for section in sections}
 
     del files["new.csv"]
-    assert plain.check(files, coin)
-    assert len(plain.check(files | divided, coin, by="course", only=spelled(choice(sections).name)).sections) == 1
+    assert runner.check(files, coin)
+    assert len(runner.check(files | divided, coin, by="course", only=spelled(choice(sections).name)).sections) == 1
 
     files["sales.csv"], doubled = with_days_twice(files["sales.csv"])
-    assert doubled <= set(plain.check(files, coin).suspect)
+    assert doubled <= set(runner.check(files, coin).suspect)
 
-    verdict = plain.check(files | divided, coin, by=choice([None, "course"]), rise=percentage())
+    verdict = runner.check(files | divided, coin, by=choice([None, "course"]), rise=percentage())
     moved_by_rise |= {plain.move(verdict, dish) for dish in verdict.dishes if not verdict.sections}
 
 # The shops are varied enough that with each coin, dishes stay put and move to every quarter.
@@ -158,7 +158,7 @@ assert {0, 1, 2} <= section_sizes
 
 # Ten years of a menu that's far longer than any real one.
 files = random_shop(dish_count=500, sauce_count=300, day_count=3650, coin=Fraction("0.01"))
-assert plain.check(files)
-assert plain.check(files | {"menu.csv": with_sections(files["menu.csv"], 40)}, by="course")
+assert runner.check(files)
+assert runner.check(files | {"menu.csv": with_sections(files["menu.csv"], 40)}, by="course")
 del files["new.csv"]
-assert plain.check(files, rise="7.5")
+assert runner.check(files, rise="7.5")

@@ -1,11 +1,9 @@
-# A slow, plain model of README.md and NOTES.md, which reads the owner's files for itself, and a
-# comparison of all that the built program says with it. It shares nothing with the program.
-import datetime, decimal, functools, itertools, math, os, re, subprocess
-import xml.etree.ElementTree as xml
+# A slow, plain model of README.md and NOTES.md, which reads the owner's files for itself, judges the
+# dishes and words the figures. It shares nothing with the program.
+import datetime, decimal, functools, math, re
 from collections import Counter, namedtuple
 from fractions import Fraction
 
-SVG = "{http://www.w3.org/2000/svg}"
 WEEKDAYS = "mon tue wed thu fri sat sun".split()
 QUARTERS = {(True, True): "Star", (True, False): "Workhorse", (False, True): "Puzzle", (False, False): "Dog"}
 UNITS = {
@@ -232,25 +230,6 @@ def section_ending(section, coin, has_new_prices):
     return alone + [f"Per open day: {total(section.verdict, coin, has_new_prices)}"]
 
 
-def check_rows(table, verdict, coin, has_new_prices):
-    expected = []
-    for dish in sorted(verdict.dishes, key=lambda dish: -dish.rate * dish.profit):
-        expected.append([
-            *dish.name.split(),
-            quarter(verdict, dish, dish.profit),
-            *(money(coins, coin) for coins in [dish.price, dish.cost, dish.profit]),
-            str(dish.days),
-            fixed(dish.rate, 2),
-            money(dish.rate * dish.profit, coin),
-            fixed(dish.minutes, 1),
-            money(dish.profit * 60 / Fraction(dish.seconds), coin) if dish.seconds else "-",
-            *[money(dish.new_profit, coin)] * has_new_prices,
-            *filter(None, [move(verdict, dish)]),
-        ])
-
-    assert [line.split() for line in table[2:]] == expected, expected
-
-
 def lines_sentence(verdict, coin):
     return f"Popular from {fixed(verdict.popular_from, 2)} a day, and profitable from {money(profitable_from(verdict), coin)} a plate."
 
@@ -258,179 +237,3 @@ def lines_sentence(verdict, coin):
 def period_of(verdict):
     days = verdict.open_days
     return f"{len(days):,} open day{'s' * (len(days) > 1)}, {days[0]} to {days[-1]}"
-
-
-def check_table(text, verdict, coin, has_new_prices):
-    first, *parts, notes = [part.splitlines() for part in text.split("\n\n")]
-    period = f"{period_of(verdict)}."
-    if verdict.sections:
-        assert first == [period] and notes[0] == f"Whole menu per open day: {total(verdict, coin, has_new_prices)}", notes
-    else:
-        check_rows(first, verdict, coin, has_new_prices)
-        assert notes[0] == f"{period} {lines_sentence(verdict, coin)}", notes
-
-    for (heading, *rest), section in zip(parts, verdict.sections or [], strict=True):
-        ending = section_ending(section, coin, has_new_prices)
-        if section.verdict:
-            size = 2 + len(section.verdict.dishes)
-            check_rows(rest[:size], section.verdict, coin, has_new_prices)
-            ending = rest[:size] + [lines_sentence(section.verdict, coin)] + ending
-        assert heading == f"Section: {section.name}" and rest == ending, ending
-
-    assert notes[1:] == [
-        *verdict.tried,
-        *[f"Not on the menu on any of those days: {', '.join(verdict.unjudged)}."] * bool(verdict.unjudged),
-        *[f"Recipes that nothing uses: {', '.join(verdict.unused)}. If one is misspelled, a dish costs more than is shown."] * bool(verdict.unused),
-        *[f"Sales that may be entered twice: {first_seven(verdict.suspect)}."] * bool(verdict.suspect),
-    ], notes
-
-
-# Returns the scale that a reader would take from the numbers along one side.
-def scale(ticks, key, offset):
-    marks = [(float(tick.text), float(tick.get(key)) - offset) for tick in ticks]
-    (low, start), (high, end) = marks[0], marks[-1]
-    pixel = lambda value: start + (float(value) - low) / (high - low) * (end - start)
-    assert all(is_near(at, pixel(value)) for value, at in marks)
-    return pixel
-
-
-# Each position is written to a hundredth of a pixel, and so are the ticks that it's judged by.
-def is_near(written, pixel):
-    return abs(float(written) - pixel) <= 0.03
-
-
-def children(parent, name):
-    return [part for part in parent if part.get("class", "").startswith(name)]
-
-
-def ends(line):
-    return [complex(float(line.get(f"x{end}")), float(line.get(f"y{end}"))) for end in "12"]
-
-
-def distance(spot, line):
-    start, end = line
-    return abs(spot - start - (end - start) * min(max(((spot - start) / (end - start)).real, 0), 1))
-
-
-# In pixels. Positions are written to a hundredth, so a distance may read as up to ROUNDING off.
-OWN_MARKS_REACH, OTHER_MARKS_CLEARANCE, ROUNDING = 3, 4, 0.02
-
-
-# Every label's line keeps clear of other dishes' marks. If its own dish has marks, it ends within reach
-# of them, in its own quarter. The names mustn't be long enough to be cut.
-def check_leaders(plot, verdict):
-    marks = {g.findtext(SVG + "title").split(":")[0]: [*map(ends, children(g, "mark"))] for g in children(plot, "dish")}
-    upright, level = map(ends, children(plot, "divide"))
-    for label in children(plot, "label"):
-        [dish] = [dish for dish in verdict.dishes if dish.name == label.findtext(SVG + "text")]
-        leader = end, _ = ends(label.find(SVG + "line"))
-        for mark in (mark for name in marks if name != dish.name for mark in marks[name]):
-            assert min(distance(end, mark), *(distance(tip, leader) for tip in mark)) > OTHER_MARKS_CLEARANCE - ROUNDING, dish
-        if marks[dish.name]:
-            assert min(distance(end, mark) for mark in marks[dish.name]) < OWN_MARKS_REACH + ROUNDING, dish
-            assert end.real != upright[0].real and end.imag != level[0].imag, dish
-            assert QUARTERS[end.imag < level[0].imag, end.real > upright[0].real] == quarter(verdict, dish, dish.profit), dish
-
-
-# Returns the area and the grill time of each bubble.
-def check_plot(plot, verdict, coin):
-    of_class = functools.partial(children, plot)
-    across, up = scale(of_class("tick middle"), "x", 0), scale(of_class("tick end"), "y", 4)
-    upright, level = of_class("divide")
-    assert is_near(upright.get("x1"), across(profitable_from(verdict) * coin))
-    assert is_near(level.get("y1"), up(verdict.popular_from))
-
-    by_name = {dish.name: dish for dish in verdict.dishes}
-    titled = lambda kind: [(by_name[g.findtext(SVG + "title").split(":")[0]], g) for g in of_class(kind)]
-    assert sorted(dish for dish, _ in titled("dish")) == sorted(verdict.dishes)
-    areas = []
-    for dish, group in titled("dish"):
-        circle = group.find(SVG + "circle")
-        assert group.get("class") == "dish " + quarter(verdict, dish, dish.profit).lower(), dish
-        assert is_near(circle.get("cx"), across(dish.profit * coin)) and is_near(circle.get("cy"), up(dish.rate)), dish
-        areas.append((float(circle.get("r")) ** 2, dish.minutes))
-
-    assert sorted(dish for dish, _ in titled("arrow")) == sorted(dish for dish in verdict.dishes if move(verdict, dish))
-    for dish, group in titled("arrow"):
-        x, y = group.find(SVG + "polygon").get("points").split()[0].split(",")
-        assert is_near(group.find(SVG + "line").get("x1"), across(dish.profit * coin)), dish
-        assert is_near(x, across(dish.new_profit * coin)) and is_near(y, up(dish.rate)), dish
-
-    check_leaders(plot, verdict)
-    best = max(dish.rate * dish.profit * coin for dish in verdict.dishes)
-    assert sum(Fraction(curve.findtext(SVG + "text")) > best for curve in of_class("curve")) <= 1
-    return areas
-
-
-def lowered_by(group):
-    return float(re.fullmatch(r"translate\(0 (.*)\)", group.get("transform"))[1])
-
-
-# Returns how far down the page each line of writing is, and each edge of a plot, in the order drawn.
-def depths(parent, top=0):
-    for part in parent:
-        if part.get("class") == "part":
-            yield from depths(part, top + lowered_by(part))
-        elif part.get("class") == "panel":
-            ys = [float(text.get("y")) for text in part.findall(SVG + "text")]
-            yield from [top + lowered_by(part) + min(ys), top + lowered_by(part) + max(ys)]
-        elif part.tag == SVG + "text" and part.get("x") == "84.00":
-            yield top + float(part.get("y"))
-
-
-def check_chart(text, verdict, coin, has_new_prices):
-    root = xml.fromstring(text)
-    words = lambda parent, name: " ".join(row.text for row in children(parent, name))
-    areas = [] if verdict.sections else check_plot(root, verdict, coin)
-    for part, section in zip(children(root, "part"), verdict.sections or [], strict=True):
-        assert words(part, "section") == " ".join(section.name.split())
-        assert words(part, "total") == " ".join(section_ending(section, coin, has_new_prices))
-        assert len(children(part, "panel")) == bool(section.verdict)
-        for panel in children(part, "panel"):
-            areas += check_plot(panel, section.verdict, coin)
-
-    if verdict.sections:
-        assert words(root, "total") == f"Whole menu per open day: {total(verdict, coin, has_new_prices)}"
-        assert all(above + 13 < below for above, below in itertools.pairwise([*depths(root), float(root.get("height"))]))
-
-    # The dish with the most grill time has a radius of 52, even if it isn't shown.
-    most = max(dish.minutes for dish in verdict.dishes)
-    for area, minutes in areas:
-        assert math.isclose(area * most, 52**2 * minutes) and (area > 0) == (minutes > 0)
-
-    notes = [note.text for note in children(root, "note")]
-    assert notes[0] == ". ".join([period_of(verdict), *verdict.tried]) and text.count("every cost") == len(verdict.tried)
-    assert all(re.sub(" +", " ", name) in notes for name in verdict.unjudged + verdict.unused)
-    assert ("Recipes that nothing uses" in text) == bool(verdict.unused)
-    assert ("Sales that may be entered twice" in text) == (first_seven(verdict.suspect) in notes) == bool(verdict.suspect)
-
-
-# Runs the program on these files, in the current folder. It has to refuse them if the model does,
-# and otherwise agree with it. Returns the model's verdict, or none.
-def check(files, coin="0.01", by=None, only=None, rise=None):
-    for name, text in files.items():
-        with open(name, "w", newline="", encoding="utf-8") as file:
-            file.write(text)
-
-    def run(*options):
-        new_prices = ["--new-prices", "new.csv"] * ("new.csv" in files) + ["--rise", rise] * bool(rise)
-        sections = ["--by", by] * bool(by) + ["--only", only] * bool(only)
-        return subprocess.run([os.environ["PROGRAM"], ".", "--coin", coin, *new_prices, *sections, *options], capture_output=True, text=True)
-
-    chart = run()
-    try:
-        verdict = judge(files, Fraction(coin), by, rise)
-    except Mistake:
-        assert (chart.returncode, chart.stdout) == (1, ""), "a mistake got through"
-        assert re.fullmatch(r"menu-bubbles: \w+\.csv(, line \d+)?: .+\n", chart.stderr), chart.stderr
-        return None
-
-    if only:
-        verdict = verdict._replace(sections=[section for section in verdict.sections if key_of(section.name) == key_of(only)])
-
-    table = run("--table")
-    assert (chart.returncode, chart.stderr, table.returncode, table.stderr) == (0, "", 0, ""), chart.stderr
-    has_new_prices = "new.csv" in files or bool(rise)
-    check_chart(chart.stdout, verdict, Fraction(coin), has_new_prices)
-    check_table(table.stdout, verdict, Fraction(coin), has_new_prices)
-    return verdict
