@@ -4,25 +4,14 @@ import unicode
 import server/scenarios { CommandResult, read_file, run_command, write_file }
 import ./helpers/label_checks
 import ./helpers/reading { between, bubble_of, crossing_in, groups, number, parts_of }
+import ./helpers/shops {
+  add_meal_deal, add_rows, add_sweets_and_sides, example, four_dishes, rename, retype, sales_on,
+  text_of, two_dishes, weekend_shop, write_recipes, write_sales,
+}
 import ./helpers/spacing { Spaces }
 
-const small_shop: [(Str, [u8])] = [
-  ("dear.csv", "ingredient,pack,price\nLamb,1 kg,15"),
-  ("shop/menu.csv", "dish,price,grill_seconds\nShish,9,300\nWrap,6,90\nSalad,4,0\nQuail,12,600"),
-  ("shop/prices.csv", "ingredient,pack,price\nLamb,1 kg,10\nPita,10,2\nSalad,1,1\nQuail,1,3"),
-  (
-    "shop/recipes.csv",
-    "recipe,makes,ingredient,amount\nShish,,lamb,250 g\nWrap,,shish,1/2\nWrap,,pita,1",
-  ),
-  ("shop/available.csv", "dish,from,to,weekdays\nShish,,,Sat\nWrap,,,\nSalad,,,"),
-  (
-    "shop/sales.csv",
-    "date,dish,plates\n2026-11-06,Wrap,25\n2026-11-07,Wrap,35\n2026-11-07,Shish,20\n2026-11-07,Salad,3",
-  ),
-]
-
-fn in_shop(scene: fn()) {
-  scenarios.run(main, autostart: false, files: small_shop, scene)
+fn in_shop(shop: [(Str, [u8])], scene: fn()) {
+  scenarios.run(main, autostart: false, files: shop, scene)
 }
 
 fn stopped(exit_code: u8, message: Str) -> CommandResult {
@@ -40,13 +29,13 @@ test "the table has each dish's figures, with the best earner first" with scenar
     2 open days, 2026-11-06 to 2026-11-07. Popular from 12.02 a day, and profitable from £5.27 a plate.
     Not on the menu on any of those days: Quail.
     """
-  in_shop(() => {
+  in_shop(weekend_shop, () => {
     expect run_command("shop --table --currency £") == CommandResult { stdout: "{expected}\n" }
   })
 }
 
 test "the chart names its quarters, and says where they divide" with scenarios {
-  in_shop(() => {
+  in_shop(weekend_shop, () => {
     picture = run_command("shop --currency £").stdout
     expect picture.starts_with("<svg ") and picture.ends_with("</svg>\n")
     for words in [
@@ -63,14 +52,14 @@ test "the chart names its quarters, and says where they divide" with scenarios {
 }
 
 test "a dish that was never on the menu is noted, and isn't called a dog" with scenarios {
-  in_shop(() => {
+  in_shop(weekend_shop, () => {
     picture = run_command("shop").stdout
     expect picture.contains(">Quail</text>") and not picture.contains("<title>Quail")
   })
 }
 
 test "a misspelled recipe is pointed out, since a dish is costed without it" with scenarios {
-  in_shop(() => {
+  in_shop(weekend_shop, () => {
     write_file(
       "shop/recipes.csv",
       "recipe,makes,ingredient,amount\nShish,,lamb,250 g\nWarp,,shish,1/2\nWrap,,pita,1",
@@ -82,7 +71,7 @@ test "a misspelled recipe is pointed out, since a dish is costed without it" wit
 }
 
 test "a misspelling at the end of a long name is pointed out too" with scenarios {
-  in_shop(() => {
+  in_shop(weekend_shop, () => {
     slip = "Lamb shish with rice and salad (lagre)"
     write_file(
       "shop/recipes.csv",
@@ -101,7 +90,7 @@ fn moves_with_lamb_at(price: Str) -> List<Text> {
 
 test "new prices move a dish only if they take it across the line" with scenarios {
   // The line is at 5.27.
-  in_shop(() => {
+  in_shop(weekend_shop, () => {
     expect moves_with_lamb_at("14.92") == ["3.03 3.93", "1.30 5.27"]
     expect moves_with_lamb_at("14.96") == ["3.03 3.93", "5.26 Workhorse"]
     expect moves_with_lamb_at("4.32") == ["3.03 5.26", "1.30 7.92"]
@@ -110,7 +99,7 @@ test "new prices move a dish only if they take it across the line" with scenario
 }
 
 test "--out saves what would have been printed, but never over an input" with scenarios {
-  in_shop(() => {
+  in_shop(weekend_shop, () => {
     expect run_command("shop -o shop/saved") == CommandResult {}
     expect read_file("shop/saved") == run_command("shop").stdout
     expect run_command("shop -o shop/sales.csv") == stopped(2, "--out would overwrite sales.csv")
@@ -121,7 +110,7 @@ test "--out saves what would have been printed, but never over an input" with sc
 }
 
 test "a mistake in a file stops the command before it writes anything" with scenarios {
-  in_shop(() => {
+  in_shop(weekend_shop, () => {
     write_file("shop/sales.csv", "date,dish,plates\n2026-11-06,Warp,25")
     expect run_command("shop -o saved") == stopped(1, "sales.csv, line 2: Warp isn't on the menu")
     expect read_file("saved") is none
@@ -129,14 +118,14 @@ test "a mistake in a file stops the command before it writes anything" with scen
 }
 
 test "a new price that has run into the headings isn't lost" with scenarios {
-  in_shop(() => {
+  in_shop(weekend_shop, () => {
     write_file("dear.csv", "ingredient,pack,price,Lamb,1 kg,15")
     expect run_command("shop --new-prices dear.csv") == stopped(1, "dear.csv: it lists no prices")
   })
 }
 
 test "a missing file or a wrong option exits with 2" with scenarios {
-  in_shop(() => {
+  in_shop(weekend_shop, () => {
     expect run_command("cafe") == stopped(2, `"cafe/menu.csv": no such file or folder`)
     expect run_command("shop --coin 0").exit_code == 2
   })
@@ -155,9 +144,9 @@ fn is_pointed_out_or_harmless(ran: CommandResult, intact: CommandResult) -> Bool
 }
 
 test "a slip in any name, heading or comma is pointed out" with scenarios {
-  (path, contents) = small_shop[each(0..small_shop.size)]
+  (path, contents) = weekend_shop[each(0..weekend_shop.size)]
   slip: u8 = each('x', ',', '\n', ' ', '"')
-  in_shop(() => {
+  in_shop(weekend_shop, () => {
     intact = run_command("shop --new-prices dear.csv")
     expect intact.exit_code == 0 and not intact.stdout.contains("Recipes that nothing uses")
     for at in 0..contents.size {
@@ -171,10 +160,10 @@ test "a slip in any name, heading or comma is pointed out" with scenarios {
 }
 
 test "a file that has lost all its rows is pointed out" with scenarios {
-  (path, contents) = small_shop[each(0..small_shop.size)]
+  (path, contents) = weekend_shop[each(0..weekend_shop.size)]
   headings = contents.cut('\n').0
   damaged = each(concat([headings]), concat([headings, "\n,,\n"]), contents.replace("\n", ","))
-  in_shop(() => {
+  in_shop(weekend_shop, () => {
     write_file(path, damaged)
     ran = run_command("shop --new-prices dear.csv")
     expect ran.exit_code == 1 and ran.stdout.is_empty() and ran.stderr.contains(".csv")
@@ -187,11 +176,11 @@ test "a damaged file is charted or refused, and never crashes the command" (
   position: u8,
   byte: u8?,
 ) with scenarios {
-  (path, contents) = small_shop[Int(file) % small_shop.size]
+  (path, contents) = weekend_shop[Int(file) % weekend_shop.size]
   var damaged = copy contents
   at = Int(position) % damaged.size
   if byte is some(other) { damaged[at] = other } else { damaged.truncate(at) }
-  in_shop(() => {
+  in_shop(weekend_shop, () => {
     intact = run_command("shop --new-prices dear.csv")
     write_file(path, damaged)
     ran = run_command("shop --new-prices dear.csv")
@@ -204,24 +193,6 @@ test "a damaged file is charted or refused, and never crashes the command" (
       }
     }
   })
-}
-
-const two_dishes: [(Str, [u8])] = [
-  ("menu.csv", "dish,price,grill_seconds\nShish,9.00,300\nWrap,6.00,120\n"),
-  ("prices.csv", "ingredient,pack,price\nLamb,1 kg,12.00\nBread,10,2.00\n"),
-  (
-    "recipes.csv",
-    "recipe,makes,ingredient,amount\nShish,,Lamb,200 g\nWrap,,Lamb,100 g\nWrap,,Bread,1\n",
-  ),
-  ("available.csv", "dish,from,to,weekdays\nShish,,,\nWrap,,,\n"),
-  (
-    "sales.csv",
-    "date,dish,plates\n2027-01-04,Shish,10\n2027-01-04,Wrap,20\n2027-01-05,Shish,10\n2027-01-05,Wrap,20\n",
-  ),
-]
-
-fn with_two_dishes(scene: fn()) {
-  scenarios.run(main, autostart: false, files: two_dishes, scene)
 }
 
 // A run that prints these rows and notes under the table's headings.
@@ -237,7 +208,7 @@ const line_break =
   `a quote isn't closed before a line break, which a cell can't hold. A stray " may be the cause`
 
 test "ditto marks don't swallow a line of a recipe, or a new price" with scenarios {
-  with_two_dishes(() => {
+  in_shop(two_dishes, () => {
     write_file("new.csv", "ingredient,pack,price,from\nBread,10,2.50,\"\nLamb,1 kg,18.00,\"\n")
     expect run_command(". --table --new-prices new.csv")
       == stopped(1, "new.csv, line 2: {line_break}")
@@ -268,18 +239,14 @@ test "a quoted cell on one line may hold commas and quotes" with scenarios {
 
     2 open days, 2027-01-04 to 2027-01-05. Popular from 10.50 a day, and profitable from 5.27 a plate.
     """
-  with_two_dishes(() => {
+  in_shop(two_dishes, () => {
     write_file("recipes.csv", "{recipes.join("\r\n")}\r\n")
     expect run_command(". --table") == printed_table(expected)
   })
 }
 
-fn write_recipes(rows: [Text]) {
-  write_file("recipes.csv", "recipe,makes,ingredient,amount\n{rows.join("\n")}\n")
-}
-
 test "a line of a recipe that's entered twice isn't costed twice" with scenarios {
-  with_two_dishes(() => {
+  in_shop(two_dishes, () => {
     write_recipes(["Shish,,Lamb,200 g", "Wrap,,Lamb,100 g", "Wrap,,Bread,1", "SHISH,,lamb,0.2 kg"])
     expect run_command(". --table")
       == stopped(1, "recipes.csv, line 5: SHISH already has this amount of lamb, on line 2")
@@ -293,13 +260,11 @@ test "different amounts of one ingredient add up" with scenarios {
 
     2 open days, 2027-01-04 to 2027-01-05. Popular from 10.50 a day, and profitable from 5.07 a plate.
     """
-  with_two_dishes(() => {
+  in_shop(two_dishes, () => {
     write_recipes(["Shish,,Lamb,100 g", "Shish,,Lamb,150 g", "Wrap,,Lamb,100 g", "Wrap,,Bread,1"])
     expect run_command(". --table") == printed_table(expected)
   })
 }
-
-fn write_sales(rows: Str) { write_file("sales.csv", "date,dish,plates\n{rows}\n") }
 
 test "a day that's entered twice adds up, with a warning" with scenarios {
   sales = """
@@ -318,7 +283,7 @@ test "a day that's entered twice adds up, with a warning" with scenarios {
     2 open days, 2027-01-04 to 2027-01-05. Popular from 15.75 a day, and profitable from 5.27 a plate.
     Sales that may be entered twice: 2027-01-04.
     """
-  with_two_dishes(() => {
+  in_shop(two_dishes, () => {
     expect not run_command(".").stdout.contains("entered twice")
     write_sales(sales)
     expect run_command(". --table") == printed_table(expected)
@@ -346,7 +311,7 @@ test "rows of no plates, and rows that appear three times, make no date suspect"
     3 open days, 2027-01-04 to 2027-01-06. Popular from 2.80 a day, and profitable from 5.60 a plate.
     Sales that may be entered twice: 2027-01-05.
     """
-  with_two_dishes(() => {
+  in_shop(two_dishes, () => {
     write_sales(sales)
     expect run_command(". --table") == printed_table(expected)
   })
@@ -370,7 +335,7 @@ test "the warning comes last, and gives the earliest seven dates" with scenarios
     Recipes that nothing uses: Toast. If one is misspelled, a dish costs more than is shown.
     Sales that may be entered twice: {seven} and 2 more.
     """
-  with_two_dishes(() => {
+  in_shop(two_dishes, () => {
     write_recipes(["Shish,,Lamb,200 g", "Wrap,,Lamb,100 g", "Wrap,,Bread,1", "Toast,,Bread,1"])
     write_days_twice(9)
     expect run_command(". --table") == printed_table(expected)
@@ -385,44 +350,12 @@ test "the warning comes last, and gives the earliest seven dates" with scenarios
 test "two long names that begin alike are labeled whole" with scenarios {
   large = "Chicken shish with rice and salad (large)"
   small = "Chicken shish with rice and salad (small)"
-  with_two_dishes(() => {
-    for (path, contents) in two_dishes {
-      write_file(path, contents.replace("Shish", large).replace("Wrap", small))
-    }
-
+  in_shop(two_dishes, () => {
+    rename("Shish", large)
+    rename("Wrap", small)
     picture = run_command(".").stdout
     expect picture.contains(">{large}</text>") and picture.contains(">{small}</text>")
     label_checks.expect_clear_labels(picture)
-  })
-}
-
-const sections_menu = """
-  dish,price,grill_seconds,section
-  Shish,9.00,300,Grill
-  Cola,1.50,0,Drinks
-  Wrap,6.00,120, GRILL
-  Ayran,2.00,0,drinks
-
-  """
-
-// Returns the rows of a day's usual sales.
-fn sales_on(day: Str) -> Text {
-  "{day},Shish,10\n{day},Wrap,20\n{day},Cola,60\n{day},Ayran,20\n"
-}
-
-fn add_rows(path: Str, rows: Str) {
-  before = read_file(path) else panic("the shop has that file")
-  write_file(path, "{before}{rows}")
-}
-
-fn with_sections(scene: fn()) {
-  with_two_dishes(() => {
-    write_file("menu.csv", sections_menu)
-    add_rows("prices.csv", "Cola,24,12.00\nAyran,10,6.00\n")
-    add_rows("available.csv", "Cola,,,\nAyran,,,\n")
-    write_sales(sales_on("2027-01-04") + sales_on("2027-01-05"))
-    write_file("new.csv", "ingredient,pack,price\nLamb,1 kg,20.00\nCola,24,9.60\n")
-    scene()
   })
 }
 
@@ -449,7 +382,7 @@ test "each section has its own table, lines and total" with scenarios {
     Whole menu per open day: 246.00 profit, 90.0 grill minutes.
 
     """
-  with_sections(() => {
+  in_shop(four_dishes, () => {
     expect run_command(". --table --by section") == CommandResult { stdout: expected }
   })
 }
@@ -477,20 +410,10 @@ test "new prices move a dish across its own section's line, and change each tota
     Whole menu per open day: £246.00 profit, 90.0 grill minutes, £220.00 profit at the new prices.
 
     """
-  with_sections(() => {
+  in_shop(four_dishes, () => {
     expect run_command(". --table --by section --new-prices new.csv --currency £")
       == CommandResult { stdout: expected }
   })
-}
-
-// The meal deal is made of other sections' dishes, and is on the menu for one day of three.
-fn add_meal_deal() {
-  write_file("menu.csv", sections_menu.replace("section", "Category").replace("9.00", "9.10"))
-  add_rows("menu.csv", "Meal deal,7.00,120,Deals\n")
-  add_rows("recipes.csv", "Meal deal,,Wrap,1\nMeal deal,,Cola,1\n")
-  add_rows("available.csv", "Meal deal,,,Sat\n")
-  saturday = sales_on("2027-01-09").replace("Shish,10", "Shish,11").replace("Cola,60", "Cola,61")
-  write_sales("{sales_on("2027-01-07")}{sales_on("2027-01-08")}{saturday}2027-01-09,Meal deal,10")
 }
 
 test "a section of one dish is judged, and its total is over the shop's open days" with scenarios {
@@ -524,21 +447,10 @@ test "a section of one dish is judged, and its total is over the shop's open day
     Whole menu per open day: 266.57 profit, 98.3 grill minutes.
 
     """
-  with_sections(() => {
+  in_shop(four_dishes, () => {
     add_meal_deal()
     expect run_command(". --table --by category") == CommandResult { stdout: expected }
   })
-}
-
-// No sweet is sold, and the sutlac and the rice have no day on the menu.
-fn add_sweets_and_sides() {
-  add_rows(
-    "menu.csv",
-    "Baklava,4.00,0,Sweets\nSutlac,3.50,0,Sweets\nChips,2.80,0,Sides\nRice,2.50,0,Sides\n",
-  )
-  add_rows("prices.csv", "Baklava,1,1.40\nSutlac,1,0.90\nChips,1,0.40\nRice,1,0.30\n")
-  add_rows("available.csv", "Baklava,,,\nChips,,,\nRice,2027-02-01,,\n")
-  add_rows("sales.csv", "2027-01-04,Chips,25\n2027-01-05,Baklava,0\n")
 }
 
 test "a section that sold nothing names all its dishes" with scenarios {
@@ -576,16 +488,17 @@ test "a section that sold nothing names all its dishes" with scenarios {
     Not on the menu on any of those days: Sutlac, Rice.
 
     """
-  with_sections(() => {
+  in_shop(four_dishes, () => {
     add_sweets_and_sides()
     expect run_command(". --table --by section") == CommandResult { stdout: expected }
   })
 }
 
 test "a missing column of sections is a mistake, but only with --by" with scenarios {
-  with_sections(() => {
+  in_shop(four_dishes, () => {
     intact = run_command(". --table")
-    write_file("menu.csv", sections_menu.replace("section", "secton").replace("drinks", ""))
+    retype("menu.csv", "section", "secton")
+    retype("menu.csv", "drinks", "")
     expect run_command(". --table --by section")
       == stopped(1, "menu.csv: there's no column called section")
     expect intact.exit_code == 0 and run_command(". --table") == intact
@@ -593,7 +506,7 @@ test "a missing column of sections is a mistake, but only with --by" with scenar
 }
 
 test "a section's name, or an unsold dish's, can't send codes to the terminal" with scenarios {
-  with_sections(() => {
+  in_shop(four_dishes, () => {
     add_rows("menu.csv", "Tea\u{1b},1,0,Hot\u{1b}\n")
     add_rows("prices.csv", "Tea\u{1b},1,0.10\n")
     expect run_command(". --table --by section").stdout
@@ -611,7 +524,7 @@ fn arrow_from_line(part: Str, dish: Str) -> (F64, F64) {
 }
 
 test "each section has a panel, with its own lines, arrows, total and notes" with scenarios {
-  with_sections(() => {
+  in_shop(four_dishes, () => {
     picture = run_command(". --by section --new-prices new.csv --currency £").stdout
     [grill, drinks, rest] = parts_of(picture) else panic("there are two sections")
     for words in [
@@ -638,7 +551,7 @@ test "each section has a panel, with its own lines, arrows, total and notes" wit
 }
 
 test "a dish that's alone in its panel is drawn to the whole page's scale" with scenarios {
-  with_sections(() => {
+  in_shop(four_dishes, () => {
     add_meal_deal()
     picture = run_command(". --by category").stdout
     (deal, wrap) =
@@ -650,7 +563,7 @@ test "a dish that's alone in its panel is drawn to the whole page's scale" with 
 }
 
 test "a section that sold nothing has words in place of a panel" with scenarios {
-  with_sections(() => {
+  in_shop(four_dishes, () => {
     add_sweets_and_sides()
     picture = run_command(". --by section").stdout
     [_, _, sweets, _, rest] = parts_of(picture) else panic("there are four sections")
@@ -678,7 +591,7 @@ test "--only keeps the whole menu's total and notes" with scenarios {
     Sales that may be entered twice: 2027-01-05.
 
     """
-  with_sections(() => {
+  in_shop(four_dishes, () => {
     add_rows("sales.csv", sales_on("2027-01-05"))
     expect run_command(". --table --by section --only DRINKS") == CommandResult { stdout: expected }
     [drinks, rest] =
@@ -689,7 +602,7 @@ test "--only keeps the whole menu's total and notes" with scenarios {
 }
 
 test "--only changes no bubble's size" with scenarios {
-  with_sections(() => {
+  in_shop(four_dishes, () => {
     add_meal_deal()
     picture = run_command(". --by category --only deals").stdout
     expect groups(picture, "dish")
@@ -698,7 +611,7 @@ test "--only changes no bubble's size" with scenarios {
 }
 
 test "--only may name a section that sold nothing" with scenarios {
-  with_sections(() => {
+  in_shop(four_dishes, () => {
     add_sweets_and_sides()
     picture = run_command(". --by section --only sweets").stdout
     expect picture.contains(">Nothing sold: Baklava, Sutlac.<") and not picture.contains("<circle")
@@ -707,7 +620,7 @@ test "--only may name a section that sold nothing" with scenarios {
 }
 
 test "--only needs --by, and a name that's a section" with scenarios {
-  with_sections(() => {
+  in_shop(four_dishes, () => {
     ran = run_command(". --table --only Drinks")
     expect ran.exit_code == 2 and ran.stdout.is_empty() and ran.stderr.contains("--only needs --by")
     expect run_command(". --table --by section --only Sweets")
@@ -716,8 +629,8 @@ test "--only needs --by, and a name that's a section" with scenarios {
 }
 
 test "--only hides no mistake in another section" with scenarios {
-  with_sections(() => {
-    write_file("menu.csv", sections_menu.replace("GRILL", ""))
+  in_shop(four_dishes, () => {
+    retype("menu.csv", "GRILL", "")
     expect run_command(". --table --by section --only Drinks")
       == stopped(1, "menu.csv, line 4: section is blank")
   })
@@ -728,10 +641,10 @@ test "a drink's price and sales change nothing in the grill's table or panel" (
   first: u16,
   second: u16,
 ) with scenarios {
-  with_sections(() => {
+  in_shop(four_dishes, () => {
     command = ". --by section --new-prices new.csv"
     (rows, picture) = (run_command("{command} --table").stdout, run_command(command).stdout)
-    write_file("menu.csv", sections_menu.replace("1.50", "{price}/100"))
+    retype("menu.csv", "1.50", "{price}/100")
     write_sales(
       sales_on("2027-01-04").replace("Cola,60", "Cola,{first}")
         + sales_on("2027-01-05").replace("Cola,60", "Cola,{second}")
@@ -754,7 +667,7 @@ test "a rise adds its percentage to each plate's cost" with scenarios {
     New prices: every cost up 10%.
 
     """
-  with_sections(() => {
+  in_shop(four_dishes, () => {
     expect run_command(". --table --rise 10") == CommandResult { stdout: expected }
   })
 }
@@ -783,7 +696,7 @@ test "a rise moves a dish across its own section's line, and changes each total"
     New prices: every cost up 60%.
 
     """
-  with_sections(() => {
+  in_shop(four_dishes, () => {
     expect run_command(". --table --rise 60% --currency £ --by section")
       == CommandResult { stdout: expected }
   })
@@ -803,7 +716,7 @@ test "a rise rounds half a coin up, and is the first of the notes" with scenario
     Not on the menu on any of those days: Roll.
 
     """
-  with_sections(() => {
+  in_shop(four_dishes, () => {
     add_rows("menu.csv", "Roll,1.00,0,Grill\n")
     add_rows("recipes.csv", "Roll,,Bread,1\n")
     add_rows("available.csv", "Roll,2027-02-01,,\n")
@@ -827,7 +740,7 @@ test "a fall can be tried on just one section" with scenarios {
     New prices: every cost down 20%.
 
     """
-  with_sections(() => {
+  in_shop(four_dishes, () => {
     expect run_command(". --table --rise -20 --by section --only drinks")
       == CommandResult { stdout: expected }
   })
@@ -846,7 +759,7 @@ test "a rise is rounded to the shop's own coin" with scenarios {
     New prices: every cost up 5%.
 
     """
-  with_sections(() => {
+  in_shop(four_dishes, () => {
     expect run_command(". --table --rise 5 --coin 0.05") == CommandResult { stdout: expected }
   })
 }
@@ -864,13 +777,13 @@ test "a rise of 0 changes no cost" with scenarios {
     New prices: every cost up 0%.
 
     """
-  with_sections(() => {
+  in_shop(four_dishes, () => {
     expect run_command(". --table --rise 0") == CommandResult { stdout: expected }
   })
 }
 
 test "--rise needs a percentage in its range, and no file of new prices" with scenarios {
-  with_sections(() => {
+  in_shop(four_dishes, () => {
     for rest in [
       "10 --new-prices new.csv",
       "0 --new-prices missing.csv",
@@ -887,7 +800,7 @@ test "--rise needs a percentage in its range, and no file of new prices" with sc
 }
 
 test "a rise starts from a plate's exact cost, and not from the rounded one" with scenarios {
-  with_sections(() => {
+  in_shop(four_dishes, () => {
     // A shish costs 0.845, and a tenth more is 0.9295. A tenth more than 0.85 would round to 0.94.
     write_file(
       "prices.csv",
@@ -902,7 +815,7 @@ test "a rise starts from a plate's exact cost, and not from the rounded one" wit
 }
 
 test "a rise that makes a cost too large to count is pointed out" with scenarios {
-  with_sections(() => {
+  in_shop(four_dishes, () => {
     add_rows("menu.csv", "Gold,1,0,Grill\n")
     add_rows("prices.csv", "Gold,1,100000000000000\n")
     expect run_command(". --rise 0").exit_code == 0
@@ -912,7 +825,7 @@ test "a rise that makes a cost too large to count is pointed out" with scenarios
 }
 
 test "a rise has its arrows and notes, and is named once, above the first panel" with scenarios {
-  with_sections(() => {
+  in_shop(four_dishes, () => {
     picture = run_command(". --rise 60% --currency £ --by section").stdout
     [grill, drinks, _] = parts_of(picture) else panic("there are two sections")
     for (from, to) in [arrow_from_line(grill, "Shish"), arrow_from_line(drinks, "Ayran")] {
@@ -927,7 +840,7 @@ test "a rise has its arrows and notes, and is named once, above the first panel"
 }
 
 test "a rise of 0 gives no arrow, even to a dish that's on the line" with scenarios {
-  with_sections(() => {
+  in_shop(four_dishes, () => {
     add_meal_deal()
     picture = run_command(". --rise 0 --by category").stdout
     expect groups(picture, "arrow").is_empty()
@@ -936,7 +849,7 @@ test "a rise of 0 gives no arrow, even to a dish that's on the line" with scenar
 }
 
 test "a rise draws the same chart as a retyped price list, but for its words" with scenarios {
-  with_sections(() => {
+  in_shop(four_dishes, () => {
     write_file(
       "prices.csv",
       "ingredient,pack,price\nLamb,1 kg,4.225\nBread,3,1\nCola,7,1\nAyran,9,5",
@@ -954,7 +867,7 @@ test "a rise draws the same chart as a retyped price list, but for its words" wi
 }
 
 test "a second file of new prices isn't taken in place of the first" with scenarios {
-  with_sections(() => {
+  in_shop(four_dishes, () => {
     write_file("meat.csv", "ingredient,pack,price\nLamb,1 kg,20.00\n")
     write_file("drinks.csv", "ingredient,pack,price\nCola,24,9.60\n")
     ran = run_command(". --table --new-prices meat.csv --new-prices drinks.csv")
@@ -975,7 +888,7 @@ test "an option with a value is refused if it's given twice, even with the same 
     ("--coin", "0.01", "0.05"),
   )
   again = each("{option} {first}", "{option} {other}", "{option}={other}")
-  with_sections(() => {
+  in_shop(four_dishes, () => {
     command = if option == "--only" { ". --by section" } else { "." }
     ran = run_command("{command} {option} {first} --table {again}")
     expect ran.exit_code == 2 and ran.stdout.is_empty()
@@ -987,7 +900,7 @@ test "an option with a value is refused if it's given twice, even with the same 
 
 test "-o repeats --out, and a second folder is refused, but --table may be repeated"
     with scenarios {
-  with_sections(() => {
+  in_shop(four_dishes, () => {
     for rest in ["-o saved --out other", "--out saved -o other", "-o saved -o other"] {
       ran = run_command(". {rest}")
       expect ran.exit_code == 2 and ran.stderr.contains("--out was given twice")
@@ -998,36 +911,21 @@ test "-o repeats --out, and a second folder is refused, but --table may be repea
   })
 }
 
-const two_word_names: [(Str, [u8])] = [
-  (
-    "menu.csv",
-    "dish,price,grill_seconds,Menu part\nLamb shish,9.00,300,Hot grill\nWrap,6.00,120,Hot grill\nCola,1.50,0,Cold drinks\nAyran,2.00,0,Cold drinks\n",
-  ),
-  (
-    "prices.csv",
-    "ingredient,pack,price\nLamb leg,1 kg,12.00\nBread,10,2.00\nCola,24,12.00\nAyran,10,6.00\n",
-  ),
-  (
-    "recipes.csv",
-    "recipe,makes,ingredient,amount\nLamb shish,,Lamb leg,200 g\nLamb shish,,Bread,1\nWrap,,Lamb leg,100 g\nWrap,,Bread,1\n",
-  ),
-  ("available.csv", "dish,from,to,weekdays\nLamb shish,,,\nWrap,,,\nCola,,,\nAyran,,,\n"),
-  (
-    "sales.csv",
-    "date,dish,plates\n2027-01-04,Lamb shish,10\n2027-01-04,Wrap,20\n2027-01-04,Cola,60\n2027-01-04,Ayran,20\n2027-01-05,Lamb shish,10\n2027-01-05,Wrap,20\n2027-01-05,Cola,60\n2027-01-05,Ayran,20\n",
-  ),
-  ("new.csv", "ingredient,pack,price\nLamb leg,1 kg,20.00\n"),
-]
+// Gives two words to a dish, an ingredient, both sections and their heading. The shish gets some
+// bread, so that its recipe has two lines to spell it on.
+fn lengthen_names() {
+  rename("Lamb", "Lamb leg")
+  rename("Shish", "Lamb shish")
+  add_rows("recipes.csv", "Lamb shish,,Bread,1\n")
+  menu = """
+    dish,price,grill_seconds,Menu part
+    Lamb shish,9.00,300,Hot grill
+    Wrap,6.00,120,Hot grill
+    Cola,1.50,0,Cold drinks
+    Ayran,2.00,0,Cold drinks
 
-fn with_two_word_names(scene: fn()) {
-  scenarios.run(main, autostart: false, files: two_word_names, scene)
-}
-
-// Changes the first place where a file has these words.
-fn retype(path: Str, words: Str, typed: Str) {
-  text = read_file(path) else panic("the shop has that file")
-  (before, some(after)) = text.cut_text(words) else panic("the file has those words")
-  write_file(path, "{before}{typed}{after}")
+    """
+  write_file("menu.csv", menu)
 }
 
 test "a doubled space makes no new section, and doesn't matter to --by or --only" with scenarios {
@@ -1045,7 +943,8 @@ test "a doubled space makes no new section, and doesn't matter to --by or --only
     Whole menu per open day: 244.00 profit, 90.0 grill minutes.
 
     """
-  with_two_word_names(() => {
+  in_shop(four_dishes, () => {
+    lengthen_names()
     command = ". --table --by 'menu  part' --only 'cold   drinks'"
     retype("menu.csv", "2.00,0,Cold drinks", "2.00,0,Cold  drinks")
     expect run_command(command) == CommandResult { stdout: expected }
@@ -1068,18 +967,20 @@ test "doubled spaces, tabs and no-break spaces lose no cost, sale or new price" 
     2 open days, 2027-01-04 to 2027-01-05. Popular from 19.25 a day, and profitable from 2.22 a plate.
 
     """
-  with_two_word_names(() => {
+  in_shop(four_dishes, () => {
+    lengthen_names()
     retype("recipes.csv", "Lamb shish", "Lamb  shish")
     retype("recipes.csv", "Wrap,,Lamb leg", "Wrap,,Lamb\u{a0}leg")
     retype("sales.csv", "05,Lamb shish", "05,Lamb\tshish")
     retype("available.csv", "Lamb shish", "LAMB   SHISH")
-    retype("new.csv", "Lamb leg", "Lamb  leg")
+    write_file("new.csv", "ingredient,pack,price\nLamb  leg,1 kg,20.00\n")
     expect run_command(". --table --new-prices new.csv") == CommandResult { stdout: expected }
   })
 }
 
 test "two menu rows that differ only in their spaces are one dish listed twice" with scenarios {
-  with_two_word_names(() => {
+  in_shop(four_dishes, () => {
+    lengthen_names()
     retype("menu.csv", "Wrap", "Lamb  shish,8.00,300,Hot grill\nWrap")
     add_rows("recipes.csv", "Lamb  shish,,Lamb leg,150 g\n")
     expect run_command(". --table")
@@ -1110,13 +1011,14 @@ fn verdict_of(options: [Text]) -> List<Text> {
 
 test "spaces between a name's words, or around a cell, change no figure or quarter" (drawn: Spaces)
     with scenarios {
-  with_two_word_names(() => {
+  in_shop(four_dishes, () => {
+    lengthen_names()
     var spaces = drawn
     whole = verdict_of([])
     divided = verdict_of(["--by", "Menu part"])
     alone = verdict_of(["--by", "Menu part", "--only", "Hot grill"])
-    for (path, contents) in two_word_names {
-      rows = contents.utf8_lossy().lines().map(row => {
+    for (path, _) in four_dishes {
+      rows = text_of(path).lines().map(row => {
         row.split(',').map(cell => respaced(cell, edit spaces)).join(",")
       })
 
@@ -1157,7 +1059,7 @@ test "each of many cans has a line to its own marks, among the Dogs, or is liste
     Bought { name: "Wrap", price: "7.00", cost: "2.00", plates: 60, grill_seconds: 300 },
   ]
 
-  with_two_dishes(() => {
+  in_shop([], () => {
     write_day(cans + grilled)
     picture = run_command(".").stdout
     label_checks.expect_plain_leaders(picture)
@@ -1172,7 +1074,7 @@ test "each of many cans has a line to its own marks, among the Dogs, or is liste
 }
 
 test "drinks on each side of the profit line have lines that end on their own side" with scenarios {
-  with_two_dishes(() => {
+  in_shop([], () => {
     write_day([
       Bought { name: "Cola", price: "2.05", cost: "1.00", plates: 50 },
       Bought { name: "Lemonade", price: "2.04", cost: "1.00", plates: 40 },
@@ -1193,12 +1095,9 @@ test "drinks on each side of the profit line have lines that end on their own si
   })
 }
 
-const example_shop = embed "../example/"
-
 test "every dish in the example has a label" with scenarios {
   options = "{each("", "--by section")} {each("", "--new-prices new-prices.csv")}"
-  with_two_dishes(() => {
-    for (path, contents) in example_shop { write_file(path, contents) }
+  in_shop(example, () => {
     expect groups(run_command(". --currency £ {options}").stdout, "label").size == 15
   })
 }
@@ -1206,7 +1105,7 @@ test "every dish in the example has a label" with scenarios {
 test "spaces beside a quoted cell are ignored, in headings too" with scenarios {
   menu = [
     ` "dish" , "price",grill_seconds,section`,
-    `Lamb shish, 9.00, 300, "Grill, hot"`,
+    `Shish, 9.00, 300, "Grill, hot"`,
     `"Wrap" ,6.00,120,"Grill, hot"  `,
     "Cola,1.50,0,Cold drinks",
     "Ayran,2.00,0,Cold drinks",
@@ -1215,12 +1114,12 @@ test "spaces beside a quoted cell are ignored, in headings too" with scenarios {
     2 open days, 2027-01-04 to 2027-01-05.
 
     Section: Grill, hot
-    Dish        Quarter    Price  Cost   Profit  Days  Sales  Profit  Grill min   Profit a
-                                        a plate        a day   a day      a day  grill min
-    Wrap        Workhorse   6.00  1.40     4.60     2  20.00   92.00       40.0       2.30
-    Lamb shish  Puzzle      9.00  2.60     6.40     2  10.00   64.00       50.0       1.28
-    Popular from 10.50 a day, and profitable from 5.20 a plate.
-    Per open day: 156.00 profit, 90.0 grill minutes.
+    Dish   Quarter    Price  Cost   Profit  Days  Sales  Profit  Grill min   Profit a
+                                   a plate        a day   a day      a day  grill min
+    Wrap   Workhorse   6.00  1.40     4.60     2  20.00   92.00       40.0       2.30
+    Shish  Puzzle      9.00  2.40     6.60     2  10.00   66.00       50.0       1.32
+    Popular from 10.50 a day, and profitable from 5.27 a plate.
+    Per open day: 158.00 profit, 90.0 grill minutes.
 
     Section: Cold drinks
     Dish   Quarter    Price  Cost   Profit  Days  Sales  Profit  Grill min   Profit a
@@ -1230,10 +1129,10 @@ test "spaces beside a quoted cell are ignored, in headings too" with scenarios {
     Popular from 28.00 a day, and profitable from 1.10 a plate.
     Per open day: 88.00 profit, 0.0 grill minutes.
 
-    Whole menu per open day: 244.00 profit, 90.0 grill minutes.
+    Whole menu per open day: 246.00 profit, 90.0 grill minutes.
 
     """
-  with_two_word_names(() => {
+  in_shop(four_dishes, () => {
     write_file("menu.csv", menu.join("\n"))
     retype("recipes.csv", "Bread,1", `  "Bread" , "1"`)
     retype("sales.csv", "2027-01-05,Cola,60", ` "2027-01-05", "Cola", "60" `)
@@ -1244,15 +1143,15 @@ test "spaces beside a quoted cell are ignored, in headings too" with scenarios {
 test "after a space, a quote still has to close on its line, and end its cell" with scenarios {
   recipes = [
     "recipe,makes,ingredient,amount,note",
-    "Lamb shish,,Lamb leg,200 g, weigh raw",
-    "Lamb shish,,Bread,1,",
-    `Wrap,,Lamb leg,100 g, " `,
+    "Shish,,Lamb,200 g, weigh raw",
+    "Shish,,Bread,1,",
+    `Wrap,,Lamb,100 g, " `,
     `Wrap,,Bread,1, " `,
   ]
-  with_two_word_names(() => {
-    retype("menu.csv", "120,Hot grill", `120, "Hot" grill`)
+  in_shop(four_dishes, () => {
+    retype("menu.csv", "120, GRILL", `120, "Hot" grill`)
     expect run_command(". --table")
-      == stopped(1, "menu.csv, line 3: there's text after a cell's closing quote")
+      == stopped(1, "menu.csv, line 4: there's text after a cell's closing quote")
 
     write_file("recipes.csv", recipes.join("\n"))
     expect run_command(". --table") == stopped(1, "recipes.csv, line 4: {line_break}")
