@@ -3,6 +3,9 @@ import shlex
 import unicode
 import server/scenarios { CommandResult, read_file, run_command, write_file }
 import ./helpers/label_checks
+import ./helpers/output {
+  headings, new_price_headings, new_price_headings_for_pounds, printed, stopped,
+}
 import ./helpers/reading { between, bubble_of, crossing_in, groups, number, parts_of }
 import ./helpers/shops {
   add_meal_deal, add_rows, add_sweets_and_sides, example, four_dishes, rename, retype, sales_on,
@@ -12,10 +15,6 @@ import ./helpers/spacing { Spaces }
 
 fn in_shop(shop: [(Str, [u8])], scene: fn()) {
   scenarios.run(main, autostart: false, files: shop, scene)
-}
-
-fn stopped(exit_code: u8, message: Str) -> CommandResult {
-  CommandResult { exit_code, stderr: "menu-bubbles: {message}\n" }
 }
 
 test "the table has each dish's figures, with the best earner first" with scenarios {
@@ -30,7 +29,7 @@ test "the table has each dish's figures, with the best earner first" with scenar
     Not on the menu on any of those days: Quail.
     """
   in_shop(weekend_shop, () => {
-    expect run_command("shop --table --currency £") == CommandResult { stdout: "{expected}\n" }
+    expect run_command("shop --table --currency £") == printed(expected)
   })
 }
 
@@ -161,8 +160,8 @@ test "a slip in any name, heading or comma is pointed out" with scenarios {
 
 test "a file that has lost all its rows is pointed out" with scenarios {
   (path, contents) = weekend_shop[each(0..weekend_shop.size)]
-  headings = contents.cut('\n').0
-  damaged = each(concat([headings]), concat([headings, "\n,,\n"]), contents.replace("\n", ","))
+  first_row = contents.cut('\n').0
+  damaged = each(concat([first_row]), concat([first_row, "\n,,\n"]), contents.replace("\n", ","))
   in_shop(weekend_shop, () => {
     write_file(path, damaged)
     ran = run_command("shop --new-prices dear.csv")
@@ -195,15 +194,6 @@ test "a damaged file is charted or refused, and never crashes the command" (
   })
 }
 
-// A run that prints these rows and notes under the table's headings.
-fn printed_table(rest: Str) -> CommandResult {
-  headings = """
-    Dish   Quarter    Price  Cost   Profit  Days  Sales  Profit  Grill min   Profit a
-                                   a plate        a day   a day      a day  grill min
-    """
-  CommandResult { stdout: "{headings}\n{rest}\n" }
-}
-
 const line_break =
   `a quote isn't closed before a line break, which a cell can't hold. A stray " may be the cause`
 
@@ -234,6 +224,7 @@ test "a quoted cell on one line may hold commas and quotes" with scenarios {
     `Wrap,,"Bread",1,"12"" round"`,
   ]
   expected = """
+    {headings}
     Wrap   Workhorse   6.00  1.40     4.60     2  20.00   92.00       40.0       2.30
     Shish  Puzzle      9.00  2.40     6.60     2  10.00   66.00       50.0       1.32
 
@@ -241,7 +232,7 @@ test "a quoted cell on one line may hold commas and quotes" with scenarios {
     """
   in_shop(two_dishes, () => {
     write_file("recipes.csv", "{recipes.join("\r\n")}\r\n")
-    expect run_command(". --table") == printed_table(expected)
+    expect run_command(". --table") == printed(expected)
   })
 }
 
@@ -255,6 +246,7 @@ test "a line of a recipe that's entered twice isn't costed twice" with scenarios
 
 test "different amounts of one ingredient add up" with scenarios {
   expected = """
+    {headings}
     Wrap   Workhorse   6.00  1.40     4.60     2  20.00   92.00       40.0       2.30
     Shish  Puzzle      9.00  3.00     6.00     2  10.00   60.00       50.0       1.20
 
@@ -262,7 +254,7 @@ test "different amounts of one ingredient add up" with scenarios {
     """
   in_shop(two_dishes, () => {
     write_recipes(["Shish,,Lamb,100 g", "Shish,,Lamb,150 g", "Wrap,,Lamb,100 g", "Wrap,,Bread,1"])
-    expect run_command(". --table") == printed_table(expected)
+    expect run_command(". --table") == printed(expected)
   })
 }
 
@@ -277,6 +269,7 @@ test "a day that's entered twice adds up, with a warning" with scenarios {
     2027-01-04,Wrap,20
     """
   expected = """
+    {headings}
     Wrap   Workhorse   6.00  1.40     4.60     2  30.00  138.00       60.0       2.30
     Shish  Puzzle      9.00  2.40     6.60     2  15.00   99.00       75.0       1.32
 
@@ -286,7 +279,7 @@ test "a day that's entered twice adds up, with a warning" with scenarios {
   in_shop(two_dishes, () => {
     expect not run_command(".").stdout.contains("entered twice")
     write_sales(sales)
-    expect run_command(". --table") == printed_table(expected)
+    expect run_command(". --table") == printed(expected)
     picture = run_command(".").stdout
     expect picture.contains(">Sales that may be entered twice<")
       and picture.contains(">2027-01-04<")
@@ -305,6 +298,7 @@ test "rows of no plates, and rows that appear three times, make no date suspect"
     2027-01-06,Shish,4
     """
   expected = """
+    {headings}
     Shish  Star        9.00  2.40     6.60     3   4.00   26.40       20.0       1.32
     Wrap   Workhorse   6.00  1.40     4.60     3   4.00   18.40        8.0       2.30
 
@@ -313,7 +307,7 @@ test "rows of no plates, and rows that appear three times, make no date suspect"
     """
   in_shop(two_dishes, () => {
     write_sales(sales)
-    expect run_command(". --table") == printed_table(expected)
+    expect run_command(". --table") == printed(expected)
   })
 }
 
@@ -328,6 +322,7 @@ fn write_days_twice(count: Int) {
 test "the warning comes last, and gives the earliest seven dates" with scenarios {
   seven = "2027-01-01, 2027-01-02, 2027-01-03, 2027-01-04, 2027-01-05, 2027-01-06, 2027-01-07"
   expected = """
+    {headings}
     Wrap   Workhorse   6.00  1.40     4.60     9  20.00   92.00       40.0       2.30
     Shish  Puzzle      9.00  2.40     6.60     9  10.00   66.00       50.0       1.32
 
@@ -338,7 +333,7 @@ test "the warning comes last, and gives the earliest seven dates" with scenarios
   in_shop(two_dishes, () => {
     write_recipes(["Shish,,Lamb,200 g", "Wrap,,Lamb,100 g", "Wrap,,Bread,1", "Toast,,Bread,1"])
     write_days_twice(9)
-    expect run_command(". --table") == printed_table(expected)
+    expect run_command(". --table") == printed(expected)
     expect run_command(".").stdout.contains(">{seven} and 2 more<")
     write_days_twice(8)
     expect run_command(". --table").stdout.ends_with(": {seven} and 1 more.\n")
@@ -364,26 +359,23 @@ test "each section has its own table, lines and total" with scenarios {
     2 open days, 2027-01-04 to 2027-01-05.
 
     Section: Grill
-    Dish   Quarter    Price  Cost   Profit  Days  Sales  Profit  Grill min   Profit a
-                                   a plate        a day   a day      a day  grill min
+    {headings}
     Wrap   Workhorse   6.00  1.40     4.60     2  20.00   92.00       40.0       2.30
     Shish  Puzzle      9.00  2.40     6.60     2  10.00   66.00       50.0       1.32
     Popular from 10.50 a day, and profitable from 5.27 a plate.
     Per open day: 158.00 profit, 90.0 grill minutes.
 
     Section: Drinks
-    Dish   Quarter    Price  Cost   Profit  Days  Sales  Profit  Grill min   Profit a
-                                   a plate        a day   a day      a day  grill min
+    {headings}
     Cola   Workhorse   1.50  0.50     1.00     2  60.00   60.00        0.0          -
     Ayran  Puzzle      2.00  0.60     1.40     2  20.00   28.00        0.0          -
     Popular from 28.00 a day, and profitable from 1.10 a plate.
     Per open day: 88.00 profit, 0.0 grill minutes.
 
     Whole menu per open day: 246.00 profit, 90.0 grill minutes.
-
     """
   in_shop(four_dishes, () => {
-    expect run_command(". --table --by section") == CommandResult { stdout: expected }
+    expect run_command(". --table --by section") == printed(expected)
   })
 }
 
@@ -392,27 +384,24 @@ test "new prices move a dish across its own section's line, and change each tota
     2 open days, 2027-01-04 to 2027-01-05.
 
     Section: Grill
-    Dish   Quarter    Price   Cost   Profit  Days  Sales  Profit  Grill min   Profit a  New profit  Moves to
-                                    a plate        a day   a day      a day  grill min     a plate
+    {new_price_headings_for_pounds}
     Wrap   Workhorse  £6.00  £1.40    £4.60     2  20.00  £92.00       40.0      £2.30       £3.80
     Shish  Puzzle     £9.00  £2.40    £6.60     2  10.00  £66.00       50.0      £1.32       £5.00  Dog
     Popular from 10.50 a day, and profitable from £5.27 a plate.
     Per open day: £158.00 profit, 90.0 grill minutes, £126.00 profit at the new prices.
 
     Section: Drinks
-    Dish   Quarter    Price   Cost   Profit  Days  Sales  Profit  Grill min   Profit a  New profit  Moves to
-                                    a plate        a day   a day      a day  grill min     a plate
+    {new_price_headings_for_pounds}
     Cola   Workhorse  £1.50  £0.50    £1.00     2  60.00  £60.00        0.0          -       £1.10  Star
     Ayran  Puzzle     £2.00  £0.60    £1.40     2  20.00  £28.00        0.0          -       £1.40
     Popular from 28.00 a day, and profitable from £1.10 a plate.
     Per open day: £88.00 profit, 0.0 grill minutes, £94.00 profit at the new prices.
 
     Whole menu per open day: £246.00 profit, 90.0 grill minutes, £220.00 profit at the new prices.
-
     """
   in_shop(four_dishes, () => {
     expect run_command(". --table --by section --new-prices new.csv --currency £")
-      == CommandResult { stdout: expected }
+      == printed(expected)
   })
 }
 
@@ -421,16 +410,14 @@ test "a section of one dish is judged, and its total is over the shop's open day
     3 open days, 2027-01-07 to 2027-01-09.
 
     Section: Grill
-    Dish   Quarter    Price  Cost   Profit  Days  Sales  Profit  Grill min   Profit a
-                                   a plate        a day   a day      a day  grill min
+    {headings}
     Wrap   Workhorse   6.00  1.40     4.60     3  20.00   92.00       40.0       2.30
     Shish  Puzzle      9.10  2.40     6.70     3  10.33   69.23       51.7       1.34
     Popular from 10.62 a day, and profitable from 5.32 a plate.
     Per open day: 161.23 profit, 91.7 grill minutes.
 
     Section: Drinks
-    Dish   Quarter    Price  Cost   Profit  Days  Sales  Profit  Grill min   Profit a
-                                   a plate        a day   a day      a day  grill min
+    {headings}
     Cola   Workhorse   1.50  0.50     1.00     3  60.33   60.33        0.0          -
     Ayran  Puzzle      2.00  0.60     1.40     3  20.00   28.00        0.0          -
     Popular from 28.12 a day, and profitable from 1.10 a plate.
@@ -445,11 +432,10 @@ test "a section of one dish is judged, and its total is over the shop's open day
     Per open day: 17.00 profit, 6.7 grill minutes.
 
     Whole menu per open day: 266.57 profit, 98.3 grill minutes.
-
     """
   in_shop(four_dishes, () => {
     add_meal_deal()
-    expect run_command(". --table --by category") == CommandResult { stdout: expected }
+    expect run_command(". --table --by category") == printed(expected)
   })
 }
 
@@ -458,16 +444,14 @@ test "a section that sold nothing names all its dishes" with scenarios {
     2 open days, 2027-01-04 to 2027-01-05.
 
     Section: Grill
-    Dish   Quarter    Price  Cost   Profit  Days  Sales  Profit  Grill min   Profit a
-                                   a plate        a day   a day      a day  grill min
+    {headings}
     Wrap   Workhorse   6.00  1.40     4.60     2  20.00   92.00       40.0       2.30
     Shish  Puzzle      9.00  2.40     6.60     2  10.00   66.00       50.0       1.32
     Popular from 10.50 a day, and profitable from 5.27 a plate.
     Per open day: 158.00 profit, 90.0 grill minutes.
 
     Section: Drinks
-    Dish   Quarter    Price  Cost   Profit  Days  Sales  Profit  Grill min   Profit a
-                                   a plate        a day   a day      a day  grill min
+    {headings}
     Cola   Workhorse   1.50  0.50     1.00     2  60.00   60.00        0.0          -
     Ayran  Puzzle      2.00  0.60     1.40     2  20.00   28.00        0.0          -
     Popular from 28.00 a day, and profitable from 1.10 a plate.
@@ -486,11 +470,10 @@ test "a section that sold nothing names all its dishes" with scenarios {
 
     Whole menu per open day: 276.00 profit, 90.0 grill minutes.
     Not on the menu on any of those days: Sutlac, Rice.
-
     """
   in_shop(four_dishes, () => {
     add_sweets_and_sides()
-    expect run_command(". --table --by section") == CommandResult { stdout: expected }
+    expect run_command(". --table --by section") == printed(expected)
   })
 }
 
@@ -580,8 +563,7 @@ test "--only keeps the whole menu's total and notes" with scenarios {
     2 open days, 2027-01-04 to 2027-01-05.
 
     Section: Drinks
-    Dish   Quarter    Price  Cost   Profit  Days  Sales  Profit  Grill min   Profit a
-                                   a plate        a day   a day      a day  grill min
+    {headings}
     Cola   Workhorse   1.50  0.50     1.00     2  90.00   90.00        0.0          -
     Ayran  Puzzle      2.00  0.60     1.40     2  30.00   42.00        0.0          -
     Popular from 42.00 a day, and profitable from 1.10 a plate.
@@ -589,11 +571,10 @@ test "--only keeps the whole menu's total and notes" with scenarios {
 
     Whole menu per open day: 369.00 profit, 135.0 grill minutes.
     Sales that may be entered twice: 2027-01-05.
-
     """
   in_shop(four_dishes, () => {
     add_rows("sales.csv", sales_on("2027-01-05"))
-    expect run_command(". --table --by section --only DRINKS") == CommandResult { stdout: expected }
+    expect run_command(". --table --by section --only DRINKS") == printed(expected)
     [drinks, rest] =
       parts_of(run_command(". --by section --only DRINKS").stdout) else panic("there's one section")
     expect drinks.contains(">Drinks<") and rest.contains(">Sales that may be entered twice<")
@@ -656,8 +637,7 @@ test "a drink's price and sales change nothing in the grill's table or panel" (
 
 test "a rise adds its percentage to each plate's cost" with scenarios {
   expected = """
-    Dish   Quarter    Price  Cost   Profit  Days  Sales  Profit  Grill min   Profit a  New profit  Moves to
-                                   a plate        a day   a day      a day  grill min     a plate
+    {new_price_headings}
     Wrap   Star        6.00  1.40     4.60     2  20.00   92.00       40.0       2.30        4.46
     Shish  Puzzle      9.00  2.40     6.60     2  10.00   66.00       50.0       1.32        6.36
     Cola   Workhorse   1.50  0.50     1.00     2  60.00   60.00        0.0          -        0.95
@@ -665,10 +645,9 @@ test "a rise adds its percentage to each plate's cost" with scenarios {
 
     2 open days, 2027-01-04 to 2027-01-05. Popular from 19.25 a day, and profitable from 2.24 a plate.
     New prices: every cost up 10%.
-
     """
   in_shop(four_dishes, () => {
-    expect run_command(". --table --rise 10") == CommandResult { stdout: expected }
+    expect run_command(". --table --rise 10") == printed(expected)
   })
 }
 
@@ -677,16 +656,14 @@ test "a rise moves a dish across its own section's line, and changes each total"
     2 open days, 2027-01-04 to 2027-01-05.
 
     Section: Grill
-    Dish   Quarter    Price   Cost   Profit  Days  Sales  Profit  Grill min   Profit a  New profit  Moves to
-                                    a plate        a day   a day      a day  grill min     a plate
+    {new_price_headings_for_pounds}
     Wrap   Workhorse  £6.00  £1.40    £4.60     2  20.00  £92.00       40.0      £2.30       £3.76
     Shish  Puzzle     £9.00  £2.40    £6.60     2  10.00  £66.00       50.0      £1.32       £5.16  Dog
     Popular from 10.50 a day, and profitable from £5.27 a plate.
     Per open day: £158.00 profit, 90.0 grill minutes, £126.80 profit at the new prices.
 
     Section: Drinks
-    Dish   Quarter    Price   Cost   Profit  Days  Sales  Profit  Grill min   Profit a  New profit  Moves to
-                                    a plate        a day   a day      a day  grill min     a plate
+    {new_price_headings_for_pounds}
     Cola   Workhorse  £1.50  £0.50    £1.00     2  60.00  £60.00        0.0          -       £0.70
     Ayran  Puzzle     £2.00  £0.60    £1.40     2  20.00  £28.00        0.0          -       £1.04  Dog
     Popular from 28.00 a day, and profitable from £1.10 a plate.
@@ -694,18 +671,15 @@ test "a rise moves a dish across its own section's line, and changes each total"
 
     Whole menu per open day: £246.00 profit, 90.0 grill minutes, £189.60 profit at the new prices.
     New prices: every cost up 60%.
-
     """
   in_shop(four_dishes, () => {
-    expect run_command(". --table --rise 60% --currency £ --by section")
-      == CommandResult { stdout: expected }
+    expect run_command(". --table --rise 60% --currency £ --by section") == printed(expected)
   })
 }
 
 test "a rise rounds half a coin up, and is the first of the notes" with scenarios {
   expected = """
-    Dish   Quarter    Price  Cost   Profit  Days  Sales  Profit  Grill min   Profit a  New profit  Moves to
-                                   a plate        a day   a day      a day  grill min     a plate
+    {new_price_headings}
     Wrap   Star        6.00  1.40     4.60     2  20.00   92.00       40.0       2.30        4.49
     Shish  Puzzle      9.00  2.40     6.60     2  10.00   66.00       50.0       1.32        6.42
     Cola   Workhorse   1.50  0.50     1.00     2  60.00   60.00        0.0          -        0.96
@@ -714,13 +688,12 @@ test "a rise rounds half a coin up, and is the first of the notes" with scenario
     2 open days, 2027-01-04 to 2027-01-05. Popular from 19.25 a day, and profitable from 2.24 a plate.
     New prices: every cost up 7.5%.
     Not on the menu on any of those days: Roll.
-
     """
   in_shop(four_dishes, () => {
     add_rows("menu.csv", "Roll,1.00,0,Grill\n")
     add_rows("recipes.csv", "Roll,,Bread,1\n")
     add_rows("available.csv", "Roll,2027-02-01,,\n")
-    expect run_command(". --table --rise 7.50") == CommandResult { stdout: expected }
+    expect run_command(". --table --rise 7.50") == printed(expected)
   })
 }
 
@@ -729,8 +702,7 @@ test "a fall can be tried on just one section" with scenarios {
     2 open days, 2027-01-04 to 2027-01-05.
 
     Section: Drinks
-    Dish   Quarter    Price  Cost   Profit  Days  Sales  Profit  Grill min   Profit a  New profit  Moves to
-                                   a plate        a day   a day      a day  grill min     a plate
+    {new_price_headings}
     Cola   Workhorse   1.50  0.50     1.00     2  60.00   60.00        0.0          -        1.10  Star
     Ayran  Puzzle      2.00  0.60     1.40     2  20.00   28.00        0.0          -        1.52
     Popular from 28.00 a day, and profitable from 1.10 a plate.
@@ -738,18 +710,15 @@ test "a fall can be tried on just one section" with scenarios {
 
     Whole menu per open day: 246.00 profit, 90.0 grill minutes, 264.80 profit at the new prices.
     New prices: every cost down 20%.
-
     """
   in_shop(four_dishes, () => {
-    expect run_command(". --table --rise -20 --by section --only drinks")
-      == CommandResult { stdout: expected }
+    expect run_command(". --table --rise -20 --by section --only drinks") == printed(expected)
   })
 }
 
 test "a rise is rounded to the shop's own coin" with scenarios {
   expected = """
-    Dish   Quarter    Price  Cost   Profit  Days  Sales  Profit  Grill min   Profit a  New profit  Moves to
-                                   a plate        a day   a day      a day  grill min     a plate
+    {new_price_headings}
     Wrap   Star        6.00  1.40     4.60     2  20.00   92.00       40.0       2.30        4.55
     Shish  Puzzle      9.00  2.40     6.60     2  10.00   66.00       50.0       1.32        6.50
     Cola   Workhorse   1.50  0.50     1.00     2  60.00   60.00        0.0          -        0.95
@@ -757,17 +726,15 @@ test "a rise is rounded to the shop's own coin" with scenarios {
 
     2 open days, 2027-01-04 to 2027-01-05. Popular from 19.25 a day, and profitable from 2.25 a plate.
     New prices: every cost up 5%.
-
     """
   in_shop(four_dishes, () => {
-    expect run_command(". --table --rise 5 --coin 0.05") == CommandResult { stdout: expected }
+    expect run_command(". --table --rise 5 --coin 0.05") == printed(expected)
   })
 }
 
 test "a rise of 0 changes no cost" with scenarios {
   expected = """
-    Dish   Quarter    Price  Cost   Profit  Days  Sales  Profit  Grill min   Profit a  New profit  Moves to
-                                   a plate        a day   a day      a day  grill min     a plate
+    {new_price_headings}
     Wrap   Star        6.00  1.40     4.60     2  20.00   92.00       40.0       2.30        4.60
     Shish  Puzzle      9.00  2.40     6.60     2  10.00   66.00       50.0       1.32        6.60
     Cola   Workhorse   1.50  0.50     1.00     2  60.00   60.00        0.0          -        1.00
@@ -775,10 +742,9 @@ test "a rise of 0 changes no cost" with scenarios {
 
     2 open days, 2027-01-04 to 2027-01-05. Popular from 19.25 a day, and profitable from 2.24 a plate.
     New prices: every cost up 0%.
-
     """
   in_shop(four_dishes, () => {
-    expect run_command(". --table --rise 0") == CommandResult { stdout: expected }
+    expect run_command(". --table --rise 0") == printed(expected)
   })
 }
 
@@ -933,25 +899,23 @@ test "a doubled space makes no new section, and doesn't matter to --by or --only
     2 open days, 2027-01-04 to 2027-01-05.
 
     Section: Cold drinks
-    Dish   Quarter    Price  Cost   Profit  Days  Sales  Profit  Grill min   Profit a
-                                   a plate        a day   a day      a day  grill min
+    {headings}
     Cola   Workhorse   1.50  0.50     1.00     2  60.00   60.00        0.0          -
     Ayran  Puzzle      2.00  0.60     1.40     2  20.00   28.00        0.0          -
     Popular from 28.00 a day, and profitable from 1.10 a plate.
     Per open day: 88.00 profit, 0.0 grill minutes.
 
     Whole menu per open day: 244.00 profit, 90.0 grill minutes.
-
     """
   in_shop(four_dishes, () => {
     lengthen_names()
     command = ". --table --by 'menu  part' --only 'cold   drinks'"
     retype("menu.csv", "2.00,0,Cold drinks", "2.00,0,Cold  drinks")
-    expect run_command(command) == CommandResult { stdout: expected }
+    expect run_command(command) == printed(expected)
 
     // A section is spelled as its first row has it.
     retype("menu.csv", "Cold drinks", "Cold    drinks")
-    expect run_command(command).stdout == expected.replace("Cold drinks", "Cold    drinks")
+    expect run_command(command) == printed(expected.replace("Cold drinks", "Cold    drinks"))
   })
 }
 
@@ -965,7 +929,6 @@ test "doubled spaces, tabs and no-break spaces lose no cost, sale or new price" 
     Ayran       Workhorse   2.00  0.60     1.40     2  20.00   28.00        0.0          -        1.40
 
     2 open days, 2027-01-04 to 2027-01-05. Popular from 19.25 a day, and profitable from 2.22 a plate.
-
     """
   in_shop(four_dishes, () => {
     lengthen_names()
@@ -974,7 +937,7 @@ test "doubled spaces, tabs and no-break spaces lose no cost, sale or new price" 
     retype("sales.csv", "05,Lamb shish", "05,Lamb\tshish")
     retype("available.csv", "Lamb shish", "LAMB   SHISH")
     write_file("new.csv", "ingredient,pack,price\nLamb  leg,1 kg,20.00\n")
-    expect run_command(". --table --new-prices new.csv") == CommandResult { stdout: expected }
+    expect run_command(". --table --new-prices new.csv") == printed(expected)
   })
 }
 
@@ -1114,29 +1077,26 @@ test "spaces beside a quoted cell are ignored, in headings too" with scenarios {
     2 open days, 2027-01-04 to 2027-01-05.
 
     Section: Grill, hot
-    Dish   Quarter    Price  Cost   Profit  Days  Sales  Profit  Grill min   Profit a
-                                   a plate        a day   a day      a day  grill min
+    {headings}
     Wrap   Workhorse   6.00  1.40     4.60     2  20.00   92.00       40.0       2.30
     Shish  Puzzle      9.00  2.40     6.60     2  10.00   66.00       50.0       1.32
     Popular from 10.50 a day, and profitable from 5.27 a plate.
     Per open day: 158.00 profit, 90.0 grill minutes.
 
     Section: Cold drinks
-    Dish   Quarter    Price  Cost   Profit  Days  Sales  Profit  Grill min   Profit a
-                                   a plate        a day   a day      a day  grill min
+    {headings}
     Cola   Workhorse   1.50  0.50     1.00     2  60.00   60.00        0.0          -
     Ayran  Puzzle      2.00  0.60     1.40     2  20.00   28.00        0.0          -
     Popular from 28.00 a day, and profitable from 1.10 a plate.
     Per open day: 88.00 profit, 0.0 grill minutes.
 
     Whole menu per open day: 246.00 profit, 90.0 grill minutes.
-
     """
   in_shop(four_dishes, () => {
     write_file("menu.csv", menu.join("\n"))
     retype("recipes.csv", "Bread,1", `  "Bread" , "1"`)
     retype("sales.csv", "2027-01-05,Cola,60", ` "2027-01-05", "Cola", "60" `)
-    expect run_command(". --table --by section") == CommandResult { stdout: expected }
+    expect run_command(". --table --by section") == printed(expected)
   })
 }
 
