@@ -1,4 +1,4 @@
-// These tests run the real main on a simulated machine.
+// The tests of the whole command are in command/, with a file for each subject.
 import shlex
 import unicode
 import server/scenarios { CommandResult, read_file, run_command, write_file }
@@ -13,88 +13,9 @@ import ./helpers/shops {
 }
 import ./helpers/spacing { Spaces }
 
-fn in_shop(shop: [(Str, [u8])], scene: fn()) {
+// Runs a scene on a simulated machine that has the real main, and these files.
+pub fn in_shop(shop: [(Str, [u8])], scene: fn()) {
   scenarios.run(main, autostart: false, files: shop, scene)
-}
-
-test "the table has each dish's figures, with the best earner first" with scenarios {
-  expected = """
-    Dish   Quarter    Price   Cost   Profit  Days  Sales   Profit  Grill min   Profit a
-                                    a plate        a day    a day      a day  grill min
-    Wrap   Workhorse  £6.00  £1.45    £4.55     2  30.00  £136.50       45.0      £3.03
-    Shish  Star       £9.00  £2.50    £6.50     1  20.00  £130.00      100.0      £1.30
-    Salad  Dog        £4.00  £1.00    £3.00     2   1.50    £4.50        0.0          -
-
-    2 open days, 2026-11-06 to 2026-11-07. Popular from 12.02 a day, and profitable from £5.27 a plate.
-    Not on the menu on any of those days: Quail.
-    """
-  in_shop(weekend_shop, () => {
-    expect run_command("shop --table --currency £") == printed(expected)
-  })
-}
-
-test "the chart names its quarters, and says where they divide" with scenarios {
-  in_shop(weekend_shop, () => {
-    picture = run_command("shop --currency £").stdout
-    expect picture.starts_with("<svg ") and picture.ends_with("</svg>\n")
-    for words in [
-      "Stars",
-      "Workhorses",
-      "Puzzles",
-      "Dogs",
-      "profitable from £5.27",
-      "popular from 12.02 a day",
-    ] {
-      expect picture.contains(">{words}</text>")
-    }
-  })
-}
-
-test "a dish that was never on the menu is noted, and isn't called a dog" with scenarios {
-  in_shop(weekend_shop, () => {
-    picture = run_command("shop").stdout
-    expect picture.contains(">Quail</text>") and not picture.contains("<title>Quail")
-  })
-}
-
-test "a misspelled recipe is pointed out, since a dish is costed without it" with scenarios {
-  in_shop(weekend_shop, () => {
-    write_file(
-      "shop/recipes.csv",
-      "recipe,makes,ingredient,amount\nShish,,lamb,250 g\nWarp,,shish,1/2\nWrap,,pita,1",
-    )
-    expect run_command("shop").stdout.contains(">Warp</text>")
-    expect run_command("shop --table").stdout.lines().last()
-      == "Recipes that nothing uses: Warp. If one is misspelled, a dish costs more than is shown."
-  })
-}
-
-test "a misspelling at the end of a long name is pointed out too" with scenarios {
-  in_shop(weekend_shop, () => {
-    slip = "Lamb shish with rice and salad (lagre)"
-    write_file(
-      "shop/recipes.csv",
-      "recipe,makes,ingredient,amount\nShish,,lamb,250 g\n{slip},,shish,2\nWrap,,pita,1",
-    )
-    expect run_command("shop").stdout.contains(">{slip}</text>")
-  })
-}
-
-// Returns the last two words of the rows for the wrap and the shish.
-fn moves_with_lamb_at(price: Str) -> List<Text> {
-  write_file("new.csv", "ingredient,pack,price\nLamb,1 kg,{price}")
-  rows = run_command("shop --table --new-prices new.csv").stdout.lines()[2..4].map(row => Text(row))
-  rows.map(row => row.words().list().last_items(2).join(" "))
-}
-
-test "new prices move a dish only if they take it across the line" with scenarios {
-  // The line is at 5.27.
-  in_shop(weekend_shop, () => {
-    expect moves_with_lamb_at("14.92") == ["3.03 3.93", "1.30 5.27"]
-    expect moves_with_lamb_at("14.96") == ["3.03 3.93", "5.26 Workhorse"]
-    expect moves_with_lamb_at("4.32") == ["3.03 5.26", "1.30 7.92"]
-    expect moves_with_lamb_at("4.24") == ["5.27 Star", "1.30 7.94"]
-  })
 }
 
 test "--out saves what would have been printed, but never over an input" with scenarios {
@@ -241,104 +162,6 @@ test "a line of a recipe that's entered twice isn't costed twice" with scenarios
     write_recipes(["Shish,,Lamb,200 g", "Wrap,,Lamb,100 g", "Wrap,,Bread,1", "SHISH,,lamb,0.2 kg"])
     expect run_command(". --table")
       == stopped(1, "recipes.csv, line 5: SHISH already has this amount of lamb, on line 2")
-  })
-}
-
-test "different amounts of one ingredient add up" with scenarios {
-  expected = """
-    {headings}
-    Wrap   Workhorse   6.00  1.40     4.60     2  20.00   92.00       40.0       2.30
-    Shish  Puzzle      9.00  3.00     6.00     2  10.00   60.00       50.0       1.20
-
-    2 open days, 2027-01-04 to 2027-01-05. Popular from 10.50 a day, and profitable from 5.07 a plate.
-    """
-  in_shop(two_dishes, () => {
-    write_recipes(["Shish,,Lamb,100 g", "Shish,,Lamb,150 g", "Wrap,,Lamb,100 g", "Wrap,,Bread,1"])
-    expect run_command(". --table") == printed(expected)
-  })
-}
-
-test "a day that's entered twice adds up, with a warning" with scenarios {
-  sales = """
-    2027-01-04,Shish,10
-    2027-01-04,Wrap,20
-    2027-01-05,Shish,5
-    2027-01-05,Shish,5
-    2027-01-05,Wrap,20
-    2027-01-04,SHISH,10
-    2027-01-04,Wrap,20
-    """
-  expected = """
-    {headings}
-    Wrap   Workhorse   6.00  1.40     4.60     2  30.00  138.00       60.0       2.30
-    Shish  Puzzle      9.00  2.40     6.60     2  15.00   99.00       75.0       1.32
-
-    2 open days, 2027-01-04 to 2027-01-05. Popular from 15.75 a day, and profitable from 5.27 a plate.
-    Sales that may be entered twice: 2027-01-04.
-    """
-  in_shop(two_dishes, () => {
-    expect not run_command(".").stdout.contains("entered twice")
-    write_sales(sales)
-    expect run_command(". --table") == printed(expected)
-    picture = run_command(".").stdout
-    expect picture.contains(">Sales that may be entered twice<")
-      and picture.contains(">2027-01-04<")
-  })
-}
-
-test "rows of no plates, and rows that appear three times, make no date suspect" with scenarios {
-  sales = """
-    2027-01-04,Shish,0
-    2027-01-04,Shish,0
-    2027-01-05,Shish,0
-    2027-01-05,Wrap,6
-    2027-01-05,Wrap,6
-    2027-01-06,Shish,4
-    2027-01-06,Shish,4
-    2027-01-06,Shish,4
-    """
-  expected = """
-    {headings}
-    Shish  Star        9.00  2.40     6.60     3   4.00   26.40       20.0       1.32
-    Wrap   Workhorse   6.00  1.40     4.60     3   4.00   18.40        8.0       2.30
-
-    3 open days, 2027-01-04 to 2027-01-06. Popular from 2.80 a day, and profitable from 5.60 a plate.
-    Sales that may be entered twice: 2027-01-05.
-    """
-  in_shop(two_dishes, () => {
-    write_sales(sales)
-    expect run_command(". --table") == printed(expected)
-  })
-}
-
-// Writes the first days of January, from the last to the first, and then all of them again.
-fn write_days_twice(count: Int) {
-  var rows = ""
-  for day in reverse 1..count + 1 { rows.add("2027-01-0{day},Shish,5\n2027-01-0{day},Wrap,10\n") }
-
-  write_sales(rows.repeat(2))
-}
-
-test "the warning comes last, and gives the earliest seven dates" with scenarios {
-  seven = "2027-01-01, 2027-01-02, 2027-01-03, 2027-01-04, 2027-01-05, 2027-01-06, 2027-01-07"
-  expected = """
-    {headings}
-    Wrap   Workhorse   6.00  1.40     4.60     9  20.00   92.00       40.0       2.30
-    Shish  Puzzle      9.00  2.40     6.60     9  10.00   66.00       50.0       1.32
-
-    9 open days, 2027-01-01 to 2027-01-09. Popular from 10.50 a day, and profitable from 5.27 a plate.
-    Recipes that nothing uses: Toast. If one is misspelled, a dish costs more than is shown.
-    Sales that may be entered twice: {seven} and 2 more.
-    """
-  in_shop(two_dishes, () => {
-    write_recipes(["Shish,,Lamb,200 g", "Wrap,,Lamb,100 g", "Wrap,,Bread,1", "Toast,,Bread,1"])
-    write_days_twice(9)
-    expect run_command(". --table") == printed(expected)
-    expect run_command(".").stdout.contains(">{seven} and 2 more<")
-    write_days_twice(8)
-    expect run_command(". --table").stdout.ends_with(": {seven} and 1 more.\n")
-    write_days_twice(7)
-    expect run_command(". --table").stdout.ends_with(": {seven}.\n")
   })
 }
 
