@@ -1,7 +1,7 @@
 // The tests of the whole command are in command/, with a file for each subject.
 import shlex
 import unicode
-import server/scenarios { CommandResult, read_file, run_command, write_file }
+import server/scenarios { read_file, run_command, write_file }
 import ./helpers/label_checks
 import ./helpers/output {
   headings, new_price_headings, new_price_headings_for_pounds, printed, stopped,
@@ -9,110 +9,13 @@ import ./helpers/output {
 import ./helpers/reading { between, bubble_of, crossing_in, groups, number, parts_of }
 import ./helpers/shops {
   add_meal_deal, add_rows, add_sweets_and_sides, example, four_dishes, rename, retype, sales_on,
-  text_of, two_dishes, weekend_shop, write_recipes, write_sales,
+  text_of, two_dishes, write_recipes, write_sales,
 }
 import ./helpers/spacing { Spaces }
 
 // Runs a scene on a simulated machine that has the real main, and these files.
 pub fn in_shop(shop: [(Str, [u8])], scene: fn()) {
   scenarios.run(main, autostart: false, files: shop, scene)
-}
-
-test "--out saves what would have been printed, but never over an input" with scenarios {
-  in_shop(weekend_shop, () => {
-    expect run_command("shop -o shop/saved") == CommandResult {}
-    expect read_file("shop/saved") == run_command("shop").stdout
-    expect run_command("shop -o shop/sales.csv") == stopped(2, "--out would overwrite sales.csv")
-    expect run_command("shop --new-prices dear.csv -o dear.csv")
-      == stopped(2, "--out would overwrite dear.csv")
-    expect run_command("shop -o nowhere/saved").exit_code == 3
-  })
-}
-
-test "a mistake in a file stops the command before it writes anything" with scenarios {
-  in_shop(weekend_shop, () => {
-    write_file("shop/sales.csv", "date,dish,plates\n2026-11-06,Warp,25")
-    expect run_command("shop -o saved") == stopped(1, "sales.csv, line 2: Warp isn't on the menu")
-    expect read_file("saved") is none
-  })
-}
-
-test "a new price that has run into the headings isn't lost" with scenarios {
-  in_shop(weekend_shop, () => {
-    write_file("dear.csv", "ingredient,pack,price,Lamb,1 kg,15")
-    expect run_command("shop --new-prices dear.csv") == stopped(1, "dear.csv: it lists no prices")
-  })
-}
-
-test "a missing file or a wrong option exits with 2" with scenarios {
-  in_shop(weekend_shop, () => {
-    expect run_command("cafe") == stopped(2, `"cafe/menu.csv": no such file or folder`)
-    expect run_command("shop --coin 0").exit_code == 2
-  })
-}
-
-// Whether this byte is in a cell that has a digit, where a slip may make another valid figure.
-fn is_in_figure(contents: [u8], at: Size) -> Bool {
-  start = contents[..at].find_last_where(byte => byte is ',' | '\n') else 0
-  size = contents[at..].find_where(byte => byte is ',' | '\n') else contents.size - at
-  size > 0 and contents[start..at + size].any(byte => byte.is_digit())
-}
-
-fn is_pointed_out_or_harmless(ran: CommandResult, intact: CommandResult) -> Bool {
-  if ran.stdout.is_empty() { return ran.exit_code == 1 and ran.stderr.contains(".csv") }
-  ran.stdout.contains("Recipes that nothing uses") or ran.stdout.equals_no_case_ascii(intact.stdout)
-}
-
-test "a slip in any name, heading or comma is pointed out" with scenarios {
-  (path, contents) = weekend_shop[each(0..weekend_shop.size)]
-  slip: u8 = each('x', ',', '\n', ' ', '"')
-  in_shop(weekend_shop, () => {
-    intact = run_command("shop --new-prices dear.csv")
-    expect intact.exit_code == 0 and not intact.stdout.contains("Recipes that nothing uses")
-    for at in 0..contents.size {
-      if is_in_figure(contents, at) { continue }
-      var damaged = copy contents
-      damaged[at] = slip
-      write_file(path, damaged)
-      expect is_pointed_out_or_harmless(run_command("shop --new-prices dear.csv"), intact)
-    }
-  })
-}
-
-test "a file that has lost all its rows is pointed out" with scenarios {
-  (path, contents) = weekend_shop[each(0..weekend_shop.size)]
-  first_row = contents.cut('\n').0
-  damaged = each(concat([first_row]), concat([first_row, "\n,,\n"]), contents.replace("\n", ","))
-  in_shop(weekend_shop, () => {
-    write_file(path, damaged)
-    ran = run_command("shop --new-prices dear.csv")
-    expect ran.exit_code == 1 and ran.stdout.is_empty() and ran.stderr.contains(".csv")
-  })
-}
-
-// test/damaged.py checks the charts of files whose figures have changed.
-test "a damaged file is charted or refused, and never crashes the command" (
-  file: u8,
-  position: u8,
-  byte: u8?,
-) with scenarios {
-  (path, contents) = weekend_shop[Int(file) % weekend_shop.size]
-  var damaged = copy contents
-  at = Int(position) % damaged.size
-  if byte is some(other) { damaged[at] = other } else { damaged.truncate(at) }
-  in_shop(weekend_shop, () => {
-    intact = run_command("shop --new-prices dear.csv")
-    write_file(path, damaged)
-    ran = run_command("shop --new-prices dear.csv")
-    if damaged.utf8() is none {
-      expect ran.exit_code == 2
-    } else {
-      expect ran.exit_code == if ran.stdout.is_empty() { 1 } else { 0 }
-      if byte is not none and not is_in_figure(contents, at) {
-        expect is_pointed_out_or_harmless(ran, intact)
-      }
-    }
-  })
 }
 
 const line_break =
@@ -154,14 +57,6 @@ test "a quoted cell on one line may hold commas and quotes" with scenarios {
   in_shop(two_dishes, () => {
     write_file("recipes.csv", "{recipes.join("\r\n")}\r\n")
     expect run_command(". --table") == printed(expected)
-  })
-}
-
-test "a line of a recipe that's entered twice isn't costed twice" with scenarios {
-  in_shop(two_dishes, () => {
-    write_recipes(["Shish,,Lamb,200 g", "Wrap,,Lamb,100 g", "Wrap,,Bread,1", "SHISH,,lamb,0.2 kg"])
-    expect run_command(". --table")
-      == stopped(1, "recipes.csv, line 5: SHISH already has this amount of lamb, on line 2")
   })
 }
 
@@ -652,51 +547,6 @@ test "a rise draws the same chart as a retyped price list, but for its words" wi
     expect not groups(retyped, "arrow").is_empty() and not retyped.contains("every cost")
     expect run_command(". --rise 1000 {options}").stdout
       == retyped.replace("2027-01-05<", "2027-01-05. New prices: every cost up 1000%.<")
-  })
-}
-
-test "a second file of new prices isn't taken in place of the first" with scenarios {
-  in_shop(four_dishes, () => {
-    write_file("meat.csv", "ingredient,pack,price\nLamb,1 kg,20.00\n")
-    write_file("drinks.csv", "ingredient,pack,price\nCola,24,9.60\n")
-    ran = run_command(". --table --new-prices meat.csv --new-prices drinks.csv")
-    expect ran.exit_code == 2 and ran.stdout.is_empty()
-    expect ran.stderr.contains("--new-prices was given twice")
-  })
-}
-
-test "an option with a value is refused if it's given twice, even with the same value"
-    with scenarios {
-  (option, first, other) = each(
-    ("--new-prices", "new.csv", "prices.csv"),
-    ("--rise", "5", "8"),
-    ("--by", "section", "dish"),
-    ("--only", "Grill", "Drinks"),
-    ("--out", "saved", "other"),
-    ("--currency", "£", "$"),
-    ("--coin", "0.01", "0.05"),
-  )
-  again = each("{option} {first}", "{option} {other}", "{option}={other}")
-  in_shop(four_dishes, () => {
-    command = if option == "--only" { ". --by section" } else { "." }
-    ran = run_command("{command} {option} {first} --table {again}")
-    expect ran.exit_code == 2 and ran.stdout.is_empty()
-    expect ran.stderr.contains("{option} was given twice")
-    expect read_file("saved") is none and read_file("other") is none
-    expect run_command("{command} {option} {first}").exit_code == 0
-  })
-}
-
-test "-o repeats --out, and a second folder is refused, but --table may be repeated"
-    with scenarios {
-  in_shop(four_dishes, () => {
-    for rest in ["-o saved --out other", "--out saved -o other", "-o saved -o other"] {
-      ran = run_command(". {rest}")
-      expect ran.exit_code == 2 and ran.stderr.contains("--out was given twice")
-    }
-
-    expect run_command(". .").exit_code == 2
-    expect run_command(". --table --table") == run_command(". --table")
   })
 }
 
