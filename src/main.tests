@@ -1,7 +1,5 @@
 // The tests of the whole command are in command/, with a file for each subject.
-import shlex
-import unicode
-import server/scenarios { read_file, run_command, write_file }
+import server/scenarios { run_command, write_file }
 import ./helpers/label_checks
 import ./helpers/output {
   headings, new_price_headings, new_price_headings_for_pounds, printed, stopped,
@@ -9,55 +7,12 @@ import ./helpers/output {
 import ./helpers/reading { between, bubble_of, crossing_in, groups, number, parts_of }
 import ./helpers/shops {
   add_meal_deal, add_rows, add_sweets_and_sides, example, four_dishes, rename, retype, sales_on,
-  text_of, two_dishes, write_recipes, write_sales,
+  two_dishes, write_recipes, write_sales,
 }
-import ./helpers/spacing { Spaces }
 
 // Runs a scene on a simulated machine that has the real main, and these files.
 pub fn in_shop(shop: [(Str, [u8])], scene: fn()) {
   scenarios.run(main, autostart: false, files: shop, scene)
-}
-
-const line_break =
-  `a quote isn't closed before a line break, which a cell can't hold. A stray " may be the cause`
-
-test "ditto marks don't swallow a line of a recipe, or a new price" with scenarios {
-  in_shop(two_dishes, () => {
-    write_file("new.csv", "ingredient,pack,price,from\nBread,10,2.50,\"\nLamb,1 kg,18.00,\"\n")
-    expect run_command(". --table --new-prices new.csv")
-      == stopped(1, "new.csv, line 2: {line_break}")
-
-    recipes = """
-      recipe,makes,ingredient,amount,note
-      Shish,,Lamb,200 g,weigh raw
-      Wrap,,Lamb,100 g,"
-      Wrap,,Bread,1,"
-
-      """
-    write_file("recipes.csv", recipes)
-    expect run_command(". --table") == stopped(1, "recipes.csv, line 3: {line_break}")
-    expect run_command(". -o saved").exit_code == 1 and read_file("saved") is none
-  })
-}
-
-test "a quoted cell on one line may hold commas and quotes" with scenarios {
-  recipes = [
-    "recipe,makes,ingredient,amount,note",
-    `Shish,,Lamb,200 g,"trimmed, raw"`,
-    `Wrap,,Lamb,100 g,""""`,
-    `Wrap,,"Bread",1,"12"" round"`,
-  ]
-  expected = """
-    {headings}
-    Wrap   Workhorse   6.00  1.40     4.60     2  20.00   92.00       40.0       2.30
-    Shish  Puzzle      9.00  2.40     6.60     2  10.00   66.00       50.0       1.32
-
-    2 open days, 2027-01-04 to 2027-01-05. Popular from 10.50 a day, and profitable from 5.27 a plate.
-    """
-  in_shop(two_dishes, () => {
-    write_file("recipes.csv", "{recipes.join("\r\n")}\r\n")
-    expect run_command(". --table") == printed(expected)
-  })
 }
 
 test "two long names that begin alike are labeled whole" with scenarios {
@@ -550,124 +505,6 @@ test "a rise draws the same chart as a retyped price list, but for its words" wi
   })
 }
 
-// Gives two words to a dish, an ingredient, both sections and their heading. The shish gets some
-// bread, so that its recipe has two lines to spell it on.
-fn lengthen_names() {
-  rename("Lamb", "Lamb leg")
-  rename("Shish", "Lamb shish")
-  add_rows("recipes.csv", "Lamb shish,,Bread,1\n")
-  menu = """
-    dish,price,grill_seconds,Menu part
-    Lamb shish,9.00,300,Hot grill
-    Wrap,6.00,120,Hot grill
-    Cola,1.50,0,Cold drinks
-    Ayran,2.00,0,Cold drinks
-
-    """
-  write_file("menu.csv", menu)
-}
-
-test "a doubled space makes no new section, and doesn't matter to --by or --only" with scenarios {
-  expected = """
-    2 open days, 2027-01-04 to 2027-01-05.
-
-    Section: Cold drinks
-    {headings}
-    Cola   Workhorse   1.50  0.50     1.00     2  60.00   60.00        0.0          -
-    Ayran  Puzzle      2.00  0.60     1.40     2  20.00   28.00        0.0          -
-    Popular from 28.00 a day, and profitable from 1.10 a plate.
-    Per open day: 88.00 profit, 0.0 grill minutes.
-
-    Whole menu per open day: 244.00 profit, 90.0 grill minutes.
-    """
-  in_shop(four_dishes, () => {
-    lengthen_names()
-    command = ". --table --by 'menu  part' --only 'cold   drinks'"
-    retype("menu.csv", "2.00,0,Cold drinks", "2.00,0,Cold  drinks")
-    expect run_command(command) == printed(expected)
-
-    // A section is spelled as its first row has it.
-    retype("menu.csv", "Cold drinks", "Cold    drinks")
-    expect run_command(command) == printed(expected.replace("Cold drinks", "Cold    drinks"))
-  })
-}
-
-test "doubled spaces, tabs and no-break spaces lose no cost, sale or new price" with scenarios {
-  expected = """
-    Dish        Quarter    Price  Cost   Profit  Days  Sales  Profit  Grill min   Profit a  New profit  Moves to
-                                        a plate        a day   a day      a day  grill min     a plate
-    Wrap        Star        6.00  1.40     4.60     2  20.00   92.00       40.0       2.30        3.80
-    Lamb shish  Puzzle      9.00  2.60     6.40     2  10.00   64.00       50.0       1.28        4.80
-    Cola        Workhorse   1.50  0.50     1.00     2  60.00   60.00        0.0          -        1.00
-    Ayran       Workhorse   2.00  0.60     1.40     2  20.00   28.00        0.0          -        1.40
-
-    2 open days, 2027-01-04 to 2027-01-05. Popular from 19.25 a day, and profitable from 2.22 a plate.
-    """
-  in_shop(four_dishes, () => {
-    lengthen_names()
-    retype("recipes.csv", "Lamb shish", "Lamb  shish")
-    retype("recipes.csv", "Wrap,,Lamb leg", "Wrap,,Lamb\u{a0}leg")
-    retype("sales.csv", "05,Lamb shish", "05,Lamb\tshish")
-    retype("available.csv", "Lamb shish", "LAMB   SHISH")
-    write_file("new.csv", "ingredient,pack,price\nLamb  leg,1 kg,20.00\n")
-    expect run_command(". --table --new-prices new.csv") == printed(expected)
-  })
-}
-
-test "two menu rows that differ only in their spaces are one dish listed twice" with scenarios {
-  in_shop(four_dishes, () => {
-    lengthen_names()
-    retype("menu.csv", "Wrap", "Lamb  shish,8.00,300,Hot grill\nWrap")
-    add_rows("recipes.csv", "Lamb  shish,,Lamb leg,150 g\n")
-    expect run_command(". --table")
-      == stopped(1, "menu.csv, line 3: Lamb  shish is already on the menu")
-  })
-}
-
-// Types a cell or an option with other spaces around it, and between its words if it's a name.
-fn respaced(cell: Str, edit spaces: Spaces) -> Text {
-  var typed = spaces.next_run()
-  for letter in cell.chars {
-    run = if letter == ' ' and not cell[0].is_digit() { spaces.next_run() } else { "" }
-    if run.is_empty() { typed.push_char(letter) } else { typed.add(run) }
-  }
-
-  typed + spaces.next_run()
-}
-
-// Returns the words of the table, and where each bubble and arrow is. A tab is printed as U+FFFD.
-fn verdict_of(options: [Text]) -> List<Text> {
-  command = ". --new-prices new.csv {shlex.join(options)}"
-  (table, picture) = (run_command("{command} --table"), run_command(command).stdout)
-  expect table.exit_code == 0
-  shapes = groups(picture, "dish") + groups(picture, "arrow")
-  unicode.words("{table.stdout} {shapes.join(" ")}".replace("\u{fffd}", " "))
-    .map(word => Text(word))
-}
-
-test "spaces between a name's words, or around a cell, change no figure or quarter" (drawn: Spaces)
-    with scenarios {
-  in_shop(four_dishes, () => {
-    lengthen_names()
-    var spaces = drawn
-    whole = verdict_of([])
-    divided = verdict_of(["--by", "Menu part"])
-    alone = verdict_of(["--by", "Menu part", "--only", "Hot grill"])
-    for (path, _) in four_dishes {
-      rows = text_of(path).lines().map(row => {
-        row.split(',').map(cell => respaced(cell, edit spaces)).join(",")
-      })
-
-      write_file(path, rows.join("\n"))
-    }
-
-    (by, only) = (respaced("Menu part", edit spaces), respaced("Hot grill", edit spaces))
-    expect verdict_of([]) == whole
-    expect verdict_of(["--by", by]) == divided
-    expect verdict_of(["--by", by, "--only", only]) == alone
-  })
-}
-
 data Bought { name: Text, price: Text, cost: Text, plates: Int, grill_seconds: Int = 0 }
 
 // Writes one open day's files, with everything always on the menu and bought ready to sell.
@@ -735,58 +572,5 @@ test "every dish in the example has a label" with scenarios {
   options = "{each("", "--by section")} {each("", "--new-prices new-prices.csv")}"
   in_shop(example, () => {
     expect groups(run_command(". --currency £ {options}").stdout, "label").size == 15
-  })
-}
-
-test "spaces beside a quoted cell are ignored, in headings too" with scenarios {
-  menu = [
-    ` "dish" , "price",grill_seconds,section`,
-    `Shish, 9.00, 300, "Grill, hot"`,
-    `"Wrap" ,6.00,120,"Grill, hot"  `,
-    "Cola,1.50,0,Cold drinks",
-    "Ayran,2.00,0,Cold drinks",
-  ]
-  expected = """
-    2 open days, 2027-01-04 to 2027-01-05.
-
-    Section: Grill, hot
-    {headings}
-    Wrap   Workhorse   6.00  1.40     4.60     2  20.00   92.00       40.0       2.30
-    Shish  Puzzle      9.00  2.40     6.60     2  10.00   66.00       50.0       1.32
-    Popular from 10.50 a day, and profitable from 5.27 a plate.
-    Per open day: 158.00 profit, 90.0 grill minutes.
-
-    Section: Cold drinks
-    {headings}
-    Cola   Workhorse   1.50  0.50     1.00     2  60.00   60.00        0.0          -
-    Ayran  Puzzle      2.00  0.60     1.40     2  20.00   28.00        0.0          -
-    Popular from 28.00 a day, and profitable from 1.10 a plate.
-    Per open day: 88.00 profit, 0.0 grill minutes.
-
-    Whole menu per open day: 246.00 profit, 90.0 grill minutes.
-    """
-  in_shop(four_dishes, () => {
-    write_file("menu.csv", menu.join("\n"))
-    retype("recipes.csv", "Bread,1", `  "Bread" , "1"`)
-    retype("sales.csv", "2027-01-05,Cola,60", ` "2027-01-05", "Cola", "60" `)
-    expect run_command(". --table --by section") == printed(expected)
-  })
-}
-
-test "after a space, a quote still has to close on its line, and end its cell" with scenarios {
-  recipes = [
-    "recipe,makes,ingredient,amount,note",
-    "Shish,,Lamb,200 g, weigh raw",
-    "Shish,,Bread,1,",
-    `Wrap,,Lamb,100 g, " `,
-    `Wrap,,Bread,1, " `,
-  ]
-  in_shop(four_dishes, () => {
-    retype("menu.csv", "120, GRILL", `120, "Hot" grill`)
-    expect run_command(". --table")
-      == stopped(1, "menu.csv, line 4: there's text after a cell's closing quote")
-
-    write_file("recipes.csv", recipes.join("\n"))
-    expect run_command(". --table") == stopped(1, "recipes.csv, line 4: {line_break}")
   })
 }
