@@ -81,3 +81,12 @@ pub fn crossing_in(picture: Str) -> Spot {
   lines = picture.split_text("<line class='divide'").list()
   Spot { x: number(lines[1], "x1"), y: number(lines[2], "y1") }
 }
+
+// Returns how far right of its panel's profit line the only arrow begins and ends.
+pub fn arrow_from_line(part: Str, dish: Str) -> (F64, F64) {
+  [arrow] = groups(part, "arrow") else panic("there's one arrow")
+  expect arrow.contains("<title>{dish}<")
+  line = crossing_in(part).x
+  tip = between(arrow, "points='", ",").to_float() else panic("that's not a point")
+  (number(arrow, "x1") - line, tip - line)
+}
