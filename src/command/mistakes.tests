@@ -1,7 +1,7 @@
 // A mistake in a file is pointed out, and never charted.
 import server/scenarios { CommandResult, read_file, run_command, write_file }
 import /src/helpers/output { stopped }
-import /src/helpers/shops { two_dishes, weekend_shop, write_recipes }
+import /src/helpers/shops { add_rows, two_dishes, weekend_shop, write_recipes }
 import /src/main { in_shop }
 
 // Whether this byte is in a cell that has a digit, where a slip may make another valid figure.
@@ -36,6 +36,14 @@ test "a line of a recipe that's entered twice isn't costed twice" with scenarios
     write_recipes(["Shish,,Lamb,200 g", "Wrap,,Lamb,100 g", "Wrap,,Bread,1", "SHISH,,lamb,0.2 kg"])
     expect run_command(". --table")
       == stopped(1, "recipes.csv, line 5: SHISH already has this amount of lamb, on line 2")
+  })
+}
+
+test "two sauces that are each made with the other are a mistake" with scenarios {
+  in_shop(two_dishes, () => {
+    add_rows("recipes.csv", "Wrap,,Dip,20 g\nDip,500 g,Paste,100 g\nPaste,300 g,Dip,50 g\n")
+    ran = run_command(". --table")
+    expect ran.exit_code == 1 and ran.stdout.is_empty() and ran.stderr.contains("itself")
   })
 }
 

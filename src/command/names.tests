@@ -4,7 +4,7 @@ import unicode
 import server/scenarios { run_command, write_file }
 import /src/helpers/output { headings, printed, stopped }
 import /src/helpers/reading { groups }
-import /src/helpers/shops { add_rows, four_dishes, rename, retype, text_of }
+import /src/helpers/shops { add_rows, four_dishes, rename, retype, text_of, two_dishes }
 import /src/helpers/spacing { Spaces }
 import /src/main { in_shop }
 
@@ -44,6 +44,25 @@ fn verdict_of(options: [Text]) -> List<Text> {
   shapes = groups(picture, "dish") + groups(picture, "arrow")
   unicode.words("{table.stdout} {shapes.join(" ")}".replace("\u{fffd}", " "))
     .map(word => Text(word))
+}
+
+test "a Turkish name matches its capitals, and an Arabic one keeps to its column" with scenarios {
+  expected = """
+    Dish      Quarter    Price  Cost   Profit  Days  Sales  Profit  Grill min   Profit a
+                                      a plate        a day   a day      a day  grill min
+    \u{200e}شاورما\u{200e}    Workhorse   6.00  1.40     4.60     2  20.00   92.00       40.0       2.30
+    İskender  Puzzle      9.00  2.40     6.60     2  10.00   66.00       50.0       1.32
+
+    2 open days, 2027-01-04 to 2027-01-05. Popular from 10.50 a day, and profitable from 5.27 a plate.
+    """
+  in_shop(two_dishes, () => {
+    rename("Wrap", "شاورما")
+    retype("menu.csv", "Shish", "İskender")
+    retype("recipes.csv", "Shish", "iskender")
+    retype("available.csv", "Shish", "İSKENDER")
+    rename("Shish", "ISKENDER")
+    expect run_command(". --table") == printed(expected)
+  })
 }
 
 test "a doubled space makes no new section, and doesn't matter to --by or --only" with scenarios {

@@ -1,7 +1,7 @@
 // The notes about the whole menu: dishes that aren't judged, unused recipes and days entered twice.
 import server/scenarios { run_command, write_file }
-import /src/helpers/output { headings, printed }
-import /src/helpers/shops { two_dishes, weekend_shop, write_recipes, write_sales }
+import /src/helpers/output { headings, new_price_headings, printed }
+import /src/helpers/shops { add_rows, two_dishes, weekend_shop, write_recipes, write_sales }
 import /src/main { in_shop }
 
 // Writes the first days of January, from the last to the first, and then all of them again.
@@ -115,5 +115,25 @@ test "the warning comes last, and gives the earliest seven dates" with scenarios
     expect run_command(". --table").stdout.ends_with(": {seven} and 1 more.\n")
     write_days_twice(7)
     expect run_command(". --table").stdout.ends_with(": {seven}.\n")
+  })
+}
+
+test "the table gives the rise, and then every other note in its order" with scenarios {
+  expected = """
+    {new_price_headings}
+    Wrap   Workhorse   6.00  1.40     4.60     2  30.00  138.00       60.0       2.30        4.46
+    Shish  Puzzle      9.00  2.40     6.60     2  15.00   99.00       75.0       1.32        6.36
+
+    2 open days, 2027-01-04 to 2027-01-05. Popular from 15.75 a day, and profitable from 5.27 a plate.
+    New prices: every cost up 10%.
+    Not on the menu on any of those days: Roll.
+    Recipes that nothing uses: Toast. If one is misspelled, a dish costs more than is shown.
+    Sales that may be entered twice: 2027-01-05.
+    """
+  in_shop(two_dishes, () => {
+    add_rows("menu.csv", "Roll,1.00,0\n")
+    add_rows("recipes.csv", "Roll,,Bread,1\nToast,,Bread,2\n")
+    add_rows("sales.csv", "2027-01-05,Wrap,20\n2027-01-05,Shish,10\n")
+    expect run_command(". --table --rise 10") == printed(expected)
   })
 }

@@ -1,7 +1,7 @@
 // The command line, and saving to a file. sections.tests and rise.tests have their own options.
 import server/scenarios { CommandResult, read_file, run_command, write_file }
 import /src/helpers/output { stopped }
-import /src/helpers/shops { four_dishes, weekend_shop }
+import /src/helpers/shops { four_dishes, text_of, two_dishes, weekend_shop }
 import /src/main { in_shop }
 
 test "--out saves what would have been printed, but never over an input" with scenarios {
@@ -12,6 +12,14 @@ test "--out saves what would have been printed, but never over an input" with sc
     expect run_command("shop --new-prices dear.csv -o dear.csv")
       == stopped(2, "--out would overwrite dear.csv")
     expect run_command("shop -o nowhere/saved").exit_code == 3
+  })
+}
+
+test "--out leaves an input as it was, even one in the current folder" with scenarios {
+  in_shop(two_dishes, () => {
+    sales = text_of("sales.csv")
+    expect run_command(". -o sales.csv") == stopped(2, "--out would overwrite sales.csv")
+    expect text_of("sales.csv") == sales
   })
 }
 
