@@ -64,8 +64,8 @@ These are the ones that neither SPEC.md nor README.md gives.
 - Grill time is per day on the menu, like sales.
 - Busy and quiet days count alike, so a Monday special can be Monday's best seller and still be unpopular.
 - A dish that wasn't on the menu on any open day is listed, but isn't plotted or counted in the averages.
-- A section where just one dish had a day on the menu is still judged. One that sold nothing has no table,
-  panel or total, and names all its dishes.
+- A section where just one dish had a day on the menu is still judged, and says that there's nothing to
+  compare it with. One that sold nothing has no table, panel or total, and names all its dishes.
 - In the table, a cell with right-to-left text has an invisible mark, U+200E, on both sides, to keep each
   figure under its own heading. No other cell has one.
 
@@ -99,8 +99,8 @@ These are the ones that neither SPEC.md nor README.md gives.
   the largest bubble gets the label, and the others are listed with their figures. So is a dish with no
   room for a label.
 - A label's line is drawn over the bubbles. Unless its bubble is very small, it ends in a dot, and if another
-  covers the outline there, a piece of that is drawn again. It ends clear of any other outline, but outlines
-  that are within 4 pixels all the way round count as one.
+  covers the outline there, a piece of that is drawn again. Outlines that are within 4 pixels all the way
+  round count as one, so the line needn't end clear of those.
 - For a dish that's shown by marks, the line ends within 3 pixels of them. The whole of every label's line
   keeps 4 pixels from other dishes' marks. So of many tiny dishes in one place, only the three with the
   outermost marks can have labels.
