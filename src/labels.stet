@@ -135,13 +135,14 @@ fn Target.place(
   (corners.bounds(), leader)
 }
 
-// Whether words in this area would be in the frame, and clear of all that's drawn in it.
+// Whether words in this area would be in the frame, and clear of all that's drawn in it. The
+// targets come last, since a crowded plot has far more of them than of labels.
 fn Board.words_cover_nothing(self, words: Area) -> Bool {
   area = words.grown(clearance)
   @frame.contains(area)
-    and not @targets.any(target => target.extent.overlaps(area))
     and not @reserved.any(other => other.overlaps(area))
     and not @labels.any(other => other.area.overlaps(area) or other.leader.crosses(area))
+    and not @targets.any(target => target.extent.overlaps(area))
 }
 
 // Whether a leader crosses no label's words, and neither it nor another runs past the other's
